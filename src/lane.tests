@@ -1,0 +1,38 @@
+const ones = [u64.max_value(); 4]
+
+test "the slot is the last bit, and holds data unless the three flags say otherwise" {
+  full = pack(Load { size: 239, has_alarm: false }, ones)
+  expect full.map(row => row.hex(16))
+    == ["00ffffffffffffff", "1fffffffffffffff", "1fffffffffffffff", "1fffffffffffffff"]
+
+  stuffed = pack(Load { size: 238, has_alarm: false }, ones)
+  expect stuffed.map(row => row.hex(16))
+    == ["00ffffffffffffff", "9fffffffffffffff", "9fffffffffffffff", "9ffffffffffffffe"]
+}
+
+test "a lane of any size unpacks to what was packed" (block: Block, has_alarm: Bool) {
+  for size in 0..=full_size {
+    lane = pack(Load { size, has_alarm }, block)
+    expect load_of(lane) == Load { size, has_alarm }
+    expect unpack(lane, size) == first_bits(block, size)
+    expect outvoted_flags(lane) == 0
+  }
+}
+
+test "one flipped copy of a flag is outvoted and counted" {
+  load = Load { size: each(0, 237, 238, 239), has_alarm: each(false, true) }
+  var lane = pack(load, ones)
+  lane[each(1..4)] ^= each(stuff_flag, alarm_flag, partial_flag)
+  expect load_of(lane) == load and outvoted_flags(lane) == 1
+}
+
+test "two flipped copies win the vote" {
+  var lane = pack(Load { size: 239, has_alarm: false }, ones)
+  lane[1] ^= stuff_flag
+  lane[3] ^= stuff_flag
+  expect load_of(lane).size == 238
+}
+
+test "a partial lane that has lost its end mark is empty" {
+  expect load_of([0, partial_flag, partial_flag, partial_flag]).size == 0
+}
