@@ -1,0 +1,85 @@
+// A frame is the lanes of four lines, interleaved a bit at a time: bit 4 * n + line of the frame is
+// bit n of that line's lane.
+//
+// In a `simd fn`, each short loop here becomes a few vector instructions on a row of 32 bytes. The
+// tables have only 16 entries so that one shuffle can do 32 lookups.
+
+import ./lane { Lane }
+
+pub const line_count = 4
+pub const frame_bytes = 128
+pub const frame_bits = 8 * frame_bytes
+
+// Every frame starts with this word. Each lane has both ones and zeros of it, so one stream can't
+// imitate it, even while the others are silent.
+const sync_word: u32 = 0x1acf_fc1d
+pub const sync_bits = 32
+
+pub type Line = Int where 0 <= it < line_count
+pub type Frame = [u8; frame_bytes]
+
+// A nibble of the link has a bit of each line, abcd. This table spreads them out to 0a0b0c0d.
+const spread: [u8; 16] = [
+  0x00, 0x01, 0x04, 0x05, 0x10, 0x11, 0x14, 0x15, 0x40, 0x41, 0x44, 0x45, 0x50, 0x51, 0x54, 0x55,
+]
+
+// This one deals two bits of each of two lines, aAbB, into two nibbles, as 00ab00AB.
+const dealt: [u8; 16] = [
+  0x00, 0x01, 0x10, 0x11, 0x02, 0x03, 0x12, 0x13, 0x20, 0x21, 0x30, 0x31, 0x22, 0x23, 0x32, 0x33,
+]
+
+// Interleaves four lanes, and puts the sync word in place of their first bits.
+pub inline fn join(lanes: [Lane; line_count]) -> Frame {
+  var frame = [u8(0); frame_bytes]
+  for row in 0..4 {
+    var by_line = [u8(0); 32], by_time = [u8(0); 32]
+    for line in 0..line_count { by_line.store_le64(8 * line, lanes[line][row]) }
+    for k in 0..32 { by_time[k] = by_line[8 * (k % 4) + 7 - k / 4] }
+    pairs = transpose_pairs(by_time)
+    for k in 0..32 {
+      frame[32 * row + k] = (dealt[pairs[k] >> 4] <<% 2) | dealt[pairs[k] & 15]
+    }
+  }
+
+  frame.store_be32(0, sync_word)
+  frame
+}
+
+// Extracts the four lanes of a frame.
+pub inline fn split(frame: Frame) -> [Lane; line_count] {
+  var lanes = [[u64(0); 4]; line_count]
+  for row in 0..4 {
+    var pairs = [u8(0); 32], by_line = [u8(0); 32]
+    for k in 0..32 {
+      byte = frame[32 * row + k]
+      pairs[k] = (spread[byte >> 4] <<% 1) | spread[byte & 15]
+    }
+
+    by_time = transpose_pairs(pairs)
+    for k in 0..32 { by_line[k] = by_time[4 * (7 - k % 8) + k / 8] }
+    for line in 0..line_count { lanes[line][row] = by_line.load_le64(8 * line) }
+  }
+
+  lanes
+}
+
+// Treats every four bytes as a 4 by 4 matrix of bit pairs, and transposes it. So four bytes that
+// have two bits of each line become a byte for each line, and the other way around.
+inline fn transpose_pairs(row: [u8; 32]) -> [u8; 32] {
+  var words = [u32(0); 8], transposed = [u8(0); 32]
+  for k in 0..8 { words[k] = row.load_le32(4 * k) }
+  for k in 0..8 {
+    words[k] = swap_bits(swap_bits(words[k], 0x0033_0033, 10), 0x0000_0f0f, 20)
+  }
+
+  for k in 0..8 { transposed.store_le32(4 * k, words[k]) }
+  transposed
+}
+
+// Swaps the bits under the mask with those `distance` places above them.
+inline fn swap_bits(word: u32, mask: u32, distance: Int) -> u32 {
+  require 0 <= distance < 32
+
+  difference = (word ^ (word >> distance)) & mask
+  word ^ difference ^ (difference <<% distance)
+}
