@@ -1,6 +1,7 @@
 // Laws about several calls. This file is only here for its proofs, and users can't import it.
 
 import ./src/bits { Block }
+import ./src/gauge { Gauge }
 import ./src/lane { Lane, Load, flag_mask, flags_for, load_of, pack, stuffed_size, voted_flags }
 
 // Whether no flag differs in more than one of its three copies. The other bits can be anything.
@@ -18,4 +19,44 @@ pub proof fn one_flipped_flag_changes_nothing(load: Load, block: Block, received
 
   // The size of a partial lane is given by its end mark, which isn't voted on.
   claim if load.size >= stuffed_size { load_of(received) == load }
+}
+
+// In these laws, `arrivals` has the number of bits that a line delivers during each frame. They
+// state their limits as plain numbers, so that a slip in the code's constants can't move them.
+
+// A clock within the tolerance delivers 238 or 239 bits a frame, in any pattern. The buffer may
+// start with anything up to twice its reserve.
+pub fn a_good_clock_never_slips(edit gauge: Gauge, arrivals: [Size]) -> Bool {
+  require gauge.level <= 32
+  require every count in arrivals { 238 <= count <= 239 }
+  claim result and gauge.level <= 32
+
+  for count in arrivals {
+    invariant gauge.level <= 32
+
+    if gauge.admit(count) < count { return false }
+    load = gauge.release()
+    if load.has_alarm or load.size < 238 { return false }
+  }
+
+  true
+}
+
+// Until a line raises its alarm, it's within 32 bits of some clock that's inside the tolerance. A
+// clock outside it drifts further than that in the end.
+pub fn a_bad_clock_raises_the_alarm(edit gauge: Gauge, arrivals: [Size]) -> Bool {
+  require gauge.level <= 32 and not gauge.has_ended
+  claim result or 238 * arrivals.size - 32 <= arrivals.sum() <= 239 * arrivals.size + 32
+
+  for frames, count in arrivals {
+    invariant gauge.level <= 32 and not gauge.has_ended
+    invariant 238 * frames
+      <= old gauge.level + arrivals[..frames].sum() - gauge.level
+      <= 239 * frames
+
+    _ = gauge.admit(count)
+    if gauge.release().has_alarm { return true }
+  }
+
+  false
 }
