@@ -3,5 +3,19 @@
 pub module
 
 import ./src/bits
+import ./src/frame
+import ./src/gauge
+import ./src/multiplexer
+
+pub type Level = gauge.Level
+
+pub const line_count = frame.line_count
+pub const frame_bytes = frame.frame_bytes
+
+// Feed a line this many bits before the link starts, and it can absorb as much jitter at once.
+pub const reserve_bits = gauge.reserve_bits
 
 pub type Bits = bits.Bits
+pub type Line = frame.Line
+pub type Frame = frame.Frame
+pub type Multiplexer = multiplexer.Multiplexer

@@ -37,7 +37,7 @@ pub fn Gauge.end(edit self) { @has_ended = true }
 
 // Decides what the next frame carries, and counts those bits as sent.
 pub inline fn Gauge.release(edit self) -> Load {
-  claim @level == old @level - result.size
+  claim @level == old @level - result.size and @level <= 2 * reserve_bits
   claim if old @has_overflowed { result.has_alarm and result.size == full_size }
   claim if result.size < stuffed_size { @level == 0 and result.has_alarm != @has_ended }
 

@@ -1,0 +1,51 @@
+// A plain multiplexer, which handles one bit at a time and shares no code with the package.
+
+pub data PlainLine { queue: List<Bool> = [], has_overflowed: Bool = false, has_ended: Bool = false }
+
+pub fn PlainLine.feed(edit self, arrived: [Bool]) {
+  for bit in arrived {
+    @has_ended = false
+    if @queue.size < 271 { @queue.push(bit) } else { @has_overflowed = true }
+  }
+}
+
+// Returns the 248 bits of a lane that follow its sync bits.
+fn PlainLine.next_lane(edit self) -> List<Bool> {
+  is_stuffed = @queue.size < 255
+  is_partial = @queue.size < 238
+  has_alarm = replace(edit @has_overflowed, false) or (is_partial and not @has_ended)
+  size = if is_partial { @queue.size } else if is_stuffed { 238 } else { 239 }
+  var payload = copy @queue[..size], lane = List<Bool>()
+  @queue.remove_range(0, size)
+  if is_partial { payload.push(true) }
+  payload.grow_to(239, false)
+  for at, bit in payload {
+    if at is 56 | 117 | 178 { lane.extend([is_stuffed, has_alarm, is_partial]) }
+    lane.push(bit)
+  }
+
+  lane
+}
+
+pub fn plain_frame(edit lines: [PlainLine]) -> List<u8> {
+  var lanes = List<List<Bool>>(), link = bools_of([0x1a, 0xcf, 0xfc, 0x1d])
+  for edit line in lines { lanes.push(line.next_lane()) }
+  for at in 0..248 {
+    for lane in lanes { link.push(lane[at]) }
+  }
+
+  bytes_of(link)
+}
+
+pub fn bools_of(bytes: [u8]) -> List<Bool> {
+  List.filled_by(8 * bytes.size, at => ((bytes[at / 8] >> (7 - at % 8)) & 1) == 1)
+}
+
+pub fn bytes_of(bools: [Bool]) -> List<u8> {
+  var bytes = List.filled(bools.size.ceil_div(8), u8(0))
+  for at, bit in bools {
+    if bit { bytes[at / 8] |= u8(0x80) >> (at % 8) }
+  }
+
+  bytes
+}
