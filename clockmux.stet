@@ -6,6 +6,7 @@ import ./src/bits
 import ./src/frame
 import ./src/gauge
 import ./src/multiplexer
+import ./src/receiver
 
 pub type Level = gauge.Level
 
@@ -19,3 +20,4 @@ pub type Bits = bits.Bits
 pub type Line = frame.Line
 pub type Frame = frame.Frame
 pub type Multiplexer = multiplexer.Multiplexer
+pub type Receiver = receiver.Receiver
