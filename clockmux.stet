@@ -5,13 +5,18 @@ pub module
 import ./src/bits
 import ./src/frame
 import ./src/gauge
+import ./src/lane
 import ./src/multiplexer
 import ./src/receiver
+import ./src/simulation
 
 pub type Level = gauge.Level
 
 pub const line_count = frame.line_count
 pub const frame_bytes = frame.frame_bytes
+
+// How far a line's clock may be from nominal, measured against the link's, in parts per million.
+pub const tolerance_ppm = 1_000_000 / (lane.stuffed_size + lane.full_size)
 
 // Feed a line this many bits before the link starts, and it can absorb as much jitter at once.
 pub const reserve_bits = gauge.reserve_bits
@@ -21,3 +26,6 @@ pub type Line = frame.Line
 pub type Frame = frame.Frame
 pub type Multiplexer = multiplexer.Multiplexer
 pub type Receiver = receiver.Receiver
+pub type OffsetPpm = simulation.OffsetPpm
+pub type Source = simulation.Source
+pub type Simulation = simulation.Simulation

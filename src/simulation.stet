@@ -1,0 +1,71 @@
+// Simulated lines, each with a clock of its own, that feed a multiplexer.
+
+import ./bits { Bits }
+import ./frame { Frame, Line, line_count }
+import ./gauge { reserve_bits }
+import ./lane { full_size, stuffed_size }
+import ./multiplexer { Multiplexer }
+
+const million = 1_000_000
+
+// The nominal rate is halfway between a lane's two sizes, so in this unit every clock is exact.
+const phases_per_bit = 2 * million
+
+// How much faster than nominal a clock runs, in parts per million. At the lower limit it's stopped.
+pub type OffsetPpm = i32 where it >= -million
+
+// A stream, and the clock that sends it.
+pub data Source { bits: Bits, offset_ppm: OffsetPpm = 0 }
+
+// The part of the next bit's time that has passed.
+type Phase = Int where 0 <= it < phases_per_bit
+type Sender { source: Source, sent: Size = 0, phase: Phase = 0 }
+
+pub type Simulation { senders: List<Sender>, mux: Multiplexer }
+
+// The lines start a little before the link, so that each buffer begins with its reserve.
+pub fn Simulation.new(take sources: [Source; line_count]) -> Simulation {
+  var senders = List<Sender>(), mux = Multiplexer()
+  for source in take sources { senders.push(Sender { source }) }
+  for line in 0..line_count { senders[line].send(reserve_bits, line, edit mux) }
+  Simulation { senders, mux }
+}
+
+// Runs the lines for the time of one frame, and returns that frame.
+pub fn Simulation.next_frame(edit self) -> Frame {
+  for line in 0..line_count {
+    edit sender = @senders[line]
+    due = sender.tick()
+    sender.send(due, line, edit @mux)
+  }
+
+  @mux.next_frame()
+}
+
+// Changes a line's clock from the next frame on, to simulate drift or a fault.
+pub fn Simulation.set_offset(edit self, line: Line, offset_ppm: OffsetPpm) {
+  @senders[line].source.offset_ppm = offset_ppm
+}
+
+// Whether every stream is over and every buffer is empty. A stopped clock never gets there.
+pub fn Simulation.is_finished(self) -> Bool {
+  for line, sender in @senders {
+    if sender.sent < sender.source.bits.size or @mux.level(line) > 0 { return false }
+  }
+
+  true
+}
+
+// Returns how many bits the line's clock sends during the next frame.
+fn Sender.tick(edit self) -> Size {
+  elapsed = @phase + (stuffed_size + full_size) * (million + Int(@source.offset_ppm))
+  @phase = elapsed % phases_per_bit
+  elapsed / phases_per_bit
+}
+
+fn Sender.send(edit self, count: Size, line: Line, edit mux: Multiplexer) {
+  end = min(@sent + count, @source.bits.size)
+  mux.feed_range(line, @source.bits, @sent, end)
+  @sent = end
+  if end == @source.bits.size { mux.end(line) }
+}

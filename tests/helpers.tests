@@ -1,0 +1,28 @@
+import arrays
+import clockmux { Bits, OffsetPpm, Receiver, Simulation, Source }
+import random
+
+pub type GoodOffset = i32 where -2096 <= it <= 2096
+
+pub fn random_sources(seed: Int, bytes: Size, offsets: [i32; 4]) -> [Source; 4] {
+  var rng = random.new(seed)
+  arrays.map(offsets, offset_ppm => Source { bits: Bits.from_bytes(rng.bytes(bytes)), offset_ppm })
+}
+
+pub fn next_frames(edit simulation: Simulation, count: Size) -> List<u8> {
+  var link = List<u8>()
+  for _ in 0..count { link.extend(simulation.next_frame()) }
+  link
+}
+
+pub fn whole_link(sources: [Source; 4]) -> List<u8> {
+  var simulation = Simulation(sources), link = List<u8>()
+  while not simulation.is_finished() { link.extend(simulation.next_frame()) }
+  link
+}
+
+pub fn streams_in(link: [u8]) -> [Bits; 4] {
+  var receiver = Receiver(), streams = [Bits(); 4]
+  receiver.receive_into(link, edit streams)
+  streams
+}
