@@ -7,6 +7,7 @@ import ./src/frame
 import ./src/gauge
 import ./src/lane
 import ./src/multiplexer
+import ./src/reading
 import ./src/receiver
 import ./src/simulation
 
@@ -26,6 +27,9 @@ pub type Line = frame.Line
 pub type Frame = frame.Frame
 pub type Multiplexer = multiplexer.Multiplexer
 pub type Receiver = receiver.Receiver
+pub type Stream = receiver.Stream
+pub type Reading = reading.Reading
+pub type Alarm = reading.Alarm
 pub type OffsetPpm = simulation.OffsetPpm
 pub type Source = simulation.Source
 pub type Simulation = simulation.Simulation

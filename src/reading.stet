@@ -1,0 +1,61 @@
+// What the receiver has measured about one line.
+
+import ./frame { frame_bits }
+import ./lane { Load, full_size, stuffed_size }
+
+pub type Alarm = too_slow | too_fast
+
+pub data Reading {
+  // The frames in which the line was running, and the bits that they carried. Frames that a
+  // finished stream couldn't fill say nothing about its clock, so they're left out.
+  frames: Int = 0,
+  bits: Int = 0,
+  stuffed_frames: Int = 0,
+
+  // The frames that the line couldn't fill, and those before which its buffer had overflowed.
+  slow_frames: Int = 0,
+  fast_frames: Int = 0,
+
+  // The flag bits that disagreed with their other two copies.
+  outvoted_flags: Int = 0,
+}
+
+// The line's alarm, if any frame carried one. If it had both, this is the one that lost bits.
+pub fn Reading.alarm(self) -> Alarm? {
+  if @fast_frames > 0 { :too_fast } else if @slow_frames > 0 { :too_slow } else { none }
+}
+
+// How much faster than nominal the line ran, in parts per million.
+pub fn Reading.offset_ppm(self) -> F64? {
+  nominal = F64(stuffed_size + full_size) / 2.0
+  measured = try @bits_per_frame()
+  (measured - nominal) / nominal * 1e6
+}
+
+// The line's rate, given the link's. The link is the only clock that the receiver has.
+pub fn Reading.bits_per_second(self, link_bits_per_second: F64) -> F64? {
+  measured = try @bits_per_frame()
+  measured * link_bits_per_second / F64(frame_bits)
+}
+
+// Returns none before the first frame, and after an overflow, since nobody counts dropped bits.
+pub fn Reading.bits_per_frame(self) -> F64? {
+  if @frames == 0 or @fast_frames > 0 { return none }
+  F64(@bits) / F64(@frames)
+}
+
+internal inline fn Reading.record(edit self, load: Load, outvoted_flags: Int) {
+  claim (@slow_frames + @fast_frames > old @slow_frames + old @fast_frames) == load.has_alarm
+
+  @outvoted_flags += outvoted_flags
+  if load.size < stuffed_size {
+    if not load.has_alarm { return }
+    @slow_frames += 1
+  } else if load.has_alarm {
+    @fast_frames += 1
+  }
+
+  @frames += 1
+  @bits += load.size
+  @stuffed_frames += Int(load.size < full_size)
+}
