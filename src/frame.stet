@@ -12,7 +12,7 @@ pub const frame_bits = 8 * frame_bytes
 
 // Every frame starts with this word. Each lane has both ones and zeros of it, so one stream can't
 // imitate it, even while the others are silent.
-const sync_word: u32 = 0x1acf_fc1d
+pub const sync_word: u32 = 0x1acf_fc1d
 pub const sync_bits = 32
 
 pub type Line = Int where 0 <= it < line_count
@@ -42,6 +42,24 @@ pub inline fn join(lanes: [Lane; line_count]) -> Frame {
   }
 
   frame.store_be32(0, sync_word)
+  frame
+}
+
+// Copies the frame that starts at bit `at` of the link.
+pub inline fn frame_at(bytes: [u8], at: Size) -> Frame {
+  require at + frame_bits <= 8 * bytes.size
+
+  var frame = [u8(0); frame_bytes]
+  shift = at % 8
+  if shift == 0 {
+    frame.copy_from(bytes[at / 8..at / 8 + frame_bytes])
+  } else {
+    span = bytes[at / 8..at / 8 + frame_bytes + 1]
+    for k in 0..frame_bytes {
+      frame[k] = (span[k] <<% shift) | (span[k + 1] >> (8 - shift))
+    }
+  }
+
   frame
 }
 

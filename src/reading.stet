@@ -18,6 +18,10 @@ pub data Reading {
 
   // The flag bits that disagreed with their other two copies.
   outvoted_flags: Int = 0,
+
+  // How often the receiver didn't find a frame where it expected one. Each time, all the streams
+  // miss what was sent until it found the frames again.
+  gaps: Int = 0,
 }
 
 // The line's alarm, if any frame carried one. If it had both, this is the one that lost bits.

@@ -1,25 +1,32 @@
 // The receiving end, which takes the link in chunks of any size and gives back the streams.
 
 import arrays
+import ./aligner { Aligner, window_bytes }
 import ./bits { Bits }
-import ./frame { Frame, Line, frame_bytes, line_count, split }
+import ./frame { Line, frame_at, frame_bits, line_count, split }
 import ./lane { load_of, outvoted_flags, unpack }
 import ./reading { Reading }
-
-// With this many bytes at hand, the receiver can always move on.
-const window_bytes = frame_bytes
 
 // The bits of a line that one chunk completed, and all that has been measured about it so far.
 pub data Stream { bits: Bits, reading: Reading }
 
 pub type Receiver {
-  readings: [Reading; line_count] = [Reading {}; line_count],
+  decoder: Decoder = Decoder {},
 
   // The bytes that earlier chunks left over, with room to add a window from the next one.
   held: [u8; 2 * window_bytes] = [0; 2 * window_bytes],
   held_size: HeldSize = 0,
 }
 
+type Decoder {
+  aligner: Aligner = Aligner(),
+  readings: [Reading; line_count] = [Reading {}; line_count],
+
+  // How many bits of the next byte are already done with.
+  bit_offset: BitOffset = 0,
+}
+
+type BitOffset = Int where 0 <= it < 8
 type HeldSize = Int where 0 <= it < window_bytes
 
 pub fn Receiver.new() -> Receiver { Receiver {} }
@@ -35,10 +42,16 @@ pub fn Receiver.receive(edit self, chunk: [u8]) -> [Stream; line_count] {
 }
 
 // What has been measured about a line since the start, or since `reset_readings`.
-pub fn Receiver.reading(self, line: Line) -> Reading { @readings[line] }
+pub fn Receiver.reading(self, line: Line) -> Reading { @decoder.readings[line] }
 
-// Starts a new period of measurement, which also clears the alarms.
-pub fn Receiver.reset_readings(edit self) { @readings.fill(Reading {}) }
+// Starts a new period of measurement, which also clears the alarms. A gap that's still open counts
+// in the new period too.
+pub fn Receiver.reset_readings(edit self) {
+  @decoder.readings.fill(Reading { gaps: Int(@is_hunting()) })
+}
+
+// Whether the receiver has lost the frames, and hasn't found them again yet.
+pub fn Receiver.is_hunting(self) -> Bool { @decoder.aligner.is_hunting }
 
 // Like `receive`, but appends to the caller's streams, so that their memory can be reused.
 pub fn Receiver.receive_into(edit self, chunk: [u8], edit streams: [Bits; line_count]) {
@@ -48,7 +61,7 @@ pub fn Receiver.receive_into(edit self, chunk: [u8], edit streams: [Bits; line_c
     added = min(chunk.size, window_bytes)
     size = @held_size + added
     @held[@held_size..size].copy_from(chunk[..added])
-    used = decode(@held[..size], edit @readings, edit streams)
+    used = @decoder.decode(@held[..size], edit streams)
     if added == chunk.size {
       if used > 0 { @held.copy_items(used, 0, size - used) }
       @held_size = size - used
@@ -58,28 +71,33 @@ pub fn Receiver.receive_into(edit self, chunk: [u8], edit streams: [Bits; line_c
     start = used - @held_size
   }
 
-  rest = chunk[start + decode(chunk[start..], edit @readings, edit streams)..]
+  rest = chunk[start + @decoder.decode(chunk[start..], edit streams)..]
   @held[..rest.size].copy_from(rest)
   @held_size = rest.size
 }
 
-// Decodes all the whole frames in `bytes`, and returns how many bytes it has finished with.
-simd fn decode(
-  bytes: [u8],
-  edit readings: [Reading; line_count],
-  edit streams: [Bits; line_count],
-) -> Size {
-  var at: Size = 0, frame: Frame = [0; frame_bytes]
-  while at + frame_bytes <= bytes.size {
-    frame.copy_from(bytes[at..at + frame_bytes])
-    for line, lane in split(frame) {
-      load = load_of(lane)
-      readings[line].record(load, outvoted_flags(lane))
-      streams[line].push_block(unpack(lane, load.size), load.size)
-    }
+// Decodes as much of `bytes` as it can, and returns how many of them it has finished with.
+simd fn Decoder.decode(edit self, bytes: [u8], edit streams: [Bits; line_count]) -> Size {
+  claim bytes.size - result < window_bytes
 
-    at += frame_bytes
+  var at: Size = @bit_offset
+  loop {
+    match @aligner.judge(bytes, at) {
+      :frame => {
+        for line, lane in split(frame_at(bytes, at)) {
+          load = load_of(lane)
+          @readings[line].record(load, outvoted_flags(lane))
+          streams[line].push_block(unpack(lane, load.size), load.size)
+        }
+
+        at += frame_bits
+      }
+      :lost => for edit reading in @readings { reading.gaps += 1 }
+      :skip => at += 1
+      :need_more => break
+    }
   }
 
-  at
+  @bit_offset = at % 8
+  at / 8
 }

@@ -1,0 +1,47 @@
+// Finds where frames start on the link, which can be at any bit.
+
+import ./frame { frame_bits, sync_bits, sync_word }
+
+// Where a frame is expected, this many bits of its sync word may be wrong. Other bits pass for it
+// about once in a million tries.
+const max_sync_errors = 3
+
+// With this many bytes at hand, an Aligner can always move on: they hold a frame and the next sync
+// word, whichever bit of the first byte it starts at.
+pub const window_bytes = (frame_bits + sync_bits) / 8 + 1
+
+pub type Aligner { pub readonly is_hunting: Bool = false }
+
+// A frame starts here, or the one that should doesn't, or this is one more bit to hunt past.
+pub type Verdict = frame | lost | skip | need_more
+
+// It starts out expecting a frame, so that a link that's heard from its start needs no hunt.
+pub fn Aligner.new() -> Aligner { Aligner {} }
+
+// Judges the link at bit `at`.
+pub inline fn Aligner.judge(edit self, bytes: [u8], at: Size) -> Verdict {
+  available = 8 * bytes.size - at
+  if not @is_hunting {
+    if available < frame_bits { return :need_more }
+    if (word_at(bytes, at) ^ sync_word).count_ones() <= max_sync_errors { return :frame }
+    @is_hunting = true
+    return :lost
+  }
+
+  // The streams may happen to spell the sync word, so a hunt needs two exact ones, a frame apart.
+  if available < frame_bits + sync_bits { return :need_more }
+  if word_at(bytes, at) != sync_word or word_at(bytes, at + frame_bits) != sync_word {
+    return :skip
+  }
+
+  @is_hunting = false
+  :frame
+}
+
+inline fn word_at(bytes: [u8], at: Size) -> u32 {
+  require at + 32 <= 8 * bytes.size
+
+  word = bytes.load_be32(at / 8)
+  shift = at % 8
+  if shift == 0 { word } else { (word <<% shift) | u32(bytes[at / 8 + 4] >> (8 - shift)) }
+}

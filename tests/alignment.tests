@@ -1,0 +1,87 @@
+import clockmux { Bits, Receiver, Simulation }
+import random
+import ./helpers { next_frames, random_sources, streams_in }
+import ./model { bools_of, bytes_of }
+
+const sync: [u8; 4] = [0x1a, 0xcf, 0xfc, 0x1d]
+
+fn six_frames() -> List<u8> {
+  var simulation = Simulation(random_sources(1, 300, [-2000, -50, 700, 2000]))
+  next_frames(edit simulation, 6)
+}
+
+fn receive_in_chunks(link: [u8], size: Int) -> (Receiver, [Bits; 4]) {
+  var receiver = Receiver(), streams = [Bits(); 4]
+  for chunk in link.chunks(size) { receiver.receive_into(chunk, edit streams) }
+  (receiver, streams)
+}
+
+test "a receiver that joins at any bit gets every frame after that one" {
+  link = six_frames()
+  bools = bools_of(link)
+  expected = streams_in(link[128..])
+  for missed in 1..1024 {
+    (receiver, streams) = receive_in_chunks(bytes_of(bools[missed..]), 1 + missed % 271)
+    expect streams == expected and receiver.reading(0).gaps == 1 and not receiver.is_hunting()
+  }
+}
+
+test "a frame survives three wrong sync bits, and with four only that frame is lost" {
+  link = six_frames()
+  var damaged = copy link
+  damaged[257] ^= 0b0111
+  expect streams_in(damaged) == streams_in(link)
+
+  damaged[259] ^= 1
+  (receiver, streams) = receive_in_chunks(damaged, 50)
+  expect streams == streams_in(concat([link[..256], link[384..]]))
+  for line in 0..4 { expect receiver.reading(line).gaps == 1 }
+}
+
+test "a hunt isn't fooled by a lone sync word" {
+  link = six_frames()
+  expect streams_in(concat(["junk", sync[..], "more junk", link[..]])) == streams_in(link)
+}
+
+test "a dead link gives no bits, and its gap outlasts a reset" {
+  var receiver = Receiver()
+  for stream in receiver.receive(List.filled(1000, each(u8(0), 0xff))) {
+    expect stream.bits.size == 0 and stream.reading.gaps == 1
+  }
+
+  receiver.reset_readings()
+  expect receiver.is_hunting() and receiver.reading(0).gaps == 1
+}
+
+type Damage = flip(u16) | drop(u16) | insert(u16, Bool)
+type Damages = List<Damage> where it.size <= 8
+
+test "a damaged link reads the same however it's cut" (damages: Damages, seed: u32) {
+  var bools = bools_of(six_frames()), rng = random.new(seed)
+  for damage in damages {
+    match damage {
+      :flip(at) => bools[at % bools.size] = not bools[at % bools.size]
+      :drop(at) => _ = bools.remove(at % bools.size)
+      :insert(at, bit) => bools.insert(at % bools.size, bit)
+    }
+  }
+
+  link = bytes_of(bools)
+  var whole = Receiver(), pieces = Receiver(), streams = [Bits(); 4], done = 0
+  while done < link.size {
+    chunk = link[done..].first_items(rng.below(if rng.chance(0.8) { 4 } else { 400 }))
+    pieces.receive_into(chunk, edit streams)
+    done += chunk.size
+  }
+
+  for line, stream in whole.receive(link) {
+    expect stream.bits == streams[line] and stream.reading == pieces.reading(line)
+  }
+}
+
+test "a frame with any contents leaves the next ones intact" (contents: [u8; 124]) {
+  link = six_frames()
+  var receiver = Receiver()
+  _ = receiver.receive(concat([sync[..], contents[..]]))
+  expect receiver.receive(link).map(stream => stream.bits) == streams_in(link)
+}
