@@ -3,7 +3,7 @@
 import arrays
 import ./aligner { Aligner, window_bytes }
 import ./bits { Bits }
-import ./frame { Line, frame_at, frame_bits, line_count, split }
+import ./frame { Line, frame_at, frame_bits, frame_bytes, line_count, split }
 import ./lane { load_of, outvoted_flags, unpack }
 import ./reading { Reading }
 
@@ -55,6 +55,13 @@ pub fn Receiver.is_hunting(self) -> Bool { @decoder.aligner.is_hunting }
 
 // Like `receive`, but appends to the caller's streams, so that their memory can be reused.
 pub fn Receiver.receive_into(edit self, chunk: [u8], edit streams: [Bits; line_count]) {
+  // Entering the decoder costs more than a tiny chunk does, so wait until there may be a frame.
+  if @held_size + chunk.size < frame_bytes {
+    @held[@held_size..@held_size + chunk.size].copy_from(chunk)
+    @held_size += chunk.size
+    return
+  }
+
   // Only a frame that straddles two chunks is put together in the buffer.
   var start = 0
   if @held_size > 0 {
@@ -63,7 +70,7 @@ pub fn Receiver.receive_into(edit self, chunk: [u8], edit streams: [Bits; line_c
     @held[@held_size..size].copy_from(chunk[..added])
     used = @decoder.decode(@held[..size], edit streams)
     if added == chunk.size {
-      if used > 0 { @held.copy_items(used, 0, size - used) }
+      @held.copy_items(used, 0, size - used)
       @held_size = size - used
       return
     }
