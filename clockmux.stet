@@ -2,6 +2,8 @@
 
 pub module
 
+must only panic explicitly
+
 import ./src/bits
 import ./src/frame
 import ./src/gauge

@@ -12,6 +12,7 @@ pub const block_span = 5
 // A string of bits of any length. Enough words of zeros follow its end for a block to be read or
 // written at any position, with no special case. Their number is fixed, so that `==` works.
 pub type Bits { words: List<u64>, pub readonly size: Size }
+  claim @words.size == @size / 64 + block_span
 
 pub Bits is Equal
 

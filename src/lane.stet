@@ -53,7 +53,7 @@ pub inline fn voted_flags(lane: Lane) -> u64 {
 pub inline fn load_of(lane: Lane) -> Load {
   flags = voted_flags(lane)
   size = if (flags & partial_flag) != 0 {
-    size_before_end_mark(payload_of(lane))
+    size_before_end_mark(lane)
   } else {
     full_size - Int((flags & stuff_flag) != 0)
   }
@@ -91,7 +91,8 @@ fn with_end_mark(block: Block, size: LoadSize) -> Block {
 }
 
 // Only damage on the link can leave a partial lane with no mark. It then counts as empty.
-fn size_before_end_mark(payload: Block) -> LoadSize {
+fn size_before_end_mark(lane: Lane) -> LoadSize {
+  payload = payload_of(lane)
   for k in reverse 0..4 {
     if payload[k] != 0 { return 64 * k + 63 - payload[k].trailing_zeros() }
   }

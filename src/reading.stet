@@ -51,7 +51,7 @@ pub fn Reading.bits_per_frame(self) -> F64? {
 internal inline fn Reading.record(edit self, load: Load, outvoted_flags: Int) {
   claim (@slow_frames + @fast_frames > old @slow_frames + old @fast_frames) == load.has_alarm
 
-  @outvoted_flags += outvoted_flags
+  add_to(edit @outvoted_flags, outvoted_flags)
   if load.size < stuffed_size {
     if not load.has_alarm { return }
     @slow_frames += 1
@@ -60,6 +60,10 @@ internal inline fn Reading.record(edit self, load: Load, outvoted_flags: Int) {
   }
 
   @frames += 1
-  @bits += load.size
-  @stuffed_frames += Int(load.size < full_size)
+  add_to(edit @bits, load.size)
+  add_to(edit @stuffed_frames, Int(load.size < full_size))
+}
+
+inline fn add_to(edit total: Int, count: Int) {
+  total = total.checked_add(count) else panic("one period of measurement has under 2^63 bits")
 }

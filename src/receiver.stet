@@ -85,10 +85,15 @@ pub fn Receiver.receive_into(edit self, chunk: [u8], edit streams: [Bits; line_c
 
 // Decodes as much of `bytes` as it can, and returns how many of them it has finished with.
 simd fn Decoder.decode(edit self, bytes: [u8], edit streams: [Bits; line_count]) -> Size {
-  claim bytes.size - result < window_bytes
+  require not bytes.is_empty()
+
+  claim 0 <= bytes.size - result < window_bytes
 
   var at: Size = @bit_offset
   loop {
+    invariant at <= 8 * bytes.size
+    decreases 2 * (8 * bytes.size - at) + Int(not @aligner.is_hunting)
+
     match @aligner.judge(bytes, at) {
       :frame => {
         for line, lane in split(frame_at(bytes, at)) {

@@ -19,9 +19,9 @@ pub data Source { bits: Bits, offset_ppm: OffsetPpm = 0 }
 
 // The part of the next bit's time that has passed.
 type Phase = Int where 0 <= it < phases_per_bit
-type Sender { source: Source, sent: Size = 0, phase: Phase = 0 }
+type Sender { source: Source, sent: Size = 0, phase: Phase = 0 } where sent <= source.bits.size
 
-pub type Simulation { senders: List<Sender>, mux: Multiplexer }
+pub type Simulation { senders: List<Sender>, mux: Multiplexer } where senders.size == line_count
 
 // The lines start a little before the link, so that each buffer begins with its reserve.
 pub fn Simulation.new(take sources: [Source; line_count]) -> Simulation {
