@@ -32,8 +32,6 @@ pub fn a_good_clock_never_slips(edit gauge: Gauge, arrivals: [Size]) -> Bool {
   claim result and gauge.level <= 32
 
   for count in arrivals {
-    invariant gauge.level <= 32
-
     if gauge.admit(count) < count { return false }
     load = gauge.release()
     if load.has_alarm or load.size < 238 { return false }

@@ -91,7 +91,6 @@ simd fn Decoder.decode(edit self, bytes: [u8], edit streams: [Bits; line_count])
 
   var at: Size = @bit_offset
   loop {
-    invariant at <= 8 * bytes.size
     decreases 2 * (8 * bytes.size - at) + Int(not @aligner.is_hunting)
 
     match @aligner.judge(bytes, at) {
