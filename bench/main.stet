@@ -1,6 +1,5 @@
 // Times both ends on a million frames, which is two minutes of four 2.048 Mbit/s lines.
 
-import arrays
 import clockmux { Bits, Receiver, Simulation, Source, frame_bytes }
 import random
 
@@ -27,10 +26,12 @@ fn time_receiver(name: Str, link: [u8], chunk_size: Int) {
 
 fn main() {
   var rng = random.new(1), link = List.filled(frames * frame_bytes, u8(1))
-  var simulation = Simulation(arrays.map([i32(-2000), -50, 30, 1200], offset_ppm => {
-    Source { bits: Bits.from_bytes(rng.bytes(30 * frames)), offset_ppm }
-  }))
+  var sources = [Source { bits: Bits() }; 4]
+  for line, offset_ppm in [i32(-2000), -50, 30, 1200] {
+    sources[line] = Source { bits: Bits.from_bytes(rng.bytes(30 * frames)), offset_ppm }
+  }
 
+  var simulation = Simulation(sources)
   start = Clock.monotonic()
   for at in 0..link.size by frame_bytes {
     link[at..at + frame_bytes].copy_from(simulation.next_frame())

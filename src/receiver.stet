@@ -1,6 +1,5 @@
 // The receiving end, which takes the link in chunks of any size and gives back the streams.
 
-import arrays
 import ./aligner { Aligner, window_bytes }
 import ./bits { Bits }
 import ./frame { Line, frame_at, frame_bits, frame_bytes, line_count, split }
@@ -35,10 +34,13 @@ pub fn Receiver.new() -> Receiver { Receiver {} }
 pub fn Receiver.receive(edit self, chunk: [u8]) -> [Stream; line_count] {
   var streams = [Bits(); line_count]
   @receive_into(chunk, edit streams)
-  arrays.filled_by(line => Stream {
-    bits: replace(edit streams[line], Bits()),
-    reading: @reading(line),
-  })
+  [first, second, third, fourth] = take streams
+  [
+    Stream { bits: first, reading: @reading(0) },
+    Stream { bits: second, reading: @reading(1) },
+    Stream { bits: third, reading: @reading(2) },
+    Stream { bits: fourth, reading: @reading(3) },
+  ]
 }
 
 // What has been measured about a line since the start, or since `reset_readings`.

@@ -1,7 +1,6 @@
 // Runs clocks that are one part per million on either side of each end of the tolerance. They take
 // too many frames to tell apart for an ordinary test.
 
-import arrays
 import clockmux { Bits, Receiver, Simulation, Source }
 import random
 
@@ -13,9 +12,10 @@ fn check(holds: Bool, rule: Str) {
 
 fn main() {
   var rng = random.new(1)
-  sources = arrays.map([i32(-2096), 2096, -2097, 2097], offset_ppm => {
-    Source { bits: Bits.from_bytes(rng.bytes(30 * frames)), offset_ppm }
-  })
+  var sources = [Source { bits: Bits() }; 4]
+  for line, offset_ppm in [i32(-2096), 2096, -2097, 2097] {
+    sources[line] = Source { bits: Bits.from_bytes(rng.bytes(30 * frames)), offset_ppm }
+  }
 
   var simulation = Simulation(sources), receiver = Receiver(), streams = [Bits(); 4]
   while not simulation.is_finished() {

@@ -1,4 +1,3 @@
-import arrays
 import clockmux { Bits, OffsetPpm, Receiver, Simulation, Source }
 import random
 
@@ -6,7 +5,12 @@ pub type GoodOffset = i32 where -2096 <= it <= 2096
 
 pub fn random_sources(seed: Int, bytes: Size, offsets: [i32; 4]) -> [Source; 4] {
   var rng = random.new(seed)
-  arrays.map(offsets, offset_ppm => Source { bits: Bits.from_bytes(rng.bytes(bytes)), offset_ppm })
+  var sources = [Source { bits: Bits() }; 4]
+  for line, offset_ppm in offsets {
+    sources[line] = Source { bits: Bits.from_bytes(rng.bytes(bytes)), offset_ppm }
+  }
+
+  sources
 }
 
 pub fn next_frames(edit simulation: Simulation, count: Size) -> List<u8> {
