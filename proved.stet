@@ -16,6 +16,7 @@ pub proof fn one_flipped_flag_changes_nothing(load: Load, block: Block, received
   require has_one_flip_per_flag(pack(load, block), received)
 
   claim voted_flags(received) == flags_for(load)
+  claim load_of(received).has_alarm == load.has_alarm
 
   // The size of a partial lane is given by its end mark, which isn't voted on.
   claim if load.size >= stuffed_size { load_of(received) == load }

@@ -33,7 +33,11 @@ pub inline fn Gauge.admit(edit self, count: Size) -> Level {
 }
 
 // Notes that no more bits are expected, so that running dry isn't a fault.
-pub fn Gauge.end(edit self) { @has_ended = true }
+pub fn Gauge.end(edit self) {
+  claim @level == old @level and @has_overflowed == old @has_overflowed
+
+  @has_ended = true
+}
 
 // Decides what the next frame carries, and counts those bits as sent.
 pub inline fn Gauge.release(edit self) -> Load {
