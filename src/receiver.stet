@@ -34,13 +34,13 @@ pub fn Receiver.new() -> Receiver { Receiver {} }
 pub fn Receiver.receive(edit self, chunk: [u8]) -> [Stream; line_count] {
   var streams = [Bits(); line_count]
   @receive_into(chunk, edit streams)
-  [first, second, third, fourth] = take streams
-  [
-    Stream { bits: first, reading: @reading(0) },
-    Stream { bits: second, reading: @reading(1) },
-    Stream { bits: third, reading: @reading(2) },
-    Stream { bits: fourth, reading: @reading(3) },
-  ]
+  var received = [Stream { bits: Bits(), reading: Reading {} }; line_count]
+  for line in 0..line_count {
+    swap(edit received[line].bits, edit streams[line])
+    received[line].reading = @reading(line)
+  }
+
+  received
 }
 
 // What has been measured about a line since the start, or since `reset_readings`.
