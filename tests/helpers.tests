@@ -30,3 +30,5 @@ pub fn streams_in(link: [u8]) -> [Bits; 4] {
   receiver.receive_into(link, edit streams)
   streams
 }
+
+pub fn flip(edit link: [u8], at: Size) { link[at / 8] ^= u8(0x80) >> (at % 8) }

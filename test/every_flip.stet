@@ -1,0 +1,49 @@
+// Sends a stream of each length that a buffer holds, and flips each bit of its three frames in
+// turn. That's 2.5 million links, which is too many for an ordinary test.
+
+import clockmux { Bits, Multiplexer, Receiver }
+import random
+
+fn wrong_bits(sent: [u8], received: [u8]) -> Int {
+  var count = 0
+  for at, byte in sent { count += (byte ^ received[at]).count_ones() }
+  count
+}
+
+// Whether line 1 has all its bits with at most one wrong, and there's nothing else on the link.
+fn is_delivered(sent: Bits, link: [u8]) -> Bool {
+  var receiver = Receiver()
+  streams = receiver.receive(link)
+  for line, stream in streams {
+    size = if line == 1 { sent.size } else { 0 }
+    if stream.bits.size != size or stream.reading.alarm() is not none { return false }
+  }
+
+  wrong_bits(sent.to_bytes(), streams[1].bits.to_bytes()) <= 1
+}
+
+fn check_every_flip(sent: Bits) {
+  var mux = Multiplexer(), link = List<u8>()
+  mux.feed(1, sent)
+  for line in 0..4 { mux.end(line) }
+  for _ in 0..3 { link.extend(mux.next_frame()) }
+  for at in 0..8 * link.size {
+    mask = u8(0x80) >> (at % 8)
+    link[at / 8] ^= mask
+    if not is_delivered(sent, link) {
+      panic("flipping bit {at} harms a stream of {sent.size} bits")
+    }
+
+    link[at / 8] ^= mask
+  }
+}
+
+fn main() {
+  var rng = random.new(1), streams = [Bits(); 3]
+  for _ in 0..=271 {
+    for kind, next_bit in [false, true, rng.chance(0.5)] {
+      check_every_flip(streams[kind])
+      streams[kind].push(next_bit)
+    }
+  }
+}

@@ -1,0 +1,75 @@
+import clockmux { Alarm, Bits, Multiplexer, Receiver, Stream }
+import random
+import ./helpers { flip, random_sources, whole_link }
+
+fn frames_from(edit mux: Multiplexer, count: Size) -> List<u8> {
+  var link = List<u8>()
+  for _ in 0..count { link.extend(mux.next_frame()) }
+  link
+}
+
+fn received(link: [u8]) -> [Stream; 4] {
+  var receiver = Receiver()
+  receiver.receive(link)
+}
+
+test "a flipped bit adds nothing to a stream that has ended" {
+  var mux = Multiplexer()
+  mux.feed(0, Bits.from_bytes([0b1010_0101]))
+  for line in 0..4 { mux.end(line) }
+  var link = frames_from(edit mux, 3)
+  flip(edit link, 2 * 1024 + 400)
+  for line, stream in received(link) {
+    expect "{stream.bits}" == if line == 0 { "10100101" } else { "" }
+    expect stream.reading.alarm() is none and stream.reading.offset_ppm() is none
+  }
+}
+
+test "a flipped bit doesn't make a dead line too fast" {
+  var mux = Multiplexer()
+  var link = frames_from(edit mux, 10)
+  flip(edit link, 4 * 1024 + 1023)
+  for stream in received(link) {
+    expect stream.reading.alarm() == :too_slow
+    expect stream.bits.size == 0 and stream.reading.offset_ppm() == -1e6
+  }
+}
+
+test "unused lines stay silent, whichever bit of each frame is flipped" {
+  var mux = Multiplexer()
+  for line in 0..4 { mux.end(line) }
+  var link = frames_from(edit mux, 1024)
+  for frame in 0..1024 { flip(edit link, 1024 * frame + frame) }
+  for stream in received(link) {
+    expect stream.bits.size == 0 and stream.reading.gaps == 0
+    expect stream.reading.alarm() is none and stream.reading.offset_ppm() is none
+  }
+}
+
+test "good and slow lines keep their lengths, rates and alarms with a flip in every frame" {
+  sources = random_sources(1, 3000, [0, 2096, -3000, -500_000])
+  var link = whole_link(sources), rng = random.new(each(1..=4))
+  clean = received(link)
+  for frame in 0..link.size / 128 { flip(edit link, 1024 * frame + rng.below(1024)) }
+  for line, noisy in received(link) {
+    alarm: Alarm? = if line < 2 { none } else { :too_slow }
+    expect clean[line].bits == sources[line].bits and noisy.bits.size == 24_000
+    expect clean[line].reading.alarm() == alarm and noisy.reading.alarm() == alarm
+    expect noisy.reading.offset_ppm() == clean[line].reading.offset_ppm()
+  }
+}
+
+test "a line that's one bit short in every frame loses nothing, and is never too fast" {
+  stream = random_sources(1, 3000, [0; 4])[0].bits
+  var mux = Multiplexer(), link = List<u8>()
+  for frame in 0..100 {
+    mux.feed_range(2, stream, 237 * frame, 237 * (frame + 1))
+    link.extend(mux.next_frame())
+  }
+
+  mux.end(2)
+  while mux.level(2) > 0 { link.extend(mux.next_frame()) }
+  slow = received(link)[2]
+  expect "{slow.bits}" == "{stream}".first_bytes(23_700)
+  expect slow.reading.alarm() == :too_slow
+}
