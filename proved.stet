@@ -22,6 +22,28 @@ pub proof fn one_flipped_flag_changes_nothing(load: Load, block: Block, received
   claim if load.size >= stuffed_size { load_of(received) == load }
 }
 
+pub type Place = Int where 0 <= it < 256
+
+spec fn flipped(words: [u64; 4], at: Place) -> [u64; 4] {
+  [
+    words[0] ^ bit_in(0, at),
+    words[1] ^ bit_in(1, at),
+    words[2] ^ bit_in(2, at),
+    words[3] ^ bit_in(3, at),
+  ]
+}
+
+spec fn bit_in(word: Int, at: Place) -> u64 {
+  if at / 64 == word { u64(1) << (63 - at % 64) } else { 0 }
+}
+
+// This covers a lane of any size and contents. A line's length, alarm and rate all come from its
+// loads.
+pub proof fn one_flipped_bit_changes_no_load(load: Load, block: Block, at: Place) {
+  claim load_of(pack(load, block)) == load
+  claim load_of(flipped(pack(load, block), at)) == load
+}
+
 // In these laws, `arrivals` has the number of bits that a line delivers during each frame. They
 // state their limits as plain numbers, so that a slip in the code's constants can't move them.
 

@@ -1,4 +1,4 @@
-import clockmux { Alarm, Bits, Multiplexer, Receiver, Stream }
+import clockmux { Alarm, Bits, Multiplexer, Reading, Receiver, Stream }
 import random
 import ./helpers { flip, random_sources, whole_link }
 
@@ -72,4 +72,52 @@ test "a line that's one bit short in every frame loses nothing, and is never too
   slow = received(link)[2]
   expect "{slow.bits}" == "{stream}".first_bytes(23_700)
   expect slow.reading.alarm() == :too_slow
+}
+
+// What a line does before one frame. Between them, these make it good, slow, fast, stopped, ending
+// or unused.
+type Burst = Int where 0 <= it <= 300
+data Turn { arrivals: Burst, ends: Bool }
+type Contents = zeros | ones | mixed
+
+table chance_of_one(contents: Contents) -> F64 {
+  :zeros => 0.0
+  :ones  => 1.0
+  :mixed => 0.5
+}
+
+fn wrong_bits(sent: Bits, heard: Bits) -> Int {
+  var count = 0
+  heard_bytes = heard.to_bytes()
+  for at, byte in sent.to_bytes() { count += (byte ^ heard_bytes[at]).count_ones() }
+  count
+}
+
+test "a flip changes at most one bit of one stream" (
+  turns: [Turn; 4],
+  contents: Contents,
+  seed: u32,
+) {
+  var mux = Multiplexer(), rng = random.new(seed)
+  for line, turn in turns {
+    var arrived = Bits()
+    for _ in 0..turn.arrivals { arrived.push(rng.chance(chance_of_one(contents))) }
+    mux.feed(line, arrived)
+    if turn.ends { mux.end(line) }
+  }
+
+  frame = mux.next_frame()
+  clean = received(frame)
+  for at in 0..1024 {
+    var damaged = copy frame, wrong = 0
+    flip(edit damaged, at)
+    for line, noisy in received(damaged) {
+      expect noisy.bits.size == clean[line].bits.size
+      is_own_flag = at >= 256 and at % 256 < 12 and at % 4 == line
+      expect noisy.reading == Reading { ..clean[line].reading, outvoted_flags: Int(is_own_flag) }
+      wrong += wrong_bits(clean[line].bits, noisy.bits)
+    }
+
+    expect wrong <= 1
+  }
 }
