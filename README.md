@@ -63,18 +63,35 @@ turn, and a lane is four rows of 64 bits:
 Together the sync bits spell `1ACFFC1D`. Each flag has three copies, 256 bits apart on the link, and
 the receiver takes a vote. S says that the slot is filler, so a lane carries 238 or 239 bits, and the
 nominal rate is 238.5. For lines of 2.048 Mbit/s, that makes a link of 8.793 Mbit/s. A is the line's
-alarm. P says that the line ran dry or ended, and that its data is followed by a 1 and then zeros.
+alarm. P says that the line ran dry or ended, so that the lane is partial: it carries 0 to 237 bits.
+
+The data of a partial lane is followed by the end mark `10111`, and then by zeros. Such a lane has no
+stuffing to announce, so a mark that runs past the slot goes on in the three places of S. The receiver
+looks for the last five bits that spell the mark with at most one of them wrong. Any five that start
+later differ from it in three places or more, so one flipped bit can't move it.
 
 Each line has a buffer of 271 bits, and its slot carries data if that leaves at least 16 there. Feed a
 line those `reserve_bits` before the link starts, and it can jitter by as many in either direction.
 The receiver's buffer is 266 bytes.
 
 A line that's too slow raises `:too_slow`, and still loses nothing. One that's too fast raises
-`:too_fast`, and loses what its buffer can't hold. Data has no checksum, so a data bit that's flipped
-on the link comes out flipped.
+`:too_fast`, and loses what its buffer can't hold.
+
+## Damage on the link
+While the receiver is in step, one flipped bit in a frame, even in every frame, changes no stream's
+length, alarm or rate. Data has no checksum, so a flipped data bit comes out flipped.
+
+Frames have no number or checksum either, so these can go unnoticed:
+- The loss of an exact number of whole frames. Every stream misses their bits, and no gap is counted.
+- Two or more flipped bits in one lane of a frame. If they hit two copies of a flag, or hide or fake an
+  end mark, that line can gain or lose bits, and its alarm and rate can be wrong.
+
+A receiver that's hunting for the frames needs two exact sync words, so a flip in one delays it.
 
 ## What's proved
 - One flipped copy of each of a lane's flags never changes its stuffing decision or its alarm.
+- One flipped bit anywhere in a lane never changes how many bits it carries, its alarm, or any other
+  bit of its data.
 - The rule that manages a buffer's level never drops a bit, runs dry or raises the alarm for a line
   that delivers 238 or 239 bits in every frame, in any pattern and for any length of time.
 - That rule raises the alarm by the time a running line is over 32 bits outside those rates, and in
@@ -82,10 +99,11 @@ on the link comes out flipped.
 - Feeding one line leaves the others' buffers as they were, and sending never allocates.
 - No bytes on the link can make the receiver panic, short of overflowing a 63-bit count.
 
-The rest is only tested: that the bits themselves come out right, that a faulty line leaves the others'
-output alone, the jitter allowance, finding the frames, cutting the link into chunks, and the measured
-rates. The tests compare the fast code with plain versions that move one bit at a time. `feed_range`
-checks its range at run time, and panics if it's outside the stream.
+The rest is only tested: moving the bits through the buffers and into the streams, interleaving the
+lanes, that a faulty line leaves the others' output alone, the jitter allowance, finding the frames and
+keeping step through flipped sync bits, cutting the link into chunks, and the measured rates. The tests
+compare the fast code with plain versions that move one bit at a time, and flip each bit of whole
+frames. `feed_range` checks its range at run time, and panics if it's outside the stream.
 
 ## Speed
 `stet build bench/main.stet -o tmp/bench && tmp/bench` times a million frames. On one core of an AMD
@@ -93,4 +111,6 @@ EPYC with AVX2, in Gbit/s of link:
 
 | Simulate and send | Receive 1500-byte chunks | Receive single bytes | Hunt through noise |
 |-|-|-|-|
-| 11 | 25 | 3.7 | 1.2 |
+| 11 | 24 | 3.7 | 1.2 |
+
+A link whose lanes are all partial is received at about three quarters of that speed.

@@ -2,7 +2,10 @@
 
 import ./src/bits { Block }
 import ./src/gauge { Gauge }
-import ./src/lane { Lane, Load, flag_mask, flags_for, load_of, pack, stuffed_size, voted_flags }
+import ./src/lane {
+  Lane, Load, Place, bit_of, differs_only_at, flag_mask, flags_for, load_of, pack, place_of,
+  stuffed_size, unpack, voted_flags,
+}
 
 // Whether no flag differs in more than one of its three copies. The other bits can be anything.
 spec fn has_one_flip_per_flag(sent: Lane, received: Lane) -> Bool {
@@ -15,33 +18,41 @@ spec fn has_one_flip_per_flag(sent: Lane, received: Lane) -> Bool {
 pub proof fn one_flipped_flag_changes_nothing(load: Load, block: Block, received: Lane) {
   require has_one_flip_per_flag(pack(load, block), received)
 
-  claim voted_flags(received) == flags_for(load)
+  // The three longest partial lanes have some of their end mark in the places of S.
+  claim 235 <= load.size <= 237 or voted_flags(received) == flags_for(load)
+  claim (voted_flags(received) & ~lane.stuff_flag) == (flags_for(load) & ~lane.stuff_flag)
+  claim (load_of(received).size < stuffed_size) == (load.size < stuffed_size)
   claim load_of(received).has_alarm == load.has_alarm
 
-  // The size of a partial lane is given by its end mark, which isn't voted on.
+  // The size of a partial lane is given by its end mark, which the next law covers.
   claim if load.size >= stuffed_size { load_of(received) == load }
-}
-
-pub type Place = Int where 0 <= it < 256
-
-spec fn flipped(words: [u64; 4], at: Place) -> [u64; 4] {
-  [
-    words[0] ^ bit_in(0, at),
-    words[1] ^ bit_in(1, at),
-    words[2] ^ bit_in(2, at),
-    words[3] ^ bit_in(3, at),
-  ]
-}
-
-spec fn bit_in(word: Int, at: Place) -> u64 {
-  if at / 64 == word { u64(1) << (63 - at % 64) } else { 0 }
 }
 
 // This covers a lane of any size and contents. A line's length, alarm and rate all come from its
 // loads.
-pub proof fn one_flipped_bit_changes_no_load(load: Load, block: Block, at: Place) {
-  claim load_of(pack(load, block)) == load
-  claim load_of(flipped(pack(load, block), at)) == load
+pub proof fn one_flipped_bit_changes_no_load(load: Load, block: Block, received: Lane, at: Place) {
+  require differs_only_at(pack(load, block), received, at)
+
+  claim load_of(received) == load
+
+  lane.the_load_survives(load, block, received, at)
+}
+
+// A lane gives back its data and then zeros. The only bit that can be wrong is the flipped one.
+pub proof fn one_flipped_bit_changes_no_other(
+  load: Load,
+  block: Block,
+  received: Lane,
+  at: Place,
+  bit: Place,
+) {
+  require differs_only_at(pack(load, block), received, at)
+  require bit >= load.size or place_of(bit) != at
+
+  claim bit_of(unpack(received, load.size), bit) == (bit < load.size and bit_of(block, bit))
+
+  lane.unpacking_finds_each_bit(received, load.size, bit)
+  if bit < load.size { lane.packing_places_each_bit(load, block, bit) }
 }
 
 // In these laws, `arrivals` has the number of bits that a line delivers during each frame. They

@@ -6,9 +6,12 @@
 //     row 3:  S A P, 60 data bits, the stuffing slot
 //
 // The flag S says that the slot holds filler, A is the line's alarm, and P says that the lane is
-// only partly filled. The data of a partial lane is followed by a 1, and then by zeros.
+// only partly filled. The data of a partial lane is followed by an end mark, and then by zeros. It
+// has no stuffing to announce, so a mark that runs past the slot goes on in the three places of S.
 
-import ./bits { Block, first_bits }
+part lane_lemmas
+
+import ./bits { Block, BlockSize, first_bits }
 
 // A lane carries one of these numbers of bits, unless its line has run dry.
 pub const stuffed_size = 238
@@ -19,29 +22,39 @@ pub const alarm_flag: u64 = 1 << 62
 pub const partial_flag: u64 = 1 << 61
 pub const flag_mask = stuff_flag | alarm_flag | partial_flag
 
+// Any five bits that start later than this mark differ from it in at least three places. So one
+// flipped bit can neither hide it nor fake a later one.
+const end_mark: u64 = 0b10111
+const mark_bits = 5
+
 pub type Lane = [u64; 4]
 pub type LoadSize = Int where 0 <= it <= full_size
+type PartialSize = Int where 0 <= it < stuffed_size
 
 // How many of its line's bits a lane carries, and whether it carries an alarm.
 pub data Load { size: LoadSize, has_alarm: Bool }
 
 pub inline fn flags_for(load: Load) -> u64 {
-  (u64(Int(load.size < full_size)) * stuff_flag)
+  (u64(Int(load.size == stuffed_size)) * stuff_flag)
     | (u64(Int(load.has_alarm)) * alarm_flag)
     | (u64(Int(load.size < stuffed_size)) * partial_flag)
 }
 
 // Lays out the first `load.size` bits of a block. The sync bits are left as zeros.
 pub inline fn pack(load: Load, block: Block) -> Lane {
-  claim every row in 1..4 { (result[row] & flag_mask) == flags_for(load) }
+  claim every row in 1..4 {
+    (result[row] & flag_mask) == (flags_for(load) | overhang(load.size, row))
+  }
 
   flags = flags_for(load)
   payload = if load.size < stuffed_size { with_end_mark(block, load.size) } else { block }
   [
     payload[0] >> 8,
-    flags | (((payload[0] <<% 53) | (payload[1] >> 11)) & ~flag_mask),
-    flags | (((payload[1] <<% 50) | (payload[2] >> 14)) & ~flag_mask),
-    flags | (((payload[2] <<% 47) | (payload[3] >> 17)) & ~flag_mask & ~filler_mask(load.size)),
+    flags | overhang(load.size, 1) | (((payload[0] <<% 53) | (payload[1] >> 11)) & ~flag_mask),
+    flags | overhang(load.size, 2) | (((payload[1] <<% 50) | (payload[2] >> 14)) & ~flag_mask),
+    flags
+      | overhang(load.size, 3)
+      | (((payload[2] <<% 47) | (payload[3] >> 17)) & ~flag_mask & ~filler_mask(load.size)),
   ]
 }
 
@@ -67,13 +80,23 @@ pub inline fn unpack(lane: Lane, size: LoadSize) -> Block {
   if size < stuffed_size { first_bits(payload, size) } else { payload }
 }
 
-// Counts the flag bits that disagree with their other two copies.
-pub inline fn outvoted_flags(lane: Lane) -> Int {
-  (((lane[1] ^ lane[2]) | (lane[1] ^ lane[3])) & flag_mask).count_ones()
+// Counts the flag bits that disagree with their other two copies, in a lane of `size` bits.
+pub inline fn outvoted_flags(lane: Lane, size: LoadSize) -> Int {
+  if not has_overhang(size) { return disagreements(lane[1], lane[2], lane[3]) }
+
+  disagreements(
+    lane[1] ^ overhang(size, 1),
+    lane[2] ^ overhang(size, 2),
+    lane[3] ^ overhang(size, 3),
+  )
+}
+
+inline fn disagreements(first: u64, second: u64, third: u64) -> Int {
+  (((first ^ second) | (first ^ third)) & flag_mask).count_ones()
 }
 
 // The slot's bit in row 3 if it's filler, and otherwise 0. Stuffing is too irregular to branch on.
-inline fn filler_mask(size: LoadSize) -> u64 { u64(Int(size < full_size)) }
+inline fn filler_mask(size: LoadSize) -> u64 { u64(Int(size == stuffed_size)) }
 
 inline fn payload_of(lane: Lane) -> Block {
   [
@@ -84,17 +107,66 @@ inline fn payload_of(lane: Lane) -> Block {
   ]
 }
 
-fn with_end_mark(block: Block, size: LoadSize) -> Block {
+fn with_end_mark(block: Block, size: PartialSize) -> Block {
   var marked = first_bits(block, size)
-  marked[size / 64] |= u64(1) << (63 - size % 64)
+  marked[size / 64] |= (end_mark << (64 - mark_bits)) >> (size % 64)
+
+  // The mark may end in the next word.
+  last = size + mark_bits - 1
+  marked[last / 64] |= end_mark <<% (63 - last % 64)
   marked
 }
 
-// Only damage on the link can leave a partial lane with no mark. It then counts as empty.
-fn size_before_end_mark(lane: Lane) -> LoadSize {
+// Whether a lane of this size has an end mark that runs past the slot.
+inline fn has_overhang(size: LoadSize) -> Bool { full_size - mark_bits < size < stuffed_size }
+
+// What an end mark puts in a row's place for S. Its last three bits are all ones.
+inline fn overhang(size: LoadSize, row: Int) -> u64 {
+  u64(Int(has_overhang(size) and row <= size + mark_bits - full_size)) * stuff_flag
+}
+
+// The data may spell the mark too, so the real one is the last. It takes two flipped bits to leave
+// a partial lane with none, and it then counts as empty.
+fn size_before_end_mark(lane: Lane) -> PartialSize {
+  claim result == 0 or has_mark_at(marked_payload_of(lane), result)
+  claim every later in result + 1..stuffed_size { not has_mark_at(marked_payload_of(lane), later) }
+
+  payload = marked_payload_of(lane)
+
+  // Even a damaged mark has a 1 in its fourth or fifth place, so the search can skip the zeros.
+  limit = min(size_without_zeros(payload) - 3, stuffed_size)
+  prove every later in max(limit, 0)..stuffed_size { not has_mark_at(payload, later) } by {
+    zeros_hold_no_mark(payload, size_without_zeros(payload), later)
+  }
+
+  for size in reverse 0..limit {
+    if has_mark_at(payload, size) { return size }
+  }
+
+  0
+}
+
+// A partial lane's payload, followed by what's in the three places of S.
+inline fn marked_payload_of(lane: Lane) -> Block {
+  past_slot = (lane[1] & stuff_flag) | ((lane[2] & stuff_flag) >> 1) | ((lane[3] & stuff_flag) >> 2)
   payload = payload_of(lane)
+  [payload[0], payload[1], payload[2], payload[3] | (past_slot >> (full_size % 64))]
+}
+
+// Whether the five bits from `at` on spell the end mark, with at most one of them wrong.
+inline fn has_mark_at(payload: Block, at: PartialSize) -> Bool {
+  last = at + mark_bits - 1
+  from_first_word = (payload[at / 64] <<% (at % 64)) >> (64 - mark_bits)
+  from_last_word = (payload[last / 64] >> (63 - last % 64)) & 0b11111
+  ((from_first_word | from_last_word) ^ end_mark).count_ones() <= 1
+}
+
+// The number of bits up to and including a block's last 1.
+inline fn size_without_zeros(block: Block) -> BlockSize {
+  claim first_bits(block, result) == block
+
   for k in reverse 0..4 {
-    if payload[k] != 0 { return 64 * k + 63 - payload[k].trailing_zeros() }
+    if block[k] != 0 { return 64 * k + 64 - block[k].trailing_zeros() }
   }
 
   0

@@ -99,7 +99,7 @@ simd fn Decoder.decode(edit self, bytes: [u8], edit streams: [Bits; line_count])
       :frame => {
         for line, lane in split(frame_at(bytes, at)) {
           load = load_of(lane)
-          @readings[line].record(load, outvoted_flags(lane))
+          @readings[line].record(load, outvoted_flags(lane, load.size))
           streams[line].push_block(unpack(lane, load.size), load.size)
         }
 

@@ -17,10 +17,14 @@ fn PlainLine.next_lane(edit self) -> List<Bool> {
   size = if is_partial { @queue.size } else if is_stuffed { 238 } else { 239 }
   var payload = copy @queue[..size], lane = List<Bool>()
   @queue.remove_range(0, size)
-  if is_partial { payload.push(true) }
-  payload.grow_to(239, false)
-  for at, bit in payload {
-    if at is 56 | 117 | 178 { lane.extend([is_stuffed, has_alarm, is_partial]) }
+  if is_partial { payload.extend([true, false, true, true, true]) }
+  payload.grow_to(242, false)
+  for at, bit in payload[..239] {
+    if [56, 117, 178].find(at) is some(copy_number) {
+      first_flag = if is_partial { payload[239 + copy_number] } else { is_stuffed }
+      lane.extend([first_flag, has_alarm, is_partial])
+    }
+
     lane.push(bit)
   }
 

@@ -1,0 +1,154 @@
+// What the lane's code does to each bit. These lemmas lead to the laws about flips in proved.stet.
+
+part of lane
+
+pub type Place = Int where 0 <= it < 256
+type PayloadBit = Int where 0 <= it < 242
+type WordBit = Int where 0 <= it < 64
+
+spec fn is_set(word: u64, bit: WordBit) -> Bool { ((word >> (63 - bit)) & 1) == 1 }
+
+pub spec fn bit_of(words: [u64; 4], at: Place) -> Bool { is_set(words[at / 64], at % 64) }
+
+// Where a lane has each bit of its payload. The last three are the places of S.
+pub spec fn place_of(bit: PayloadBit) -> Place {
+  match bit {
+    0..=55 => bit + 8
+    56..=116 => bit + 11
+    117..=177 => bit + 14
+    178..=238 => bit + 17
+    else => 64 * (bit - 238)
+  }
+}
+
+pub spec fn differs_only_at(sent: Lane, received: Lane, at: Place) -> Bool {
+  every other in 0..256 {
+    other == at or bit_of(received, other) == bit_of(sent, other)
+  }
+}
+
+spec fn is_mark_one(offset: Int) -> Bool { offset == 0 or 2 <= offset <= 4 }
+
+// A block's first `size` bits, then 10111, and then zeros.
+spec fn marked_bit(block: Block, size: Int, bit: PayloadBit) -> Bool {
+  if bit < size { bit_of(block, bit) } else { is_mark_one(bit - size) }
+}
+
+proof fn cutting_keeps_each_bit(block: Block, size: BlockSize, bit: Place) {
+  claim bit_of(first_bits(block, size), bit) == (bit < size and bit_of(block, bit)) by { cases bit }
+}
+
+// The two halves of `with_end_mark`: a mark that starts at `at`, and one that ends there.
+proof fn marking_a_word(word: u64, at: WordBit, bit: WordBit) {
+  claim is_set(word | ((end_mark << 59) >> at), bit)
+      == (is_set(word, bit) or is_mark_one(bit - at)) by {
+    cases at
+  }
+
+  claim is_set(word | (end_mark <<% (63 - at)), bit)
+      == (is_set(word, bit) or is_mark_one(bit - at + 4)) by {
+    cases at
+  }
+}
+
+proof fn marking_sets_each_bit(block: Block, size: PartialSize, bit: PayloadBit) {
+  claim bit_of(with_end_mark(block, size), bit) == marked_bit(block, size, bit) by {
+    cases bit / 64
+  }
+
+  cutting_keeps_each_bit(block, size, bit)
+  word = first_bits(block, size)[bit / 64]
+  marking_a_word(word, size % 64, bit % 64)
+  marking_a_word(word, (size + 4) % 64, bit % 64)
+  marking_a_word(word | ((end_mark << 59) >> (size % 64)), (size + 4) % 64, bit % 64)
+}
+
+pub proof fn packing_places_each_bit(load: Load, block: Block, bit: PayloadBit) {
+  require bit < load.size or load.size < stuffed_size
+
+  claim bit_of(pack(load, block), place_of(bit)) == marked_bit(block, load.size, bit) by {
+    cases bit
+  }
+
+  if load.size < stuffed_size { marking_sets_each_bit(block, load.size, bit) }
+}
+
+proof fn reading_finds_each_bit(lane: Lane, bit: PayloadBit) {
+  claim bit_of(marked_payload_of(lane), bit) == bit_of(lane, place_of(bit)) by { cases bit }
+}
+
+proof fn a_mark_is_five_bits(payload: Block, at: PartialSize) {
+  spec wrong = Int(not bit_of(payload, at))
+    + Int(bit_of(payload, at + 1))
+    + Int(not bit_of(payload, at + 2))
+    + Int(not bit_of(payload, at + 3))
+    + Int(not bit_of(payload, at + 4))
+
+  claim has_mark_at(payload, at) == (wrong <= 1) by { cases at }
+}
+
+proof fn zeros_hold_no_mark(payload: Block, size: BlockSize, at: PartialSize) {
+  require first_bits(payload, size) == payload and size <= at + 3
+
+  claim not has_mark_at(payload, at) by { cases at }
+}
+
+proof fn the_real_mark_is_the_last(
+  load: Load,
+  block: Block,
+  received: Lane,
+  at: Place,
+  start: PartialSize,
+) {
+  require differs_only_at(pack(load, block), received, at) and load.size <= start
+
+  claim has_mark_at(marked_payload_of(received), start) == (start == load.size)
+
+  prove every bit in start..start + 5 {
+    place_of(bit) == at
+      or bit_of(marked_payload_of(received), bit) == marked_bit(block, load.size, bit)
+  } by {
+    packing_places_each_bit(load, block, bit)
+    reading_finds_each_bit(received, bit)
+  }
+
+  a_mark_is_five_bits(marked_payload_of(received), start)
+}
+
+proof fn one_flip_loses_the_vote(sent: Lane, received: Lane, at: Place, flag: Int) {
+  require differs_only_at(sent, received, at) and 0 <= flag < 3
+  require bit_of(sent, 64 + flag) == bit_of(sent, 128 + flag)
+    and bit_of(sent, 64 + flag) == bit_of(sent, 192 + flag)
+
+  claim (((voted_flags(received) >> (63 - flag)) & 1) == 1) == bit_of(sent, 64 + flag) by {
+    cases flag
+  }
+
+  prove at == 64 + flag or bit_of(received, 64 + flag) == bit_of(sent, 64 + flag)
+  prove at == 128 + flag or bit_of(received, 128 + flag) == bit_of(sent, 128 + flag)
+  prove at == 192 + flag or bit_of(received, 192 + flag) == bit_of(sent, 192 + flag)
+}
+
+pub proof fn the_load_survives(load: Load, block: Block, received: Lane, at: Place) {
+  require differs_only_at(pack(load, block), received, at)
+
+  claim load_of(received) == load
+
+  one_flip_loses_the_vote(pack(load, block), received, at, 1)
+  one_flip_loses_the_vote(pack(load, block), received, at, 2)
+  if load.size >= stuffed_size {
+    one_flip_loses_the_vote(pack(load, block), received, at, 0)
+  } else {
+    the_real_mark_is_the_last(load, block, received, at, load.size)
+    prove size_before_end_mark(received) >= load.size
+    the_real_mark_is_the_last(load, block, received, at, size_before_end_mark(received))
+  }
+}
+
+pub proof fn unpacking_finds_each_bit(lane: Lane, size: LoadSize, bit: Place) {
+  claim bit_of(unpack(lane, size), bit) == (bit < size and bit_of(lane, place_of(bit))) by {
+    cases bit
+  }
+
+  cutting_keeps_each_bit(payload_of(lane), size, bit)
+}
