@@ -35,26 +35,19 @@ spec fn marked_bit(block: Block, size: Int, bit: PayloadBit) -> Bool {
 }
 
 proof fn cutting_keeps_each_bit(block: Block, size: BlockSize, bit: Place) {
-  claim bit_of(first_bits(block, size), bit) == (bit < size and bit_of(block, bit)) by { cases bit }
+  claim bit_of(first_bits(block, size), bit) == (bit < size and bit_of(block, bit))
 }
 
 // The two halves of `with_end_mark`: a mark that starts at `at`, and one that ends there.
 proof fn marking_a_word(word: u64, at: WordBit, bit: WordBit) {
-  claim is_set(word | ((end_mark << 59) >> at), bit)
-      == (is_set(word, bit) or is_mark_one(bit - at)) by {
-    cases at
-  }
+  claim is_set(word | ((end_mark << 59) >> at), bit) == (is_set(word, bit) or is_mark_one(bit - at))
 
   claim is_set(word | (end_mark <<% (63 - at)), bit)
-      == (is_set(word, bit) or is_mark_one(bit - at + 4)) by {
-    cases at
-  }
+    == (is_set(word, bit) or is_mark_one(bit - at + 4))
 }
 
 proof fn marking_sets_each_bit(block: Block, size: PartialSize, bit: PayloadBit) {
-  claim bit_of(with_end_mark(block, size), bit) == marked_bit(block, size, bit) by {
-    cases bit / 64
-  }
+  claim bit_of(with_end_mark(block, size), bit) == marked_bit(block, size, bit)
 
   cutting_keeps_each_bit(block, size, bit)
   word = first_bits(block, size)[bit / 64]
@@ -66,15 +59,13 @@ proof fn marking_sets_each_bit(block: Block, size: PartialSize, bit: PayloadBit)
 pub proof fn packing_places_each_bit(load: Load, block: Block, bit: PayloadBit) {
   require bit < load.size or load.size < stuffed_size
 
-  claim bit_of(pack(load, block), place_of(bit)) == marked_bit(block, load.size, bit) by {
-    cases bit
-  }
+  claim bit_of(pack(load, block), place_of(bit)) == marked_bit(block, load.size, bit)
 
   if load.size < stuffed_size { marking_sets_each_bit(block, load.size, bit) }
 }
 
 proof fn reading_finds_each_bit(lane: Lane, bit: PayloadBit) {
-  claim bit_of(marked_payload_of(lane), bit) == bit_of(lane, place_of(bit)) by { cases bit }
+  claim bit_of(marked_payload_of(lane), bit) == bit_of(lane, place_of(bit))
 }
 
 proof fn a_mark_is_five_bits(payload: Block, at: PartialSize) {
@@ -120,13 +111,7 @@ proof fn one_flip_loses_the_vote(sent: Lane, received: Lane, at: Place, flag: In
   require bit_of(sent, 64 + flag) == bit_of(sent, 128 + flag)
     and bit_of(sent, 64 + flag) == bit_of(sent, 192 + flag)
 
-  claim (((voted_flags(received) >> (63 - flag)) & 1) == 1) == bit_of(sent, 64 + flag) by {
-    cases flag
-  }
-
-  prove at == 64 + flag or bit_of(received, 64 + flag) == bit_of(sent, 64 + flag)
-  prove at == 128 + flag or bit_of(received, 128 + flag) == bit_of(sent, 128 + flag)
-  prove at == 192 + flag or bit_of(received, 192 + flag) == bit_of(sent, 192 + flag)
+  claim (((voted_flags(received) >> (63 - flag)) & 1) == 1) == bit_of(sent, 64 + flag)
 }
 
 pub proof fn the_load_survives(load: Load, block: Block, received: Lane, at: Place) {
@@ -140,15 +125,10 @@ pub proof fn the_load_survives(load: Load, block: Block, received: Lane, at: Pla
     one_flip_loses_the_vote(pack(load, block), received, at, 0)
   } else {
     the_real_mark_is_the_last(load, block, received, at, load.size)
-    prove size_before_end_mark(received) >= load.size
     the_real_mark_is_the_last(load, block, received, at, size_before_end_mark(received))
   }
 }
 
 pub proof fn unpacking_finds_each_bit(lane: Lane, size: LoadSize, bit: Place) {
-  claim bit_of(unpack(lane, size), bit) == (bit < size and bit_of(lane, place_of(bit))) by {
-    cases bit
-  }
-
-  cutting_keeps_each_bit(payload_of(lane), size, bit)
+  claim bit_of(unpack(lane, size), bit) == (bit < size and bit_of(lane, place_of(bit)))
 }
