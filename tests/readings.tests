@@ -97,6 +97,19 @@ test "a line at the edge of the tolerance can jitter by 16 bits, but not by 17" 
   expect (receiver.reading(0).alarm() is none) == (jitter == 16)
 }
 
+test "a line that has just run dry still has its whole buffer" {
+  stream = random_sources(1, 100, [0; 4])[0].bits
+  for short in 0..238 {
+    var mux = Multiplexer(), receiver = Receiver(), streams = [Bits(); 4]
+    mux.feed_range(0, stream, 0, short)
+    receiver.receive_into(mux.next_frame(), edit streams)
+    mux.feed_range(0, stream, short, short + 271)
+    for _ in 0..2 { receiver.receive_into(mux.next_frame(), edit streams) }
+    expect "{streams[0]}" == "{stream}".first_bytes(short + 271)
+    expect receiver.reading(0).alarm() == :too_slow
+  }
+}
+
 test "flipping one copy of every flag in every frame changes nothing but a count" {
   var link = whole_link(random_sources(1, 3000, [-9000, -700, 1500, 9000]))
   var clean = Receiver(), noisy = Receiver()
