@@ -1,10 +1,10 @@
 // Laws about several calls. This file is only here for its proofs, and users can't import it.
 
-import ./src/bits { Block }
+import ./src/bits { Block, bit_of }
 import ./src/gauge { Gauge }
 import ./src/lane {
-  Lane, Load, Place, bit_of, differs_only_at, flag_mask, flags_for, load_of, pack, place_of,
-  stuffed_size, unpack, voted_flags,
+  Lane, Load, Place, differs_only_at, flag_mask, flags_for, load_of, pack, place_of, stuffed_size,
+  unpack, voted_flags,
 }
 
 // Whether no flag differs in more than one of its three copies. The other bits can be anything.

@@ -4,11 +4,6 @@ part of lane
 
 pub type Place = Int where 0 <= it < 256
 type PayloadBit = Int where 0 <= it < 242
-type WordBit = Int where 0 <= it < 64
-
-spec fn is_set(word: u64, bit: WordBit) -> Bool { ((word >> (63 - bit)) & 1) == 1 }
-
-pub spec fn bit_of(words: [u64; 4], at: Place) -> Bool { is_set(words[at / 64], at % 64) }
 
 // Where a lane has each bit of its payload. The last three are the places of S.
 pub spec fn place_of(bit: PayloadBit) -> Place {
@@ -32,10 +27,6 @@ spec fn is_mark_one(offset: Int) -> Bool { offset == 0 or 2 <= offset <= 4 }
 // A block's first `size` bits, then 10111, and then zeros.
 spec fn marked_bit(block: Block, size: Int, bit: PayloadBit) -> Bool {
   if bit < size { bit_of(block, bit) } else { is_mark_one(bit - size) }
-}
-
-proof fn cutting_keeps_each_bit(block: Block, size: BlockSize, bit: Place) {
-  claim bit_of(first_bits(block, size), bit) == (bit < size and bit_of(block, bit))
 }
 
 // The two halves of `with_end_mark`: a mark that starts at `at`, and one that ends there.
