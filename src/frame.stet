@@ -4,6 +4,9 @@
 // In a `simd fn`, each short loop here becomes a few vector instructions on a row of 32 bytes. The
 // tables have only 16 entries so that one shuffle can do 32 lookups.
 
+part frame_lemmas
+
+import ./bits { bit_in, bit_of, is_set }
 import ./lane { Lane }
 
 pub const line_count = 4
@@ -30,6 +33,9 @@ const dealt: [u8; 16] = [
 
 // Interleaves four lanes, and puts the sync word in place of their first bits.
 pub inline fn join(lanes: [Lane; line_count]) -> Frame {
+  claim result[..4] == [0x1a, 0xcf, 0xfc, 0x1d]
+  claim every at in 32..1024 { bit_in(result, at) == bit_of(lanes[at % 4], at / 4) }
+
   var frame = [u8(0); frame_bytes]
   for row in 0..4 {
     var by_line = [u8(0); 32], by_time = [u8(0); 32]
@@ -49,6 +55,8 @@ pub inline fn join(lanes: [Lane; line_count]) -> Frame {
 pub inline fn frame_at(bytes: [u8], at: Size) -> Frame {
   require at + frame_bits <= 8 * bytes.size
 
+  claim every bit in 0..1024 { bit_in(result, bit) == bit_in(bytes, at + bit) }
+
   var frame = [u8(0); frame_bytes]
   shift = at % 8
   if shift == 0 {
@@ -65,17 +73,33 @@ pub inline fn frame_at(bytes: [u8], at: Size) -> Frame {
 
 // Extracts the four lanes of a frame.
 pub inline fn split(frame: Frame) -> [Lane; line_count] {
+  claim every at in 0..1024 { bit_of(result[at % 4], at / 4) == bit_in(frame, at) }
+
   var lanes = [[u64(0); 4]; line_count]
   for row in 0..4 {
+    invariant every at in 0..256 * row { bit_of(lanes[at % 4], at / 4) == bit_in(frame, at) }
+
     var pairs = [u8(0); 32], by_line = [u8(0); 32]
     for k in 0..32 {
       byte = frame[32 * row + k]
       pairs[k] = (spread[byte >> 4] <<% 1) | spread[byte & 15]
     }
 
+    prove every at in 0..256 {
+      bit_in(pairs, 8 * (at / 8) + 2 * (at % 4) + at % 8 / 4) == bit_in(frame, 256 * row + at)
+    }
+
     by_time = transpose_pairs(pairs)
     for k in 0..32 { by_line[k] = by_time[4 * (7 - k % 8) + k / 8] }
+    prove every k in 0..32 { by_line[k] == by_time[4 * (7 - k % 8) + k / 8] }
     for line in 0..line_count { lanes[line][row] = by_line.load_le64(8 * line) }
+    prove every line in 0..4 { lanes[line][row] == by_line.load_le64(8 * line) }
+    prove every at in 0..256 {
+      is_set(lanes[at % 4][row], at / 4) == bit_in(frame, 256 * row + at)
+    } by {
+      transposing_moves_each_bit(pairs, at)
+      gathering_moves_each_bit(by_time, by_line, at)
+    }
   }
 
   lanes
