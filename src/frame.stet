@@ -6,8 +6,9 @@
 
 part frame_lemmas
 
-import ./bits { bit_in, bit_of, is_set }
-import ./lane { Lane }
+import ./bits { bit_in, bit_of, bits_in, is_set }
+import ./lane { Lane, carries }
+import ./plain { Cargo, lane_of, sync_bit }
 
 pub const line_count = 4
 pub const frame_bytes = 128

@@ -1,4 +1,4 @@
-// Where the steps of `split` move each bit of a row.
+// Where `join` and `split` move each bit.
 
 part of frame
 
@@ -17,5 +17,17 @@ proof fn gathering_moves_each_bit(by_time: [u8; 32], by_line: [u8; 32], at: RowB
   claim is_set(by_line.load_le64(8 * (at % 4)), at / 4)
       == bit_in(by_time, 32 * (at / 32) + 8 * (at % 4) + at % 32 / 4) by {
     cases at
+  }
+}
+
+pub proof fn joining_keeps_a_lane(lanes: [Lane; line_count], line: Line, cargo: Cargo) {
+  require carries(lanes[line], line, cargo)
+
+  claim lane_of(bits_in(join(lanes)), 0, line) == cargo.lane(line)
+
+  joined = join(lanes)
+  prove every at in 0..32 { bit_in(joined, at) == sync_bit(at) } by { cases at }
+  prove every place in 0..256 {
+    bit_in(joined, 4 * place + line) == cargo.lane_bit(line, place)
   }
 }

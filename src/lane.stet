@@ -11,7 +11,10 @@
 
 part lane_lemmas
 
-import ./bits { Block, BlockSize, WordBit, bit_of, cutting_keeps_each_bit, first_bits, is_set }
+import ./bits {
+  Block, BlockSize, WordBit, bit_of, bits_of, cutting_keeps_each_bit, first_bits, is_set,
+}
+import ./plain { Cargo }
 
 // A lane carries one of these numbers of bits, unless its line has run dry.
 pub const stuffed_size = 238

@@ -123,3 +123,36 @@ pub proof fn the_load_survives(load: Load, block: Block, received: Lane, at: Pla
 pub proof fn unpacking_finds_each_bit(lane: Lane, size: LoadSize, bit: Place) {
   claim bit_of(unpack(lane, size), bit) == (bit < size and bit_of(lane, place_of(bit)))
 }
+
+// Whether a lane has the plain layout of a cargo, apart from the sync bits that `join` adds.
+pub spec fn carries(lane: Lane, line: Int, cargo: Cargo) -> Bool {
+  opaque
+  every place in 8..256 { bit_of(lane, place) == cargo.lane_bit(line, place) }
+}
+
+pub proof fn packing_is_plain(load: Load, block: Block, line: Int, place: Place) {
+  require place >= 8
+
+  spec cargo = Cargo { bits: bits_of(block, load.size), has_alarm: load.has_alarm }
+
+  claim bit_of(pack(load, block), place) == cargo.lane_bit(line, place)
+
+  bit = place - 8 - 3 * (place / 64)
+  if place % 64 < 3 or (place == 255 and load.size == stuffed_size) {
+    packing_sets_the_flags(load, block, place / 64)
+  } else {
+    prove place_of(bit) == place
+    packing_places_each_bit(load, block, bit)
+  }
+}
+
+proof fn packing_sets_the_flags(load: Load, block: Block, row: Int) {
+  require 1 <= row < 4
+
+  spec packed = pack(load, block)
+
+  claim bit_of(packed, 64 * row) == (234 + row <= load.size <= 238)
+  claim bit_of(packed, 64 * row + 1) == load.has_alarm
+  claim bit_of(packed, 64 * row + 2) == (load.size < 238)
+  claim if load.size == 238 { not bit_of(packed, 255) }
+}
