@@ -14,6 +14,8 @@ import ./src/receiver
 import ./src/simulation
 import ./src/plain
 
+pub type Tally = plain.Tally
+
 pub type Cargo = plain.Cargo
 
 pub type Queue = plain.Queue

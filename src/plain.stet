@@ -66,3 +66,27 @@ pub spec fn Queue.next_cargo(self) -> Cargo {
 pub spec fn Queue.after_sending(self) -> Queue {
   Queue { bits: @bits[@next_cargo().bits.size..], has_ended: @has_ended }
 }
+
+// What a `Reading` counts, with no limit on its numbers.
+pub spec data Tally {
+  frames: Int = 0,
+  bits: Int = 0,
+  stuffed_frames: Int = 0,
+  slow_frames: Int = 0,
+  fast_frames: Int = 0,
+  outvoted_flags: Int = 0,
+  gaps: Int = 0,
+}
+
+pub spec fn Tally.after_lane(self, size: Int, has_alarm: Bool, outvoted_flags: Int) -> Tally {
+  is_running = size >= 238 or has_alarm
+  Tally {
+    frames: @frames + Int(is_running),
+    bits: @bits + if is_running { size } else { 0 },
+    stuffed_frames: @stuffed_frames + Int(is_running and size < 239),
+    slow_frames: @slow_frames + Int(has_alarm and size < 238),
+    fast_frames: @fast_frames + Int(has_alarm and size >= 238),
+    outvoted_flags: @outvoted_flags + outvoted_flags,
+    gaps: @gaps,
+  }
+}

@@ -2,6 +2,7 @@
 
 import ./frame { frame_bits }
 import ./lane { Load, full_size, stuffed_size }
+import ./plain { Tally }
 
 pub type Alarm = too_slow | too_fast
 
@@ -24,13 +25,35 @@ pub data Reading {
   gaps: Int = 0,
 }
 
+pub spec fn Reading.tally(self) -> Tally {
+  Tally {
+    frames: @frames,
+    bits: @bits,
+    stuffed_frames: @stuffed_frames,
+    slow_frames: @slow_frames,
+    fast_frames: @fast_frames,
+    outvoted_flags: @outvoted_flags,
+    gaps: @gaps,
+  }
+}
+
 // The line's alarm, if any frame carried one. If it had both, this is the one that lost bits.
 pub fn Reading.alarm(self) -> Alarm? {
+  claim (result is none) == (@fast_frames <= 0 and @slow_frames <= 0)
+  claim (result == :too_fast) == (@fast_frames > 0)
+
   if @fast_frames > 0 { :too_fast } else if @slow_frames > 0 { :too_slow } else { none }
 }
 
 // How much faster than nominal the line ran, in parts per million.
 pub fn Reading.offset_ppm(self) -> F64? {
+  claim (result is none) == (@frames == 0 or @fast_frames > 0)
+
+  // A clock with this offset sends the measured number of bits in a frame.
+  claim if result is some(ppm) and @bits_per_frame() is some(mean) and 0.0 <= mean <= 240.0 {
+    (238.5 * (1.0 + ppm / 1e6) - mean).abs() <= 1e-9
+  }
+
   nominal = F64(stuffed_size + full_size) / 2.0
   measured = try @bits_per_frame()
   (measured - nominal) / nominal * 1e6
@@ -38,18 +61,24 @@ pub fn Reading.offset_ppm(self) -> F64? {
 
 // The line's rate, given the link's. The link is the only clock that the receiver has.
 pub fn Reading.bits_per_second(self, link_bits_per_second: F64) -> F64? {
+  claim identical(result, @bits_per_frame().map(mean => mean * link_bits_per_second / 1024.0))
+
   measured = try @bits_per_frame()
   measured * link_bits_per_second / F64(frame_bits)
 }
 
 // Returns none before the first frame, and after an overflow, since nobody counts dropped bits.
 pub fn Reading.bits_per_frame(self) -> F64? {
+  claim (result is none) == (@frames == 0 or @fast_frames > 0)
+  claim if result is some(mean) { identical(mean, F64(@bits) / F64(@frames)) }
+
   if @frames == 0 or @fast_frames > 0 { return none }
   F64(@bits) / F64(@frames)
 }
 
 internal inline fn Reading.record(edit self, load: Load, outvoted_flags: Int) {
   claim (@slow_frames + @fast_frames > old @slow_frames + old @fast_frames) == load.has_alarm
+  claim @tally() == (old self).tally().after_lane(load.size, load.has_alarm, outvoted_flags)
 
   add_to(edit @outvoted_flags, outvoted_flags)
   if load.size < stuffed_size {
