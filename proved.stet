@@ -3,9 +3,10 @@
 import ./src/bits { Block, bit_of }
 import ./src/gauge { Gauge }
 import ./src/lane {
-  Lane, Load, Place, differs_only_at, flag_mask, flags_for, load_of, pack, place_of, stuffed_size,
-  unpack, voted_flags,
+  Lane, Load, differs_only_at, flag_mask, flags_for, load_of, pack, stuffed_size, unpack,
+  voted_flags,
 }
+import ./src/plain { Place, place_of }
 
 // Whether no flag differs in more than one of its three copies. The other bits can be anything.
 spec fn has_one_flip_per_flag(sent: Lane, received: Lane) -> Bool {

@@ -23,7 +23,7 @@ proof fn gathering_moves_each_bit(by_time: [u8; 32], by_line: [u8; 32], at: RowB
 pub proof fn joining_keeps_a_lane(lanes: [Lane; line_count], line: Line, cargo: Cargo) {
   require carries(lanes[line], line, cargo)
 
-  claim lane_of(bits_in(join(lanes)), 0, line) == cargo.lane(line)
+  claim lane_of(bits_in(join(lanes)), line) == cargo.lane(line)
 
   joined = join(lanes)
   prove every at in 0..32 { bit_in(joined, at) == sync_bit(at) } by { cases at }

@@ -13,8 +13,12 @@ part lane_lemmas
 
 import ./bits {
   Block, BlockSize, WordBit, bit_of, bits_of, cutting_keeps_each_bit, first_bits, is_set,
+  is_zero_from,
 }
-import ./plain { Cargo }
+import ./plain {
+  Cargo, PayloadBit, Place, cargo_in, disputes_in, is_disputed, last_mark, place_of, size_in,
+  spells_mark, vote,
+}
 
 // A lane carries one of these numbers of bits, unless its line has run dry.
 pub const stuffed_size = 238

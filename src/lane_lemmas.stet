@@ -2,20 +2,6 @@
 
 part of lane
 
-pub type Place = Int where 0 <= it < 256
-type PayloadBit = Int where 0 <= it < 242
-
-// Where a lane has each bit of its payload. The last three are the places of S.
-pub spec fn place_of(bit: PayloadBit) -> Place {
-  match bit {
-    0..=55 => bit + 8
-    56..=116 => bit + 11
-    117..=177 => bit + 14
-    178..=238 => bit + 17
-    else => 64 * (bit - 238)
-  }
-}
-
 pub spec fn differs_only_at(sent: Lane, received: Lane, at: Place) -> Bool {
   every other in 0..256 {
     other == at or bit_of(received, other) == bit_of(sent, other)
@@ -155,4 +141,70 @@ proof fn packing_sets_the_flags(load: Load, block: Block, row: Int) {
   claim bit_of(packed, 64 * row + 1) == load.has_alarm
   claim bit_of(packed, 64 * row + 2) == (load.size < 238)
   claim if load.size == 238 { not bit_of(packed, 255) }
+}
+
+proof fn voting_is_plain(lane: Lane) {
+  spec places = bits_of(lane, 256)
+
+  claim ((voted_flags(lane) & stuff_flag) != 0) == vote(places, 0)
+  claim ((voted_flags(lane) & alarm_flag) != 0) == vote(places, 1)
+  claim ((voted_flags(lane) & partial_flag) != 0) == vote(places, 2)
+}
+
+proof fn finding_a_mark_is_plain(lane: Lane, at: PartialSize) {
+  claim has_mark_at(marked_payload_of(lane), at) == spells_mark(bits_of(lane, 256), at)
+
+  a_mark_is_five_bits(marked_payload_of(lane), at)
+  prove every bit in at..at + 5 {
+    bit_of(marked_payload_of(lane), bit) == bits_of(lane, 256)[place_of(bit)]
+  } by {
+    reading_finds_each_bit(lane, bit)
+  }
+}
+
+proof fn the_load_is_plain(lane: Lane) {
+  spec places = bits_of(lane, 256)
+
+  claim load_of(lane).size == size_in(places) and load_of(lane).has_alarm == vote(places, 1)
+
+  voting_is_plain(lane)
+  finding_a_mark_is_plain(lane, size_before_end_mark(lane))
+  finding_a_mark_is_plain(lane, last_mark(places, 237))
+}
+
+spec fn has_uneven_flag(lane: Lane, size: Int, flag: Int) -> Bool {
+  first = bit_of(lane, 64 + flag) != (flag == 0 and 235 <= size < 238)
+  second = bit_of(lane, 128 + flag) != (flag == 0 and 236 <= size < 238)
+  third = bit_of(lane, 192 + flag) != (flag == 0 and size == 237)
+  first != second or first != third
+}
+
+proof fn counting_finds_each_flag(lane: Lane, size: LoadSize) {
+  claim outvoted_flags(lane, size)
+    == Int(has_uneven_flag(lane, size, 0))
+      + Int(has_uneven_flag(lane, size, 1))
+      + Int(has_uneven_flag(lane, size, 2))
+}
+
+// This is about any lane at all, however damaged.
+pub proof fn unpacking_is_plain(lane: Lane) {
+  spec places = bits_of(lane, 256)
+  spec load = load_of(lane)
+  spec block = unpack(lane, load.size)
+
+  claim cargo_in(places) == Cargo { bits: bits_of(block, load.size), has_alarm: load.has_alarm }
+  claim is_zero_from(block, load.size)
+  claim outvoted_flags(lane, load.size) == disputes_in(places)
+
+  the_load_is_plain(lane)
+  prove every bit in 0..256 {
+    bit_of(block, bit) == (bit < load.size and bit_of(lane, place_of(bit)))
+  } by {
+    unpacking_finds_each_bit(lane, load.size, bit)
+  }
+
+  counting_finds_each_flag(lane, load.size)
+  prove every flag in 0..3 {
+    has_uneven_flag(lane, load.size, flag) == is_disputed(places, cargo_in(places), flag)
+  }
 }

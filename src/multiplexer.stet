@@ -82,7 +82,7 @@ pub simd fn Multiplexer.next_frame(edit self) -> Frame {
 
   // A line's bits of the frame, and what it has left, come from that line alone.
   claim every line in 0..line_count {
-    lane_of(bits_in(result), 0, line) == (old self).queue(line).next_cargo().lane(line)
+    lane_of(bits_in(result), line) == (old self).queue(line).next_cargo().lane(line)
   }
 
   claim every line in 0..line_count { @queue(line) == (old self).queue(line).after_sending() }
@@ -100,7 +100,7 @@ pub simd fn Multiplexer.next_frame(edit self) -> Frame {
   }
 
   prove every line in 0..line_count {
-    lane_of(bits_in(join(lanes)), 0, line) == (old self).queue(line).next_cargo().lane(line)
+    lane_of(bits_in(join(lanes)), line) == (old self).queue(line).next_cargo().lane(line)
   } by {
     frame.joining_keeps_a_lane(lanes, line, (old self).queue(line).next_cargo())
   }

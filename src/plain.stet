@@ -1,6 +1,9 @@
 // The frame's format and both of its ends, a bit at a time. Nothing here runs: the real code claims
 // to do the same. It shares no function or constant with that code, so a slip there can't move it.
 
+pub type Place = Int where 0 <= it < 256
+pub type PayloadBit = Int where 0 <= it < 242
+
 // What one frame carries for one line.
 pub spec data Cargo { bits: List<Bool>, has_alarm: Bool }
 
@@ -8,16 +11,16 @@ pub spec fn sync_bit(at: Int) -> Bool {
   0 <= at < 32 and ((u32(0x1acf_fc1d) >> (31 - at)) & 1) == 1
 }
 
-// A line's 256 bits of the frame that starts at bit `start` of the link.
-pub spec fn lane_of(link: [Bool], start: Int, line: Int) -> [Bool] {
+// A line's 256 bits of a frame.
+pub spec fn lane_of(frame: [Bool], line: Int) -> [Bool] {
   opaque
 
-  require 0 <= start <= link.size - 1024 and 0 <= line < 4
+  require frame.size == 1024 and 0 <= line < 4
 
   claim result.size == 256
-  claim every place in 0..256 { result[place] == link[start + 4 * place + line] }
+  claim every place in 0..256 { result[place] == frame[4 * place + line] }
 
-  range_list(0, 256).map(place => link.get(start + 4 * place + line) else false)
+  range_list(0, 256).map(place => frame.get(4 * place + line) else false)
 }
 
 // The data, then 10111 if the lane is partial, and then zeros.
@@ -25,16 +28,20 @@ pub spec fn Cargo.payload_bit(self, at: Int) -> Bool {
   @bits.get(at) else (@bits.size < 238 and at - @bits.size is 0 | 2 | 3 | 4)
 }
 
-pub spec fn Cargo.lane_bit(self, line: Int, place: Int) -> Bool {
-  row = place / 64
+// The flags S, A and P are numbered 0, 1 and 2.
+pub spec fn Cargo.flag_bit(self, row: Int, flag: Int) -> Bool {
   is_partial = @bits.size < 238
-  match place {
-    0..=7 => sync_bit(4 * place + line)
-    64 | 128 | 192 => if is_partial { @payload_bit(238 + row) } else { @bits.size == 238 }
-    65 | 129 | 193 => @has_alarm
-    66 | 130 | 194 => is_partial
-    else => @payload_bit(place - 8 - 3 * row)
+  match flag {
+    0 => if is_partial { @payload_bit(238 + row) } else { @bits.size == 238 }
+    1 => @has_alarm
+    else => is_partial
   }
+}
+
+pub spec fn Cargo.lane_bit(self, line: Int, place: Int) -> Bool {
+  (row, column) = (place / 64, place % 64)
+  if place < 8 { return sync_bit(4 * place + line) }
+  if column < 3 { @flag_bit(row, column) } else { @payload_bit(place - 8 - 3 * row) }
 }
 
 pub spec fn Cargo.lane(self, line: Int) -> [Bool] {
@@ -44,6 +51,86 @@ pub spec fn Cargo.lane(self, line: Int) -> [Bool] {
   claim every place in 0..256 { result[place] == @lane_bit(line, place) }
 
   range_list(0, 256).map(place => @lane_bit(line, place))
+}
+
+// Where a lane has each bit of its payload. The last three are the places of S.
+pub spec fn place_of(bit: PayloadBit) -> Place {
+  match bit {
+    0..=55 => bit + 8
+    56..=116 => bit + 11
+    117..=177 => bit + 14
+    178..=238 => bit + 17
+    else => 64 * (bit - 238)
+  }
+}
+
+pub spec fn vote(lane: [Bool], flag: Int) -> Bool {
+  require lane.size == 256 and 0 <= flag < 3
+
+  Int(lane[64 + flag]) + Int(lane[128 + flag]) + Int(lane[192 + flag]) >= 2
+}
+
+// Whether the payload has 10111 from `at` on, with at most one bit wrong.
+pub spec fn spells_mark(lane: [Bool], at: Int) -> Bool {
+  opaque
+
+  require lane.size == 256 and 0 <= at < 238
+
+  wrong = Int(not lane[place_of(at)])
+    + Int(lane[place_of(at + 1)])
+    + Int(not lane[place_of(at + 2)])
+    + Int(not lane[place_of(at + 3)])
+    + Int(not lane[place_of(at + 4)])
+  wrong <= 1
+}
+
+// Where the last mark starts, up to `at`, or 0 if there's none.
+pub spec fn last_mark(lane: [Bool], at: Int) -> Int {
+  require lane.size == 256 and 0 <= at < 238
+
+  claim 0 <= result <= at and (result == 0 or spells_mark(lane, result))
+  claim every later in result + 1..=at { not spells_mark(lane, later) }
+
+  if at == 0 or spells_mark(lane, at) { at } else { last_mark(lane, at - 1) }
+}
+
+pub spec fn size_in(lane: [Bool]) -> Int {
+  require lane.size == 256
+
+  if vote(lane, 2) { last_mark(lane, 237) } else if vote(lane, 0) { 238 } else { 239 }
+}
+
+pub spec fn cargo_in(lane: [Bool]) -> Cargo {
+  opaque
+
+  require lane.size == 256
+
+  claim result.bits.size == size_in(lane) and result.has_alarm == vote(lane, 1)
+  claim every at in 0..size_in(lane) { result.bits[at] == lane[place_of(at)] }
+
+  payload = lane[8..64] + lane[67..128] + lane[131..192] + lane[195..]
+  Cargo { bits: payload[..size_in(lane)], has_alarm: vote(lane, 1) }
+}
+
+// Whether some copies of a flag are as this cargo would have them, and some aren't.
+pub spec fn is_disputed(lane: [Bool], cargo: Cargo, flag: Int) -> Bool {
+  require lane.size == 256 and 0 <= flag < 3
+
+  wrong = Int(lane[64 + flag] != cargo.flag_bit(1, flag))
+    + Int(lane[128 + flag] != cargo.flag_bit(2, flag))
+    + Int(lane[192 + flag] != cargo.flag_bit(3, flag))
+  0 < wrong < 3
+}
+
+pub spec fn disputes_in(lane: [Bool]) -> Int {
+  opaque
+
+  require lane.size == 256
+
+  cargo = cargo_in(lane)
+  Int(is_disputed(lane, cargo, 0))
+    + Int(is_disputed(lane, cargo, 1))
+    + Int(is_disputed(lane, cargo, 2))
 }
 
 // One line at the sending end.
