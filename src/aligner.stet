@@ -1,6 +1,10 @@
 // Finds where frames start on the link, which can be at any bit.
 
+part aligner_lemmas
+
+import ./bits { bit_in, bits_in }
 import ./frame { frame_bits, sync_bits, sync_word }
+import ./plain { bits_needed, starts_a_frame, sync_bit, sync_errors }
 
 // Where a frame is expected, this many bits of its sync word may be wrong. Other bits pass for it
 // about once in a million tries.
@@ -20,9 +24,22 @@ pub fn Aligner.new() -> Aligner { Aligner {} }
 
 // Judges the link at bit `at`.
 pub inline fn Aligner.judge(edit self, bytes: [u8], at: Size) -> Verdict {
+  proved require at <= 8 * bytes.size
+
+  spec unread = bits_in(bytes)[at..]
+
+  claim if unread.size < bits_needed(old @is_hunting) {
+    result == :need_more and @is_hunting == old @is_hunting
+  } else if starts_a_frame(unread, old @is_hunting) {
+    result == :frame and not @is_hunting
+  } else {
+    @is_hunting and if old @is_hunting { result == :skip } else { result == :lost }
+  }
+
   available = 8 * bytes.size - at
   if not @is_hunting {
     if available < frame_bits { return :need_more }
+    proof comparing_words_is_plain(bytes, at, 0)
     if (word_at(bytes, at) ^ sync_word).count_ones() <= max_sync_errors { return :frame }
     @is_hunting = true
     return :lost
@@ -30,6 +47,8 @@ pub inline fn Aligner.judge(edit self, bytes: [u8], at: Size) -> Verdict {
 
   // The streams may happen to spell the sync word, so a hunt needs two exact ones, a frame apart.
   if available < frame_bits + sync_bits { return :need_more }
+  proof comparing_words_is_plain(bytes, at, 0)
+  proof comparing_words_is_plain(bytes, at, frame_bits)
   if word_at(bytes, at) != sync_word or word_at(bytes, at + frame_bits) != sync_word {
     return :skip
   }

@@ -1,6 +1,7 @@
 // The frame's format and both of its ends, a bit at a time. Nothing here runs: the real code claims
 // to do the same. It shares no function or constant with that code, so a slip there can't move it.
 
+type Line = Int where 0 <= it < 4
 pub type Place = Int where 0 <= it < 256
 pub type PayloadBit = Int where 0 <= it < 242
 
@@ -12,10 +13,10 @@ pub spec fn sync_bit(at: Int) -> Bool {
 }
 
 // A line's 256 bits of a frame.
-pub spec fn lane_of(frame: [Bool], line: Int) -> [Bool] {
+pub spec fn lane_of(frame: [Bool], line: Line) -> [Bool] {
   opaque
 
-  require frame.size == 1024 and 0 <= line < 4
+  require frame.size == 1024
 
   claim result.size == 256
   claim every place in 0..256 { result[place] == frame[4 * place + line] }
@@ -175,5 +176,24 @@ pub spec fn Tally.after_lane(self, size: Int, has_alarm: Bool, outvoted_flags: I
     fast_frames: @fast_frames + Int(has_alarm and size >= 238),
     outvoted_flags: @outvoted_flags + outvoted_flags,
     gaps: @gaps,
+  }
+}
+
+// How many of the 32 bits from `start` on differ from the sync word.
+pub spec fn sync_errors(link: [Bool], start: Int) -> Int {
+  opaque
+
+  range_list(0, 32).count(at => link.get(start + at) != sync_bit(at))
+}
+
+pub spec fn bits_needed(is_hunting: Bool) -> Int {
+  if is_hunting { 1024 + 32 } else { 1024 }
+}
+
+pub spec fn starts_a_frame(link: [Bool], is_hunting: Bool) -> Bool {
+  if is_hunting {
+    sync_errors(link, 0) == 0 and sync_errors(link, 1024) == 0
+  } else {
+    sync_errors(link, 0) <= 3
   }
 }
