@@ -12,13 +12,6 @@ import ./src/multiplexer
 import ./src/reading
 import ./src/receiver
 import ./src/simulation
-import ./src/plain
-
-pub type Tally = plain.Tally
-
-pub type Cargo = plain.Cargo
-
-pub type Queue = plain.Queue
 
 pub type Level = gauge.Level
 

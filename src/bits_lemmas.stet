@@ -69,3 +69,9 @@ pub proof fn strings_are_equal_if_their_bits_are(first: Bits, second: Bits) {
     }
   }
 }
+
+pub proof fn bytes_split_as_their_bits_do(bytes: [u8], at: Int) {
+  require 0 <= at <= bytes.size
+
+  claim bits_in(bytes) == bits_in(bytes[..at]) + bits_in(bytes[at..])
+}

@@ -31,3 +31,17 @@ pub proof fn joining_keeps_a_lane(lanes: [Lane; line_count], line: Line, cargo: 
     bit_in(joined, 4 * place + line) == cargo.lane_bit(line, place)
   }
 }
+
+pub proof fn splitting_finds_a_lane(bytes: [u8], at: Size, line: Line) {
+  require at + frame_bits <= 8 * bytes.size
+
+  claim bits_of(split(frame_at(bytes, at))[line], 256)
+    == lane_of(bits_in(bytes)[at..][..1024], line)
+
+  frame = frame_at(bytes, at)
+  prove every place in 0..256 {
+    bit_of(split(frame)[line], place) == bit_in(bytes, at + 4 * place + line)
+  } by {
+    prove bit_of(split(frame)[line], place) == bit_in(frame, 4 * place + line)
+  }
+}

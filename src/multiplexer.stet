@@ -26,7 +26,7 @@ spec fn Buffer.queue(self) -> Queue {
 pub type Multiplexer { buffers: [Buffer; line_count] }
 
 // A line as claims see it.
-pub spec fn Multiplexer.queue(self, line: Line) -> Queue { @buffers[line].queue() }
+internal spec fn Multiplexer.queue(self, line: Line) -> Queue { @buffers[line].queue() }
 
 spec fn Multiplexer.differs_only_in(self, line: Line, earlier: Multiplexer) -> Bool {
   every other in 0..line_count {

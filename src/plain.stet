@@ -1,6 +1,8 @@
 // The frame's format and both of its ends, a bit at a time. Nothing here runs: the real code claims
 // to do the same. It shares no function or constant with that code, so a slip there can't move it.
 
+part plain_lemmas
+
 type Line = Int where 0 <= it < 4
 pub type Place = Int where 0 <= it < 256
 pub type PayloadBit = Int where 0 <= it < 242
@@ -196,4 +198,44 @@ pub spec fn starts_a_frame(link: [Bool], is_hunting: Bool) -> Bool {
   } else {
     sync_errors(link, 0) <= 3
   }
+}
+
+// A whole receiver, which only keeps what it hears of one line.
+pub spec data Listener {
+  line: Line,
+  unread: List<Bool> = [],
+  is_hunting: Bool = false,
+  bits: List<Bool> = [],
+  tally: Tally = Tally {},
+}
+
+pub spec fn Listener.can_step(self) -> Bool { @unread.size >= bits_needed(@is_hunting) }
+
+pub spec fn Listener.after_step(self) -> Listener {
+  require @can_step()
+
+  if starts_a_frame(@unread, @is_hunting) {
+    lane = lane_of(@unread[..1024], @line)
+    cargo = cargo_in(lane)
+    Listener {
+      line: @line,
+      unread: @unread[1024..],
+      bits: @bits + cargo.bits,
+      tally: @tally.after_lane(cargo.bits.size, cargo.has_alarm, disputes_in(lane)),
+    }
+  } else if @is_hunting {
+    Listener { ..self, unread: @unread[1..] }
+  } else {
+    Listener { ..self, is_hunting: true, tally: Tally { ..@tally, gaps: @tally.gaps + 1 } }
+  }
+}
+
+pub spec fn Listener.caught_up(self) -> Listener {
+  decreases 2 * @unread.size + Int(not @is_hunting)
+
+  if @can_step() { @after_step().caught_up() } else { self }
+}
+
+pub spec fn Listener.after_hearing(self, more: [Bool]) -> Listener {
+  Listener { ..self, unread: @unread + more }.caught_up()
 }

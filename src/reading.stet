@@ -25,7 +25,7 @@ pub data Reading {
   gaps: Int = 0,
 }
 
-pub spec fn Reading.tally(self) -> Tally {
+internal spec fn Reading.tally(self) -> Tally {
   Tally {
     frames: @frames,
     bits: @bits,

@@ -1,9 +1,10 @@
 // The receiving end, which takes the link in chunks of any size and gives back the streams.
 
 import ./aligner { Aligner, window_bytes }
-import ./bits { Bits }
+import ./bits { Bits, bits_in }
 import ./frame { Line, frame_at, frame_bits, frame_bytes, line_count, split }
-import ./lane { load_of, outvoted_flags, unpack }
+import ./lane { load_of, outvoted_flags, unpack, unpacking_is_plain }
+import ./plain { Listener, Tally }
 import ./reading { Reading }
 
 // The bits of a line that one chunk completed, and all that has been measured about it so far.
@@ -16,6 +17,7 @@ pub type Receiver {
   held: [u8; 2 * window_bytes] = [0; 2 * window_bytes],
   held_size: HeldSize = 0,
 }
+  claim @held_size > 0 or @decoder.bit_offset == 0
 
 type Decoder {
   aligner: Aligner = Aligner(),
@@ -28,10 +30,36 @@ type Decoder {
 type BitOffset = Int where 0 <= it < 8
 type HeldSize = Int where 0 <= it < window_bytes
 
-pub fn Receiver.new() -> Receiver { Receiver {} }
+// One line of the receiver as claims see it, given the bits that it has delivered.
+internal spec fn Receiver.listener(self, line: Line, delivered: [Bool]) -> Listener {
+  @decoder.listener(line, bits_in(@held[..@held_size])[@decoder.bit_offset..], delivered)
+}
+
+spec fn Decoder.listener(self, line: Line, unread: [Bool], delivered: [Bool]) -> Listener {
+  Listener {
+    line,
+    unread,
+    is_hunting: @aligner.is_hunting,
+    bits: delivered,
+    tally: @readings[line].tally(),
+  }
+}
+
+pub fn Receiver.new() -> Receiver {
+  claim every line in 0..line_count { result.listener(line, []) == Listener { line } }
+
+  Receiver {}
+}
 
 // Takes the next bytes of the link, and returns what they complete of each line's stream.
 pub fn Receiver.receive(edit self, chunk: [u8]) -> [Stream; line_count] {
+  claim every line, stream in result {
+    @listener(line, stream.bits.list())
+      == (old self).listener(line, []).after_hearing(bits_in(chunk))
+  }
+
+  claim every line, stream in result { stream.reading == @reading(line) }
+
   var streams = [Bits(); line_count]
   @receive_into(chunk, edit streams)
   var received = [Stream { bits: Bits(), reading: Reading {} }; line_count]
@@ -44,23 +72,42 @@ pub fn Receiver.receive(edit self, chunk: [u8]) -> [Stream; line_count] {
 }
 
 // What has been measured about a line since the start, or since `reset_readings`.
-pub fn Receiver.reading(self, line: Line) -> Reading { @decoder.readings[line] }
+pub fn Receiver.reading(self, line: Line) -> Reading {
+  claim result.tally() == @listener(line, []).tally
+
+  @decoder.readings[line]
+}
 
 // Starts a new period of measurement, which also clears the alarms. A gap that's still open counts
 // in the new period too.
 pub fn Receiver.reset_readings(edit self) {
+  claim every line in 0..line_count {
+    earlier = (old self).listener(line, [])
+    @listener(line, []) == Listener { ..earlier, tally: Tally { gaps: Int(earlier.is_hunting) } }
+  }
+
   @decoder.readings.fill(Reading { gaps: Int(@is_hunting()) })
 }
 
 // Whether the receiver has lost the frames, and hasn't found them again yet.
-pub fn Receiver.is_hunting(self) -> Bool { @decoder.aligner.is_hunting }
+pub fn Receiver.is_hunting(self) -> Bool {
+  claim result == @listener(0, []).is_hunting
+
+  @decoder.aligner.is_hunting
+}
 
 // Like `receive`, but appends to the caller's streams, so that their memory can be reused.
 pub fn Receiver.receive_into(edit self, chunk: [u8], edit streams: [Bits; line_count]) {
+  claim every line in 0..line_count {
+    @listener(line, streams[line].list())
+      == (old self).listener(line, (old streams)[line].list()).after_hearing(bits_in(chunk))
+  }
+
   // Entering the decoder costs more than a tiny chunk does, so wait until there may be a frame.
   if @held_size + chunk.size < frame_bytes {
     @held[@held_size..@held_size + chunk.size].copy_from(chunk)
     @held_size += chunk.size
+    proof bits.bytes_split_as_their_bits_do(@held[..@held_size], old @held_size)
     return
   }
 
@@ -71,6 +118,22 @@ pub fn Receiver.receive_into(edit self, chunk: [u8], edit streams: [Bits; line_c
     size = @held_size + added
     @held[@held_size..size].copy_from(chunk[..added])
     used = @decoder.decode(@held[..size], edit streams)
+    proof {
+      prove @held[..size][..@held_size] == (old @held)[..@held_size]
+      prove @held[..size][@held_size..] == chunk[..added]
+      bits.bytes_split_as_their_bits_do(@held[..size], @held_size)
+    }
+
+    prove every line in 0..line_count {
+      @decoder.listener(
+        line,
+        bits_in(@held[used..size])[@decoder.bit_offset..],
+        streams[line].list(),
+      )
+        == (old self).listener(line, (old streams)[line].list())
+          .after_hearing(bits_in(chunk[..added]))
+    }
+
     if added == chunk.size {
       @held.copy_items(used, 0, size - used)
       @held_size = size - used
@@ -78,6 +141,20 @@ pub fn Receiver.receive_into(edit self, chunk: [u8], edit streams: [Bits; line_c
     }
 
     start = used - @held_size
+    proof {
+      prove @held[used..size] == chunk[start..][..added - start]
+      bits.bytes_split_as_their_bits_do(chunk, added)
+      bits.bytes_split_as_their_bits_do(chunk[start..], added - start)
+    }
+
+    prove every line in 0..line_count {
+      @decoder.listener(line, bits_in(chunk[start..])[@decoder.bit_offset..], streams[line].list())
+          .caught_up()
+        == (old self).listener(line, (old streams)[line].list()).after_hearing(bits_in(chunk))
+    } by {
+      earlier = (old self).listener(line, (old streams)[line].list())
+      plain.a_cut_makes_no_difference(earlier, bits_in(chunk[..added]), bits_in(chunk[added..]))
+    }
   }
 
   rest = chunk[start + @decoder.decode(chunk[start..], edit streams)..]
@@ -89,15 +166,41 @@ pub fn Receiver.receive_into(edit self, chunk: [u8], edit streams: [Bits; line_c
 simd fn Decoder.decode(edit self, bytes: [u8], edit streams: [Bits; line_count]) -> Size {
   require not bytes.is_empty()
 
+  spec link = bits_in(bytes)
+
   claim 0 <= bytes.size - result < window_bytes
+  claim result < bytes.size or @bit_offset == 0
+  claim every line in 0..line_count {
+    @listener(line, bits_in(bytes[result..])[@bit_offset..], streams[line].list())
+      == (old self).listener(line, link[old @bit_offset..], (old streams)[line].list()).caught_up()
+  }
 
   var at: Size = @bit_offset
   loop {
     decreases 2 * (8 * bytes.size - at) + Int(not @aligner.is_hunting)
+    invariant at <= link.size
+    invariant every line in 0..line_count {
+      @listener(line, link[at..], streams[line].list()).caught_up()
+        == (old self).listener(line, link[old @bit_offset..], (old streams)[line].list())
+          .caught_up()
+    }
+
+    spec (earlier, unread, delivered) = (self, link[at..], streams)
 
     match @aligner.judge(bytes, at) {
       :frame => {
         for line, lane in split(frame_at(bytes, at)) {
+          invariant every done in 0..line {
+            @listener(done, link[at + frame_bits..], streams[done].list())
+              == earlier.listener(done, unread, delivered[done].list()).after_step()
+          }
+
+          invariant every later in line..line_count {
+            @readings[later] == earlier.readings[later] and streams[later] == delivered[later]
+          }
+
+          proof frame.splitting_finds_a_lane(bytes, at, line)
+          proof unpacking_is_plain(lane)
           load = load_of(lane)
           @readings[line].record(load, outvoted_flags(lane, load.size))
           streams[line].push_block(unpack(lane, load.size), load.size)
@@ -109,8 +212,14 @@ simd fn Decoder.decode(edit self, bytes: [u8], edit streams: [Bits; line_count])
       :skip => at += 1
       :need_more => break
     }
+
+    prove every line in 0..line_count {
+      @listener(line, link[at..], streams[line].list())
+        == earlier.listener(line, unread, delivered[line].list()).after_step()
+    }
   }
 
+  proof bits.bytes_split_as_their_bits_do(bytes, at / 8)
   @bit_offset = at % 8
   at / 8
 }

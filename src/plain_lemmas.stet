@@ -1,0 +1,52 @@
+// Facts about the plain version, which the laws in proved.stet carry over to the real code.
+
+part of plain
+
+pub proof fn sync_errors_need_only_32_bits(
+  link: [Bool],
+  start: Int,
+  other: [Bool],
+  other_start: Int,
+) {
+  require every at in 0..32 { link.get(start + at) == other.get(other_start + at) }
+
+  claim sync_errors(link, start) == sync_errors(other, other_start)
+
+  unfold sync_errors(link, start)
+  unfold sync_errors(other, other_start)
+}
+
+proof fn a_step_ignores_later_bits(listener: Listener, later: [Bool]) {
+  require listener.can_step()
+
+  spec next = listener.after_step()
+
+  claim Listener { ..listener, unread: listener.unread + later }.after_step()
+    == Listener { ..next, unread: next.unread + later }
+
+  unread = listener.unread
+  sync_errors_need_only_32_bits(unread, 0, unread + later, 0)
+  if listener.is_hunting {
+    sync_errors_need_only_32_bits(unread, 1024, unread + later, 1024)
+  }
+
+  prove (unread + later)[..1024] == unread[..1024]
+}
+
+pub proof fn catching_up_can_wait(listener: Listener, later: [Bool]) {
+  decreases 2 * listener.unread.size + Int(not listener.is_hunting)
+
+  claim listener.caught_up().after_hearing(later) == listener.after_hearing(later)
+
+  if listener.can_step() {
+    a_step_ignores_later_bits(listener, later)
+    catching_up_can_wait(listener.after_step(), later)
+  }
+}
+
+pub proof fn a_cut_makes_no_difference(listener: Listener, first: [Bool], second: [Bool]) {
+  claim listener.after_hearing(first).after_hearing(second)
+    == listener.after_hearing(first + second)
+
+  catching_up_can_wait(Listener { ..listener, unread: listener.unread + first }, second)
+}
