@@ -6,6 +6,7 @@ import ./src/lane {
   Lane, Load, differs_only_at, flag_mask, flags_for, load_of, pack, stuffed_size, unpack,
   voted_flags,
 }
+import ./src/laws/chunks
 import ./src/plain { Place, place_of }
 
 // Whether no flag differs in more than one of its three copies. The other bits can be anything.

@@ -50,3 +50,16 @@ pub proof fn a_cut_makes_no_difference(listener: Listener, first: [Bool], second
 
   catching_up_can_wait(Listener { ..listener, unread: listener.unread + first }, second)
 }
+
+pub proof fn earlier_bits_make_no_difference(listener: Listener, earlier: [Bool]) {
+  decreases 2 * listener.unread.size + Int(not listener.is_hunting)
+
+  spec end = listener.caught_up()
+
+  claim Listener { ..listener, bits: earlier + listener.bits }.caught_up()
+    == Listener { ..end, bits: earlier + end.bits }
+
+  if listener.can_step() {
+    earlier_bits_make_no_difference(listener.after_step(), earlier)
+  }
+}

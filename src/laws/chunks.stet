@@ -1,0 +1,82 @@
+// It makes no difference how the link is cut into chunks. These laws cover a receiver in any state,
+// and any bytes at all.
+
+import ../bits { Bits, bits_in }
+import ../frame { Line, line_count }
+import ../plain
+import ../receiver { Receiver }
+
+pub fn chunks_make_no_difference(start: Receiver, link: [u8], sizes: [Size], line: Line) -> Bool {
+  claim result
+
+  var whole = copy start, pieces = copy start, streams = [Bits(); line_count]
+  expected = whole.receive(link)
+  receive_in_chunks(edit pieces, link, sizes, edit streams)
+  proof bits.strings_are_equal_if_their_bits_are(streams[line], expected[line].bits)
+  streams[line] == expected[line].bits
+    and pieces.reading(line) == expected[line].reading
+    and pieces.is_hunting() == whole.is_hunting()
+}
+
+// So a law about either call holds for the other.
+pub fn receive_returns_what_receive_into_appends(
+  start: Receiver,
+  chunk: [u8],
+  earlier: Bits,
+  line: Line,
+) -> Bool {
+  claim result
+
+  var returning = copy start, appending = copy start
+  var joined = copy earlier, streams = [earlier; line_count]
+  joined.extend(returning.receive(chunk)[line].bits)
+  appending.receive_into(chunk, edit streams)
+  proof {
+    listener = start.listener(line, [])
+    plain.earlier_bits_make_no_difference(
+      plain.Listener { ..listener, unread: listener.unread + bits_in(chunk) },
+      earlier.list(),
+    )
+    bits.strings_are_equal_if_their_bits_are(streams[line], joined)
+  }
+
+  streams[line] == joined and appending.reading(line) == returning.reading(line)
+}
+
+// Passes on a chunk of each size, and then the rest of the link.
+pub fn receive_in_chunks(
+  edit receiver: Receiver,
+  link: [u8],
+  sizes: [Size],
+  edit streams: [Bits; line_count],
+) {
+  claim every line in 0..line_count {
+    receiver.listener(line, streams[line].list())
+      == (old receiver).listener(line, (old streams)[line].list()).after_hearing(bits_in(link))
+  }
+
+  var done: Size = 0
+  for wanted in sizes {
+    invariant done <= link.size
+    invariant every line in 0..line_count {
+      receiver.listener(line, streams[line].list()).after_hearing(bits_in(link[done..]))
+        == (old receiver).listener(line, (old streams)[line].list()).after_hearing(bits_in(link))
+    }
+
+    size = min(wanted, link.size - done)
+    spec (chunk, rest) = (bits_in(link[done..done + size]), bits_in(link[done + size..]))
+    proof bits.bytes_split_as_their_bits_do(link[done..], size)
+    prove every line in 0..line_count {
+      listener = receiver.listener(line, streams[line].list())
+      listener.after_hearing(chunk).after_hearing(rest)
+        == listener.after_hearing(bits_in(link[done..]))
+    } by {
+      plain.a_cut_makes_no_difference(receiver.listener(line, streams[line].list()), chunk, rest)
+    }
+
+    receiver.receive_into(link[done..done + size], edit streams)
+    done += size
+  }
+
+  receiver.receive_into(link[done..], edit streams)
+}
