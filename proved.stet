@@ -7,6 +7,7 @@ import ./src/lane {
   voted_flags,
 }
 import ./src/laws/chunks
+import ./src/laws/flips
 import ./src/plain { Place, place_of }
 
 // Whether no flag differs in more than one of its three copies. The other bits can be anything.

@@ -34,7 +34,7 @@ const dealt: [u8; 16] = [
 
 // Interleaves four lanes, and puts the sync word in place of their first bits.
 pub inline fn join(lanes: [Lane; line_count]) -> Frame {
-  claim result[..4] == [0x1a, 0xcf, 0xfc, 0x1d]
+  claim every at in 0..32 { bit_in(result, at) == sync_bit(at) }
   claim every at in 32..1024 { bit_in(result, at) == bit_of(lanes[at % 4], at / 4) }
 
   var frame = [u8(0); frame_bytes]

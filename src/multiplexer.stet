@@ -6,7 +6,7 @@ import ./bits {
 import ./frame { Frame, Line, join, line_count }
 import ./gauge { Gauge, Level, buffer_bits }
 import ./lane { Lane, carries, pack }
-import ./plain { Queue, lane_of }
+import ./plain { Queue, lane_of, sync_bit }
 
 const buffer_words = buffer_bits / 64 + block_span
 
@@ -79,6 +79,7 @@ pub fn Multiplexer.level(self, line: Line) -> Level {
 // Builds the next frame. Each call is one tick of the link's frame clock.
 pub simd fn Multiplexer.next_frame(edit self) -> Frame {
   claim never allocates
+  claim every at in 0..32 { bits_in(result)[at] == sync_bit(at) }
 
   // A line's bits of the frame, and what it has left, come from that line alone.
   claim every line in 0..line_count {

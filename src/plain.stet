@@ -1,7 +1,7 @@
 // The frame's format and both of its ends, a bit at a time. Nothing here runs: the real code claims
 // to do the same. It shares no function or constant with that code, so a slip there can't move it.
 
-part plain_lemmas
+part plain_damage, plain_lemmas
 
 type Line = Int where 0 <= it < 4
 pub type Place = Int where 0 <= it < 256
@@ -115,14 +115,19 @@ pub spec fn cargo_in(lane: [Bool]) -> Cargo {
   Cargo { bits: payload[..size_in(lane)], has_alarm: vote(lane, 1) }
 }
 
-// Whether some copies of a flag are as this cargo would have them, and some aren't.
+// How many copies of a flag aren't as this cargo would have them.
+spec fn wrong_copies(lane: [Bool], cargo: Cargo, flag: Int) -> Int {
+  require lane.size == 256 and 0 <= flag < 3
+
+  Int(lane[64 + flag] != cargo.flag_bit(1, flag))
+    + Int(lane[128 + flag] != cargo.flag_bit(2, flag))
+    + Int(lane[192 + flag] != cargo.flag_bit(3, flag))
+}
+
 pub spec fn is_disputed(lane: [Bool], cargo: Cargo, flag: Int) -> Bool {
   require lane.size == 256 and 0 <= flag < 3
 
-  wrong = Int(lane[64 + flag] != cargo.flag_bit(1, flag))
-    + Int(lane[128 + flag] != cargo.flag_bit(2, flag))
-    + Int(lane[192 + flag] != cargo.flag_bit(3, flag))
-  0 < wrong < 3
+  0 < wrong_copies(lane, cargo, flag) < 3
 }
 
 pub spec fn disputes_in(lane: [Bool]) -> Int {
@@ -211,18 +216,24 @@ pub spec data Listener {
 
 pub spec fn Listener.can_step(self) -> Bool { @unread.size >= bits_needed(@is_hunting) }
 
+pub spec fn Listener.after_frame(self) -> Listener {
+  require @unread.size >= 1024
+
+  lane = lane_of(@unread[..1024], @line)
+  cargo = cargo_in(lane)
+  Listener {
+    line: @line,
+    unread: @unread[1024..],
+    bits: @bits + cargo.bits,
+    tally: @tally.after_lane(cargo.bits.size, cargo.has_alarm, disputes_in(lane)),
+  }
+}
+
 pub spec fn Listener.after_step(self) -> Listener {
   require @can_step()
 
   if starts_a_frame(@unread, @is_hunting) {
-    lane = lane_of(@unread[..1024], @line)
-    cargo = cargo_in(lane)
-    Listener {
-      line: @line,
-      unread: @unread[1024..],
-      bits: @bits + cargo.bits,
-      tally: @tally.after_lane(cargo.bits.size, cargo.has_alarm, disputes_in(lane)),
-    }
+    @after_frame()
   } else if @is_hunting {
     Listener { ..self, unread: @unread[1..] }
   } else {
