@@ -8,6 +8,7 @@ import ./src/lane {
 }
 import ./src/laws/chunks
 import ./src/laws/flips
+import ./src/laws/streams
 import ./src/plain { Place, place_of }
 
 // Whether no flag differs in more than one of its three copies. The other bits can be anything.

@@ -165,3 +165,13 @@ pub proof fn a_listener_in_step_takes_one_frame(listener: Listener, more: [Bool]
 
   claim listener.after_hearing(more) == Listener { ..listener, unread: link }.after_frame()
 }
+
+pub proof fn an_undamaged_lane_reads_back(cargo: Cargo, line: Line) {
+  require cargo.bits.size <= 239
+
+  claim cargo_in(cargo.lane(line)) == cargo and disputes_in(cargo.lane(line)) == 0
+
+  prove every flag in 0..3 { wrong_copies(cargo.lane(line), cargo, flag) == 0 } by { cases flag }
+
+  a_lane_survives_flipped_flags(cargo, line, cargo.lane(line))
+}

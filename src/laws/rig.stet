@@ -1,0 +1,78 @@
+// A real multiplexer and a real receiver on an undamaged link, for laws to run.
+
+import ../bits { Bits, bits_in }
+import ../frame { Frame, Line, line_count }
+import ../multiplexer { Multiplexer }
+import ../plain { Listener, Queue, Tally, sync_bit }
+import ../reading { Reading }
+import ../receiver { Receiver }
+import ./chunks { receive_in_chunks }
+
+// A receiver that has only heard whole frames, and all that it has delivered.
+pub type FarEnd { receiver: Receiver, pub readonly streams: [Bits; line_count] }
+  claim @receiver.listener(0, []).unread.size == 0 and not @receiver.listener(0, []).is_hunting
+
+pub spec fn FarEnd.listener(self, line: Line) -> Listener {
+  @receiver.listener(line, @streams[line].list())
+}
+
+pub fn FarEnd.new() -> FarEnd {
+  claim every line in 0..line_count { result.listener(line) == Listener { line } }
+
+  FarEnd { receiver: Receiver(), streams: [Bits(); line_count] }
+}
+
+pub fn FarEnd.reading(self, line: Line) -> Reading { @receiver.reading(line) }
+
+pub fn FarEnd.hear(edit self, sent: Frame, chunk_sizes: [Size]) {
+  proved require every at in 0..32 { bits_in(sent)[at] == sync_bit(at) }
+  claim every line in 0..line_count {
+    @listener(line) == Listener { ..(old self).listener(line), unread: bits_in(sent) }.after_frame()
+  }
+
+  proof plain.one_flip_is_one_sync_error(bits_in(sent), -1)
+  prove every line in 0..line_count {
+    @listener(line).after_hearing(bits_in(sent))
+      == Listener { ..@listener(line), unread: bits_in(sent) }.after_frame()
+  } by {
+    plain.a_listener_in_step_takes_one_frame(@listener(line), bits_in(sent))
+  }
+
+  receive_in_chunks(edit @receiver, sent, chunk_sizes, edit @streams)
+}
+
+// One line from end to end, with no frames and no other lines.
+pub spec data Channel {
+  queue: Queue = Queue {},
+  delivered: List<Bool> = [],
+  tally: Tally = Tally {},
+}
+
+pub spec fn Channel.after_frame(self) -> Channel {
+  cargo = @queue.next_cargo()
+  Channel {
+    queue: @queue.after_sending(),
+    delivered: @delivered + cargo.bits,
+    tally: @tally.after_lane(cargo.bits.size, cargo.has_alarm, 0),
+  }
+}
+
+pub spec fn FarEnd.channel(self, line: Line, queue: Queue) -> Channel {
+  Channel { queue, delivered: @listener(line).bits, tally: @listener(line).tally }
+}
+
+pub data Rig { mux: Multiplexer = Multiplexer(), far_end: FarEnd = FarEnd() }
+
+pub spec fn Rig.channel(self, line: Line) -> Channel { @far_end.channel(line, @mux.queue(line)) }
+
+pub fn Rig.send_frame(edit self, chunk_sizes: [Size]) {
+  claim every line in 0..line_count { @channel(line) == (old self).channel(line).after_frame() }
+
+  sent = @mux.next_frame()
+  @far_end.hear(sent, chunk_sizes)
+  prove every line in 0..line_count {
+    @channel(line) == (old self).channel(line).after_frame()
+  } by {
+    plain.an_undamaged_lane_reads_back((old @mux).queue(line).next_cargo(), line)
+  }
+}

@@ -1,0 +1,106 @@
+// What comes out of the receiver after any calls at all of the multiplexer.
+
+import ../bits { Bits }
+import ../frame { Line, line_count }
+import ../plain { Queue }
+import ./rig { Channel, Rig }
+
+// A frame that's sent reaches the receiver in chunks of the given sizes.
+pub type Call = feed(Line, Bits) | end(Line) | send(List<Size>)
+
+spec fn bits_fed(call: Call, line: Line) -> [Bool] {
+  if call is :feed(fed_line, arrived) and fed_line == line { arrived.list() } else { [] }
+}
+
+// Two frames after a line ends, the receiver has just the bits that it was fed, or else says that
+// it was too fast.
+pub fn a_stream_comes_out_bit_for_bit(calls: [Call], line: Line) -> Rig {
+  spec fed = calls.flat_map(call => bits_fed(call, line))
+
+  claim result.far_end.reading(line).alarm() == :too_fast
+    or result.far_end.streams[line].list() == fed
+
+  claim result.far_end.reading(line).gaps == 0 and result.mux.level(line) == 0
+
+  var ends = run(calls)
+  proof a_channel_only_loses_bits_by_overflowing(calls, line)
+  ends.mux.end(line)
+  ends.send_frame([])
+  ends.send_frame([])
+  ends
+}
+
+// Two runs give a line the same bits and the same reading, whatever they do to the other lines.
+pub fn no_line_disturbs_another(calls: [Call], other_calls: [Call], line: Line) -> Bool {
+  proved require calls.filter(call => concerns(call, line))
+    == other_calls.filter(call => concerns(call, line))
+
+  claim result
+
+  (first, second) = (run(calls).far_end, run(other_calls).far_end)
+  proof {
+    a_channel_ignores_other_lines(calls, line)
+    a_channel_ignores_other_lines(other_calls, line)
+    bits.strings_are_equal_if_their_bits_are(first.streams[line], second.streams[line])
+  }
+
+  first.streams[line] == second.streams[line] and first.reading(line) == second.reading(line)
+}
+
+spec fn concerns(call: Call, line: Line) -> Bool {
+  match call {
+    :feed(called_line, _) | :end(called_line) => called_line == line
+    :send(_) => true
+  }
+}
+
+fn run(calls: [Call]) -> Rig {
+  claim every line in 0..line_count { result.channel(line) == channel_after(calls, line) }
+
+  var ends = Rig {}
+  for done, call in calls {
+    invariant every line in 0..line_count {
+      ends.channel(line) == channel_after(calls[..done], line)
+    }
+
+    match call {
+      :feed(line, arrived) => ends.mux.feed(line, arrived)
+      :end(line) => ends.mux.end(line)
+      :send(chunk_sizes) => ends.send_frame(chunk_sizes)
+    }
+  }
+
+  ends
+}
+
+spec fn channel_after(calls: [Call], line: Line) -> Channel {
+  call = calls.last() else return Channel {}
+  earlier = channel_after(calls[..calls.size - 1], line)
+  if not concerns(call, line) { return earlier }
+  match call {
+    :feed(_, arrived) => Channel { ..earlier, queue: earlier.queue.after_feeding(arrived.list()) }
+    :end(_) => Channel { ..earlier, queue: Queue { ..earlier.queue, has_ended: true } }
+    :send(_) => earlier.after_frame()
+  }
+}
+
+proof fn a_channel_only_loses_bits_by_overflowing(calls: [Call], line: Line) {
+  spec channel = channel_after(calls, line)
+
+  claim channel.tally.fast_frames >= 0 and channel.tally.gaps == 0
+  claim if channel.queue.has_overflowed { channel.queue.bits.size == 271 }
+  claim channel.tally.fast_frames > 0
+    or channel.queue.has_overflowed
+    or channel.delivered + channel.queue.bits == calls.flat_map(call => bits_fed(call, line))
+
+  if calls.size > 0 {
+    a_channel_only_loses_bits_by_overflowing(calls[..calls.size - 1], line)
+  }
+}
+
+proof fn a_channel_ignores_other_lines(calls: [Call], line: Line) {
+  claim channel_after(calls, line)
+    == channel_after(calls.filter(call => concerns(call, line)), line)
+
+  if calls.size > 0 { a_channel_ignores_other_lines(calls[..calls.size - 1], line) }
+}
