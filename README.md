@@ -71,8 +71,8 @@ looks for the last five bits that spell the mark with at most one of them wrong.
 later differ from it in three places or more, so one flipped bit can't move it.
 
 Each line has a buffer of 271 bits, and its slot carries data if that leaves at least 16 there. Feed a
-line those `reserve_bits` before the link starts, and it can jitter by as many in either direction.
-The receiver's buffer is 266 bytes.
+line those `reserve_bits` before the link starts, and it can jitter by as many from peak to peak: any
+n frames in a row may bring from 238n - 16 to 239n + 16 bits. The receiver's buffer is 266 bytes.
 
 A line that's too slow raises `:too_slow`, and still loses nothing. One that's too fast raises
 `:too_fast`, and loses what its buffer can't hold.

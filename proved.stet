@@ -7,6 +7,7 @@ import ./src/lane {
   voted_flags,
 }
 import ./src/laws/chunks
+import ./src/laws/clocks
 import ./src/laws/flips
 import ./src/laws/streams
 import ./src/plain { Place, place_of }

@@ -97,6 +97,21 @@ test "a line at the edge of the tolerance can jitter by 16 bits, but not by 17" 
   expect (receiver.reading(0).alarm() is none) == (jitter == 16)
 }
 
+test "stuffing follows a lasting step of 16 bits, so a swing to the other side is too much" {
+  (direction, alarm) = each((1, Alarm.too_slow), (-1, Alarm.too_fast))
+  stream = random_sources(1, 2000, [0; 4])[0].bits
+  var mux = Multiplexer(), receiver = Receiver(), sent = 0
+  for frame in 1..=50 {
+    expect receiver.reading(0).alarm() is none
+    due = 16 + 477 * frame / 2 + direction * if frame < 50 { 16 } else { -16 }
+    mux.feed_range(0, stream, sent, due)
+    sent = due
+    _ = receiver.receive(mux.next_frame())
+  }
+
+  expect receiver.reading(0).alarm() == alarm
+}
+
 test "a line that has just run dry still has its whole buffer" {
   stream = random_sources(1, 100, [0; 4])[0].bits
   for short in 0..238 {
