@@ -162,6 +162,30 @@ pub spec fn Queue.after_sending(self) -> Queue {
   Queue { bits: @bits[@next_cargo().bits.size..], has_ended: @has_ended }
 }
 
+// A simulated line, and the queue that it feeds. Its phase is in two-millionths of a bit.
+pub spec data Talker {
+  unsent: List<Bool>,
+  offset_ppm: Int,
+  phase: Int = 0,
+  queue: Queue = Queue {},
+}
+
+pub spec fn Talker.after_feeding(self, due: Int) -> Talker {
+  count = min(max(due, 0), @unsent.size)
+  queue = @queue.after_feeding(@unsent[..count])
+  Talker {
+    ..self,
+    unsent: @unsent[count..],
+    queue: Queue { ..queue, has_ended: queue.has_ended or count == @unsent.size },
+  }
+}
+
+// In a frame's time, a clock sends 238.5 * (1 + offset_ppm / 1,000,000) bits.
+pub spec fn Talker.after_tick(self) -> Talker {
+  elapsed = @phase + 477 * (1_000_000 + @offset_ppm)
+  Talker { ..self, phase: elapsed % 2_000_000 }.after_feeding(elapsed / 2_000_000)
+}
+
 // What a `Reading` counts, with no limit on its numbers.
 pub spec data Tally {
   frames: Int = 0,

@@ -1,10 +1,11 @@
 // Simulated lines, each with a clock of its own, that feed a multiplexer.
 
-import ./bits { Bits }
+import ./bits { Bits, bits_in }
 import ./frame { Frame, Line, line_count }
 import ./gauge { reserve_bits }
 import ./lane { full_size, stuffed_size }
 import ./multiplexer { Multiplexer }
+import ./plain { Queue, Talker, lane_of, sync_bit }
 
 const million = 1_000_000
 
@@ -23,17 +24,57 @@ type Sender { source: Source, sent: Size = 0, phase: Phase = 0 } where sent <= s
 
 pub type Simulation { senders: List<Sender>, mux: Multiplexer } where senders.size == line_count
 
+// A line as claims see it.
+internal spec fn Simulation.talker(self, line: Line) -> Talker {
+  @senders[line].talker(@mux.queue(line))
+}
+
+spec fn Sender.talker(self, queue: Queue) -> Talker {
+  Talker {
+    unsent: @source.bits.list()[@sent..],
+    offset_ppm: @source.offset_ppm,
+    phase: @phase,
+    queue,
+  }
+}
+
+spec fn Source.talker(self) -> Talker { Talker { unsent: @bits.list(), offset_ppm: @offset_ppm } }
+
 // The lines start a little before the link, so that each buffer begins with its reserve.
 pub fn Simulation.new(take sources: [Source; line_count]) -> Simulation {
+  claim every line, source in sources { result.talker(line) == source.talker().after_feeding(16) }
+
   var senders = List<Sender>(), mux = Multiplexer()
   for source in take sources { senders.push(Sender { source }) }
-  for line in 0..line_count { senders[line].send(reserve_bits, line, edit mux) }
+  for line in 0..line_count {
+    invariant senders.size == line_count
+    invariant every each in 0..line_count {
+      talker = (old sources)[each].talker()
+      senders[each].talker(mux.queue(each))
+        == if each < line { talker.after_feeding(16) } else { talker }
+    }
+
+    senders[line].send(reserve_bits, line, edit mux)
+  }
+
   Simulation { senders, mux }
 }
 
 // Runs the lines for the time of one frame, and returns that frame.
 pub fn Simulation.next_frame(edit self) -> Frame {
+  claim every at in 0..32 { bits_in(result)[at] == sync_bit(at) }
+  claim every line in 0..line_count {
+    talker = (old self).talker(line).after_tick()
+    lane_of(bits_in(result), line) == talker.queue.next_cargo().lane(line)
+      and @talker(line) == Talker { ..talker, queue: talker.queue.after_sending() }
+  }
+
   for line in 0..line_count {
+    invariant every each in 0..line_count {
+      talker = (old self).talker(each)
+      @talker(each) == if each < line { talker.after_tick() } else { talker }
+    }
+
     edit sender = @senders[line]
     due = sender.tick()
     sender.send(due, line, edit @mux)
@@ -44,11 +85,18 @@ pub fn Simulation.next_frame(edit self) -> Frame {
 
 // Changes a line's clock from the next frame on, to simulate drift or a fault.
 pub fn Simulation.set_offset(edit self, line: Line, offset_ppm: OffsetPpm) {
+  claim @talker(line) == Talker { ..(old self).talker(line), offset_ppm }
+  claim every other in 0..line_count { other == line or @talker(other) == (old self).talker(other) }
+
   @senders[line].source.offset_ppm = offset_ppm
 }
 
 // Whether every stream is over and every buffer is empty. A stopped clock never gets there.
 pub fn Simulation.is_finished(self) -> Bool {
+  claim result == every line in 0..line_count {
+    @talker(line).unsent.size == 0 and @talker(line).queue.bits.size == 0
+  }
+
   for line, sender in @senders {
     if sender.sent < sender.source.bits.size or @mux.level(line) > 0 { return false }
   }
@@ -64,6 +112,9 @@ fn Sender.tick(edit self) -> Size {
 }
 
 fn Sender.send(edit self, count: Size, line: Line, edit mux: Multiplexer) {
+  claim @talker(mux.queue(line)) == (old self).talker((old mux).queue(line)).after_feeding(count)
+  claim every other in 0..line_count { other == line or mux.queue(other) == (old mux).queue(other) }
+
   end = min(@sent + count, @source.bits.size)
   mux.feed_range(line, @source.bits, @sent, end)
   @sent = end
