@@ -54,6 +54,7 @@ pub simd fn Multiplexer.feed_range(edit self, line: Line, stream: Bits, from: Si
   require from <= to <= stream.size
 
   claim never allocates
+  claim never panics
   claim @queue(line) == (old self).queue(line).after_feeding(stream.list()[from..to])
   claim @differs_only_in(line, old self)
 
@@ -79,6 +80,7 @@ pub fn Multiplexer.level(self, line: Line) -> Level {
 // Builds the next frame. Each call is one tick of the link's frame clock.
 pub simd fn Multiplexer.next_frame(edit self) -> Frame {
   claim never allocates
+  claim never panics
   claim every at in 0..32 { bits_in(result)[at] == sync_bit(at) }
 
   // A line's bits of the frame, and what it has left, come from that line alone.

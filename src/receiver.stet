@@ -98,6 +98,10 @@ pub fn Receiver.is_hunting(self) -> Bool {
 
 // Like `receive`, but appends to the caller's streams, so that their memory can be reused.
 pub fn Receiver.receive_into(edit self, chunk: [u8], edit streams: [Bits; line_count]) {
+  claim terminates
+
+  // The counts in these can overflow. The package's `must` line covers their other guards.
+  claim never panics except [reading.add_to, Reading.record, Decoder.decode]
   claim every line in 0..line_count {
     @listener(line, streams[line].list())
       == (old self).listener(line, (old streams)[line].list()).after_hearing(bits_in(chunk))
