@@ -1,0 +1,134 @@
+// Compares the receiver with a plain one, which reads the whole link one bit at a time. It shares
+// no code with the package, or with the version in src/plain.stet that the proofs go by.
+
+import clockmux { Bits, Reading, Receiver }
+import random { Rng }
+import ./model { PlainLine, bools_of, bytes_of, plain_frame }
+
+data PlainStream { bits: List<Bool> = [], reading: Reading = Reading {} }
+data Heard { streams: List<PlainStream> = List.filled(4, PlainStream {}), is_hunting: Bool = false }
+
+const sync = bools_of([0x1a, 0xcf, 0xfc, 0x1d])
+const end_mark = [true, false, true, true, true]
+
+fn wrong_bits(bits: [Bool], start: Size, pattern: [Bool]) -> Int {
+  var count = 0
+  for at, bit in pattern { count += Int(bits[start + at] != bit) }
+  count
+}
+
+fn vote(copies: [Bool]) -> Bool { copies.count(bit => bit) >= 2 }
+
+fn size_before_mark(payload: [Bool]) -> Size {
+  for size in reverse 0..238 {
+    if wrong_bits(payload, size, end_mark) <= 1 { return size }
+  }
+
+  0
+}
+
+fn PlainStream.read_lane(edit self, lane: [Bool]) {
+  var payload = List<Bool>(), flags = List.filled(3, List<Bool>())
+  for place in 8..256 {
+    if place % 64 < 3 { flags[place % 64].push(lane[place]) } else { payload.push(lane[place]) }
+  }
+
+  (is_stuffed, has_alarm, is_partial) = (vote(flags[0]), vote(flags[1]), vote(flags[2]))
+  size = if is_partial { size_before_mark(payload + flags[0]) } else { 239 - Int(is_stuffed) }
+  @bits.extend(payload[..size])
+
+  // The part of a mark that's in the places of S is no disagreement.
+  if is_partial {
+    for at in 239..size + 5 { flags[0][at - 239] = not flags[0][at - 239] }
+  }
+
+  @reading.outvoted_flags += flags.count(copies => copies.has(true) and copies.has(false))
+  if is_partial and not has_alarm { return }
+  @reading.frames += 1
+  @reading.bits += size
+  if size < 239 { @reading.stuffed_frames += 1 }
+  if is_partial { @reading.slow_frames += 1 } else if has_alarm { @reading.fast_frames += 1 }
+}
+
+fn plain_receive(link: [Bool]) -> Heard {
+  var heard = Heard {}, at = 0
+  while link.size - at >= if heard.is_hunting { 1056 } else { 1024 } {
+    if heard.is_hunting {
+      heard.is_hunting = link[at..at + 32] != sync or link[at + 1024..at + 1056] != sync
+      if heard.is_hunting { at += 1 }
+    } else if wrong_bits(link, at, sync) > 3 {
+      heard.is_hunting = true
+      for edit stream in heard.streams { stream.reading.gaps += 1 }
+    } else {
+      for line in 0..4 {
+        heard.streams[line].read_lane(List.filled_by(256, place => link[at + 4 * place + line]))
+      }
+
+      at += 1024
+    }
+  }
+
+  heard
+}
+
+fn noise(size: Size, edit rng: Rng) -> List<Bool> {
+  chance = [0.0, 0.5, 0.5, 1.0][rng.below(4)]
+  List.filled_by(size, _ => rng.chance(chance))
+}
+
+// Lanes of any size, but mostly near the sizes at which the layout changes.
+fn any_frame(edit rng: Rng) -> List<Bool> {
+  var lines = List.filled(4, PlainLine {})
+  for edit line in lines {
+    size = if rng.chance(0.5) { 233 + rng.below(7) } else { rng.below(330) }
+    line.feed(noise(size, edit rng))
+    line.has_ended = rng.chance(0.3)
+  }
+
+  bools_of(plain_frame(edit lines))
+}
+
+type Damage = intact | sync_flips | flag_flips | any_flips | lost_bits | added_bits | false_sync
+type Damages = List<Damage> where it.size <= 8
+
+fn flip(edit frame: [Bool], at: Size) { frame[at] = not frame[at] }
+
+fn damaged_frame(damage: Damage, edit rng: Rng) -> List<Bool> {
+  var frame = any_frame(edit rng)
+  match damage {
+    :intact => {}
+    :sync_flips => for _ in 0..=rng.below(5) { flip(edit frame, rng.below(32)) }
+    :flag_flips => for _ in 0..=rng.below(16) {
+      flip(edit frame, 256 * (1 + rng.below(3)) + rng.below(12))
+    }
+    :any_flips => for _ in 0..=rng.below(100) { flip(edit frame, rng.below(1024)) }
+    :lost_bits => frame.truncate(rng.below(1024))
+    :added_bits => frame.extend(noise(1 + rng.below(40), edit rng))
+    :false_sync => frame.extend(noise(1 + rng.below(40), edit rng) + sync)
+  }
+
+  frame
+}
+
+test "the receiver hears what the plain one does, in any chunks" (damages: Damages, seed: u32) {
+  var rng = random.new(seed), bools = List<Bool>()
+  for damage in damages {
+    bools.extend(damaged_frame(damage, edit rng))
+    for _ in 0..rng.below(3) { bools.extend(any_frame(edit rng)) }
+  }
+
+  link = bytes_of(bools)
+  var receiver = Receiver(), streams = [Bits(); 4], done = 0
+  while done < link.size {
+    chunk = link[done..].first_items(rng.below(if rng.chance(0.7) { 4 } else { 400 }))
+    for line, stream in receiver.receive(chunk) { streams[line].extend(stream.bits) }
+    done += chunk.size
+  }
+
+  heard = plain_receive(bools_of(link))
+  expect receiver.is_hunting() == heard.is_hunting
+  for line, stream in heard.streams {
+    expect receiver.reading(line) == stream.reading
+    expect bools_of(streams[line].to_bytes())[..streams[line].size] == stream.bits
+  }
+}
