@@ -1,14 +1,25 @@
 // What flipped bits do to a frame, from the bytes that `next_frame` returns to what `receive` does.
 
-import ../bits { bits_in }
-import ../frame { Line, line_count }
+import ../bits { bit_in, bits_in }
+import ../frame { Frame, Line }
 import ../multiplexer { Multiplexer }
 import ../plain { agrees_except_at, data_bit_at, has_only_lone_flag_flips, sync_errors }
+import ../reading { Reading }
 import ../receiver { Receiver, Stream }
 
-fn frame_from(sender: Multiplexer) -> frame.Frame {
+type FrameBit = Int where 0 <= it < 1024
+
+fn frame_from(sender: Multiplexer) -> Frame {
   var mux = copy sender
   mux.next_frame()
+}
+
+fn flipped(sent: Frame, at: FrameBit) -> Frame {
+  claim every bit in 0..1024 { bit_in(result, bit) == (bit_in(sent, bit) != (bit == at)) }
+
+  var heard = sent
+  heard[at / 8] ^= u8(0x80) >> (at % 8)
+  heard
 }
 
 // Whether the receiver is in step, and this chunk completes one frame, which can start at any bit.
@@ -47,6 +58,25 @@ pub fn a_flipped_bit_changes_nothing_else(
   }
 
   receiver.receive(chunk)[line]
+}
+
+// The same harm, as a user would look for it. It leaves the receiver ready for another such frame.
+pub fn a_flip_changes_no_length_alarm_or_rate(
+  mux: Multiplexer,
+  edit receiver: Receiver,
+  at: FrameBit,
+  line: Line,
+) -> Bool {
+  proved require not receiver.is_hunting() and pending(receiver, []).size == 0
+
+  claim result and not receiver.is_hunting() and pending(receiver, []).size == 0
+
+  sent = frame_from(mux)
+  var undisturbed = copy receiver
+  clean = a_flipped_bit_changes_nothing_else(mux, edit undisturbed, sent, -1, line)
+  noisy = a_flipped_bit_changes_nothing_else(mux, edit receiver, flipped(sent, at), at, line)
+  noisy.bits.size == clean.bits.size
+    and noisy.reading == Reading { ..clean.reading, outvoted_flags: noisy.reading.outvoted_flags }
 }
 
 // One copy of each of the frame's twelve flags can be flipped at once, in lanes of any size.
