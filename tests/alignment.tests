@@ -1,4 +1,4 @@
-import clockmux { Bits, Receiver, Simulation }
+import clockmux { Bits, Multiplexer, Receiver, Simulation }
 import random
 import ./helpers { next_frames, random_sources, streams_in }
 import ./model { bools_of, bytes_of }
@@ -41,6 +41,44 @@ test "a frame survives three wrong sync bits, and with four only that frame is l
 test "a hunt isn't fooled by a lone sync word" {
   link = six_frames()
   expect streams_in(concat(["junk", sync[..], "more junk", link[..]])) == streams_in(link)
+}
+
+test "no stream can fake a sync word while the other three are unused, dead or constant" {
+  (size, byte, has_ended) = (each(0, 238, 271, 300), each(u8(0), 0xff), each(false, true))
+  var mux = Multiplexer()
+  for line in 0..4 {
+    mux.feed_range(line, Bits.from_bytes([byte; 40]), 0, size)
+    if has_ended { mux.end(line) }
+  }
+
+  frame = bools_of(mux.next_frame())
+  (link, wanted) = (frame + frame, bools_of(sync))
+
+  // Even if a line could choose every bit of its lane, some other lane would spoil the word.
+  for forger in 0..4 {
+    for start in 1..1024 {
+      expect any at in 0..32 {
+        (start + at) % 4 != forger and link[start + at] != wanted[at]
+      }
+    }
+  }
+}
+
+test "four streams that spell the sync word together can fool a hunt, but not a receiver in step" {
+  var mux = Multiplexer(), link = List<u8>(), sent = [Bits(); 4]
+  for _ in 0..3 {
+    for line, share in [u8(0x7d), 0x3d, 0x58, 0x9b] {
+      mux.feed(line, Bits.from_bytes([share]))
+      sent[line].extend(Bits.from_bytes([share]))
+    }
+
+    link.extend(mux.next_frame())
+  }
+
+  expect link[4..8] == sync[..] and streams_in(link) == sent
+  (receiver, streams) = receive_in_chunks(link[1..], 50)
+  expect receiver.reading(0).gaps == 1 and streams == streams_in(link[4..])
+  expect streams != streams_in(link[128..])
 }
 
 test "a dead link gives no bits, and its gap outlasts a reset" {
