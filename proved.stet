@@ -1,4 +1,8 @@
 // Laws about several calls. This file is only here for its proofs, and users can't import it.
+// The laws here are about one lane or one gauge. Those in src/laws/ go from end to end.
+
+// A claim says nothing about a call that panics.
+must only panic explicitly
 
 import ./src/bits { Block, bit_of }
 import ./src/gauge { Gauge }
