@@ -2,7 +2,7 @@
 
 part aligner_lemmas
 
-import ./bits { bit_in, bits_in }
+import ./bits { bit_in, bits_in, fits_in_memory }
 import ./frame { frame_bits, sync_bits, sync_word }
 import ./plain { bits_needed, starts_a_frame, sync_bit, sync_errors }
 
@@ -24,9 +24,7 @@ pub fn Aligner.new() -> Aligner { Aligner {} }
 
 // Judges the link at bit `at`.
 pub inline fn Aligner.judge(edit self, bytes: [u8], at: Size) -> Verdict {
-  proved require at <= 8 * bytes.size
-
-  spec unread = bits_in(bytes)[at..]
+  spec unread = bits_in(bytes)[min(at, 8 * bytes.size)..]
 
   claim if unread.size < bits_needed(old @is_hunting) {
     result == :need_more and @is_hunting == old @is_hunting

@@ -7,7 +7,7 @@ type SyncBit = Int where 0 <= it < 32
 spec fn is_set(word: u32, bit: Int) -> Bool { 0 <= bit < 32 and ((word >> (31 - bit)) & 1) == 1 }
 
 proof fn loading_four_bytes(bytes: [u8], at: Size, bit: SyncBit) {
-  require at + 4 <= bytes.size
+  require at + 4 <= bytes.size and fits_in_memory(bytes)
 
   claim is_set(bytes.load_be32(at), bit) == bit_in(bytes, 8 * at + bit) by { cases bit / 8 }
 }
@@ -20,7 +20,7 @@ proof fn shifting_in_a_fifth(word: u32, next: u8, shift: Int, bit: SyncBit) {
 }
 
 proof fn a_word_has_the_links_bits(bytes: [u8], at: Size, bit: SyncBit) {
-  require at + 32 <= 8 * bytes.size
+  require at + 32 <= 8 * bytes.size and fits_in_memory(bytes)
 
   claim is_set(word_at(bytes, at), bit) == bit_in(bytes, at + bit)
 
@@ -48,7 +48,7 @@ proof fn counting_is_plain(word: u32, link: [Bool], start: Int) {
 }
 
 proof fn comparing_words_is_plain(bytes: [u8], at: Size, start: Size) {
-  require at + start + 32 <= 8 * bytes.size
+  require at + start + 32 <= 8 * bytes.size and fits_in_memory(bytes)
 
   spec word = word_at(bytes, at + start)
   spec errors = sync_errors(bits_in(bytes)[at..], start)

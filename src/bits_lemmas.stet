@@ -2,6 +2,10 @@
 
 part of bits
 
+// A lemma that passes bytes to code has to require this. The prover infers it here, but not when a
+// program that imports the package proves the lemma again.
+pub spec fn fits_in_memory(bytes: [u8]) -> Bool { bytes.size <= Size.max_items() }
+
 pub proof fn cutting_keeps_each_bit(block: Block, size: BlockSize, bit: Int) {
   claim bit_of(first_bits(block, size), bit) == (bit < size and bit_of(block, bit))
 }
@@ -33,6 +37,8 @@ proof fn swapping_bytes(word: u64, bit: WordBit) {
 }
 
 proof fn reading_a_word(bytes: [u8], bit: WordBit) {
+  require fits_in_memory(bytes)
+
   claim is_set(bytes.load_le64_padded().swap_bytes(), bit) == bit_in(bytes, bit)
 
   word = bytes.load_le64_padded()
@@ -41,7 +47,7 @@ proof fn reading_a_word(bytes: [u8], bit: WordBit) {
 }
 
 proof fn writing_a_word(bytes: [u8], at: Size, bit: WordBit) {
-  require at + 8 <= bytes.size
+  require at + 8 <= bytes.size and fits_in_memory(bytes)
 
   claim is_set(bytes.load_be64(at), bit) == bit_in(bytes, 8 * at + bit) by { cases bit / 8 }
 }

@@ -33,7 +33,7 @@ pub proof fn joining_keeps_a_lane(lanes: [Lane; line_count], line: Line, cargo: 
 }
 
 pub proof fn splitting_finds_a_lane(bytes: [u8], at: Size, line: Line) {
-  require at + frame_bits <= 8 * bytes.size
+  require at + frame_bits <= 8 * bytes.size and fits_in_memory(bytes)
 
   claim bits_of(split(frame_at(bytes, at))[line], 256)
     == lane_of(bits_in(bytes)[at..][..1024], line)
