@@ -38,15 +38,6 @@ proof fn counting_finds_each_wrong_bit(word: u32) {
   claim (word == sync_word) == ((word ^ sync_word).count_ones() == 0)
 }
 
-proof fn counting_is_plain(word: u32, link: [Bool], start: Int) {
-  require every bit in 0..32 { link.get(start + bit) == is_set(word, bit) }
-
-  claim sync_errors(link, start)
-    == range_list(0, 32).count(bit => is_set(word, bit) != sync_bit(bit))
-
-  unfold sync_errors(link, start)
-}
-
 proof fn comparing_words_is_plain(bytes: [u8], at: Size, start: Size) {
   require at + start + 32 <= 8 * bytes.size and fits_in_memory(bytes)
 
@@ -60,5 +51,4 @@ proof fn comparing_words_is_plain(bytes: [u8], at: Size, start: Size) {
   }
 
   counting_finds_each_wrong_bit(word)
-  counting_is_plain(word, bits_in(bytes)[at..], start)
 }

@@ -126,8 +126,6 @@ pub fn Bits.extend(edit self, more: Bits) {
   claim @list() == (old self).list() + more.list()
 
   for at in 0..more.size by block_bits {
-    invariant @list() == (old self).list() + more.list()[..min(at, more.size)]
-
     count = min(more.size - at, block_bits)
     @push_block(more.block_at(at, count), count)
   }

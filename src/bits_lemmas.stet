@@ -26,8 +26,6 @@ proof fn storing_a_word(carry: u64, word: u64, shift: WordBit, bit: WordBit) {
 proof fn cutting_keeps_the_first_bits(block: Block, size: BlockSize) {
   claim every bit in 0..block_bits {
     bit_of(first_bits(block, size), bit) == (bit < size and bit_of(block, bit))
-  } by {
-    cutting_keeps_each_bit(block, size, bit)
   }
 }
 
@@ -43,13 +41,12 @@ proof fn reading_a_word(bytes: [u8], bit: WordBit) {
 
   word = bytes.load_le64_padded()
   swapping_bytes(word, bit)
-  prove u8.wrap(word >> (8 * (bit / 8))) == (bytes.get(bit / 8) else 0)
 }
 
 proof fn writing_a_word(bytes: [u8], at: Size, bit: WordBit) {
   require at + 8 <= bytes.size and fits_in_memory(bytes)
 
-  claim is_set(bytes.load_be64(at), bit) == bit_in(bytes, 8 * at + bit) by { cases bit / 8 }
+  claim is_set(bytes.load_be64(at), bit) == bit_in(bytes, 8 * at + bit)
 }
 
 proof fn words_with_the_same_bits(first: u64, second: u64) {
@@ -64,13 +61,6 @@ pub proof fn strings_are_equal_if_their_bits_are(first: Bits, second: Bits) {
 
   if first.list() == second.list() {
     prove every at in 0..first.words.size { first.words[at] == second.words[at] } by {
-      prove every bit in 0..64 {
-        is_set(first.words[at], bit) == is_set(second.words[at], bit)
-      } by {
-        prove bit_of(first.words, 64 * at + bit) == (first.list().get(64 * at + bit) else false)
-        prove bit_of(second.words, 64 * at + bit) == (second.list().get(64 * at + bit) else false)
-      }
-
       words_with_the_same_bits(first.words[at], second.words[at])
     }
   }

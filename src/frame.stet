@@ -78,23 +78,20 @@ pub inline fn split(frame: Frame) -> [Lane; line_count] {
 
   var lanes = [[u64(0); 4]; line_count]
   for row in 0..4 {
-    invariant every at in 0..256 * row { bit_of(lanes[at % 4], at / 4) == bit_in(frame, at) }
-
     var pairs = [u8(0); 32], by_line = [u8(0); 32]
     for k in 0..32 {
       byte = frame[32 * row + k]
       pairs[k] = (spread[byte >> 4] <<% 1) | spread[byte & 15]
     }
 
+    // Each byte abcdABCD has become aAbBcCdD.
     prove every at in 0..256 {
       bit_in(pairs, 8 * (at / 8) + 2 * (at % 4) + at % 8 / 4) == bit_in(frame, 256 * row + at)
     }
 
     by_time = transpose_pairs(pairs)
     for k in 0..32 { by_line[k] = by_time[4 * (7 - k % 8) + k / 8] }
-    prove every k in 0..32 { by_line[k] == by_time[4 * (7 - k % 8) + k / 8] }
     for line in 0..line_count { lanes[line][row] = by_line.load_le64(8 * line) }
-    prove every line in 0..4 { lanes[line][row] == by_line.load_le64(8 * line) }
     prove every at in 0..256 {
       is_set(lanes[at % 4][row], at / 4) == bit_in(frame, 256 * row + at)
     } by {

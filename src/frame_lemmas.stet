@@ -26,7 +26,6 @@ pub proof fn joining_keeps_a_lane(lanes: [Lane; line_count], line: Line, cargo: 
   claim lane_of(bits_in(join(lanes)), line) == cargo.lane(line)
 
   joined = join(lanes)
-  prove every at in 0..32 { bit_in(joined, at) == sync_bit(at) } by { cases at }
   prove every place in 0..256 {
     bit_in(joined, 4 * place + line) == cargo.lane_bit(line, place)
   }
@@ -41,7 +40,5 @@ pub proof fn splitting_finds_a_lane(bytes: [u8], at: Size, line: Line) {
   frame = frame_at(bytes, at)
   prove every place in 0..256 {
     bit_of(split(frame)[line], place) == bit_in(bytes, at + 4 * place + line)
-  } by {
-    prove bit_of(split(frame)[line], place) == bit_in(frame, 4 * place + line)
   }
 }

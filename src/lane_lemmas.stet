@@ -127,7 +127,6 @@ pub proof fn packing_is_plain(load: Load, block: Block, line: Int, place: Place)
   if place % 64 < 3 or (place == 255 and load.size == stuffed_size) {
     packing_sets_the_flags(load, block, place / 64)
   } else {
-    prove place_of(bit) == place
     packing_places_each_bit(load, block, bit)
   }
 }
@@ -154,7 +153,6 @@ proof fn voting_is_plain(lane: Lane) {
 proof fn finding_a_mark_is_plain(lane: Lane, at: PartialSize) {
   claim has_mark_at(marked_payload_of(lane), at) == spells_mark(bits_of(lane, 256), at)
 
-  a_mark_is_five_bits(marked_payload_of(lane), at)
   prove every bit in at..at + 5 {
     bit_of(marked_payload_of(lane), bit) == bits_of(lane, 256)[place_of(bit)]
   } by {
@@ -169,6 +167,8 @@ proof fn the_load_is_plain(lane: Lane) {
 
   voting_is_plain(lane)
   finding_a_mark_is_plain(lane, size_before_end_mark(lane))
+
+  // Each search would have found the other's mark, so neither is later.
   finding_a_mark_is_plain(lane, last_mark(places, 237))
 }
 

@@ -91,16 +91,7 @@ pub simd fn Multiplexer.next_frame(edit self) -> Frame {
   claim every line in 0..line_count { @queue(line) == (old self).queue(line).after_sending() }
 
   var lanes = [[u64(0); 4]; line_count]
-  for line in 0..line_count {
-    invariant every done in 0..line {
-      carries(lanes[done], done, (old self).queue(done).next_cargo())
-        and @queue(done) == (old self).queue(done).after_sending()
-    }
-
-    invariant every later in line..line_count { identical(@buffers[later], (old @buffers)[later]) }
-
-    lanes[line] = @buffers[line].next_lane()
-  }
+  for line in 0..line_count { lanes[line] = @buffers[line].next_lane() }
 
   prove every line in 0..line_count {
     lane_of(bits_in(join(lanes)), line) == (old self).queue(line).next_cargo().lane(line)
@@ -140,8 +131,6 @@ inline fn Buffer.next_lane(edit self) -> Lane {
   load = @gauge.release()
   packed = pack(load, load_block(@words, 0))
   spec cargo = (old self).queue().next_cargo()
-  prove cargo.bits == bits_of(load_block(@words, 0), load.size)
-    and cargo.has_alarm == load.has_alarm
   prove every line in 0..line_count {
     every place in 8..256 { bit_of(packed, place) == cargo.lane_bit(line, place) }
   } by {
@@ -152,10 +141,6 @@ inline fn Buffer.next_lane(edit self) -> Lane {
   rest = load_block(@words, load.size)[0]
   @words = [0; buffer_words]
   @words[0] = rest
-  prove every bit in 0..64 {
-    bit_of(@words, bit) == bit_of(load_block(old @words, load.size), bit)
-  }
-
   prove every bit in 0..64 * buffer_words {
     bit_of(@words, bit) == bit_of(old @words, load.size + bit)
   }

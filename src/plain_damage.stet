@@ -23,18 +23,10 @@ spec fn has_payload_except_at(cargo: Cargo, lane: [Bool], place: Int) -> Bool {
   }
 }
 
-proof fn the_payload_is_in_its_places(cargo: Cargo, line: Line, bit: PayloadBit) {
-  require bit < 239 or cargo.bits.size < 238
-
-  claim cargo.lane(line)[place_of(bit)] == cargo.payload_bit(bit)
-}
-
 proof fn the_real_mark_is_the_last(cargo: Cargo, lane: [Bool], place: Int, start: Int) {
   require has_payload_except_at(cargo, lane, place) and cargo.bits.size <= start < 238
 
   claim spells_mark(lane, start) == (start == cargo.bits.size)
-
-  unfold spells_mark(lane, start)
 }
 
 proof fn the_size_and_alarm_survive(cargo: Cargo, lane: [Bool], place: Int) {
@@ -43,12 +35,10 @@ proof fn the_size_and_alarm_survive(cargo: Cargo, lane: [Bool], place: Int) {
 
   claim size_in(lane) == cargo.bits.size and vote(lane, 1) == cargo.has_alarm
 
-  prove wrong_copies(lane, cargo, 0) <= 1
-  prove wrong_copies(lane, cargo, 1) <= 1
-  prove wrong_copies(lane, cargo, 2) <= 1
-
   if cargo.bits.size < 238 {
     the_real_mark_is_the_last(cargo, lane, place, cargo.bits.size)
+
+    // So the search can't stop at a later one.
     the_real_mark_is_the_last(cargo, lane, place, last_mark(lane, 237))
   }
 }
@@ -76,13 +66,10 @@ pub proof fn a_cargo_survives_one_flip(
 
   place = if at >= 0 and at % 4 == line { at / 4 } else { -1 }
   prove every other in 0..256 { other == place or lane[other] == cargo.lane(line)[other] }
-  prove every flag in 0..3 { wrong_copies(lane, cargo, flag) <= 1 } by { cases flag }
   prove every bit in 0..242 {
     if (bit < 239 or cargo.bits.size < 238) and place_of(bit) != place {
       lane[place_of(bit)] == cargo.payload_bit(bit)
     }
-  } by {
-    the_payload_is_in_its_places(cargo, line, bit)
   }
 
   the_size_and_alarm_survive(cargo, lane, place)
@@ -107,10 +94,6 @@ proof fn a_lane_survives_flipped_flags(cargo: Cargo, line: Line, lane: [Bool]) {
 
   claim cargo_in(lane) == cargo
 
-  prove every bit in 0..239 { lane[place_of(bit)] == cargo.payload_bit(bit) } by {
-    the_payload_is_in_its_places(cargo, line, bit)
-  }
-
   // The only bit of the payload that can be wrong is the one in the place of a flipped S.
   row = if lane[64] != cargo.flag_bit(1, 0) {
     1
@@ -120,7 +103,6 @@ proof fn a_lane_survives_flipped_flags(cargo: Cargo, line: Line, lane: [Bool]) {
     3
   }
 
-  prove wrong_copies(lane, cargo, 0) <= 1
   the_size_and_alarm_survive(cargo, lane, 64 * row)
 }
 
@@ -133,15 +115,7 @@ pub proof fn a_cargo_survives_flipped_flags(cargo: Cargo, line: Line, sent: [Boo
   claim cargo_in(lane) == cargo
 
   prove every place in 0..256 { sent[4 * place + line] == cargo.lane_bit(line, place) }
-  prove every flag in 0..3 { wrong_copies(lane, cargo, flag) <= 1 } by {
-    at = 4 * flag + line
-    prove every row in 1..4 {
-      sent[256 * row + at] == cargo.flag_bit(row, flag)
-        and heard[256 * row + at] == lane[64 * row + flag]
-    } by {
-      prove sent[4 * (64 * row + flag) + line] == cargo.lane_bit(line, 64 * row + flag)
-    }
-  }
+  prove every flag in 0..3 { wrong_copies(lane, cargo, flag) <= 1 }
 
   a_lane_survives_flipped_flags(cargo, line, lane)
 }
@@ -154,8 +128,6 @@ pub proof fn one_flip_is_one_sync_error(link: [Bool], at: Int) {
   prove every n in 0..=32 {
     range_list(0, n).count(other => link.get(other) != sync_bit(other)) <= Int(at < n)
   }
-
-  unfold sync_errors(link, 0)
 }
 
 pub proof fn a_listener_in_step_takes_one_frame(listener: Listener, more: [Bool]) {
@@ -170,8 +142,6 @@ pub proof fn an_undamaged_lane_reads_back(cargo: Cargo, line: Line) {
   require cargo.bits.size <= 239
 
   claim cargo_in(cargo.lane(line)) == cargo and disputes_in(cargo.lane(line)) == 0
-
-  prove every flag in 0..3 { wrong_copies(cargo.lane(line), cargo, flag) == 0 } by { cases flag }
 
   a_lane_survives_flipped_flags(cargo, line, cargo.lane(line))
 }

@@ -11,9 +11,6 @@ pub proof fn sync_errors_need_only_32_bits(
   require every at in 0..32 { link.get(start + at) == other.get(other_start + at) }
 
   claim sync_errors(link, start) == sync_errors(other, other_start)
-
-  unfold sync_errors(link, start)
-  unfold sync_errors(other, other_start)
 }
 
 proof fn a_step_ignores_later_bits(listener: Listener, later: [Bool]) {
@@ -29,8 +26,6 @@ proof fn a_step_ignores_later_bits(listener: Listener, later: [Bool]) {
   if listener.is_hunting {
     sync_errors_need_only_32_bits(unread, 1024, unread + later, 1024)
   }
-
-  prove (unread + later)[..1024] == unread[..1024]
 }
 
 pub proof fn catching_up_can_wait(listener: Listener, later: [Bool]) {

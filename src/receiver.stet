@@ -122,6 +122,8 @@ pub fn Receiver.receive_into(edit self, chunk: [u8], edit streams: [Bits; line_c
     size = @held_size + added
     @held[@held_size..size].copy_from(chunk[..added])
     used = @decoder.decode(@held[..size], edit streams)
+
+    // So far it has heard the bytes that were added to the buffer.
     proof {
       prove @held[..size][..@held_size] == (old @held)[..@held_size]
       prove @held[..size][@held_size..] == chunk[..added]
@@ -145,6 +147,8 @@ pub fn Receiver.receive_into(edit self, chunk: [u8], edit streams: [Bits; line_c
     }
 
     start = used - @held_size
+
+    // What's left in the buffer is also in the chunk, so it can go on from there.
     proof {
       prove @held[used..size] == chunk[start..][..added - start]
       bits.bytes_split_as_their_bits_do(chunk, added)
@@ -182,7 +186,6 @@ simd fn Decoder.decode(edit self, bytes: [u8], edit streams: [Bits; line_count])
   var at: Size = @bit_offset
   loop {
     decreases 2 * (8 * bytes.size - at) + Int(not @aligner.is_hunting)
-    invariant at <= link.size
     invariant every line in 0..line_count {
       @listener(line, link[at..], streams[line].list()).caught_up()
         == (old self).listener(line, link[old @bit_offset..], (old streams)[line].list())

@@ -46,17 +46,7 @@ pub fn Simulation.new(take sources: [Source; line_count]) -> Simulation {
 
   var senders = List<Sender>(), mux = Multiplexer()
   for source in take sources { senders.push(Sender { source }) }
-  for line in 0..line_count {
-    invariant senders.size == line_count
-    invariant every each in 0..line_count {
-      talker = (old sources)[each].talker()
-      senders[each].talker(mux.queue(each))
-        == if each < line { talker.after_feeding(16) } else { talker }
-    }
-
-    senders[line].send(reserve_bits, line, edit mux)
-  }
-
+  for line in 0..line_count { senders[line].send(reserve_bits, line, edit mux) }
   Simulation { senders, mux }
 }
 

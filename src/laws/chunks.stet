@@ -57,7 +57,6 @@ pub fn receive_in_chunks(
 
   var done: Size = 0
   for wanted in sizes {
-    invariant done <= link.size
     invariant every line in 0..line_count {
       receiver.listener(line, streams[line].list()).after_hearing(bits_in(link[done..]))
         == (old receiver).listener(line, (old streams)[line].list()).after_hearing(bits_in(link))

@@ -105,6 +105,5 @@ pub fn a_steady_clock_is_measured(
   }
 
   prove if offset > 2096 { frames * per_frame >= frames * 477 * 1_002_097 }
-  prove if offset < -2096 { frames * per_frame <= frames * 477 * 997_903 }
   run.far_end.reading(line)
 }

@@ -34,8 +34,6 @@ pub fn FarEnd.hear(edit self, sent: Frame, chunk_sizes: [Size]) {
   prove every line in 0..line_count {
     @listener(line).after_hearing(bits_in(sent))
       == Listener { ..@listener(line), unread: bits_in(sent) }.after_frame()
-  } by {
-    plain.a_listener_in_step_takes_one_frame(@listener(line), bits_in(sent))
   }
 
   receive_in_chunks(edit @receiver, sent, chunk_sizes, edit @streams)
