@@ -86,24 +86,51 @@ Frames have no number or checksum either, so these can go unnoticed:
 - Two or more flipped bits in one lane of a frame. If they hit two copies of a flag, or hide or fake an
   end mark, that line can gain or lose bits, and its alarm and rate can be wrong.
 
-A receiver that's hunting for the frames needs two exact sync words, so a flip in one delays it.
+A receiver that's hunting for the frames needs two exact sync words, so a flip in one delays it. If
+the four streams together spell the sync word at the same place in two frames in a row, a hunt can end
+there, and the receiver delivers wrong bits for as long as they keep doing so.
 
 ## What's proved
-- One flipped copy of each of a lane's flags never changes its stuffing decision or its alarm.
-- One flipped bit anywhere in a lane never changes how many bits it carries, its alarm, or any other
-  bit of its data.
-- The rule that manages a buffer's level never drops a bit, runs dry or raises the alarm for a line
-  that delivers 238 or 239 bits in every frame, in any pattern and for any length of time.
-- That rule raises the alarm by the time a running line is over 32 bits outside those rates, and in
-  the next frame whenever it drops a bit.
-- Feeding one line leaves the others' buffers as they were, and sending never allocates.
-- No bytes on the link can make the receiver panic, short of overflowing a 63-bit count.
+src/plain.stet describes the format and both ends one bit at a time, and shares no code with them.
+`Multiplexer`, `Simulation` and `Receiver` are proved to do just what it says, and `Bits` to hold just
+the bits that it was given. The laws in src/laws/ then run the real calls from end to end.
 
-The rest is only tested: moving the bits through the buffers and into the streams, interleaving the
-lanes, that a faulty line leaves the others' output alone, the jitter allowance, finding the frames and
-keeping step through flipped sync bits, cutting the link into chunks, and the measured rates. The tests
-compare the fast code with plain versions that move one bit at a time, and flip each bit of whole
-frames. `feed_range` checks its range at run time, and panics if it's outside the stream.
+**On any bytes at all:**
+- How the link is cut into chunks changes no bit and no reading.
+- The receiver always returns, and can't panic short of overflowing a 63-bit count.
+
+**On an undamaged link that's heard from its start:**
+- Two frames after a line ends, the receiver has delivered exactly the bits that it was fed, or else
+  its alarm is `:too_fast`. That holds after any calls of `feed`, `end` and `next_frame`.
+- A line's bits and its reading are the same whatever is done to the other lines.
+- A line that delivers 238 or 239 bits in every frame, in any pattern, never raises an alarm, if it
+  starts with at most 32 in its buffer. Nor does one that starts with its reserve and jitters as above.
+- A line that hasn't ended has every frame counted, and its bits to within 32, unless it's too fast.
+  Once it's over 32 bits ahead of 239 a frame it has overflowed, and once it's over 32 behind 238 it
+  has run dry, and the reading says which. This also counts from a buffer with at most 32 bits.
+- A simulated clock that stays within 2096 ppm, however it wanders, delivers its whole stream at 238
+  bits a frame or more, with no alarm. A slower one loses nothing either.
+- While its stream lasts, a steady simulated clock is counted to within one bit if it's inside the
+  tolerance. At 2097 ppm or more either way, it raises the right alarm within 127,000 frames.
+
+**While the receiver is in step,** at any bit of the link and with lanes of any size:
+- One flipped copy of each of a frame's twelve flags changes nothing but `outvoted_flags`.
+- One flipped bit anywhere in a frame, even in its sync word, keeps it in step, and changes no length,
+  alarm or rate. The only bit of any stream that can be wrong is the flipped one.
+
+It's also proved that a reading's alarm and rates follow from its counts, and that `feed_range` and
+the multiplexer's `next_frame` never allocate.
+
+**Only tested:** that a hunt ends at the real frames, so that a receiver which joins late or loses
+step recovers. The proof just says that it stops at the first two exact sync words a frame apart.
+Printing a `Bits` is only tested too, and so is the rule that one stream can't fake a sync word among
+three idle ones. The tests also compare both ends with a second pair of plain versions, and flip each
+bit of whole frames.
+
+**Checked at run time:** `feed_range` panics if its range is outside the stream.
+
+After changing a proof, run slow/importer.sh. It checks that a program which imports the package can
+still be released, which `stet prove` doesn't show.
 
 ## Speed
 `stet build bench/main.stet -o tmp/bench && tmp/bench` times a million frames. On one core of an AMD
