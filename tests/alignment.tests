@@ -38,6 +38,15 @@ test "a frame survives three wrong sync bits, and with four only that frame is l
   for line in 0..4 { expect receiver.reading(line).gaps == 1 }
 }
 
+test "a frame that lost or gained bytes is followed by a gap, even if no whole frame follows it" {
+  link = six_frames()
+  slipped =
+    each(concat([link[..600], link[601..]]), concat([link[..700], "ten bytes!", link[700..]]))
+
+  (receiver, _) = receive_in_chunks(slipped, each(1, 50, 1000))
+  for line in 0..4 { expect receiver.reading(line).gaps == 1 }
+}
+
 test "a hunt isn't fooled by a lone sync word" {
   link = six_frames()
   expect streams_in(concat(["junk", sync[..], "more junk", link[..]])) == streams_in(link)
