@@ -13,6 +13,7 @@ import ./src/lane {
 import ./src/laws/chunks
 import ./src/laws/clocks
 import ./src/laws/flips
+import ./src/laws/gaps
 import ./src/laws/offsets
 import ./src/laws/streams
 import ./src/plain { Place, place_of }

@@ -47,6 +47,22 @@ test "a frame that lost or gained bytes is followed by a gap, even if no whole f
   for line in 0..4 { expect receiver.reading(line).gaps == 1 }
 }
 
+test "a slip of any part of a frame is a gap as soon as the next sync word is due" {
+  bools = bools_of(six_frames())
+  (at, has_lost_bits) = (each(1024 + 32, 1500, 2047), each(false, true))
+  for size in 1..1024 {
+    rest = if has_lost_bits {
+      copy bools[at + size..]
+    } else {
+      bools[100..100 + size] + bools[at..]
+    }
+
+    link = bytes_of(bools[..at] + rest)
+    (receiver, _) = receive_in_chunks(link[..2 * 128 + 4], 1 + size % 271)
+    expect receiver.is_hunting() and receiver.reading(size % 4).gaps == 1
+  }
+}
+
 test "a hunt isn't fooled by a lone sync word" {
   link = six_frames()
   expect streams_in(concat(["junk", sync[..], "more junk", link[..]])) == streams_in(link)

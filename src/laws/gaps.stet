@@ -1,0 +1,47 @@
+// When a receiver that's in step counts a gap. This covers any bytes at all.
+
+import ../bits { bits_in }
+import ../frame { Line }
+import ../plain { Listener, sync_errors }
+import ../receiver { Receiver }
+
+// Whether a sync word with at most three wrong bits comes every 1024 bits, as far as the link goes.
+spec fn has_every_sync_word(link: [Bool]) -> Bool {
+  decreases link.size
+
+  link.size < 32
+    or (sync_errors(link, 0) <= 3 and (link.size < 1024 or has_every_sync_word(link[1024..])))
+}
+
+// So the call that brings a bad sync word reports it, whether or not anything more arrives.
+pub fn only_a_bad_sync_word_is_a_gap(edit receiver: Receiver, chunk: [u8], line: Line) {
+  spec earlier = (old receiver).listener(line, [])
+  spec link = earlier.unread + bits_in(chunk)
+
+  proved require not receiver.is_hunting()
+
+  claim if has_every_sync_word(link) {
+    receiver.reading(line).gaps == earlier.tally.gaps and not receiver.is_hunting()
+  } else {
+    receiver.reading(line).gaps > earlier.tally.gaps
+  }
+
+  proof a_listener_checks_every_sync_word(Listener { ..earlier, unread: link })
+  _ = receiver.receive(chunk)
+}
+
+proof fn a_listener_checks_every_sync_word(listener: Listener) {
+  decreases 2 * listener.unread.size + Int(not listener.is_hunting)
+
+  spec end = listener.caught_up()
+
+  claim end.tally.gaps >= listener.tally.gaps
+  claim listener.is_hunting
+    or if has_every_sync_word(listener.unread) {
+      end.tally.gaps == listener.tally.gaps and not end.is_hunting
+    } else {
+      end.tally.gaps > listener.tally.gaps
+    }
+
+  if listener.can_step() { a_listener_checks_every_sync_word(listener.after_step()) }
+}
