@@ -24,5 +24,6 @@ None.
 - The receiver accepts a sync word with up to three wrong bits. With more, it counts a gap on every
   line, and hunts for two exact sync words a frame apart. So a lone frame after a gap isn't delivered.
 - Joining a link partway through a frame counts as a gap.
-- A frame in which the link gains or loses bits is delivered damaged, and the gap follows it.
+- A frame in which the link gains or loses bits is delivered damaged. The gap is counted as soon as
+  the 32 bits after it have arrived.
 - A partial lane whose end mark can't be found counts as empty. That takes at least two flipped bits.

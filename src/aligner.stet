@@ -26,7 +26,7 @@ pub fn Aligner.new() -> Aligner { Aligner {} }
 pub inline fn Aligner.judge(edit self, bytes: [u8], at: Size) -> Verdict {
   spec unread = bits_in(bytes)[min(at, 8 * bytes.size)..]
 
-  claim if unread.size < bits_needed(old @is_hunting) {
+  claim if unread.size < bits_needed(unread, old @is_hunting) {
     result == :need_more and @is_hunting == old @is_hunting
   } else if starts_a_frame(unread, old @is_hunting) {
     result == :frame and not @is_hunting
@@ -36,11 +36,15 @@ pub inline fn Aligner.judge(edit self, bytes: [u8], at: Size) -> Verdict {
 
   available = 8 * bytes.size - at
   if not @is_hunting {
-    if available < frame_bits { return :need_more }
+    // A bad sync word is reported at once, since the rest of its frame may never come.
+    if available < sync_bits { return :need_more }
     proof comparing_words_is_plain(bytes, at, 0)
-    if (word_at(bytes, at) ^ sync_word).count_ones() <= max_sync_errors { return :frame }
-    @is_hunting = true
-    return :lost
+    if (word_at(bytes, at) ^ sync_word).count_ones() > max_sync_errors {
+      @is_hunting = true
+      return :lost
+    }
+
+    return if available < frame_bits { :need_more } else { :frame }
   }
 
   // The streams may happen to spell the sync word, so a hunt needs two exact ones, a frame apart.

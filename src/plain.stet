@@ -217,8 +217,8 @@ pub spec fn sync_errors(link: [Bool], start: Int) -> Int {
   range_list(0, 32).count(at => link.get(start + at) != sync_bit(at))
 }
 
-pub spec fn bits_needed(is_hunting: Bool) -> Int {
-  if is_hunting { 1024 + 32 } else { 1024 }
+pub spec fn bits_needed(link: [Bool], is_hunting: Bool) -> Int {
+  if is_hunting { 1024 + 32 } else if starts_a_frame(link, false) { 1024 } else { 32 }
 }
 
 pub spec fn starts_a_frame(link: [Bool], is_hunting: Bool) -> Bool {
@@ -238,7 +238,7 @@ pub spec data Listener {
   tally: Tally = Tally {},
 }
 
-pub spec fn Listener.can_step(self) -> Bool { @unread.size >= bits_needed(@is_hunting) }
+pub spec fn Listener.can_step(self) -> Bool { @unread.size >= bits_needed(@unread, @is_hunting) }
 
 pub spec fn Listener.after_frame(self) -> Listener {
   require @unread.size >= 1024

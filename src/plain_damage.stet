@@ -130,10 +130,16 @@ pub proof fn one_flip_is_one_sync_error(link: [Bool], at: Int) {
   }
 }
 
+// Whether the bits are one frame and then part of the next, whose sync word passes if it's all
+// there.
+pub spec fn holds_one_frame(link: [Bool]) -> Bool {
+  1024 <= link.size < 2048 and (link.size < 1024 + 32 or sync_errors(link[1024..], 0) <= 3)
+}
+
 pub proof fn a_listener_in_step_takes_one_frame(listener: Listener, more: [Bool]) {
   spec link = listener.unread + more
 
-  require not listener.is_hunting and 1024 <= link.size < 2048 and sync_errors(link, 0) <= 3
+  require not listener.is_hunting and holds_one_frame(link) and sync_errors(link, 0) <= 3
 
   claim listener.after_hearing(more) == Listener { ..listener, unread: link }.after_frame()
 }

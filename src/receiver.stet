@@ -2,7 +2,7 @@
 
 import ./aligner { Aligner, window_bytes }
 import ./bits { Bits, bits_in }
-import ./frame { Line, frame_at, frame_bits, frame_bytes, line_count, split }
+import ./frame { Line, frame_at, frame_bits, frame_bytes, line_count, split, sync_bits }
 import ./lane { load_of, outvoted_flags, unpack, unpacking_is_plain }
 import ./plain { Listener, Tally }
 import ./reading { Reading }
@@ -18,6 +18,9 @@ pub type Receiver {
   held_size: HeldSize = 0,
 }
   claim @held_size > 0 or @decoder.bit_offset == 0
+
+  // It has done all that it can with the bytes that it holds.
+  claim not @listener(0, []).can_step()
 
 type Decoder {
   aligner: Aligner = Aligner(),
@@ -101,17 +104,23 @@ pub fn Receiver.receive_into(edit self, chunk: [u8], edit streams: [Bits; line_c
   claim terminates
 
   // The counts in these can overflow. The package's `must` line covers their other guards.
-  claim never panics except [reading.add_to, Reading.record, Decoder.decode]
+  claim never panics except [reading.add_to, Reading.record, Decoder.count_gap]
   claim every line in 0..line_count {
     @listener(line, streams[line].list())
       == (old self).listener(line, (old streams)[line].list()).after_hearing(bits_in(chunk))
   }
 
-  // Entering the decoder costs more than a tiny chunk does, so wait until there may be a frame.
+  // Entering the decoder costs more than a tiny chunk does. Until there may be a frame, only its
+  // sync word needs a look, and only once.
   if @held_size + chunk.size < frame_bytes {
+    awaits_sync = 8 * @held_size - @decoder.bit_offset < sync_bits
     @held[@held_size..@held_size + chunk.size].copy_from(chunk)
     @held_size += chunk.size
     proof bits.bytes_split_as_their_bits_do(@held[..@held_size], old @held_size)
+    if awaits_sync and @decoder.aligner.judge(@held[..@held_size], @decoder.bit_offset) is :lost {
+      @decoder.count_gap()
+    }
+
     return
   }
 
@@ -215,7 +224,7 @@ simd fn Decoder.decode(edit self, bytes: [u8], edit streams: [Bits; line_count])
 
         at += frame_bits
       }
-      :lost => for edit reading in @readings { reading.gaps += 1 }
+      :lost => @count_gap()
       :skip => at += 1
       :need_more => break
     }
@@ -229,4 +238,8 @@ simd fn Decoder.decode(edit self, bytes: [u8], edit streams: [Bits; line_count])
   proof bits.bytes_split_as_their_bits_do(bytes, at / 8)
   @bit_offset = at % 8
   at / 8
+}
+
+inline fn Decoder.count_gap(edit self) {
+  for edit reading in @readings { reading.gaps += 1 }
 }

@@ -52,13 +52,15 @@ fn PlainStream.read_lane(edit self, lane: [Bool]) {
 
 fn plain_receive(link: [Bool]) -> Heard {
   var heard = Heard {}, at = 0
-  while link.size - at >= if heard.is_hunting { 1056 } else { 1024 } {
+  while link.size - at >= if heard.is_hunting { 1056 } else { 32 } {
     if heard.is_hunting {
       heard.is_hunting = link[at..at + 32] != sync or link[at + 1024..at + 1056] != sync
       if heard.is_hunting { at += 1 }
     } else if wrong_bits(link, at, sync) > 3 {
       heard.is_hunting = true
       for edit stream in heard.streams { stream.reading.gaps += 1 }
+    } else if link.size - at < 1024 {
+      break
     } else {
       for line in 0..4 {
         heard.streams[line].read_lane(List.filled_by(256, place => link[at + 4 * place + line]))

@@ -3,7 +3,9 @@
 import ../bits { bit_in, bits_in }
 import ../frame { Frame, Line }
 import ../multiplexer { Multiplexer }
-import ../plain { agrees_except_at, data_bit_at, has_only_lone_flag_flips, sync_errors }
+import ../plain {
+  agrees_except_at, data_bit_at, has_only_lone_flag_flips, holds_one_frame, sync_errors,
+}
 import ../reading { Reading }
 import ../receiver { Receiver, Stream }
 
@@ -24,7 +26,7 @@ fn flipped(sent: Frame, at: FrameBit) -> Frame {
 
 // Whether the receiver is in step, and this chunk completes one frame, which can start at any bit.
 spec fn completes_a_frame(receiver: Receiver, chunk: [u8]) -> Bool {
-  not receiver.is_hunting() and 1024 <= pending(receiver, chunk).size < 2048
+  not receiver.is_hunting() and holds_one_frame(pending(receiver, chunk))
 }
 
 spec fn pending(receiver: Receiver, chunk: [u8]) -> [Bool] {
