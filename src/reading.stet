@@ -83,16 +83,19 @@ internal inline fn Reading.record(edit self, load: Load, outvoted_flags: Int) {
   add_to(edit @outvoted_flags, outvoted_flags)
   if load.size < stuffed_size {
     if not load.has_alarm { return }
-    @slow_frames += 1
+    add_to(edit @slow_frames, 1)
   } else if load.has_alarm {
-    @fast_frames += 1
+    add_to(edit @fast_frames, 1)
   }
 
-  @frames += 1
+  add_to(edit @frames, 1)
   add_to(edit @bits, load.size)
   add_to(edit @stuffed_frames, Int(load.size < full_size))
 }
 
+internal inline fn Reading.record_gap(edit self) { add_to(edit @gaps, 1) }
+
+// Every count grows here, so that this is the one panic that the receiver's claims have to allow.
 inline fn add_to(edit total: Int, count: Int) {
   total = total.checked_add(count) else panic("one period of measurement has under 2^63 bits")
 }

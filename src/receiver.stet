@@ -56,6 +56,8 @@ pub fn Receiver.new() -> Receiver {
 
 // Takes the next bytes of the link, and returns what they complete of each line's stream.
 pub fn Receiver.receive(edit self, chunk: [u8]) -> [Stream; line_count] {
+  claim terminates
+  claim never panics except [reading.add_to]
   claim every line, stream in result {
     @listener(line, stream.bits.list())
       == (old self).listener(line, []).after_hearing(bits_in(chunk))
@@ -102,9 +104,7 @@ pub fn Receiver.is_hunting(self) -> Bool {
 // Like `receive`, but appends to the caller's streams, so that their memory can be reused.
 pub fn Receiver.receive_into(edit self, chunk: [u8], edit streams: [Bits; line_count]) {
   claim terminates
-
-  // The counts in these can overflow. The package's `must` line covers their other guards.
-  claim never panics except [reading.add_to, Reading.record, Decoder.count_gap]
+  claim never panics except [reading.add_to]
   claim every line in 0..line_count {
     @listener(line, streams[line].list())
       == (old self).listener(line, (old streams)[line].list()).after_hearing(bits_in(chunk))
@@ -241,5 +241,5 @@ simd fn Decoder.decode(edit self, bytes: [u8], edit streams: [Bits; line_count])
 }
 
 inline fn Decoder.count_gap(edit self) {
-  for edit reading in @readings { reading.gaps += 1 }
+  for edit reading in @readings { reading.record_gap() }
 }
