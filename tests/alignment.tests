@@ -68,22 +68,37 @@ test "a hunt isn't fooled by a lone sync word" {
   expect streams_in(concat(["junk", sync[..], "more junk", link[..]])) == streams_in(link)
 }
 
-test "no stream can fake a sync word while the other three are unused, dead or constant" {
-  (size, byte, has_ended) = (each(0, 238, 271, 300), each(u8(0), 0xff), each(false, true))
-  var mux = Multiplexer()
-  for line in 0..4 {
-    mux.feed_range(line, Bits.from_bytes([byte; 40]), 0, size)
-    if has_ended { mux.end(line) }
+// The frames of four lines that are all unused, dead or constant in the same way.
+fn idle_frames() -> List<List<Bool>> {
+  var frames = List<List<Bool>>()
+  for size in [0, 238, 271, 300] {
+    for (byte, has_ended) in [(0, false), (0, true), (0xff, false), (0xff, true)] {
+      var mux = Multiplexer()
+      for line in 0..4 {
+        mux.feed_range(line, Bits.from_bytes([u8(byte); 40]), 0, size)
+        if has_ended { mux.end(line) }
+      }
+
+      frames.push(bools_of(mux.next_frame()))
+    }
   }
 
-  frame = bools_of(mux.next_frame())
-  (link, wanted) = (frame + frame, bools_of(sync))
+  frames
+}
 
-  // Even if a line could choose every bit of its lane, some other lane would spoil the word.
+test "no stream can fake a sync word while the other three are unused, dead or constant" {
+  (frames, wanted) = (idle_frames(), bools_of(sync))
+
+  // Even if a line could choose every bit of its lane, some other lane would spoil the word,
+  // whichever way it's idle.
   for forger in 0..4 {
     for start in 1..1024 {
-      expect any at in 0..32 {
-        (start + at) % 4 != forger and link[start + at] != wanted[at]
+      expect any line in 0..4 {
+        line != forger and every frame in frames {
+          any at in 0..32 {
+            (start + at) % 4 == line and frame[(start + at) % 1024] != wanted[at]
+          }
+        }
       }
     }
   }
