@@ -1,16 +1,11 @@
-import clockmux { Alarm, Bits, Multiplexer, Reading, Receiver, Stream }
+import clockmux { Alarm, Bits, Multiplexer, Reading }
 import random
-import ./helpers { flip, random_sources, whole_link }
+import ./helpers { flip, random_sources, received, whole_link }
 
 fn frames_from(edit mux: Multiplexer, count: Size) -> List<u8> {
   var link = List<u8>()
   for _ in 0..count { link.extend(mux.next_frame()) }
   link
-}
-
-fn received(link: [u8]) -> [Stream; 4] {
-  var receiver = Receiver()
-  receiver.receive(link)
 }
 
 test "a flipped bit adds nothing to a stream that has ended" {

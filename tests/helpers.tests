@@ -1,4 +1,4 @@
-import clockmux { Bits, OffsetPpm, Receiver, Simulation, Source }
+import clockmux { Bits, OffsetPpm, Receiver, Simulation, Source, Stream }
 import random
 
 pub type GoodOffset = i32 where -2096 <= it <= 2096
@@ -23,6 +23,11 @@ pub fn whole_link(sources: [Source; 4]) -> List<u8> {
   var simulation = Simulation(sources), link = List<u8>()
   while not simulation.is_finished() { link.extend(simulation.next_frame()) }
   link
+}
+
+pub fn received(link: [u8]) -> [Stream; 4] {
+  var receiver = Receiver()
+  receiver.receive(link)
 }
 
 pub fn streams_in(link: [u8]) -> [Bits; 4] {

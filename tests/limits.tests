@@ -1,0 +1,51 @@
+// What README.md and NOTES.md say that the receiver can't tell. Each is an open question there.
+
+import clockmux { Source, Stream }
+import ./helpers { flip, random_sources, received, whole_link }
+
+fn good_sources() -> [Source; 4] { random_sources(1, 3000, [-2000, -50, 700, 2000]) }
+
+fn is_wrong_with_no_warning(stream: Stream, sent: Source) -> Bool {
+  stream.bits.size != sent.bits.size and stream.reading.gaps == 0 and stream.reading.alarm() is none
+}
+
+test "a link that's cut short, or that loses or repeats a whole frame, shows no gap" {
+  sources = good_sources()
+  link = whole_link(sources)
+  damaged = each(
+    copy link[..link.size - 64],
+    concat([link[..1300], link[1428..]]),
+    concat([link[..1408], link[1280..]]),
+  )
+
+  for line, stream in received(damaged) { expect is_wrong_with_no_warning(stream, sources[line]) }
+}
+
+test "two flipped copies of a flag change that line's length, and no other line" {
+  sources = good_sources()
+  var link = whole_link(sources)
+  for row in 1..=2 { flip(edit link, 10 * 1024 + 256 * row) }
+  streams = received(link)
+  expect is_wrong_with_no_warning(streams[0], sources[0])
+  for line in 1..4 { expect streams[line].bits == sources[line].bits }
+}
+
+test "a frame that lost a byte can raise an alarm on a good line, beside its gap" {
+  link = whole_link(good_sources())
+  var streams = List<Stream>()
+
+  // It depends on which data bits slide into the places of the flags, so try ten frames.
+  for at in 1290..2570 by 128 {
+    streams.extend(received(concat([link[..at], link[at + 1..]])))
+  }
+
+  expect streams.all(stream => stream.reading.gaps == 1)
+  expect streams.any(stream => stream.reading.alarm() == :too_fast)
+}
+
+test "a stream that ends before its buffer overflows is intact, and looks as if it's in tolerance" {
+  sources = random_sources(1, 3000, [2500; 4])
+  stream = received(whole_link(sources))[0]
+  expect stream.bits == sources[0].bits and stream.reading.alarm() is none
+  expect stream.reading.bits_per_frame() == 239.0
+}
