@@ -75,20 +75,28 @@ line those `reserve_bits` before the link starts, and it can jitter by as many f
 n frames in a row may bring from 238n - 16 to 239n + 16 bits. The receiver's buffer is 266 bytes.
 
 A line that's too slow raises `:too_slow`, and still loses nothing. One that's too fast raises
-`:too_fast`, and loses what its buffer can't hold.
+`:too_fast`, and loses what its buffer can't hold. Neither comes until the buffer runs dry or
+overflows, which can take many frames for a clock that's only just outside the tolerance.
 
 ## Damage on the link
 While the receiver is in step, one flipped bit in a frame, even in every frame, changes no stream's
 length, alarm or rate. Data has no checksum, so a flipped data bit comes out flipped.
 
 Frames have no number or checksum either, so these can go unnoticed:
-- The loss of an exact number of whole frames. Every stream misses their bits, and no gap is counted.
+- A link that loses or repeats 128 bytes, or any multiple of that. Every stream loses or repeats
+  bits, and no gap is counted.
+- A link that's cut short, or that loses or gains bits in its last frame. It takes the next sync word
+  to show that, and the receiver isn't told when the link ends.
 - Two or more flipped bits in one lane of a frame. If they hit two copies of a flag, or hide or fake an
   end mark, that line can gain or lose bits, and its alarm and rate can be wrong.
 
+A frame that loses or gains bits is delivered damaged, and then counted in `gaps`. Its flags can raise
+a false alarm on any line, so check `gaps` first, as the example does.
+
 A receiver that's hunting for the frames needs two exact sync words, so a flip in one delays it. If
-the four streams together spell the sync word at the same place in two frames in a row, a hunt can end
-there, and the receiver delivers wrong bits for as long as they keep doing so.
+several streams together spell the sync word at the same place in two frames in a row, a hunt can end
+there, and the receiver delivers wrong bits for as long as they keep doing so. A new receiver that
+starts at such a place doesn't even count a gap.
 
 ## What's proved
 src/plain.stet describes the format and both ends one bit at a time, and shares no code with them.
@@ -98,6 +106,8 @@ the bits that it was given. The laws in src/laws/ then run the real calls from e
 **On any bytes at all:**
 - How the link is cut into chunks changes no bit and no reading.
 - The receiver always returns, and can't panic short of overflowing a 63-bit count.
+- A receiver that's in step counts a gap as soon as it has heard a sync word with over three wrong
+  bits, and only then.
 
 **On an undamaged link that's heard from its start:**
 - Two frames after a line ends, the receiver has delivered exactly the bits that it was fed, or else
@@ -121,11 +131,11 @@ the bits that it was given. The laws in src/laws/ then run the real calls from e
 It's also proved that a reading's alarm and rates follow from its counts, and that `feed_range` and
 the multiplexer's `next_frame` never allocate.
 
-**Only tested:** that a hunt ends at the real frames, so that a receiver which joins late or loses
-step recovers. The proof just says that it stops at the first two exact sync words a frame apart.
-Printing a `Bits` is only tested too, and so is the rule that one stream can't fake a sync word among
-three idle ones. The tests also compare both ends with a second pair of plain versions, and flip each
-bit of whole frames.
+**Only tested:** that lost or gained bits spoil the next sync word, and that a hunt ends at the real
+frames, so that a receiver which joins late or loses step recovers. The proof just says that a hunt
+stops at the first two exact sync words a frame apart. Printing a `Bits` is only tested too, and so is
+the rule that one stream can't fake a sync word among three idle ones. The tests also compare both
+ends with a second pair of plain versions, and flip each bit of whole frames.
 
 **Checked at run time:** `feed_range` panics if its range is outside the stream.
 
