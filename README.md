@@ -143,11 +143,11 @@ After changing a proof, run slow/importer.sh. It checks that a program which imp
 still be released, which `stet prove` doesn't show.
 
 ## Speed
-`stet build bench/main.stet -o tmp/bench && tmp/bench` times a million frames. On one core of an AMD
-EPYC with AVX2, in Gbit/s of link:
+`stet build bench/main.stet -o tmp/bench && tmp/bench` times a million frames. On one core of an
+Intel Xeon with AVX2, in Gbit/s of link:
 
 | Simulate and send | Receive 1500-byte chunks | Receive single bytes | Hunt through noise |
 |-|-|-|-|
-| 11 | 24 | 3.7 | 1.2 |
+| 11 | 18 | 2.7 | 0.9 |
 
 A link whose lanes are all partial is received at about three quarters of that speed.
