@@ -36,6 +36,7 @@ proof fn the_size_and_alarm_survive(cargo: Cargo, lane: [Bool], place: Int) {
   claim size_in(lane) == cargo.bits.size and vote(lane, 1) == cargo.has_alarm
 
   if cargo.bits.size < 238 {
+    // The real mark is still there, and nothing after it passes for one.
     the_real_mark_is_the_last(cargo, lane, place, cargo.bits.size)
 
     // So the search can't stop at a later one.
@@ -113,9 +114,6 @@ pub proof fn a_cargo_survives_flipped_flags(cargo: Cargo, line: Line, sent: [Boo
   spec lane = lane_of(heard, line)
 
   claim cargo_in(lane) == cargo
-
-  prove every place in 0..256 { sent[4 * place + line] == cargo.lane_bit(line, place) }
-  prove every flag in 0..3 { wrong_copies(lane, cargo, flag) <= 1 }
 
   a_lane_survives_flipped_flags(cargo, line, lane)
 }

@@ -67,10 +67,6 @@ pub fn jitter_raises_no_alarm(edit ends: Rig, line: Line, clock: Schedule) {
     invariant if excess < 0 { excess >= clock.bits_between(since, n) - 238 * (n - since) }
     invariant ends.channel(line).tally.frames == (old ends).channel(line).tally.frames + n
 
-    prove 222 <= clock.bits_between(n, n + 1) <= 255
-    prove 238 * (n + 1 - since) - 16
-      <= clock.bits_between(since, n + 1)
-      <= 239 * (n + 1 - since) + 16
     spec earlier = ends.mux.level(line) - 16
     clock.run_frame(n, line, edit ends)
     spec later = ends.mux.level(line) - 16
