@@ -1,3 +1,4 @@
+import arrays
 import clockmux { Bits, OffsetPpm, Receiver, Simulation, Source, Stream }
 import random
 
@@ -11,6 +12,13 @@ pub fn random_sources(seed: Int, bytes: Size, offsets: [i32; 4]) -> [Source; 4] 
   }
 
   sources
+}
+
+// A stream of 23,920 bits, which fills 100 frames at the nominal rate and ends in the next.
+pub fn message() -> Bits { Bits.from_bytes("Mr. Watson, come here. ".repeat(130)) }
+
+pub fn message_link(offsets: [i32; 4] = [0; 4]) -> List<u8> {
+  whole_link(arrays.map(offsets, offset_ppm => Source { bits: message(), offset_ppm }))
 }
 
 pub fn next_frames(edit simulation: Simulation, count: Size) -> List<u8> {
@@ -37,3 +45,9 @@ pub fn streams_in(link: [u8]) -> [Bits; 4] {
 }
 
 pub fn flip(edit link: [u8], at: Size) { link[at / 8] ^= u8(0x80) >> (at % 8) }
+
+pub fn without_byte(link: [u8], at: Size) -> List<u8> { concat([link[..at], link[at + 1..]]) }
+
+pub fn with_ones_before(link: [u8], at: Size) -> List<u8> {
+  concat([link[..at], [0xff], link[at..]])
+}
