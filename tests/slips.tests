@@ -1,7 +1,10 @@
 // A frame in which the link loses or gains bits is dropped, and no line is blamed for it.
 
-import clockmux { Alarm }
-import ./helpers { message, message_link, received, with_ones_before, without_byte }
+import clockmux { Alarm, Reading }
+import ./helpers {
+  message, message_link, random_sources, received, whole_link, with_ones_before, without_byte,
+}
+import ./model { bools_of, bytes_of }
 
 fn message_without(from: Size, to: Size) -> Text {
   digits = "{message()}"
@@ -28,4 +31,25 @@ test "a slip leaves each line with its own alarm" {
   streams = received(without_byte(message_link([0, 2000, -20_000, 20_000]), 6410))
   alarms: List<Alarm?> = [none, none, :too_slow, :too_fast]
   expect streams.map(stream => stream.reading.alarm()) == alarms
+}
+
+// A slip starts anywhere after the sync word of frame 2, and is shorter than a frame.
+type SlipStart = Int where 2048 + 32 <= it < 3072
+type SlipSize = Int where 1 <= it < 1024
+
+test "any slip reads as a gap, and as if its frames had never been sent" (
+  at: SlipStart,
+  size: SlipSize,
+  has_lost_bits: Bool,
+) {
+  link = whole_link(random_sources(1, 200, [-2096, 0, 700, 2096]))
+  bools = bools_of(link)
+  rest = if has_lost_bits { copy bools[at + size..] } else { bools[1..1 + size] + bools[at..] }
+
+  // After a loss, the next frame has begun by the time that the hunt starts.
+  expected = received(concat([link[..256], link[if has_lost_bits { 512 } else { 384 }..]]))
+  for line, stream in received(bytes_of(bools[..at] + rest)) {
+    expect stream.reading.alarm() is none and stream.bits == expected[line].bits
+    expect stream.reading == Reading { ..expected[line].reading, gaps: 1 }
+  }
 }

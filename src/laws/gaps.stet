@@ -1,9 +1,9 @@
-// When a receiver that's in step counts a gap. This covers any bytes at all.
+// When a receiver that's in step counts a gap, and what it drops. This covers any bytes at all.
 
 import ../bits { bits_in }
 import ../frame { Line }
-import ../plain { Listener, sync_errors }
-import ../receiver { Receiver }
+import ../plain { Listener, Tally, sync_errors }
+import ../receiver { Receiver, Stream }
 
 // Whether a sync word with at most three wrong bits comes every 1024 bits, as far as the link goes.
 spec fn has_every_sync_word(link: [Bool]) -> Bool {
@@ -28,6 +28,28 @@ pub fn only_a_bad_sync_word_is_a_gap(edit receiver: Receiver, chunk: [u8], line:
 
   proof a_listener_checks_every_sync_word(Listener { ..earlier, unread: link })
   _ = receiver.receive(chunk)
+}
+
+// Whatever is in a frame that's followed by a bad sync word, all that it leaves behind is a gap.
+pub fn a_slipped_frame_counts_for_nothing(
+  edit receiver: Receiver,
+  chunk: [u8],
+  line: Line,
+) -> Stream {
+  spec earlier = (old receiver).listener(line, [])
+  spec link = earlier.unread + bits_in(chunk)
+  spec tally = Tally { ..earlier.tally, gaps: earlier.tally.gaps + 1 }
+
+  proved require not receiver.is_hunting() and link.size >= 1024 + 32
+  proved require sync_errors(link, 0) <= 3 and sync_errors(link, 1024) > 3
+
+  // The hunt starts at the bad word, and can't find a frame until another has had time to arrive.
+  claim receiver.listener(line, result.bits.list())
+    == Listener { line, is_hunting: true, tally }.after_hearing(link[1024..])
+
+  claim if link.size < 2048 + 32 { result.bits.size == 0 and result.reading.tally() == tally }
+
+  receiver.receive(chunk)[line]
 }
 
 proof fn a_listener_checks_every_sync_word(listener: Listener) {
