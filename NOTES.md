@@ -10,9 +10,6 @@ The spec is silent on these. Each says what's built, and then what the alternati
 3. Should two flipped bits in a lane be noticed? Today they can change a line's length with no
    warning. With one link bit in 1,000 flipped, that's about 20 frames in a million. A checksum would
    take bits from the lines.
-4. Should a frame be held until the next sync word confirms it? Today one that lost or gained bits is
-   delivered, and four times in ten it raises a false alarm on a good line, beside its gap. Holding
-   it would add delay, and the last frame would need `finish()`.
 5. Can the streams be hostile? Several together can spell the sync word, and fool a receiver that's
    hunting or has just joined. Scrambling the data would make that harder, and would change the format.
 6. Should a line that's too fast have a measured rate? Today it has none once it has overflowed. And
@@ -31,6 +28,7 @@ The spec is silent on these. Each says what's built, and then what the alternati
 8. While the receiver is in step, one flipped bit in a frame changes at most one bit of one stream,
    and no length, alarm or rate.
 9. A receiver that's in step counts a gap as soon as it has heard a bad sync word, and only then.
+10. A frame that's followed by a bad sync word gives no bits, and changes no alarm or rate.
 
 ## Other rules
 - An alarm stays in a reading until the readings are reset. If a line had both, `:too_fast` is shown.
@@ -44,6 +42,7 @@ The spec is silent on these. Each says what's built, and then what the alternati
   line, and hunts for two exact sync words a frame apart. So a lone frame after a gap isn't delivered.
 - Joining a link partway through a frame counts as a gap. About once in a million joins, the first
   bits pass for a sync word, and a frame of wrong bits comes before the gap.
-- A frame in which the link gains or loses bits is delivered damaged. The gap is counted as soon as
-  the 32 bits after it have arrived.
+- The hunt starts at the bad sync word. So a gain costs the frame that it's in, and a loss costs the
+  next one too. A sync word with four wrong bits costs the frames on both sides of it.
+- A frame counts in the period of measurement in which it's delivered.
 - A partial lane whose end mark can't be found counts as empty. That takes at least two flipped bits.

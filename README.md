@@ -20,13 +20,18 @@ fn main() {
   var link = List<u8>(), receiver = Receiver()
   while not simulation.is_finished() { link.extend(simulation.next_frame()) }
 
-  for line, stream in receiver.receive(link) {
-    if stream.reading.gaps > 0 {
+  var streams = [Bits(); 4]
+  receiver.receive_into(link, edit streams)
+  receiver.finish_into(edit streams)  // The last frame isn't delivered without this.
+
+  for line, stream in streams {
+    reading = receiver.reading(line)
+    if reading.gaps > 0 {
       Console.print("line {line}: the link lost frames")
-    } else if stream.reading.alarm() is some(alarm) {
+    } else if reading.alarm() is some(alarm) {
       Console.print("line {line}: {alarm.name}")
-    } else if stream.reading.offset_ppm() is some(ppm) {
-      Console.print("line {line}: {ppm.round()} ppm, intact: {stream.bits == message}")
+    } else if reading.offset_ppm() is some(ppm) {
+      Console.print("line {line}: {ppm.round()} ppm, intact: {stream == message}")
     }
   }
 }
@@ -37,6 +42,9 @@ line 1: 30 ppm, intact: true
 line 2: 1200 ppm, intact: true
 line 3: too_fast
 ```
+**The last frame needs `finish`.** The receiver holds each frame until the sync word after it has
+passed, and none comes after the last.
+
 The demo adds noise and small chunks: `stet build demo/main.stet -o tmp/demo && tmp/demo`.
 
 ## Calls
@@ -47,6 +55,7 @@ The demo adds noise and small chunks: `stet build demo/main.stet -o tmp/demo && 
 | `mux.end(line)` | Says that a line is finished or unused, so that it raises no alarm. Go on sending until its `level(line)` is 0. |
 | `receiver.receive(chunk)` | Returns each line's new bits, and its reading so far. |
 | `receiver.receive_into(chunk, edit streams)` | Appends to your own four `Bits`, which is faster. `reading(line)` has the rest. |
+| `receiver.finish()` | Says that no more is coming, and returns the last frame's bits. `finish_into(edit streams)` appends them. The receiver then listens as a new one does, but keeps its readings. |
 | `receiver.reset_readings()` | Starts a new period of measurement, and clears the alarms. |
 | `Reading` | Has `alarm()`, `offset_ppm()`, `bits_per_second(link_rate)`, and counts such as `gaps` and `outvoted_flags`. |
 | `Bits` | A string of bits, with `from_bytes`, `to_bytes`, `get`, `push`, `extend`, `clear` and `size`. |
@@ -90,8 +99,8 @@ Frames have no number or checksum either, so these can go unnoticed:
 - Two or more flipped bits in one lane of a frame. If they hit two copies of a flag, or hide or fake an
   end mark, that line can gain or lose bits, and its alarm and rate can be wrong.
 
-A frame that loses or gains bits is delivered damaged, and then counted in `gaps`. Its flags can raise
-a false alarm on any line, so check `gaps` first, as the example does.
+A frame that's followed by a bad sync word, as when it lost or gained bits, is dropped and counted in
+`gaps`. It gives no bits, and changes no alarm or rate.
 
 A receiver that's hunting for the frames needs two exact sync words, so a flip in one delays it. If
 several streams together spell the sync word at the same place in two frames in a row, a hunt can end

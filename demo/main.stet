@@ -23,6 +23,7 @@ fn main() {
 
   var receiver = Receiver(), streams = [Bits(); 4]
   for chunk in link.chunks(53) { receiver.receive_into(chunk, edit streams) }
+  receiver.finish_into(edit streams)  // The last frame isn't delivered without this.
 
   print_row(["line", "clock ppm", "measured", "outvoted", "gaps", "alarm", "stream"])
   for line, sent in sources {

@@ -21,7 +21,8 @@ fn relay(bytes: [u8], edit mux: Multiplexer, edit receiver: Receiver) -> Reading
   claim mux.level(0) <= 32 and result == receiver.reading(0)
 
   mux.feed(0, Bits.from_bytes(bytes))
-  receiver.receive(mux.next_frame())[0].reading
+  _ = receiver.receive(mux.next_frame())
+  receiver.finish()[0].reading
 }
 
 fn main() {

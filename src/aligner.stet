@@ -16,8 +16,9 @@ pub const window_bytes = (frame_bits + sync_bits) / 8 + 1
 
 pub type Aligner { pub readonly is_hunting: Bool = false }
 
-// A frame starts here, or the one that should doesn't, or this is one more bit to hunt past.
-pub type Verdict = frame | lost | skip | need_more
+// A frame starts here, or one does but the sync word after it is bad, or the one that should
+// doesn't, or this is one more bit to hunt past.
+pub type Verdict = frame | slipped | lost | skip | need_more
 
 // It starts out expecting a frame, so that a link that's heard from its start needs no hunt.
 pub fn Aligner.new() -> Aligner { Aligner {} }
@@ -30,6 +31,8 @@ pub inline fn Aligner.judge(edit self, bytes: [u8], at: Size) -> Verdict {
     result == :need_more and @is_hunting == old @is_hunting
   } else if starts_a_frame(unread, old @is_hunting) {
     result == :frame and not @is_hunting
+  } else if not old @is_hunting and sync_errors(unread, 0) <= 3 {
+    result == :slipped and not @is_hunting
   } else {
     @is_hunting and if old @is_hunting { result == :skip } else { result == :lost }
   }
@@ -39,12 +42,15 @@ pub inline fn Aligner.judge(edit self, bytes: [u8], at: Size) -> Verdict {
     // A bad sync word is reported at once, since the rest of its frame may never come.
     if available < sync_bits { return :need_more }
     proof comparing_words_is_plain(bytes, at, 0)
-    if (word_at(bytes, at) ^ sync_word).count_ones() > max_sync_errors {
+    if not passes_for_sync(word_at(bytes, at)) {
       @is_hunting = true
       return :lost
     }
 
-    return if available < frame_bits { :need_more } else { :frame }
+    // Only the next sync word can show that a frame didn't lose or gain bits.
+    if available < frame_bits + sync_bits { return :need_more }
+    proof comparing_words_is_plain(bytes, at, frame_bits)
+    return if passes_for_sync(word_at(bytes, at + frame_bits)) { :frame } else { :slipped }
   }
 
   // The streams may happen to spell the sync word, so a hunt needs two exact ones, a frame apart.
@@ -58,6 +64,8 @@ pub inline fn Aligner.judge(edit self, bytes: [u8], at: Size) -> Verdict {
   @is_hunting = false
   :frame
 }
+
+inline fn passes_for_sync(word: u32) -> Bool { (word ^ sync_word).count_ones() <= max_sync_errors }
 
 inline fn word_at(bytes: [u8], at: Size) -> u32 {
   require at + 32 <= 8 * bytes.size

@@ -218,14 +218,14 @@ pub spec fn sync_errors(link: [Bool], start: Int) -> Int {
 }
 
 pub spec fn bits_needed(link: [Bool], is_hunting: Bool) -> Int {
-  if is_hunting { 1024 + 32 } else if starts_a_frame(link, false) { 1024 } else { 32 }
+  if is_hunting or sync_errors(link, 0) <= 3 { 1024 + 32 } else { 32 }
 }
 
 pub spec fn starts_a_frame(link: [Bool], is_hunting: Bool) -> Bool {
   if is_hunting {
     sync_errors(link, 0) == 0 and sync_errors(link, 1024) == 0
   } else {
-    sync_errors(link, 0) <= 3
+    sync_errors(link, 0) <= 3 and sync_errors(link, 1024) <= 3
   }
 }
 
@@ -260,6 +260,9 @@ pub spec fn Listener.after_step(self) -> Listener {
     @after_frame()
   } else if @is_hunting {
     Listener { ..self, unread: @unread[1..] }
+  } else if sync_errors(@unread, 0) <= 3 {
+    // The frame is dropped, and the next step finds the bad word that follows it.
+    Listener { ..self, unread: @unread[1024..] }
   } else {
     Listener { ..self, is_hunting: true, tally: Tally { ..@tally, gaps: @tally.gaps + 1 } }
   }
@@ -273,4 +276,14 @@ pub spec fn Listener.caught_up(self) -> Listener {
 
 pub spec fn Listener.after_hearing(self, more: [Bool]) -> Listener {
   Listener { ..self, unread: @unread + more }.caught_up()
+}
+
+// Whether it's in step, and holds one frame and at most the padding of its last byte.
+pub spec fn Listener.holds_a_last_frame(self) -> Bool {
+  not @is_hunting and 1024 <= @unread.size < 1024 + 8
+}
+
+pub spec fn Listener.after_finishing(self) -> Listener {
+  last = if @holds_a_last_frame() { @after_frame() } else { self }
+  Listener { line: @line, bits: last.bits, tally: last.tally }
 }

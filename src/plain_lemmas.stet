@@ -23,7 +23,7 @@ proof fn a_step_ignores_later_bits(listener: Listener, later: [Bool]) {
 
   unread = listener.unread
   sync_errors_need_only_32_bits(unread, 0, unread + later, 0)
-  if listener.is_hunting {
+  if unread.size >= 1024 + 32 {
     sync_errors_need_only_32_bits(unread, 1024, unread + later, 1024)
   }
 }

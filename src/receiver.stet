@@ -2,7 +2,7 @@
 
 import ./aligner { Aligner, window_bytes }
 import ./bits { Bits, bits_in }
-import ./frame { Line, frame_at, frame_bits, frame_bytes, line_count, split, sync_bits }
+import ./frame { Line, frame_at, frame_bits, line_count, split, sync_bits }
 import ./lane { load_of, outvoted_flags, unpack, unpacking_is_plain }
 import ./plain { Listener, Tally }
 import ./reading { Reading }
@@ -54,7 +54,8 @@ pub fn Receiver.new() -> Receiver {
   Receiver {}
 }
 
-// Takes the next bytes of the link, and returns what they complete of each line's stream.
+// Takes the next bytes of the link, and returns what they complete of each line's stream. A frame
+// is held until the sync word after it has passed, so the last one needs `finish`.
 pub fn Receiver.receive(edit self, chunk: [u8]) -> [Stream; line_count] {
   claim terminates
   claim never panics except [reading.add_to]
@@ -67,6 +68,30 @@ pub fn Receiver.receive(edit self, chunk: [u8]) -> [Stream; line_count] {
 
   var streams = [Bits(); line_count]
   @receive_into(chunk, edit streams)
+  @with_readings(streams)
+}
+
+// Says that no more of the link is coming, and returns what its last frame carried. The receiver
+// then listens as a new one does, but keeps its readings.
+pub fn Receiver.finish(edit self) -> [Stream; line_count] {
+  claim terminates
+  claim never panics except [reading.add_to]
+  claim every line, stream in result {
+    @listener(line, stream.bits.list()) == (old self).listener(line, []).after_finishing()
+  }
+
+  claim every line, stream in result { stream.reading == @reading(line) }
+
+  var streams = [Bits(); line_count]
+  @finish_into(edit streams)
+  @with_readings(streams)
+}
+
+fn Receiver.with_readings(self, take streams: [Bits; line_count]) -> [Stream; line_count] {
+  claim every line, stream in result {
+    stream.bits == (old streams)[line] and stream.reading == @reading(line)
+  }
+
   var received = [Stream { bits: Bits(), reading: Reading {} }; line_count]
   for line in 0..line_count {
     swap(edit received[line].bits, edit streams[line])
@@ -110,9 +135,9 @@ pub fn Receiver.receive_into(edit self, chunk: [u8], edit streams: [Bits; line_c
       == (old self).listener(line, (old streams)[line].list()).after_hearing(bits_in(chunk))
   }
 
-  // Entering the decoder costs more than a tiny chunk does. Until there may be a frame, only its
-  // sync word needs a look, and only once.
-  if @held_size + chunk.size < frame_bytes {
+  // Entering the decoder costs more than a tiny chunk does. Until there may be a frame and the next
+  // sync word, only the first word needs a look, and only once.
+  if @held_size + chunk.size < (frame_bits + sync_bits) / 8 {
     awaits_sync = 8 * @held_size - @decoder.bit_offset < sync_bits
     @held[@held_size..@held_size + chunk.size].copy_from(chunk)
     @held_size += chunk.size
@@ -179,6 +204,24 @@ pub fn Receiver.receive_into(edit self, chunk: [u8], edit streams: [Bits; line_c
   @held_size = rest.size
 }
 
+// Like `finish`, but appends to the caller's streams.
+pub fn Receiver.finish_into(edit self, edit streams: [Bits; line_count]) {
+  claim terminates
+  claim never panics except [reading.add_to]
+  claim every line in 0..line_count {
+    @listener(line, streams[line].list())
+      == (old self).listener(line, (old streams)[line].list()).after_finishing()
+  }
+
+  // A link that doesn't start on a byte has up to seven bits of padding after its last frame.
+  held_bits = 8 * @held_size - @decoder.bit_offset
+  if not @is_hunting() and frame_bits <= held_bits < frame_bits + 8 {
+    @decoder.deliver(@held[..@held_size], @decoder.bit_offset, edit streams)
+  }
+
+  self = Receiver { decoder: Decoder { readings: @decoder.readings } }
+}
+
 // Decodes as much of `bytes` as it can, and returns how many of them it has finished with.
 simd fn Decoder.decode(edit self, bytes: [u8], edit streams: [Bits; line_count]) -> Size {
   require not bytes.is_empty()
@@ -205,25 +248,10 @@ simd fn Decoder.decode(edit self, bytes: [u8], edit streams: [Bits; line_count])
 
     match @aligner.judge(bytes, at) {
       :frame => {
-        for line, lane in split(frame_at(bytes, at)) {
-          invariant every done in 0..line {
-            @listener(done, link[at + frame_bits..], streams[done].list())
-              == earlier.listener(done, unread, delivered[done].list()).after_step()
-          }
-
-          invariant every later in line..line_count {
-            @readings[later] == earlier.readings[later] and streams[later] == delivered[later]
-          }
-
-          proof frame.splitting_finds_a_lane(bytes, at, line)
-          proof unpacking_is_plain(lane)
-          load = load_of(lane)
-          @readings[line].record(load, outvoted_flags(lane, load.size))
-          streams[line].push_block(unpack(lane, load.size), load.size)
-        }
-
+        @deliver(bytes, at, edit streams)
         at += frame_bits
       }
+      :slipped => at += frame_bits  // The next pass finds the bad word, and counts the gap.
       :lost => @count_gap()
       :skip => at += 1
       :need_more => break
@@ -238,6 +266,36 @@ simd fn Decoder.decode(edit self, bytes: [u8], edit streams: [Bits; line_count])
   proof bits.bytes_split_as_their_bits_do(bytes, at / 8)
   @bit_offset = at % 8
   at / 8
+}
+
+// Hands out the frame that starts at bit `at`, and counts it in the readings.
+inline fn Decoder.deliver(edit self, bytes: [u8], at: Size, edit streams: [Bits; line_count]) {
+  require at + frame_bits <= 8 * bytes.size and not @aligner.is_hunting
+
+  spec link = bits_in(bytes)
+
+  claim @aligner == old @aligner and @bit_offset == old @bit_offset
+  claim every line in 0..line_count {
+    @listener(line, link[at + frame_bits..], streams[line].list())
+      == (old self).listener(line, link[at..], (old streams)[line].list()).after_frame()
+  }
+
+  for line, lane in split(frame_at(bytes, at)) {
+    invariant every done in 0..line {
+      @listener(done, link[at + frame_bits..], streams[done].list())
+        == (old self).listener(done, link[at..], (old streams)[done].list()).after_frame()
+    }
+
+    invariant every later in line..line_count {
+      @readings[later] == (old @readings)[later] and streams[later] == (old streams)[later]
+    }
+
+    proof frame.splitting_finds_a_lane(bytes, at, line)
+    proof unpacking_is_plain(lane)
+    load = load_of(lane)
+    @readings[line].record(load, outvoted_flags(lane, load.size))
+    streams[line].push_block(unpack(lane, load.size), load.size)
+  }
 }
 
 inline fn Decoder.count_gap(edit self) {

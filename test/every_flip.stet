@@ -12,14 +12,15 @@ fn wrong_bits(sent: [u8], received: [u8]) -> Int {
 
 // Whether line 1 has all its bits with at most one wrong, and there's nothing else on the link.
 fn is_delivered(sent: Bits, link: [u8]) -> Bool {
-  var receiver = Receiver()
-  streams = receiver.receive(link)
+  var receiver = Receiver(), streams = [Bits(); 4]
+  receiver.receive_into(link, edit streams)
+  receiver.finish_into(edit streams)
   for line, stream in streams {
     size = if line == 1 { sent.size } else { 0 }
-    if stream.bits.size != size or stream.reading.alarm() is not none { return false }
+    if stream.size != size or receiver.reading(line).alarm() is not none { return false }
   }
 
-  wrong_bits(sent.to_bytes(), streams[1].bits.to_bytes()) <= 1
+  wrong_bits(sent.to_bytes(), streams[1].to_bytes()) <= 1
 }
 
 fn check_every_flip(sent: Bits) {

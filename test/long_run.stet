@@ -22,6 +22,7 @@ fn main() {
     for chunk in simulation.next_frame().chunks(100) { receiver.receive_into(chunk, edit streams) }
   }
 
+  receiver.finish_into(edit streams)
   for line in 0..3 {
     check(streams[line] == sources[line].bits, "line {line} is intact")
     measured = receiver.reading(line).offset_ppm() else panic("line {line} has no rate")

@@ -1,6 +1,6 @@
 import clockmux { Bits, Multiplexer, Receiver, Simulation }
 import random
-import ./helpers { next_frames, random_sources, streams_in }
+import ./helpers { next_frames, random_sources, received, received_by, streams_in }
 import ./model { bools_of, bytes_of }
 
 const sync: [u8; 4] = [0x1a, 0xcf, 0xfc, 0x1d]
@@ -21,21 +21,24 @@ test "a receiver that joins at any bit gets every frame after that one" {
   bools = bools_of(link)
   expected = streams_in(link[128..])
   for missed in 1..1024 {
-    (receiver, streams) = receive_in_chunks(bytes_of(bools[missed..]), 1 + missed % 271)
-    expect streams == expected and receiver.reading(0).gaps == 1 and not receiver.is_hunting()
+    var (receiver, streams) = receive_in_chunks(bytes_of(bools[missed..]), 1 + missed % 271)
+    expect not receiver.is_hunting()
+    receiver.finish_into(edit streams)
+    expect streams == expected and receiver.reading(0).gaps == 1
   }
 }
 
-test "a frame survives three wrong sync bits, and with four only that frame is lost" {
+test "a frame survives three wrong sync bits, and with four only it and the one before are lost" {
   link = six_frames()
   var damaged = copy link
   damaged[257] ^= 0b0111
   expect streams_in(damaged) == streams_in(link)
 
   damaged[259] ^= 1
-  (receiver, streams) = receive_in_chunks(damaged, 50)
-  expect streams == streams_in(concat([link[..256], link[384..]]))
-  for line in 0..4 { expect receiver.reading(line).gaps == 1 }
+  expected = streams_in(concat([link[..128], link[384..]]))
+  for line, stream in received(damaged, 50) {
+    expect stream.bits == expected[line] and stream.reading.gaps == 1
+  }
 }
 
 test "a frame that lost or gained bytes is followed by a gap, even if no whole frame follows it" {
@@ -155,11 +158,13 @@ test "a damaged link reads the same however it's cut" (damages: Damages, seed: u
   for line, stream in whole.receive(link) {
     expect stream.bits == streams[line] and stream.reading == pieces.reading(line)
   }
+
+  expect whole.finish() == pieces.finish()
 }
 
 test "a frame with any contents leaves the next ones intact" (contents: [u8; 124]) {
   link = six_frames()
   var receiver = Receiver()
-  _ = receiver.receive(concat([sync[..], contents[..]]))
-  expect receiver.receive(link).map(stream => stream.bits) == streams_in(link)
+  _ = receiver.receive(concat([sync[..], contents[..], link[..4]]))
+  expect received_by(edit receiver, link[4..]).map(stream => stream.bits) == streams_in(link)
 }

@@ -33,16 +33,23 @@ pub fn whole_link(sources: [Source; 4]) -> List<u8> {
   link
 }
 
-pub fn received(link: [u8]) -> [Stream; 4] {
-  var receiver = Receiver()
-  receiver.receive(link)
+// A test that calls this runs once with each size.
+pub fn chunk_size() -> Int { each(1, 53, 128, 132, 20_000) }
+
+// What a receiver makes of a link that comes in chunks of one size, and is then finished.
+pub fn received_by(edit receiver: Receiver, link: [u8], chunk_size: Int = 1 << 20) -> [Stream; 4] {
+  var streams = [Bits(); 4]
+  for chunk in link.chunks(chunk_size) { receiver.receive_into(chunk, edit streams) }
+  receiver.finish_into(edit streams)
+  arrays.map([0, 1, 2, 3], line => Stream { bits: streams[line], reading: receiver.reading(line) })
 }
 
-pub fn streams_in(link: [u8]) -> [Bits; 4] {
-  var receiver = Receiver(), streams = [Bits(); 4]
-  receiver.receive_into(link, edit streams)
-  streams
+pub fn received(link: [u8], chunk_size: Int = 1 << 20) -> [Stream; 4] {
+  var receiver = Receiver()
+  received_by(edit receiver, link, chunk_size)
 }
+
+pub fn streams_in(link: [u8]) -> [Bits; 4] { arrays.map(received(link), stream => stream.bits) }
 
 pub fn flip(edit link: [u8], at: Size) { link[at / 8] ^= u8(0x80) >> (at % 8) }
 

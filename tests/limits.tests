@@ -30,19 +30,6 @@ test "two flipped copies of a flag change that line's length, and no other line"
   for line in 1..4 { expect streams[line].bits == sources[line].bits }
 }
 
-test "a frame that lost a byte can raise an alarm on a good line, beside its gap" {
-  link = whole_link(good_sources())
-  var streams = List<Stream>()
-
-  // It depends on which data bits slide into the places of the flags, so try ten frames.
-  for at in 1290..2570 by 128 {
-    streams.extend(received(concat([link[..at], link[at + 1..]])))
-  }
-
-  expect streams.all(stream => stream.reading.gaps == 1)
-  expect streams.any(stream => stream.reading.alarm() == :too_fast)
-}
-
 test "a stream that ends before its buffer overflows is intact, and looks as if it's in tolerance" {
   sources = random_sources(1, 3000, [2500; 4])
   stream = received(whole_link(sources))[0]

@@ -6,7 +6,12 @@ import random { Rng }
 import ./model { PlainLine, bools_of, bytes_of, plain_frame }
 
 data PlainStream { bits: List<Bool> = [], reading: Reading = Reading {} }
-data Heard { streams: List<PlainStream> = List.filled(4, PlainStream {}), is_hunting: Bool = false }
+
+data Heard {
+  streams: List<PlainStream> = List.filled(4, PlainStream {}),
+  is_hunting: Bool = false,
+  held: List<Bool> = [],
+}
 
 const sync = bools_of([0x1a, 0xcf, 0xfc, 0x1d])
 const end_mark = [true, false, true, true, true]
@@ -50,6 +55,16 @@ fn PlainStream.read_lane(edit self, lane: [Bool]) {
   if is_partial { @reading.slow_frames += 1 } else if has_alarm { @reading.fast_frames += 1 }
 }
 
+fn Heard.read_frame(edit self, frame: [Bool]) {
+  for line in 0..4 {
+    @streams[line].read_lane(List.filled_by(256, place => frame[4 * place + line]))
+  }
+}
+
+fn Heard.count_gap(edit self) {
+  for edit stream in @streams { stream.reading.gaps += 1 }
+}
+
 fn plain_receive(link: [Bool]) -> Heard {
   var heard = Heard {}, at = 0
   while link.size - at >= if heard.is_hunting { 1056 } else { 32 } {
@@ -58,19 +73,23 @@ fn plain_receive(link: [Bool]) -> Heard {
       if heard.is_hunting { at += 1 }
     } else if wrong_bits(link, at, sync) > 3 {
       heard.is_hunting = true
-      for edit stream in heard.streams { stream.reading.gaps += 1 }
-    } else if link.size - at < 1024 {
+      heard.count_gap()
+    } else if link.size - at < 1056 {
       break
     } else {
-      for line in 0..4 {
-        heard.streams[line].read_lane(List.filled_by(256, place => link[at + 4 * place + line]))
-      }
-
+      if wrong_bits(link, at + 1024, sync) <= 3 { heard.read_frame(link[at..]) }
       at += 1024
     }
   }
 
+  heard.held = link[at..]
   heard
+}
+
+fn Heard.finish(edit self) {
+  held = replace(edit @held, [])
+  if replace(edit @is_hunting, false) { return }
+  if held.size / 8 == 128 { @read_frame(held) }
 }
 
 fn noise(size: Size, edit rng: Rng) -> List<Bool> {
@@ -112,6 +131,13 @@ fn damaged_frame(damage: Damage, edit rng: Rng) -> List<Bool> {
   frame
 }
 
+fn Heard.agrees_with(self, receiver: Receiver, streams: [Bits; 4]) -> Bool {
+  receiver.is_hunting() == @is_hunting and every line, stream in @streams {
+    receiver.reading(line) == stream.reading
+      and bools_of(streams[line].to_bytes())[..streams[line].size] == stream.bits
+  }
+}
+
 test "the receiver hears what the plain one does, in any chunks" (damages: Damages, seed: u32) {
   var rng = random.new(seed), bools = List<Bool>()
   for damage in damages {
@@ -127,10 +153,10 @@ test "the receiver hears what the plain one does, in any chunks" (damages: Damag
     done += chunk.size
   }
 
-  heard = plain_receive(bools_of(link))
-  expect receiver.is_hunting() == heard.is_hunting
-  for line, stream in heard.streams {
-    expect receiver.reading(line) == stream.reading
-    expect bools_of(streams[line].to_bytes())[..streams[line].size] == stream.bits
-  }
+  var heard = plain_receive(bools_of(link))
+  expect heard.agrees_with(receiver, streams)
+
+  heard.finish()
+  for line, stream in receiver.finish() { streams[line].extend(stream.bits) }
+  expect heard.agrees_with(receiver, streams)
 }

@@ -1,10 +1,10 @@
 import clockmux { Alarm, Bits, Multiplexer, OffsetPpm, Reading, Receiver, Simulation }
-import ./helpers { GoodOffset, next_frames, random_sources, whole_link }
+import ./helpers { GoodOffset, next_frames, random_sources, received, received_by, whole_link }
 
 test "a good clock is measured to within a bit, with no alarm" (offsets: [GoodOffset; 4]) {
   sources = random_sources(1, 30_000, [offsets[0], offsets[1], offsets[2], offsets[3]])
-  var simulation = Simulation(sources), receiver = Receiver()
-  for line, stream in receiver.receive(next_frames(edit simulation, 1000)) {
+  var simulation = Simulation(sources)
+  for line, stream in received(next_frames(edit simulation, 1000)) {
     expect stream.reading.alarm() is none
     expect stream.reading.offset_ppm() is some(ppm) and (ppm - F64(offsets[line])).abs() < 4.2
   }
@@ -13,7 +13,7 @@ test "a good clock is measured to within a bit, with no alarm" (offsets: [GoodOf
 test "a nominal clock is stuffed in every other frame" {
   var simulation = Simulation(random_sources(1, 1000, [0; 4])), receiver = Receiver()
   expect receiver.reading(0).offset_ppm() is none
-  reading = receiver.receive(next_frames(edit simulation, 10))[0].reading
+  reading = received_by(edit receiver, next_frames(edit simulation, 10))[0].reading
   expect reading == Reading { frames: 10, bits: 2385, stuffed_frames: 5 }
   expect reading.bits_per_second(1_024_000.0) == 238_500.0
 }
@@ -21,23 +21,22 @@ test "a nominal clock is stuffed in every other frame" {
 test "a stream that ends raises no alarm, and keeps its measured rate" {
   // The shorter stream ends one bit before its clock has run for ten frames.
   (bytes, bits) = each((300, 2384), (310, 2385))
-  var simulation = Simulation(random_sources(1, bytes, [0; 4])), receiver = Receiver()
-  reading = receiver.receive(next_frames(edit simulation, 50))[0].reading
+  var simulation = Simulation(random_sources(1, bytes, [0; 4]))
+  reading = received(next_frames(edit simulation, 50))[0].reading
   expect reading.alarm() is none and reading.frames == 10 and reading.bits == bits
 }
 
 test "a slow line raises its alarm, and loses nothing" {
   sources = random_sources(1, 6000, [0, -3000, 0, 0])
-  var receiver = Receiver()
-  slow = receiver.receive(whole_link(sources))[1]
+  slow = received(whole_link(sources))[1]
   expect slow.reading.alarm() == :too_slow and slow.bits == sources[1].bits
 }
 
 test "a stopped line raises its alarm at once, and no bits are made up for it" {
   var simulation = Simulation(random_sources(1, 100, [-1_000_000; 4])), receiver = Receiver()
-  expect receiver.receive(simulation.next_frame())[3].reading.alarm() == :too_slow
+  expect received_by(edit receiver, simulation.next_frame())[3].reading.alarm() == :too_slow
   receiver.reset_readings()
-  stopped = receiver.receive(next_frames(edit simulation, 5))[3]
+  stopped = received_by(edit receiver, next_frames(edit simulation, 5))[3]
   expect stopped.bits.size == 0 and stopped.reading.offset_ppm() == -1e6
 }
 
@@ -64,15 +63,22 @@ test "an alarm stays until the readings are reset, and a mended line recovers" {
   expect reading.alarm() is none and reading.offset_ppm() == 0.0
 }
 
+test "a frame counts in the period in which it's delivered" {
+  var simulation = Simulation(random_sources(1, 1000, [0; 4])), receiver = Receiver()
+  expect receiver.receive(next_frames(edit simulation, 3))[0].reading.frames == 2
+  receiver.reset_readings()
+  expect receiver.finish()[0].reading == Reading { frames: 1, bits: 238, stuffed_frames: 1 }
+}
+
 test "a line with any clock never disturbs the others" (seed: u32, offset_ppm: OffsetPpm) {
   healthy = random_sources(1, 3000, [-2096, -7, 900, 2096])
-  var simulation = Simulation(healthy), receiver = Receiver()
-  expected = receiver.receive(next_frames(edit simulation, 90))
+  var simulation = Simulation(healthy)
+  expected = received(next_frames(edit simulation, 90))
   for faulty in 0..4 {
     var sources = healthy
     sources[faulty] = random_sources(seed, 3000, [offset_ppm; 4])[0]
-    (simulation, receiver) = (Simulation(sources), Receiver())
-    for line, stream in receiver.receive(next_frames(edit simulation, 90)) {
+    simulation = Simulation(sources)
+    for line, stream in received(next_frames(edit simulation, 90)) {
       if line != faulty {
         expect stream == expected[line]
       } else if Int(offset_ppm).abs() >= 3000 {
@@ -94,7 +100,7 @@ test "a line at the edge of the tolerance can jitter by 16 bits, but not by 17" 
     _ = receiver.receive(mux.next_frame())
   }
 
-  expect (receiver.reading(0).alarm() is none) == (jitter == 16)
+  expect (receiver.finish()[0].reading.alarm() is none) == (jitter == 16)
 }
 
 test "stuffing follows a lasting step of 16 bits, so a swing to the other side is too much" {
@@ -109,7 +115,7 @@ test "stuffing follows a lasting step of 16 bits, so a swing to the other side i
     _ = receiver.receive(mux.next_frame())
   }
 
-  expect receiver.reading(0).alarm() == alarm
+  expect receiver.finish()[0].reading.alarm() == alarm
 }
 
 test "a line that has just run dry still has its whole buffer" {
@@ -120,6 +126,7 @@ test "a line that has just run dry still has its whole buffer" {
     receiver.receive_into(mux.next_frame(), edit streams)
     mux.feed_range(0, stream, short, short + 271)
     for _ in 0..2 { receiver.receive_into(mux.next_frame(), edit streams) }
+    receiver.finish_into(edit streams)
     expect "{streams[0]}" == "{stream}".first_bytes(short + 271)
     expect receiver.reading(0).alarm() == :too_slow
   }
@@ -127,8 +134,7 @@ test "a line that has just run dry still has its whole buffer" {
 
 test "flipping one copy of every flag in every frame changes nothing but a count" {
   var link = whole_link(random_sources(1, 3000, [-9000, -700, 1500, 9000]))
-  var clean = Receiver(), noisy = Receiver()
-  expected = clean.receive(link)
+  expected = received(link)
   first_row = each(0..3)
   frames = link.size / 128
   for frame in 0..frames {
@@ -138,7 +144,7 @@ test "flipping one copy of every flag in every frame changes nothing but a count
     }
   }
 
-  for line, stream in noisy.receive(link) {
+  for line, stream in received(link) {
     expect stream.bits == expected[line].bits
     expect stream.reading == Reading { ..expected[line].reading, outvoted_flags: 3 * frames }
   }

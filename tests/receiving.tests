@@ -24,6 +24,7 @@ test "a link can be cut in two anywhere" {
     receiver.receive_into(link[..cut], edit streams)
     receiver.receive_into([], edit streams)
     receiver.receive_into(link[cut..], edit streams)
+    receiver.finish_into(edit streams)
     expect streams == sent
   }
 }
@@ -33,6 +34,7 @@ test "chunks can have any size" {
   for size in 1..=400 {
     var receiver = Receiver(), streams = [Bits(); 4]
     for chunk in link.chunks(size) { receiver.receive_into(chunk, edit streams) }
+    receiver.finish_into(edit streams)
     expect streams == sent
   }
 }

@@ -1,8 +1,9 @@
 // A frame in which the link loses or gains bits is dropped, and no line is blamed for it.
 
-import clockmux { Alarm, Reading }
+import clockmux { Alarm, Bits, Reading, Receiver }
 import ./helpers {
-  message, message_link, random_sources, received, whole_link, with_ones_before, without_byte,
+  chunk_size, message, message_link, random_sources, received, whole_link, with_ones_before,
+  without_byte,
 }
 import ./model { bools_of, bytes_of }
 
@@ -11,8 +12,26 @@ fn message_without(from: Size, to: Size) -> Text {
   digits[..from] + digits[to..]
 }
 
+test "a frame is held until the next sync word has passed, or the link is finished" {
+  (link, size) = (message_link(), chunk_size())
+  expect link.size == 12_928
+  var receiver = Receiver(), streams = [Bits(); 4], done = 0
+  for (end, bits) in [(131, 0), (132, 238), (12_928, 23_850)] {
+    for chunk in link[done..end].chunks(size) { receiver.receive_into(chunk, edit streams) }
+    expect streams.all(stream => stream.size == bits)
+    done = end
+  }
+
+  for line, last in receiver.finish() {
+    streams[line].extend(last.bits)
+    expect last.bits.size == 70 and streams[line] == message()
+    expect last.reading.frames == 100 and last.reading.offset_ppm() == 0.0
+    expect last.reading.gaps == 0 and last.reading.alarm() is none
+  }
+}
+
 test "a lost byte costs two frames, and raises no alarm" {
-  for stream in received(without_byte(message_link(), 6410)) {
+  for stream in received(without_byte(message_link(), 6410), chunk_size()) {
     expect stream.reading.alarm() is none and stream.reading.offset_ppm() == 0.0
     expect stream.reading.gaps == 1 and stream.reading.frames == 98
     expect stream.bits.size == 23_443 and "{stream.bits}" == message_without(11_925, 12_402)
@@ -20,7 +39,7 @@ test "a lost byte costs two frames, and raises no alarm" {
 }
 
 test "a gained byte costs one frame, and raises no alarm" {
-  for stream in received(with_ones_before(message_link(), 6410)) {
+  for stream in received(with_ones_before(message_link(), 6410), chunk_size()) {
     expect stream.reading.alarm() is none
     expect stream.reading.gaps == 1 and stream.reading.frames == 99
     expect stream.bits.size == 23_682 and "{stream.bits}" == message_without(11_925, 12_163)
@@ -28,7 +47,7 @@ test "a gained byte costs one frame, and raises no alarm" {
 }
 
 test "a slip leaves each line with its own alarm" {
-  streams = received(without_byte(message_link([0, 2000, -20_000, 20_000]), 6410))
+  streams = received(without_byte(message_link([0, 2000, -20_000, 20_000]), 6410), chunk_size())
   alarms: List<Alarm?> = [none, none, :too_slow, :too_fast]
   expect streams.map(stream => stream.reading.alarm()) == alarms
 }
