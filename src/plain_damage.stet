@@ -128,18 +128,41 @@ pub proof fn one_flip_is_one_sync_error(link: [Bool], at: Int) {
   }
 }
 
-// Whether the bits are one frame and then part of the next, whose sync word passes if it's all
-// there.
-pub spec fn holds_one_frame(link: [Bool]) -> Bool {
-  1024 <= link.size < 2048 and (link.size < 1024 + 32 or sync_errors(link[1024..], 0) <= 3)
+// Whether the bits are one frame and then enough to confirm it. That's the next sync word, which
+// passes, or else the end of the link.
+pub spec fn holds_one_frame(link: [Bool], is_last: Bool) -> Bool {
+  if is_last {
+    1024 <= link.size < 1024 + 8
+  } else {
+    1024 + 32 <= link.size < 2048 + 32 and sync_errors(link, 1024) <= 3
+  }
 }
 
-pub proof fn a_listener_in_step_takes_one_frame(listener: Listener, more: [Bool]) {
+pub proof fn a_listener_in_step_takes_one_frame(listener: Listener, more: [Bool], is_last: Bool) {
   spec link = listener.unread + more
+  spec heard = Listener { ..listener, unread: link }
 
-  require not listener.is_hunting and holds_one_frame(link) and sync_errors(link, 0) <= 3
+  require not listener.is_hunting and holds_one_frame(link, is_last) and sync_errors(link, 0) <= 3
 
-  claim listener.after_hearing(more) == Listener { ..listener, unread: link }.after_frame()
+  claim listener.after_hearing(more) == if is_last { heard } else { heard.after_frame() }
+
+  if not is_last { sync_errors_need_only_32_bits(link, 1024, link[1024..], 0) }
+}
+
+// A listener that's between frames hears up to one more, whose sync word passes.
+pub proof fn a_sync_word_releases_the_held_frame(listener: Listener, more: [Bool]) {
+  require not listener.is_hunting and listener.unread.size is 0 | 1024 and not listener.can_step()
+  require 32 <= more.size <= 1024 and sync_errors(more, 0) <= 3
+
+  claim listener.after_hearing(more) == Listener { ..listener.after_finishing(), unread: more }
+
+  link = listener.unread + more
+  sync_errors_need_only_32_bits(link, listener.unread.size, more, 0)
+  if listener.unread.size > 0 {
+    sync_errors_need_only_32_bits(link, 0, listener.unread, 0)
+    a_listener_in_step_takes_one_frame(listener, more, false)
+    prove link[..1024] == listener.unread[..1024] and link[1024..] == more
+  }
 }
 
 pub proof fn an_undamaged_lane_reads_back(cargo: Cargo, line: Line) {

@@ -13,9 +13,13 @@ pub fn chunks_make_no_difference(start: Receiver, link: [u8], sizes: [Size], lin
   expected = whole.receive(link)
   receive_in_chunks(edit pieces, link, sizes, edit streams)
   proof bits.strings_are_equal_if_their_bits_are(streams[line], expected[line].bits)
-  streams[line] == expected[line].bits
+  is_same_so_far = streams[line] == expected[line].bits
     and pieces.reading(line) == expected[line].reading
     and pieces.is_hunting() == whole.is_hunting()
+
+  (last, expected_last) = (pieces.finish()[line], whole.finish()[line])
+  proof bits.strings_are_equal_if_their_bits_are(last.bits, expected_last.bits)
+  is_same_so_far and last == expected_last
 }
 
 // So a law about either call holds for the other.
@@ -40,6 +44,17 @@ pub fn receive_returns_what_receive_into_appends(
     bits.strings_are_equal_if_their_bits_are(streams[line], joined)
   }
 
+  streams[line] == joined and appending.reading(line) == returning.reading(line)
+}
+
+pub fn finish_returns_what_finish_into_appends(start: Receiver, earlier: Bits, line: Line) -> Bool {
+  claim result
+
+  var returning = copy start, appending = copy start
+  var joined = copy earlier, streams = [earlier; line_count]
+  joined.extend(returning.finish()[line].bits)
+  appending.finish_into(edit streams)
+  proof bits.strings_are_equal_if_their_bits_are(streams[line], joined)
   streams[line] == joined and appending.reading(line) == returning.reading(line)
 }
 

@@ -1,5 +1,6 @@
 // What the receiver reports about a clock that feeds a multiplexer. The other lines can be in any
 // state. In frame n, the line delivers its stream from `positions[n]` up to `positions[n + 1]`.
+// A channel includes the frame that the receiver holds, so it's what a finish would give.
 
 import ../bits { Bits }
 import ../frame { Line }
@@ -31,14 +32,15 @@ fn Schedule.run_frame(self, n: Size, line: Line, edit ends: Rig) {
 }
 
 pub fn a_good_clock_raises_no_alarm(edit ends: Rig, line: Line, clock: Schedule) {
-  proved require ends.mux.level(line) <= 32 and ends.far_end.reading(line).alarm() is none
+  proved require ends.mux.level(line) <= 32 and ends.channel(line).has_no_alarm()
   proved require every n in 0..clock.frames() { 238 <= clock.bits_between(n, n + 1) <= 239 }
 
-  claim ends.mux.level(line) <= 32 and ends.far_end.reading(line).alarm() is none
+  claim ends.mux.level(line) <= 32
+  claim ends.far_end.reading(line).alarm() is none and ends.channel(line).has_no_alarm()
   claim ends.channel(line).tally.frames == (old ends).channel(line).tally.frames + clock.frames()
 
   for n in 0..clock.frames() {
-    invariant ends.mux.level(line) <= 32 and ends.far_end.reading(line).alarm() is none
+    invariant ends.mux.level(line) <= 32 and ends.channel(line).has_no_alarm()
     invariant ends.channel(line).tally.frames == (old ends).channel(line).tally.frames + n
 
     clock.run_frame(n, line, edit ends)
@@ -47,14 +49,14 @@ pub fn a_good_clock_raises_no_alarm(edit ends: Rig, line: Line, clock: Schedule)
 
 // A line that starts with its reserve may be 16 bits outside those rates over any run of frames.
 pub fn jitter_raises_no_alarm(edit ends: Rig, line: Line, clock: Schedule) {
-  proved require ends.mux.level(line) == 16 and ends.far_end.reading(line).alarm() is none
+  proved require ends.mux.level(line) == 16 and ends.channel(line).has_no_alarm()
   proved require every to in 0..=clock.frames() {
     every from in 0..to {
       238 * (to - from) - 16 <= clock.bits_between(from, to) <= 239 * (to - from) + 16
     }
   }
 
-  claim ends.far_end.reading(line).alarm() is none
+  claim ends.far_end.reading(line).alarm() is none and ends.channel(line).has_no_alarm()
   claim ends.channel(line).tally.frames == (old ends).channel(line).tally.frames + clock.frames()
 
   // Since the level was last at 16, every frame has carried 239 bits, or every one 238.
@@ -62,7 +64,7 @@ pub fn jitter_raises_no_alarm(edit ends: Rig, line: Line, clock: Schedule) {
   for n in 0..clock.frames() {
     spec excess = ends.mux.level(line) - 16
 
-    invariant 0 <= since <= n and excess <= 16 and ends.far_end.reading(line).alarm() is none
+    invariant 0 <= since <= n and excess <= 16 and ends.channel(line).has_no_alarm()
     invariant if excess > 0 { excess <= clock.bits_between(since, n) - 239 * (n - since) }
     invariant if excess < 0 { excess >= clock.bits_between(since, n) - 238 * (n - since) }
     invariant ends.channel(line).tally.frames == (old ends).channel(line).tally.frames + n

@@ -58,6 +58,7 @@ pub fn a_good_or_slow_clock_loses_nothing(
     run.send_frame(proof_only(line))
   }
 
+  run.far_end.finish()
   proof bits.strings_are_equal_if_their_bits_are(run.far_end.streams[line], sent)
   run
 }
@@ -105,5 +106,6 @@ pub fn a_steady_clock_is_measured(
   }
 
   prove if offset > 2096 { frames * per_frame >= frames * 477 * 1_002_097 }
+  run.far_end.finish()
   run.far_end.reading(line)
 }

@@ -8,16 +8,25 @@ import ../reading { Reading }
 import ../receiver { Receiver }
 import ./chunks { receive_in_chunks }
 
+// Whether a receiver is in step, and holds either nothing or one whole frame.
+pub spec fn is_between_frames(receiver: Receiver) -> Bool {
+  not receiver.is_hunting() and receiver.listener(0, []).unread.size is 0 | 1024
+}
+
 // A receiver that has only heard whole frames, and all that it has delivered.
 pub type FarEnd { receiver: Receiver, pub readonly streams: [Bits; line_count] }
-  claim @receiver.listener(0, []).unread.size == 0 and not @receiver.listener(0, []).is_hunting
+  claim is_between_frames(@receiver)
 
-pub spec fn FarEnd.listener(self, line: Line) -> Listener {
+// A line as it is now, without the frame that's held.
+pub spec fn FarEnd.so_far(self, line: Line) -> Listener {
   @receiver.listener(line, @streams[line].list())
 }
 
+// A line as it will be once that frame is delivered.
+pub spec fn FarEnd.listener(self, line: Line) -> Listener { @so_far(line).after_finishing() }
+
 pub fn FarEnd.new() -> FarEnd {
-  claim every line in 0..line_count { result.listener(line) == Listener { line } }
+  claim every line in 0..line_count { result.so_far(line) == Listener { line } }
 
   FarEnd { receiver: Receiver(), streams: [Bits(); line_count] }
 }
@@ -27,16 +36,26 @@ pub fn FarEnd.reading(self, line: Line) -> Reading { @receiver.reading(line) }
 pub fn FarEnd.hear(edit self, sent: Frame, chunk_sizes: [Size]) {
   proved require every at in 0..32 { bits_in(sent)[at] == sync_bit(at) }
   claim every line in 0..line_count {
-    @listener(line) == Listener { ..(old self).listener(line), unread: bits_in(sent) }.after_frame()
+    @so_far(line) == Listener { ..(old self).listener(line), unread: bits_in(sent) }
   }
 
   proof plain.one_flip_is_one_sync_error(bits_in(sent), -1)
   prove every line in 0..line_count {
-    @listener(line).after_hearing(bits_in(sent))
-      == Listener { ..@listener(line), unread: bits_in(sent) }.after_frame()
+    @so_far(line).after_hearing(bits_in(sent))
+      == Listener { ..@listener(line), unread: bits_in(sent) }
+  } by {
+    plain.a_sync_word_releases_the_held_frame(@so_far(line), bits_in(sent))
   }
 
   receive_in_chunks(edit @receiver, sent, chunk_sizes, edit @streams)
+}
+
+pub fn FarEnd.finish(edit self) {
+  claim every line in 0..line_count {
+    @so_far(line) == (old self).listener(line) and @listener(line) == @so_far(line)
+  }
+
+  @receiver.finish_into(edit @streams)
 }
 
 // One line from end to end, with no frames and no other lines.
@@ -53,6 +72,10 @@ pub spec fn Channel.after_frame(self) -> Channel {
     delivered: @delivered + cargo.bits,
     tally: @tally.after_lane(cargo.bits.size, cargo.has_alarm, 0),
   }
+}
+
+pub spec fn Channel.has_no_alarm(self) -> Bool {
+  @tally.fast_frames <= 0 and @tally.slow_frames <= 0
 }
 
 pub spec fn FarEnd.channel(self, line: Line, queue: Queue) -> Channel {

@@ -12,8 +12,8 @@ spec fn bits_fed(call: Call, line: Line) -> [Bool] {
   if call is :feed(fed_line, arrived) and fed_line == line { arrived.list() } else { [] }
 }
 
-// Two frames after a line ends, the receiver has just the bits that it was fed, or else says that
-// it was too fast.
+// If the link is finished two frames after a line ends, the receiver has just the bits that it was
+// fed, or else says that it was too fast.
 pub fn a_stream_comes_out_bit_for_bit(calls: [Call], line: Line) -> Rig {
   spec fed = calls.flat_map(call => bits_fed(call, line))
 
@@ -27,6 +27,7 @@ pub fn a_stream_comes_out_bit_for_bit(calls: [Call], line: Line) -> Rig {
   ends.mux.end(line)
   ends.send_frame([])
   ends.send_frame([])
+  ends.far_end.finish()
   ends
 }
 
@@ -37,7 +38,9 @@ pub fn no_line_disturbs_another(calls: [Call], other_calls: [Call], line: Line) 
 
   claim result
 
-  (first, second) = (run(calls).far_end, run(other_calls).far_end)
+  var first = run(calls).far_end, second = run(other_calls).far_end
+  first.finish()
+  second.finish()
   proof {
     a_channel_ignores_other_lines(calls, line)
     a_channel_ignores_other_lines(other_calls, line)
