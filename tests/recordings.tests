@@ -1,6 +1,10 @@
 // A recording that's cut short, or that slips in its last frame, doesn't pass for whole.
 
-import ./helpers { chunk_size, message, message_link, received, with_ones_before, without_byte }
+import clockmux { Bits, Reading, Source }
+import random
+import ./helpers {
+  chunk_size, message, message_link, received, whole_link, with_ones_before, without_byte,
+}
 
 test "a link that's cut inside a frame has a gap, and gives the frames that were confirmed" {
   (size, bits, gaps) = each((6400, 11_925, 0), (6402, 11_686, 1), (6464, 11_925, 1), (0, 0, 0))
@@ -16,5 +20,38 @@ test "a last frame that lost or gained a byte is dropped, and counts as a gap" {
     expect stream.reading.gaps == 1 and stream.reading.alarm() is none
     expect stream.reading.offset_ppm() == 0.0
     expect "{stream.bits}" == "{message()}".first_bytes(23_850)
+  }
+}
+
+// The checks that README.md's example makes before it trusts a stream.
+fn looks_whole(reading: Reading) -> Bool { reading.gaps == 0 and reading.alarm() != :too_fast }
+
+type StreamSize = Int where 0 <= it <= 750
+type Pace = slow | nominal | fast
+data Sent { size: StreamSize, pace: Pace }
+
+table offset_of(pace: Pace) -> i32 {
+  :slow    => -200_000
+  :nominal => 0
+  :fast    => 200_000
+}
+
+test "wherever a link is cut, a stream that looks whole is whole" (lines: [Sent; 4], seed: u32) {
+  var rng = random.new(seed), sources = [Source { bits: Bits() }; 4]
+  for line, sent in lines {
+    sources[line].offset_ppm = offset_of(sent.pace)
+    for _ in 0..sent.size { sources[line].bits.push(rng.chance(0.5)) }
+  }
+
+  link = whole_link(sources)
+  for size in 0..=link.size {
+    for line, stream in received(link[..size]) {
+      if looks_whole(stream.reading) { expect stream.bits == sources[line].bits }
+    }
+  }
+
+  // Distrusting every stream wouldn't do.
+  for line, stream in received(link) {
+    expect looks_whole(stream.reading) == (stream.bits == sources[line].bits)
   }
 }
