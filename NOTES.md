@@ -27,7 +27,8 @@ The spec is silent on these. Each says what's built, and then what the alternati
 7. Nothing that arrives on the link can crash the receiver or make its buffer grow.
 8. While the receiver is in step, one flipped bit in a frame changes at most one bit of one stream,
    and no length, alarm or rate.
-9. A receiver that's in step counts a gap as soon as it has heard a bad sync word, and only then.
+9. A receiver that's in step counts a gap as soon as it has heard a bad sync word, or is finished
+   anywhere but at the end of a frame, and only then.
 10. A frame that's followed by a bad sync word gives no bits, and changes no alarm or rate.
 
 ## Other rules

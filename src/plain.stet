@@ -278,12 +278,14 @@ pub spec fn Listener.after_hearing(self, more: [Bool]) -> Listener {
   Listener { ..self, unread: @unread + more }.caught_up()
 }
 
-// Whether it's in step, and holds one frame and at most the padding of its last byte.
-pub spec fn Listener.holds_a_last_frame(self) -> Bool {
-  not @is_hunting and 1024 <= @unread.size < 1024 + 8
-}
-
 pub spec fn Listener.after_finishing(self) -> Listener {
-  last = if @holds_a_last_frame() { @after_frame() } else { self }
+  last = if @is_hunting or @unread.size == 0 {
+    self
+  } else if 1024 <= @unread.size < 1024 + 8 {
+    @after_frame()
+  } else {
+    Listener { ..self, tally: Tally { ..@tally, gaps: @tally.gaps + 1 } }
+  }
+
   Listener { line: @line, bits: last.bits, tally: last.tally }
 }

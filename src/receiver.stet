@@ -71,8 +71,9 @@ pub fn Receiver.receive(edit self, chunk: [u8]) -> [Stream; line_count] {
   @with_readings(streams)
 }
 
-// Says that no more of the link is coming, and returns what its last frame carried. The receiver
-// then listens as a new one does, but keeps its readings.
+// Says that no more of the link is coming, and returns what its last frame carried. If the link
+// stops anywhere but at the end of a frame, what's held is dropped and counts as a gap. The
+// receiver then listens as a new one does, but keeps its readings.
 pub fn Receiver.finish(edit self) -> [Stream; line_count] {
   claim terminates
   claim never panics except [reading.add_to]
@@ -215,8 +216,12 @@ pub fn Receiver.finish_into(edit self, edit streams: [Bits; line_count]) {
 
   // A link that doesn't start on a byte has up to seven bits of padding after its last frame.
   held_bits = 8 * @held_size - @decoder.bit_offset
-  if not @is_hunting() and frame_bits <= held_bits < frame_bits + 8 {
-    @decoder.deliver(@held[..@held_size], @decoder.bit_offset, edit streams)
+  if not @is_hunting() and held_bits > 0 {
+    if frame_bits <= held_bits < frame_bits + 8 {
+      @decoder.deliver(@held[..@held_size], @decoder.bit_offset, edit streams)
+    } else {
+      @decoder.count_gap()
+    }
   }
 
   self = Receiver { decoder: Decoder { readings: @decoder.readings } }

@@ -9,14 +9,10 @@ fn is_wrong_with_no_warning(stream: Stream, sent: Source) -> Bool {
   stream.bits.size != sent.bits.size and stream.reading.gaps == 0 and stream.reading.alarm() is none
 }
 
-test "a link that's cut short, or that loses or repeats a whole frame, shows no gap" {
+test "a link that loses or repeats a whole frame, shows no gap" {
   sources = good_sources()
   link = whole_link(sources)
-  damaged = each(
-    copy link[..link.size - 64],
-    concat([link[..1300], link[1428..]]),
-    concat([link[..1408], link[1280..]]),
-  )
+  damaged = each(concat([link[..1300], link[1428..]]), concat([link[..1408], link[1280..]]))
 
   for line, stream in received(damaged) { expect is_wrong_with_no_warning(stream, sources[line]) }
 }

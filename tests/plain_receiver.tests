@@ -89,7 +89,7 @@ fn plain_receive(link: [Bool]) -> Heard {
 fn Heard.finish(edit self) {
   held = replace(edit @held, [])
   if replace(edit @is_hunting, false) { return }
-  if held.size / 8 == 128 { @read_frame(held) }
+  if held.size / 8 == 128 { @read_frame(held) } else if held.size > 0 { @count_gap() }
 }
 
 fn noise(size: Size, edit rng: Rng) -> List<Bool> {

@@ -1,10 +1,12 @@
 // A recording that's cut short, or that slips in its last frame, doesn't pass for whole.
 
-import clockmux { Bits, Reading, Source }
+import clockmux { Bits, Reading, Receiver, Source }
 import random
 import ./helpers {
-  chunk_size, message, message_link, received, whole_link, with_ones_before, without_byte,
+  chunk_size, message, message_link, received, received_by, whole_link, with_ones_before,
+  without_byte,
 }
+import ./model { bools_of, bytes_of }
 
 test "a link that's cut inside a frame has a gap, and gives the frames that were confirmed" {
   (size, bits, gaps) = each((6400, 11_925, 0), (6402, 11_686, 1), (6464, 11_925, 1), (0, 0, 0))
@@ -21,6 +23,33 @@ test "a last frame that lost or gained a byte is dropped, and counts as a gap" {
     expect stream.reading.offset_ppm() == 0.0
     expect "{stream.bits}" == "{message()}".first_bytes(23_850)
   }
+}
+
+test "a link that doesn't start on a byte can have padding after its last frame" {
+  for stream in received(bytes_of([false; 3][..] + bools_of(message_link())), chunk_size()) {
+    expect stream.bits == message() and stream.reading.gaps == 1
+  }
+}
+
+test "a finish ends a hunt with no bits and no further gap" {
+  var receiver = Receiver()
+  _ = receiver.receive(message_link()[1..256])
+  expect receiver.is_hunting()
+  for stream in receiver.finish() { expect stream.bits.size == 0 and stream.reading.gaps == 1 }
+  expect not receiver.is_hunting()
+}
+
+test "after a finish, another changes nothing, and the receiver takes a new link" {
+  link = message_link()
+  first_link = each(link[..], link[..6402], link[1..256])
+  var receiver = Receiver()
+  first = received_by(edit receiver, first_link, chunk_size())
+  for line, stream in receiver.finish() {
+    expect stream.bits.size == 0 and stream.reading == first[line].reading
+  }
+
+  receiver.reset_readings()
+  expect received_by(edit receiver, link, chunk_size()) == received(link)
 }
 
 // The checks that README.md's example makes before it trusts a stream.
