@@ -50,9 +50,9 @@ The demo adds noise and small chunks: `stet build demo/main.stet -o tmp/demo && 
 ## Calls
 | Call | What it does |
 |-|-|
-| `Simulation(sources)` | Runs four clocks and a multiplexer. It has `next_frame()`, `set_offset(line, ppm)` and `is_finished()`. |
+| `Simulation(sources)` | Runs four clocks and a multiplexer. It has `next_frame()`, `set_offset(line, ppm)` and `is_finished()`, which is true once every line's end has been sent. |
 | `Multiplexer()` | For clocks of your own. `feed(line, bits)` or `feed_range(line, bits, from, to)` gives it what has arrived, and `next_frame()` is one tick of the link. |
-| `mux.end(line)` | Says that a line is finished or unused, so that it raises no alarm. Go on sending until its `level(line)` is 0. |
+| `mux.end(line)` | Says that a line is finished or unused, so that it raises no alarm. Go on sending until `has_sent_end(line)`, which can take a frame longer than its `level(line)` takes to reach 0. |
 | `receiver.receive(chunk)` | Returns each line's new bits, and its reading so far. |
 | `receiver.receive_into(chunk, edit streams)` | Appends to your own four `Bits`, which is faster. `reading(line)` has the rest. |
 | `receiver.finish()` | Says that no more is coming, and returns the last frame's bits. `finish_into(edit streams)` appends them. The receiver then listens as a new one does, but keeps its readings. |

@@ -14,6 +14,7 @@ pub type Gauge {
   pub readonly level: Level = 0,
   pub readonly has_overflowed: Bool = false,
   pub readonly has_ended: Bool = false,
+  pub readonly has_sent_end: Bool = false,
 }
   // So an overflow is always reported in a full lane, which tells it from a line that's too slow.
   claim if @has_overflowed { @level == buffer_bits }
@@ -28,7 +29,7 @@ pub inline fn Gauge.admit(edit self, count: Size) -> Level {
   admitted = min(count, buffer_bits - @level)
   @level += admitted
   if admitted < count { @has_overflowed = true }
-  if count > 0 { @has_ended = false }
+  if count > 0 { (@has_ended, @has_sent_end) = (false, false) }
   admitted
 }
 
@@ -50,5 +51,7 @@ pub inline fn Gauge.release(edit self) -> Load {
   has_alarm = @has_overflowed or (size < stuffed_size and not @has_ended)
   @level -= size
   @has_overflowed = false
-  Load { size, has_alarm }
+  load = Load { size, has_alarm }
+  if load.is_an_end() { @has_sent_end = true }
+  load
 }

@@ -19,6 +19,7 @@ spec fn Buffer.queue(self) -> Queue {
     bits: bits_of(@words, @gauge.level),
     has_overflowed: @gauge.has_overflowed,
     has_ended: @gauge.has_ended,
+    has_sent_end: @gauge.has_sent_end,
   }
 }
 
@@ -68,6 +69,14 @@ pub fn Multiplexer.end(edit self, line: Line) {
   claim @differs_only_in(line, old self)
 
   @buffers[line].gauge.end()
+}
+
+// Whether a frame has shown the receiver that a line has ended, since the line was last fed any
+// bits. That can take one more frame than emptying its buffer does.
+pub fn Multiplexer.has_sent_end(self, line: Line) -> Bool {
+  claim result == @queue(line).has_sent_end
+
+  @buffers[line].gauge.has_sent_end
 }
 
 // The number of bits that are waiting in a line's buffer.

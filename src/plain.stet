@@ -142,7 +142,12 @@ pub spec fn disputes_in(lane: [Bool]) -> Int {
 }
 
 // One line at the sending end.
-pub spec data Queue { bits: List<Bool> = [], has_overflowed: Bool = false, has_ended: Bool = false }
+pub spec data Queue {
+  bits: List<Bool> = [],
+  has_overflowed: Bool = false,
+  has_ended: Bool = false,
+  has_sent_end: Bool = false,
+}
 
 pub spec fn Queue.after_feeding(self, arrived: [Bool]) -> Queue {
   all = @bits + arrived
@@ -150,6 +155,7 @@ pub spec fn Queue.after_feeding(self, arrived: [Bool]) -> Queue {
     bits: all[..min(all.size, 271)],
     has_overflowed: @has_overflowed or all.size > 271,
     has_ended: @has_ended and arrived.size == 0,
+    has_sent_end: @has_sent_end and arrived.size == 0,
   }
 }
 
@@ -159,7 +165,12 @@ pub spec fn Queue.next_cargo(self) -> Cargo {
 }
 
 pub spec fn Queue.after_sending(self) -> Queue {
-  Queue { bits: @bits[@next_cargo().bits.size..], has_ended: @has_ended }
+  cargo = @next_cargo()
+  Queue {
+    bits: @bits[cargo.bits.size..],
+    has_ended: @has_ended,
+    has_sent_end: @has_sent_end or (cargo.bits.size < 238 and not cargo.has_alarm),
+  }
 }
 
 // A simulated line, and the queue that it feeds. Its phase is in two-millionths of a bit.

@@ -81,14 +81,12 @@ pub fn Simulation.set_offset(edit self, line: Line, offset_ppm: OffsetPpm) {
   @senders[line].source.offset_ppm = offset_ppm
 }
 
-// Whether every stream is over and every buffer is empty. A stopped clock never gets there.
+// Whether every stream is over, and a frame has said so. A stopped clock never gets there.
 pub fn Simulation.is_finished(self) -> Bool {
-  claim result == every line in 0..line_count {
-    @talker(line).unsent.size == 0 and @talker(line).queue.bits.size == 0
-  }
+  claim result == every line in 0..line_count { @talker(line).queue.has_sent_end }
 
-  for line, sender in @senders {
-    if sender.sent < sender.source.bits.size or @mux.level(line) > 0 { return false }
+  for line in 0..line_count {
+    if not @mux.has_sent_end(line) { return false }
   }
 
   true

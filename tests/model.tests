@@ -1,10 +1,16 @@
 // A plain multiplexer, which handles one bit at a time and shares no code with the package.
 
-pub data PlainLine { queue: List<Bool> = [], has_overflowed: Bool = false, has_ended: Bool = false }
+pub data PlainLine {
+  queue: List<Bool> = [],
+  has_overflowed: Bool = false,
+  has_ended: Bool = false,
+  has_sent_end: Bool = false,
+}
 
 pub fn PlainLine.feed(edit self, arrived: [Bool]) {
   for bit in arrived {
     @has_ended = false
+    @has_sent_end = false
     if @queue.size < 271 { @queue.push(bit) } else { @has_overflowed = true }
   }
 }
@@ -15,6 +21,7 @@ fn PlainLine.next_lane(edit self) -> List<Bool> {
   is_partial = @queue.size < 238
   has_alarm = replace(edit @has_overflowed, false) or (is_partial and not @has_ended)
   size = if is_partial { @queue.size } else if is_stuffed { 238 } else { 239 }
+  if size < 238 and not has_alarm { @has_sent_end = true }
   var payload = copy @queue[..size], lane = List<Bool>()
   @queue.remove_range(0, size)
   if is_partial { payload.extend([true, false, true, true, true]) }

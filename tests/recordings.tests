@@ -52,6 +52,15 @@ test "after a finish, another changes nothing, and the receiver takes a new link
   expect received_by(edit receiver, link, chunk_size()) == received(link)
 }
 
+test "a simulation runs until every stream's end has been sent" {
+  (size, frames) = each((0, 1), (237, 1), (238, 2))
+  var bits = Bits()
+  for at in 0..size { bits.push(at % 3 == 0) }
+  link = whole_link([Source { bits }; 4])
+  expect link.size == 128 * frames
+  for stream in received(link, chunk_size()) { expect stream.bits == bits }
+}
+
 // The checks that README.md's example makes before it trusts a stream.
 fn looks_whole(reading: Reading) -> Bool { reading.gaps == 0 and reading.alarm() != :too_fast }
 

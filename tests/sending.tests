@@ -1,5 +1,6 @@
 import clockmux { Bits, Multiplexer }
 import random
+import ./helpers { message }
 import ./model { PlainLine, bools_of, plain_frame }
 
 test "a frame starts with the sync word, and then takes a bit from each line in turn" {
@@ -31,8 +32,28 @@ test "the frames are those of the plain multiplexer, however the bits arrive" (s
       }
 
       expect mux.level(line) == lines[line].queue.size
+      expect mux.has_sent_end(line) == lines[line].has_sent_end
     }
 
     expect mux.next_frame()[..] == plain_frame(edit lines)
   }
+}
+
+test "a line's end is sent in its first short frame after `end`, and only new bits undo that" {
+  var mux = Multiplexer()
+  _ = mux.next_frame()
+  expect not mux.has_sent_end(0)
+
+  mux.feed_range(0, message(), 0, 238)
+  mux.end(0)
+  _ = mux.next_frame()
+  expect mux.level(0) == 0 and not mux.has_sent_end(0)
+  _ = mux.next_frame()
+  expect mux.has_sent_end(0)
+
+  mux.feed(0, Bits())
+  mux.feed(1, message())
+  expect mux.has_sent_end(0)
+  mux.feed_range(0, message(), 0, 1)
+  expect not mux.has_sent_end(0)
 }
