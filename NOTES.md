@@ -1,20 +1,7 @@
 # Notes
 
 ## Open questions
-The spec is silent on these. Each says what's built, and then what the alternative is.
-1. Should a link that ends early be reported? Today its streams just come out short, with no gap or
-   alarm, and a slip in its last frame can go unseen. A `finish()` call could report a frame that's
-   left over. To catch a cut between frames too, each stream's end would have to be sent and shown.
-2. Should lost or repeated whole frames be noticed? Today they aren't, as when a 128-byte packet goes
-   missing. A frame number would catch most, and would take bits from the lines.
-3. Should two flipped bits in a lane be noticed? Today they can change a line's length with no
-   warning. With one link bit in 1,000 flipped, that's about 20 frames in a million. A checksum would
-   take bits from the lines.
-5. Can the streams be hostile? Several together can spell the sync word, and fool a receiver that's
-   hunting or has just joined. Scrambling the data would make that harder, and would change the format.
-6. Should a line that's too fast have a measured rate? Today it has none once it has overflowed. And
-   until then it reads as at most 2096 ppm, with no alarm, so a short stream can pass for a good one,
-   though it loses nothing. The frame would have to carry the buffer's level and the dropped bits.
+None.
 
 ## Rules that must always hold
 1. A stream within the tolerance comes out bit for bit, with nothing added or lost, and no alarm.
@@ -30,19 +17,21 @@ The spec is silent on these. Each says what's built, and then what the alternati
 9. A receiver that's in step counts a gap as soon as it has heard a bad sync word, or is finished
    anywhere but at the end of a frame, and only then.
 10. A frame that's followed by a bad sync word gives no bits, and changes no alarm or rate.
+11. On a link that's only cut short, a line that has ended and isn't too fast has come out whole, up
+    to that end.
 
 ## Other rules
 - An alarm stays in a reading until the readings are reset. If a line had both, `:too_fast` is shown.
-- A line that overflowed has no measured rate for that period, since its dropped bits aren't counted.
 - A rate is the mean over the period. It can be off by the change in the line's buffer, which is at
   most 32 bits, and a bit or two for a steady clock within the tolerance that started with its
   reserve.
 - `stuffed_frames` counts each frame whose slot carried no data, including those of a slow line.
 - A line that's never fed or ended counts as too slow. Feeding one that has ended starts it again.
+  Feeding it no bits, or feeding another line, changes neither that nor `has_sent_end`.
 - The receiver accepts a sync word with up to three wrong bits. With more, it counts a gap on every
   line, and hunts for two exact sync words a frame apart. So a lone frame after a gap isn't delivered.
 - Joining a link partway through a frame counts as a gap. About once in a million joins, the first
-  bits pass for a sync word, and a frame of wrong bits comes before the gap.
+  bits pass for a sync word, and the hunt then starts a frame later.
 - The hunt starts at the bad sync word. So a gain costs the frame that it's in, and a loss costs the
   next one too. A sync word with four wrong bits costs the frames on both sides of it.
 - A frame counts in the period of measurement in which it's delivered.

@@ -30,6 +30,8 @@ fn main() {
       Console.print("line {line}: the link lost frames")
     } else if reading.alarm() is some(alarm) {
       Console.print("line {line}: {alarm.name}")
+    } else if not reading.has_ended {
+      Console.print("line {line}: the link was cut short")
     } else if reading.offset_ppm() is some(ppm) {
       Console.print("line {line}: {ppm.round()} ppm, intact: {stream == message}")
     }
@@ -56,8 +58,8 @@ The demo adds noise and small chunks: `stet build demo/main.stet -o tmp/demo && 
 | `receiver.receive(chunk)` | Returns each line's new bits, and its reading so far. |
 | `receiver.receive_into(chunk, edit streams)` | Appends to your own four `Bits`, which is faster. `reading(line)` has the rest. |
 | `receiver.finish()` | Says that no more is coming, and returns the last frame's bits. `finish_into(edit streams)` appends them. The receiver then listens as a new one does, but keeps its readings. |
-| `receiver.reset_readings()` | Starts a new period of measurement, and clears the alarms. |
-| `Reading` | Has `alarm()`, `offset_ppm()`, `bits_per_second(link_rate)`, and counts such as `gaps` and `outvoted_flags`. |
+| `receiver.reset_readings()` | Starts a new period of measurement, and clears the alarms. It leaves `has_ended` as it is. |
+| `Reading` | Has `alarm()`, `offset_ppm()`, `bits_per_second(link_rate)`, `has_ended`, and counts such as `gaps` and `outvoted_flags`. |
 | `Bits` | A string of bits, with `from_bytes`, `to_bytes`, `get`, `push`, `extend`, `clear` and `size`. |
 
 ## The frame
@@ -91,21 +93,36 @@ overflows, which can take many frames for a clock that's only just outside the t
 While the receiver is in step, one flipped bit in a frame, even in every frame, changes no stream's
 length, alarm or rate. Data has no checksum, so a flipped data bit comes out flipped.
 
-Frames have no number or checksum either, so these can go unnoticed:
-- A link that loses or repeats 128 bytes, or any multiple of that. Every stream loses or repeats
-  bits, and no gap is counted.
-- A link that's cut short, or that loses or gains bits in its last frame. It takes the next sync word
-  to show that, and the receiver isn't told when the link ends.
-- Two or more flipped bits in one lane of a frame. If they hit two copies of a flag, or hide or fake an
-  end mark, that line can gain or lose bits, and its alarm and rate can be wrong.
-
 A frame that's followed by a bad sync word, as when it lost or gained bits, is dropped and counted in
 `gaps`. It gives no bits, and changes no alarm or rate.
+
+`finish` delivers the frame that's held if it's whole and has fewer than 8 bits after it. If anything
+else is held, that's dropped and counted as a gap. During a hunt, it delivers and counts nothing.
+
+A link that's cut just between frames has no gap, so check `has_ended` too, as the example does. It
+says that the latest frame delivered carried fewer than 238 of the line's bits, with no alarm. On a
+link that's only cut short, a line that has ended and isn't too fast has come out whole, up to that
+end. A reset clears the alarm and keeps `has_ended`, so check before you reset. And a receiver that's
+reused keeps `has_ended` from its last link until the next one delivers a frame.
+
+## Limits
+Frames have no number or checksum, so these can go unnoticed:
+- A link that loses or repeats 128 bytes, or any multiple of that. Every stream loses or repeats
+  bits, and no gap is counted.
+- A last frame that lost a few bits and was padded to its full size. No sync word follows to show
+  that, so `finish` delivers it with no gap, and any line's bits, alarm and end can be wrong. The same
+  goes for one that gained fewer than 8 bits.
+- Two or more flipped bits in one lane of a frame. If they hit two copies of a flag, or hide or fake an
+  end mark, that line can gain or lose bits, and its alarm, rate and end can be wrong.
 
 A receiver that's hunting for the frames needs two exact sync words, so a flip in one delays it. If
 several streams together spell the sync word at the same place in two frames in a row, a hunt can end
 there, and the receiver delivers wrong bits for as long as they keep doing so. A new receiver that
-starts at such a place doesn't even count a gap.
+starts at such a place counts no gap until they stop, or the link is finished.
+
+A line that has overflowed has no measured rate for that period. Until it overflows, a line that's too
+fast reads as at most 2096 ppm, with no alarm. So a short stream can pass for a good one, though it
+loses nothing.
 
 ## What's proved
 src/plain.stet describes the format and both ends one bit at a time, and shares no code with them.

@@ -25,7 +25,7 @@ fn main() {
   for chunk in link.chunks(53) { receiver.receive_into(chunk, edit streams) }
   receiver.finish_into(edit streams)  // The last frame isn't delivered without this.
 
-  print_row(["line", "clock ppm", "measured", "outvoted", "gaps", "alarm", "stream"])
+  print_row(["line", "clock ppm", "measured", "outvoted", "gaps", "ended", "alarm", "stream"])
   for line, sent in sources {
     reading = receiver.reading(line)
     print_row([
@@ -34,6 +34,7 @@ fn main() {
       reading.offset_ppm().map(ppm => ppm.to_fixed(1)) else "-",
       "{reading.outvoted_flags}",
       "{reading.gaps}",
+      if reading.has_ended { "yes" } else { "no" },
       reading.alarm()?.name else "-",
       if streams[line] == sent.bits { "intact" } else { "damaged" },
     ])

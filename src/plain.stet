@@ -197,7 +197,7 @@ pub spec fn Talker.after_tick(self) -> Talker {
   Talker { ..self, phase: elapsed % 2_000_000 }.after_feeding(elapsed / 2_000_000)
 }
 
-// What a `Reading` counts, with no limit on its numbers.
+// What a `Reading` holds, with no limit on its numbers.
 pub spec data Tally {
   frames: Int = 0,
   bits: Int = 0,
@@ -206,6 +206,7 @@ pub spec data Tally {
   fast_frames: Int = 0,
   outvoted_flags: Int = 0,
   gaps: Int = 0,
+  has_ended: Bool = false,
 }
 
 pub spec fn Tally.after_lane(self, size: Int, has_alarm: Bool, outvoted_flags: Int) -> Tally {
@@ -218,6 +219,7 @@ pub spec fn Tally.after_lane(self, size: Int, has_alarm: Bool, outvoted_flags: I
     fast_frames: @fast_frames + Int(has_alarm and size >= 238),
     outvoted_flags: @outvoted_flags + outvoted_flags,
     gaps: @gaps,
+    has_ended: size < 238 and not has_alarm,
   }
 }
 

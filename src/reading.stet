@@ -21,8 +21,12 @@ pub data Reading {
   outvoted_flags: Int = 0,
 
   // How often the receiver didn't find a frame where it expected one. Each time, all the streams
-  // miss what was sent until it found the frames again.
+  // miss what was sent until it found the frames again, or the link was finished.
   gaps: Int = 0,
+
+  // Whether the latest frame said that the stream was over. A link that's cut between two frames
+  // has no gap, so only this tells it from a whole one. A reset leaves it as it is.
+  has_ended: Bool = false,
 }
 
 internal spec fn Reading.tally(self) -> Tally {
@@ -34,6 +38,7 @@ internal spec fn Reading.tally(self) -> Tally {
     fast_frames: @fast_frames,
     outvoted_flags: @outvoted_flags,
     gaps: @gaps,
+    has_ended: @has_ended,
   }
 }
 
@@ -80,6 +85,7 @@ internal inline fn Reading.record(edit self, load: Load, outvoted_flags: Int) {
   claim (@slow_frames + @fast_frames > old @slow_frames + old @fast_frames) == load.has_alarm
   claim @tally() == (old self).tally().after_lane(load.size, load.has_alarm, outvoted_flags)
 
+  @has_ended = load.is_an_end()
   add_to(edit @outvoted_flags, outvoted_flags)
   if load.size < stuffed_size {
     if not load.has_alarm { return }

@@ -110,14 +110,16 @@ pub fn Receiver.reading(self, line: Line) -> Reading {
 }
 
 // Starts a new period of measurement, which also clears the alarms. A gap that's still open counts
-// in the new period too.
+// in the new period too, and a line that has ended stays so.
 pub fn Receiver.reset_readings(edit self) {
   claim every line in 0..line_count {
     earlier = (old self).listener(line, [])
-    @listener(line, []) == Listener { ..earlier, tally: Tally { gaps: Int(earlier.is_hunting) } }
+    tally = Tally { gaps: Int(earlier.is_hunting), has_ended: earlier.tally.has_ended }
+    @listener(line, []) == Listener { ..earlier, tally }
   }
 
-  @decoder.readings.fill(Reading { gaps: Int(@is_hunting()) })
+  gaps = Int(@is_hunting())
+  for edit reading in @decoder.readings { reading = Reading { gaps, has_ended: reading.has_ended } }
 }
 
 // Whether the receiver has lost the frames, and hasn't found them again yet.

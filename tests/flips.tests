@@ -1,6 +1,6 @@
 import clockmux { Alarm, Bits, Multiplexer, Reading }
 import random
-import ./helpers { flip, random_sources, received, whole_link }
+import ./helpers { flip, message_link, random_sources, received, whole_link }
 
 fn frames_from(edit mux: Multiplexer, count: Size) -> List<u8> {
   var link = List<u8>()
@@ -51,6 +51,16 @@ test "good and slow lines keep their lengths, rates and alarms with a flip in ev
     expect clean[line].bits == sources[line].bits and noisy.bits.size == 24_000
     expect clean[line].reading.alarm() == alarm and noisy.reading.alarm() == alarm
     expect noisy.reading.offset_ppm() == clean[line].reading.offset_ppm()
+  }
+}
+
+test "streams still end where they should with a flip in every frame" (seed: u32) {
+  var link = message_link(), rng = random.new(seed)
+  for frame in 0..101 { flip(edit link, 1024 * frame + rng.below(1024)) }
+  for stream in received(link, 1 + rng.below(300)) {
+    expect stream.bits.size == 23_920 and stream.reading.has_ended
+    expect stream.reading.offset_ppm() == 0.0
+    expect stream.reading.gaps == 0 and stream.reading.alarm() is none
   }
 }
 

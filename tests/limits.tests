@@ -1,12 +1,17 @@
-// What README.md and NOTES.md say that the receiver can't tell. Each is an open question there.
+// The limits that README.md gives for what the receiver can tell.
 
 import clockmux { Source, Stream }
-import ./helpers { flip, random_sources, received, whole_link }
+import ./helpers { flip, message, message_link, random_sources, received, whole_link }
+import ./model { bools_of, bytes_of }
 
 fn good_sources() -> [Source; 4] { random_sources(1, 3000, [-2000, -50, 700, 2000]) }
 
+fn shows_no_warning(stream: Stream) -> Bool {
+  stream.reading.gaps == 0 and stream.reading.has_ended and stream.reading.alarm() is none
+}
+
 fn is_wrong_with_no_warning(stream: Stream, sent: Source) -> Bool {
-  stream.bits.size != sent.bits.size and stream.reading.gaps == 0 and stream.reading.alarm() is none
+  stream.bits.size != sent.bits.size and shows_no_warning(stream)
 }
 
 test "a link that loses or repeats a whole frame, shows no gap" {
@@ -15,6 +20,14 @@ test "a link that loses or repeats a whole frame, shows no gap" {
   damaged = each(concat([link[..1300], link[1428..]]), concat([link[..1408], link[1280..]]))
 
   for line, stream in received(damaged) { expect is_wrong_with_no_warning(stream, sources[line]) }
+}
+
+test "a last frame that lost a few bits and was padded to its full size shows no gap" {
+  var bools = bools_of(message_link())
+  bools.remove_range(102_440, 102_444)
+  for stream in received(bytes_of(bools)) {
+    expect stream.bits != message() and stream.reading.gaps == 0
+  }
 }
 
 test "two flipped copies of a flag change that line's length, and no other line" {

@@ -48,6 +48,7 @@ fn PlainStream.read_lane(edit self, lane: [Bool]) {
   }
 
   @reading.outvoted_flags += flags.count(copies => copies.has(true) and copies.has(false))
+  @reading.has_ended = size < 238 and not has_alarm
   if is_partial and not has_alarm { return }
   @reading.frames += 1
   @reading.bits += size

@@ -1,6 +1,6 @@
 // A recording that's cut short, or that slips in its last frame, doesn't pass for whole.
 
-import clockmux { Bits, Reading, Receiver, Source }
+import clockmux { Bits, Multiplexer, Reading, Receiver, Source }
 import random
 import ./helpers {
   chunk_size, message, message_link, received, received_by, whole_link, with_ones_before,
@@ -8,10 +8,11 @@ import ./helpers {
 }
 import ./model { bools_of, bytes_of }
 
-test "a link that's cut inside a frame has a gap, and gives the frames that were confirmed" {
+test "a link that's cut short hasn't ended, and has a gap if the cut is inside a frame" {
   (size, bits, gaps) = each((6400, 11_925, 0), (6402, 11_686, 1), (6464, 11_925, 1), (0, 0, 0))
   for stream in received(message_link()[..size], chunk_size()) {
     expect stream.reading.gaps == gaps and stream.reading.alarm() is none
+    expect not stream.reading.has_ended
     expect "{stream.bits}" == "{message()}".first_bytes(bits)
   }
 }
@@ -20,14 +21,14 @@ test "a last frame that lost or gained a byte is dropped, and counts as a gap" {
   link = each(without_byte(message_link(), 12_810), with_ones_before(message_link(), 12_810))
   for stream in received(link, chunk_size()) {
     expect stream.reading.gaps == 1 and stream.reading.alarm() is none
-    expect stream.reading.offset_ppm() == 0.0
+    expect stream.reading.offset_ppm() == 0.0 and not stream.reading.has_ended
     expect "{stream.bits}" == "{message()}".first_bytes(23_850)
   }
 }
 
 test "a link that doesn't start on a byte can have padding after its last frame" {
   for stream in received(bytes_of([false; 3][..] + bools_of(message_link())), chunk_size()) {
-    expect stream.bits == message() and stream.reading.gaps == 1
+    expect stream.bits == message() and stream.reading.gaps == 1 and stream.reading.has_ended
   }
 }
 
@@ -49,6 +50,10 @@ test "after a finish, another changes nothing, and the receiver takes a new link
   }
 
   receiver.reset_readings()
+  for line in 0..4 {
+    expect receiver.reading(line) == Reading { has_ended: first_link == link }
+  }
+
   expect received_by(edit receiver, link, chunk_size()) == received(link)
 }
 
@@ -58,11 +63,25 @@ test "a simulation runs until every stream's end has been sent" {
   for at in 0..size { bits.push(at % 3 == 0) }
   link = whole_link([Source { bits }; 4])
   expect link.size == 128 * frames
-  for stream in received(link, chunk_size()) { expect stream.bits == bits }
+  chunks = chunk_size()
+  for stream in received(link, chunks) { expect stream.bits == bits and stream.reading.has_ended }
+  for stream in received(link[..128], chunks) {
+    expect stream.bits == bits and stream.reading.has_ended == (frames == 1)
+  }
+}
+
+test "a line that starts again has no longer ended" {
+  var mux = Multiplexer(), receiver = Receiver()
+  mux.end(0)
+  expect received_by(edit receiver, mux.next_frame())[0].reading.has_ended
+  mux.feed_range(0, message(), 0, each(1, 238))
+  expect not received_by(edit receiver, mux.next_frame())[0].reading.has_ended
 }
 
 // The checks that README.md's example makes before it trusts a stream.
-fn looks_whole(reading: Reading) -> Bool { reading.gaps == 0 and reading.alarm() != :too_fast }
+fn looks_whole(reading: Reading) -> Bool {
+  reading.gaps == 0 and reading.has_ended and reading.alarm() != :too_fast
+}
 
 type StreamSize = Int where 0 <= it <= 750
 type Pace = slow | nominal | fast

@@ -19,6 +19,7 @@ test "a frame is held until the next sync word has passed, or the link is finish
   for (end, bits) in [(131, 0), (132, 238), (12_928, 23_850)] {
     for chunk in link[done..end].chunks(size) { receiver.receive_into(chunk, edit streams) }
     expect streams.all(stream => stream.size == bits)
+    for line in 0..4 { expect not receiver.reading(line).has_ended }
     done = end
   }
 
@@ -26,14 +27,14 @@ test "a frame is held until the next sync word has passed, or the link is finish
     streams[line].extend(last.bits)
     expect last.bits.size == 70 and streams[line] == message()
     expect last.reading.frames == 100 and last.reading.offset_ppm() == 0.0
-    expect last.reading.gaps == 0 and last.reading.alarm() is none
+    expect last.reading.gaps == 0 and last.reading.alarm() is none and last.reading.has_ended
   }
 }
 
 test "a lost byte costs two frames, and raises no alarm" {
   for stream in received(without_byte(message_link(), 6410), chunk_size()) {
     expect stream.reading.alarm() is none and stream.reading.offset_ppm() == 0.0
-    expect stream.reading.gaps == 1 and stream.reading.frames == 98
+    expect stream.reading.gaps == 1 and stream.reading.frames == 98 and stream.reading.has_ended
     expect stream.bits.size == 23_443 and "{stream.bits}" == message_without(11_925, 12_402)
   }
 }
@@ -41,7 +42,7 @@ test "a lost byte costs two frames, and raises no alarm" {
 test "a gained byte costs one frame, and raises no alarm" {
   for stream in received(with_ones_before(message_link(), 6410), chunk_size()) {
     expect stream.reading.alarm() is none
-    expect stream.reading.gaps == 1 and stream.reading.frames == 99
+    expect stream.reading.gaps == 1 and stream.reading.frames == 99 and stream.reading.has_ended
     expect stream.bits.size == 23_682 and "{stream.bits}" == message_without(11_925, 12_163)
   }
 }
