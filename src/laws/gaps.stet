@@ -30,6 +30,26 @@ pub fn only_a_bad_sync_word_is_a_gap(edit receiver: Receiver, chunk: [u8], line:
   _ = receiver.receive(chunk)
 }
 
+// A finish counts a gap just when the link stops partway through a frame or a sync word. It gives
+// bits only if it counts none, and a second one changes nothing.
+pub fn only_a_broken_end_is_a_gap(edit receiver: Receiver, line: Line) -> Stream {
+  spec earlier = (old receiver).listener(line, [])
+  spec held = earlier.unread.size
+  spec is_broken = not earlier.is_hunting and held > 0 and not (1024 <= held < 1032)
+
+  claim result.reading.gaps == earlier.tally.gaps + Int(is_broken)
+  claim if is_broken or earlier.is_hunting or held == 0 {
+    result.bits.size == 0
+      and result.reading.tally() == Tally { ..earlier.tally, gaps: result.reading.gaps }
+  }
+
+  claim receiver.listener(line, []) == Listener { line, tally: result.reading.tally() }
+
+  last = receiver.finish()[line]
+  _ = receiver.finish()
+  last
+}
+
 // Whatever is in a frame that's followed by a bad sync word, all that it leaves behind is a gap.
 pub fn a_slipped_frame_counts_for_nothing(
   edit receiver: Receiver,

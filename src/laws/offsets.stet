@@ -37,10 +37,16 @@ pub fn a_good_or_slow_clock_loses_nothing(
   proved require every offset in offsets { offset <= 2096 }
 
   claim result.far_end.streams[line].list().is_prefix_of(sent.list())
-  claim if result.simulation.is_finished() { result.far_end.streams[line] == sent }
+  claim if result.simulation.is_finished() {
+    result.far_end.streams[line] == sent and result.far_end.reading(line).has_ended
+  }
+
   claim result.far_end.reading(line).alarm() != :too_fast
   claim if is_good { result.far_end.reading(line).alarm() is none }
   claim if is_good and 238 * offsets.size >= sent.size { result.far_end.streams[line] == sent }
+  claim if is_good and 238 * offsets.size > sent.size {
+    result.simulation.talker(line).queue.has_sent_end
+  }
 
   var run = Run { simulation: Simulation(sources) }
   for frames, offset in offsets {
@@ -50,6 +56,15 @@ pub fn a_good_or_slow_clock_loses_nothing(
     invariant channel.delivered + talker.queue.bits + talker.unsent == sent.list()
     invariant talker.queue.bits.size <= 16 and not talker.queue.has_overflowed
     invariant channel.tally.fast_frames == 0
+    invariant if talker.queue.has_ended { talker.unsent.size == 0 }
+    invariant if talker.queue.has_sent_end {
+      talker.queue.has_ended and talker.queue.bits.size == 0 and channel.tally.has_ended
+    }
+
+    invariant if is_good and not talker.queue.has_sent_end {
+      channel.delivered.size >= 238 * frames
+    }
+
     invariant if is_good {
       channel.tally.slow_frames == 0 and channel.delivered.size >= min(238 * frames, sent.size)
     }

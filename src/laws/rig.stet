@@ -5,7 +5,7 @@ import ../frame { Frame, Line, line_count }
 import ../multiplexer { Multiplexer }
 import ../plain { Listener, Queue, Tally, sync_bit }
 import ../reading { Reading }
-import ../receiver { Receiver }
+import ../receiver { Receiver, Stream }
 import ./chunks { receive_in_chunks }
 
 // Whether a receiver is in step, and holds either nothing or one whole frame.
@@ -58,6 +58,32 @@ pub fn FarEnd.finish(edit self) {
   @receiver.finish_into(edit @streams)
 }
 
+// Hears the first bytes of one more frame, and then finishes the link.
+pub fn FarEnd.cut_short(self, sent: Frame, size: Size, line: Line) -> Stream {
+  // Part of a sync word neither confirms the frame that's held nor lets it pass for the last.
+  spec kept = if 0 < size < 4 { @so_far(line) } else { @listener(line) }
+
+  proved require size < 128 and every at in 0..32 { bits_in(sent)[at] == sync_bit(at) }
+
+  claim result.bits.list() == kept.bits
+  claim result.reading.tally() == Tally { ..kept.tally, gaps: kept.tally.gaps + Int(size > 0) }
+
+  proof {
+    (held, more) = (@so_far(line), bits_in(sent[..size]))
+    if size >= 4 {
+      plain.one_flip_is_one_sync_error(more, -1)
+      plain.a_sync_word_releases_the_held_frame(held, more)
+    } else if held.unread.size > 0 {
+      plain.sync_errors_need_only_32_bits(held.unread, 0, held.unread + more, 0)
+    }
+  }
+
+  var receiver = copy @receiver, streams = copy @streams
+  receiver.receive_into(sent[..size], edit streams)
+  receiver.finish_into(edit streams)
+  Stream { bits: streams[line], reading: receiver.reading(line) }
+}
+
 // One line from end to end, with no frames and no other lines.
 pub spec data Channel {
   queue: Queue = Queue {},
@@ -82,12 +108,17 @@ pub spec fn FarEnd.channel(self, line: Line, queue: Queue) -> Channel {
   Channel { queue, delivered: @listener(line).bits, tally: @listener(line).tally }
 }
 
+pub spec fn FarEnd.has_delivered(self, line: Line, channel: Channel) -> Bool {
+  @so_far(line).bits == channel.delivered and @so_far(line).tally == channel.tally
+}
+
 pub data Rig { mux: Multiplexer = Multiplexer(), far_end: FarEnd = FarEnd() }
 
 pub spec fn Rig.channel(self, line: Line) -> Channel { @far_end.channel(line, @mux.queue(line)) }
 
 pub fn Rig.send_frame(edit self, chunk_sizes: [Size]) {
   claim every line in 0..line_count { @channel(line) == (old self).channel(line).after_frame() }
+  claim every line in 0..line_count { @far_end.has_delivered(line, (old self).channel(line)) }
 
   sent = @mux.next_frame()
   @far_end.hear(sent, chunk_sizes)

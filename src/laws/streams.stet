@@ -3,6 +3,7 @@
 import ../bits { Bits }
 import ../frame { Line, line_count }
 import ../plain { Queue }
+import ../receiver { Stream }
 import ./rig { Channel, Rig }
 
 // A frame that's sent reaches the receiver in chunks of the given sizes.
@@ -21,6 +22,7 @@ pub fn a_stream_comes_out_bit_for_bit(calls: [Call], line: Line) -> Rig {
     or result.far_end.streams[line].list() == fed
 
   claim result.far_end.reading(line).gaps == 0 and result.mux.level(line) == 0
+  claim result.far_end.reading(line).has_ended and result.mux.has_sent_end(line)
 
   var ends = run(calls)
   proof a_channel_only_loses_bits_by_overflowing(calls, line)
@@ -29,6 +31,51 @@ pub fn a_stream_comes_out_bit_for_bit(calls: [Call], line: Line) -> Rig {
   ends.send_frame([])
   ends.far_end.finish()
   ends
+}
+
+// So a sender can stop as soon as the multiplexer says that a line's end has been sent.
+pub fn an_end_that_was_sent_arrives(calls: [Call], line: Line) -> Rig {
+  spec fed = calls.flat_map(call => bits_fed(call, line))
+
+  claim if result.mux.has_sent_end(line) {
+    reading = result.far_end.reading(line)
+    reading.has_ended
+      and (reading.alarm() == :too_fast or result.far_end.streams[line].list() == fed)
+  }
+
+  var ends = run(calls)
+  proof a_channel_only_loses_bits_by_overflowing(calls, line)
+  proof a_channel_only_ends_when_it_is_empty(calls, line)
+  ends.far_end.finish()
+  ends
+}
+
+// The link is cut at any byte: after the frames of these calls, and `extra` bytes of the next. A
+// line that has ended and isn't too fast then has all that it was fed before the last frame
+// delivered, and its sender had really ended it.
+pub fn a_line_that_has_ended_is_whole(calls: [Call], extra: Size, line: Line) -> Stream {
+  spec delivered = if 0 < extra < 4 { before_last_frame(calls) } else { calls }
+  spec earlier = before_last_frame(delivered)
+
+  proved require extra < 128
+
+  claim result.reading.gaps == Int(extra > 0)
+  claim if result.reading.has_ended and result.reading.alarm() != :too_fast {
+    result.bits.list() == earlier.flat_map(call => bits_fed(call, line))
+      and channel_after(earlier, line).queue.has_ended
+  }
+
+  var ends = run(calls)
+  proof a_channel_only_loses_bits_by_overflowing(delivered, line)
+  proof a_channel_only_ends_when_it_is_empty(delivered, line)
+  next = ends.mux.next_frame()
+  ends.far_end.cut_short(next, extra, line)
+}
+
+spec fn before_last_frame(calls: [Call]) -> [Call] {
+  call = calls.last() else return []
+  earlier = calls[..calls.size - 1]
+  if call is :send(_) { earlier } else { before_last_frame(earlier) }
 }
 
 // Two runs give a line the same bits and the same reading, whatever they do to the other lines.
@@ -59,11 +106,18 @@ spec fn concerns(call: Call, line: Line) -> Bool {
 
 fn run(calls: [Call]) -> Rig {
   claim every line in 0..line_count { result.channel(line) == channel_after(calls, line) }
+  claim every line in 0..line_count {
+    result.far_end.has_delivered(line, channel_after(before_last_frame(calls), line))
+  }
 
   var ends = Rig {}
   for done, call in calls {
     invariant every line in 0..line_count {
       ends.channel(line) == channel_after(calls[..done], line)
+    }
+
+    invariant every line in 0..line_count {
+      ends.far_end.has_delivered(line, channel_after(before_last_frame(calls[..done]), line))
     }
 
     match call {
@@ -98,6 +152,25 @@ proof fn a_channel_only_loses_bits_by_overflowing(calls: [Call], line: Line) {
 
   if calls.size > 0 {
     a_channel_only_loses_bits_by_overflowing(calls[..calls.size - 1], line)
+  }
+}
+
+proof fn a_channel_only_ends_when_it_is_empty(calls: [Call], line: Line) {
+  spec channel = channel_after(calls, line)
+  spec earlier = before_last_frame(calls)
+
+  claim if channel.queue.has_sent_end {
+    channel.queue == Queue { has_ended: true, has_sent_end: true } and channel.tally.has_ended
+  }
+
+  claim if channel.tally.has_ended and channel.tally.fast_frames == 0 {
+    channel.delivered == earlier.flat_map(call => bits_fed(call, line))
+      and channel_after(earlier, line).queue.has_ended
+  }
+
+  if calls.size > 0 {
+    a_channel_only_loses_bits_by_overflowing(calls[..calls.size - 1], line)
+    a_channel_only_ends_when_it_is_empty(calls[..calls.size - 1], line)
   }
 }
 
