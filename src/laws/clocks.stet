@@ -4,6 +4,7 @@
 
 import ../bits { Bits }
 import ../frame { Line }
+import ../gauge { reserve_bits }
 import ./rig { Channel, Rig }
 
 pub type Schedule { pub readonly stream: Bits, pub readonly positions: List<Size> }
@@ -74,6 +75,59 @@ pub fn jitter_raises_no_alarm(edit ends: Rig, line: Line, clock: Schedule) {
     spec later = ends.mux.level(line) - 16
     spec since = if (earlier > 0 and later > 0) or (earlier < 0 and later < 0) { since } else { n }
   }
+}
+
+// How many bits a steady clock has sent after this many frames. Its phase is how far into a bit it
+// starts, in two-millionths.
+spec fn steady_bits(frames: Int, offset_ppm: Int, phase: Int) -> Int {
+  (phase + frames * 477 * (1_000_000 + offset_ppm)) / 2_000_000
+}
+
+// After its reserve, a line is up to 16 bits ahead of or behind a steady clock within the
+// tolerance, in every frame until its stream runs out. The stream can have any length.
+pub fn a_line_that_jitters_comes_out_whole(
+  edit ends: Rig,
+  line: Line,
+  clock: Schedule,
+  offset_ppm: Int,
+  phase: Int,
+) {
+  spec size = clock.stream.size
+
+  proved require ends.channel(line) == Channel {}
+  proved require -2096 <= offset_ppm <= 2096 and 0 <= phase < 2_000_000
+  proved require clock.positions[0] == min(reserve_bits, size)
+  proved require clock.positions[clock.frames()] == size
+  proved require every n in 1..=clock.frames() {
+    due = reserve_bits + steady_bits(n, offset_ppm, phase)
+    min(due - 16, size) <= clock.positions[n] <= due + 16
+  }
+
+  claim ends.far_end.streams[line] == clock.stream
+  claim ends.far_end.reading(line).alarm() is none and ends.far_end.reading(line).has_ended
+
+  ends.mux.feed_range(line, clock.stream, 0, clock.positions[0])
+  for n in 0..clock.frames() {
+    spec channel = ends.channel(line)
+    spec steady = steady_bits(n, offset_ppm, phase)
+
+    invariant channel.delivered + channel.queue.bits == clock.stream.list()[..clock.positions[n]]
+    invariant channel.has_no_alarm() and not channel.queue.has_overflowed
+
+    // Stuffing keeps the link within 16 bits of the steady clock, too.
+    invariant clock.positions[n] == size or -16 <= channel.delivered.size - steady <= 16
+
+    prove 238 <= steady_bits(n + 1, offset_ppm, phase) - steady <= 239
+    ends.mux.feed_range(line, clock.stream, clock.positions[n], clock.positions[n + 1])
+    if clock.positions[n + 1] == clock.stream.size { ends.mux.end(line) }
+    ends.send_frame([])
+  }
+
+  ends.mux.end(line)
+  ends.send_frame([])
+  ends.send_frame([])
+  ends.far_end.finish()
+  proof bits.strings_are_equal_if_their_bits_are(ends.far_end.streams[line], clock.stream)
 }
 
 // Any clock at all is either measured to within 32 bits or called too fast, and one that's over 32
