@@ -19,11 +19,13 @@ None.
 10. A frame that's followed by a bad sync word gives no bits, and changes no alarm or rate.
 11. On a link that's only cut short, a line that has ended and isn't too fast has come out whole, up
     to that end.
+12. A good line that starts with its reserve, and jitters by up to 16 bits either way, comes out bit
+    for bit, with no alarm.
 
 ## Other rules
 - An alarm stays in a reading until the readings are reset. If a line had both, `:too_fast` is shown.
 - A rate is the mean over the period. It can be off by the change in the line's buffer, which is at
-  most 32 bits, and a bit or two for a steady clock within the tolerance that started with its
+  most 64 bits, and a bit or two for a steady clock within the tolerance that started with its
   reserve.
 - `stuffed_frames` counts each frame whose slot carried no data, including those of a slow line.
 - A line that's never fed or ended counts as too slow. Feeding one that has ended starts it again.

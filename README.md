@@ -81,9 +81,10 @@ stuffing to announce, so a mark that runs past the slot goes on in the three pla
 looks for the last five bits that spell the mark with at most one of them wrong. Any five that start
 later differ from it in three places or more, so one flipped bit can't move it.
 
-Each line has a buffer of 271 bits, and its slot carries data if that leaves at least 16 there. Feed a
-line those `reserve_bits` before the link starts, and it can jitter by as many from peak to peak: any
-n frames in a row may bring from 238n - 16 to 239n + 16 bits. The receiver's buffer is 266 bytes.
+Each line has a buffer of 303 bits, and its slot carries data if that leaves at least 32 there. Feed a
+line those `reserve_bits` before the link starts, and it can be up to 16 bits ahead of or behind a
+steady clock within the tolerance, at any frame. More generally, any n frames in a row may bring from
+238n - 32 to 239n + 32 bits. The receiver's buffer is 266 bytes.
 
 A line that's too slow raises `:too_slow`, and still loses nothing. One that's too fast raises
 `:too_fast`, and loses what its buffer can't hold. Neither comes until the buffer runs dry or

@@ -21,7 +21,7 @@ pub const frame_bytes = frame.frame_bytes
 // How far a line's clock may be from nominal, measured against the link's, in parts per million.
 pub const tolerance_ppm = 1_000_000 / (lane.stuffed_size + lane.full_size)
 
-// Feed a line this many bits before the link starts, and it can absorb as much jitter at once.
+// Feed a line this many bits before the link starts, and it can jitter by 16 bits either way.
 pub const reserve_bits = gauge.reserve_bits
 
 pub type Bits = bits.Bits

@@ -72,9 +72,9 @@ pub proof fn one_flipped_bit_changes_no_other(
 // A clock within the tolerance delivers 238 or 239 bits a frame, in any pattern. The buffer may
 // start with anything up to twice its reserve.
 pub fn a_good_clock_never_slips(edit gauge: Gauge, arrivals: [Size]) -> Bool {
-  require gauge.level <= 32
+  require gauge.level <= 64
   require every count in arrivals { 238 <= count <= 239 }
-  claim result and gauge.level <= 32
+  claim result and gauge.level <= 64
 
   for count in arrivals {
     if gauge.admit(count) < count { return false }
@@ -85,14 +85,14 @@ pub fn a_good_clock_never_slips(edit gauge: Gauge, arrivals: [Size]) -> Bool {
   true
 }
 
-// Until a line raises its alarm, it's within 32 bits of some clock that's inside the tolerance. A
+// Until a line raises its alarm, it's within 64 bits of some clock that's inside the tolerance. A
 // clock outside it drifts further than that in the end.
 pub fn a_bad_clock_raises_the_alarm(edit gauge: Gauge, arrivals: [Size]) -> Bool {
-  require gauge.level <= 32 and not gauge.has_ended
-  claim result or 238 * arrivals.size - 32 <= arrivals.sum() <= 239 * arrivals.size + 32
+  require gauge.level <= 64 and not gauge.has_ended
+  claim result or 238 * arrivals.size - 64 <= arrivals.sum() <= 239 * arrivals.size + 64
 
   for frames, count in arrivals {
-    invariant gauge.level <= 32 and not gauge.has_ended
+    invariant gauge.level <= 64 and not gauge.has_ended
     invariant 238 * frames
       <= old gauge.level + arrivals[..frames].sum() - gauge.level
       <= 239 * frames

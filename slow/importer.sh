@@ -18,7 +18,7 @@ must only panic explicitly
 import telecom/clockmux { Bits, Multiplexer, Reading, Receiver }
 
 fn relay(bytes: [u8], edit mux: Multiplexer, edit receiver: Receiver) -> Reading {
-  claim mux.level(0) <= 32 and result == receiver.reading(0)
+  claim mux.level(0) <= 64 and result == receiver.reading(0)
 
   mux.feed(0, Bits.from_bytes(bytes))
   _ = receiver.receive(mux.next_frame())

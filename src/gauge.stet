@@ -3,9 +3,12 @@
 
 import ./lane { Load, full_size, stuffed_size }
 
-// The level that stuffing steers a buffer toward, as measured just after a frame. A line can run
-// this many bits ahead of its fastest allowed clock, or behind its slowest, with no alarm.
-pub const reserve_bits = 16
+// How far a line can be ahead of or behind a steady clock within the tolerance, with no alarm.
+const jitter_bits = 16
+
+// The level that stuffing steers a buffer toward, as measured just after a frame. Stuffing follows
+// a line that stays at one extreme of its jitter, so the reserve has to cover a swing to the other.
+pub const reserve_bits = 2 * jitter_bits
 pub const buffer_bits = full_size + 2 * reserve_bits
 
 pub type Level = Int where 0 <= it <= buffer_bits

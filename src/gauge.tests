@@ -9,15 +9,15 @@ test first_load {
   0   => (0, true)
   237 => (237, true)
   238 => (238, false)
-  254 => (238, false)
-  255 => (239, false)
+  270 => (238, false)
   271 => (239, false)
-  272 => (239, true)
+  303 => (239, false)
+  304 => (239, true)
 }
 
 test "an overflow is reported once" {
   var gauge = Gauge()
-  expect gauge.admit(1000) == 271
+  expect gauge.admit(1000) == 303
   expect gauge.release().has_alarm
   expect gauge.admit(238) == 238
   expect not gauge.release().has_alarm

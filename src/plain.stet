@@ -152,15 +152,15 @@ pub spec data Queue {
 pub spec fn Queue.after_feeding(self, arrived: [Bool]) -> Queue {
   all = @bits + arrived
   Queue {
-    bits: all[..min(all.size, 271)],
-    has_overflowed: @has_overflowed or all.size > 271,
+    bits: all[..min(all.size, 303)],
+    has_overflowed: @has_overflowed or all.size > 303,
     has_ended: @has_ended and arrived.size == 0,
     has_sent_end: @has_sent_end and arrived.size == 0,
   }
 }
 
 pub spec fn Queue.next_cargo(self) -> Cargo {
-  size = if @bits.size >= 239 + 16 { 239 } else { min(@bits.size, 238) }
+  size = if @bits.size >= 239 + 32 { 239 } else { min(@bits.size, 238) }
   Cargo { bits: @bits[..size], has_alarm: @has_overflowed or (size < 238 and not @has_ended) }
 }
 

@@ -42,7 +42,7 @@ spec fn Source.talker(self) -> Talker { Talker { unsent: @bits.list(), offset_pp
 
 // The lines start a little before the link, so that each buffer begins with its reserve.
 pub fn Simulation.new(take sources: [Source; line_count]) -> Simulation {
-  claim every line, source in sources { result.talker(line) == source.talker().after_feeding(16) }
+  claim every line, source in sources { result.talker(line) == source.talker().after_feeding(32) }
 
   var senders = List<Sender>(), mux = Multiplexer()
   for source in take sources { senders.push(Sender { source }) }

@@ -1,5 +1,5 @@
 // Sends a stream of each length that a buffer holds, and flips each bit of its three frames in
-// turn. That's 2.5 million links, which is too many for an ordinary test.
+// turn. That's 2.8 million links, which is too many for an ordinary test.
 
 import clockmux { Bits, Multiplexer, Receiver }
 import random
@@ -41,7 +41,7 @@ fn check_every_flip(sent: Bits) {
 
 fn main() {
   var rng = random.new(1), streams = [Bits(); 3]
-  for _ in 0..=271 {
+  for _ in 0..=303 {
     for kind, next_bit in [false, true, rng.chance(0.5)] {
       check_every_flip(streams[kind])
       streams[kind].push(next_bit)

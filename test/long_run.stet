@@ -4,7 +4,7 @@
 import clockmux { Bits, Receiver, Simulation, Source }
 import random
 
-const frames = 250_000
+const frames = 500_000
 
 fn check(holds: Bool, rule: Str) {
   if not holds { panic("expected that {rule}") }

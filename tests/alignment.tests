@@ -74,7 +74,7 @@ test "a hunt isn't fooled by a lone sync word" {
 // The frames of four lines that are all unused, dead or constant in the same way.
 fn idle_frames() -> List<List<Bool>> {
   var frames = List<List<Bool>>()
-  for size in [0, 238, 271, 300] {
+  for size in [0, 238, 303, 320] {
     for (byte, has_ended) in [(0, false), (0, true), (0xff, false), (0xff, true)] {
       var mux = Multiplexer()
       for line in 0..4 {

@@ -42,13 +42,13 @@ test "unused lines stay silent, whichever bit of each frame is flipped" {
 }
 
 test "good and slow lines keep their lengths, rates and alarms with a flip in every frame" {
-  sources = random_sources(1, 3000, [0, 2096, -3000, -500_000])
+  sources = random_sources(1, 6000, [0, 2096, -3000, -500_000])
   var link = whole_link(sources), rng = random.new(each(1..=4))
   clean = received(link)
   for frame in 0..link.size / 128 { flip(edit link, 1024 * frame + rng.below(1024)) }
   for line, noisy in received(link) {
     alarm: Alarm? = if line < 2 { none } else { :too_slow }
-    expect clean[line].bits == sources[line].bits and noisy.bits.size == 24_000
+    expect clean[line].bits == sources[line].bits and noisy.bits.size == 48_000
     expect clean[line].reading.alarm() == alarm and noisy.reading.alarm() == alarm
     expect noisy.reading.offset_ppm() == clean[line].reading.offset_ppm()
   }
@@ -81,7 +81,7 @@ test "a line that's one bit short in every frame loses nothing, and is never too
 
 // What a line does before one frame. Between them, these make it good, slow, fast, stopped, ending
 // or unused.
-type Burst = Int where 0 <= it <= 300
+type Burst = Int where 0 <= it <= 332
 data Turn { arrivals: Burst, ends: Bool }
 type Contents = zeros | ones | mixed
 

@@ -11,13 +11,13 @@ pub fn PlainLine.feed(edit self, arrived: [Bool]) {
   for bit in arrived {
     @has_ended = false
     @has_sent_end = false
-    if @queue.size < 271 { @queue.push(bit) } else { @has_overflowed = true }
+    if @queue.size < 303 { @queue.push(bit) } else { @has_overflowed = true }
   }
 }
 
 // Returns the 248 bits of a lane that follow its sync bits.
 fn PlainLine.next_lane(edit self) -> List<Bool> {
-  is_stuffed = @queue.size < 255
+  is_stuffed = @queue.size < 271
   is_partial = @queue.size < 238
   has_alarm = replace(edit @has_overflowed, false) or (is_partial and not @has_ended)
   size = if is_partial { @queue.size } else if is_stuffed { 238 } else { 239 }

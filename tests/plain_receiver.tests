@@ -102,7 +102,7 @@ fn noise(size: Size, edit rng: Rng) -> List<Bool> {
 fn any_frame(edit rng: Rng) -> List<Bool> {
   var lines = List.filled(4, PlainLine {})
   for edit line in lines {
-    size = if rng.chance(0.5) { 233 + rng.below(7) } else { rng.below(330) }
+    size = if rng.chance(0.5) { 233 + rng.below(7) } else { rng.below(362) }
     line.feed(noise(size, edit rng))
     line.has_ended = rng.chance(0.3)
   }

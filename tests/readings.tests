@@ -20,7 +20,7 @@ test "a nominal clock is stuffed in every other frame" {
 
 test "a stream that ends raises no alarm, and keeps its measured rate" {
   // The shorter stream ends one bit before its clock has run for ten frames.
-  (bytes, bits) = each((300, 2384), (310, 2385))
+  (bytes, bits) = each((302, 2384), (310, 2385))
   var simulation = Simulation(random_sources(1, bytes, [0; 4]))
   reading = received(next_frames(edit simulation, 50))[0].reading
   expect reading.alarm() is none and reading.frames == 10 and reading.bits == bits
@@ -54,12 +54,12 @@ test "a fast line is intact up to its alarm, and then has no measured rate" {
 
 test "an alarm stays until the readings are reset, and a mended line recovers" {
   (offset, alarm) = each((i32(500_000), Alarm.too_fast), (i32(-500_000), Alarm.too_slow))
-  var simulation = Simulation(random_sources(1, 6000, [offset, 0, 0, 0])), receiver = Receiver()
+  var simulation = Simulation(random_sources(1, 12_000, [offset, 0, 0, 0])), receiver = Receiver()
   _ = receiver.receive(next_frames(edit simulation, 5))
   simulation.set_offset(0, 0)
-  expect receiver.receive(next_frames(edit simulation, 50))[0].reading.alarm() == alarm
+  expect receiver.receive(next_frames(edit simulation, 100))[0].reading.alarm() == alarm
   receiver.reset_readings()
-  reading = receiver.receive(next_frames(edit simulation, 50))[0].reading
+  reading = receiver.receive(next_frames(edit simulation, 100))[0].reading
   expect reading.alarm() is none and reading.offset_ppm() == 0.0
 }
 
@@ -71,14 +71,14 @@ test "a frame counts in the period in which it's delivered" {
 }
 
 test "a line with any clock never disturbs the others" (seed: u32, offset_ppm: OffsetPpm) {
-  healthy = random_sources(1, 3000, [-2096, -7, 900, 2096])
+  healthy = random_sources(1, 6000, [-2096, -7, 900, 2096])
   var simulation = Simulation(healthy)
-  expected = received(next_frames(edit simulation, 90))
+  expected = received(next_frames(edit simulation, 180))
   for faulty in 0..4 {
     var sources = healthy
-    sources[faulty] = random_sources(seed, 3000, [offset_ppm; 4])[0]
+    sources[faulty] = random_sources(seed, 6000, [offset_ppm; 4])[0]
     simulation = Simulation(sources)
-    for line, stream in received(next_frames(edit simulation, 90)) {
+    for line, stream in received(next_frames(edit simulation, 180)) {
       if line != faulty {
         expect stream == expected[line]
       } else if Int(offset_ppm).abs() >= 3000 {
@@ -88,34 +88,19 @@ test "a line with any clock never disturbs the others" (seed: u32, offset_ppm: O
   }
 }
 
-test "a line at the edge of the tolerance can jitter by 16 bits, but not by 17" {
+test "a line at the edge of the tolerance can swing by 32 bits, but not by 33" {
   (per_frame, direction) = each((238, -1), (239, 1))
-  jitter = each(16, 17)
+  jitter = each(32, 33)
   stream = random_sources(1, 1000, [0; 4])[0].bits
   var mux = Multiplexer(), receiver = Receiver(), sent = 0
   for frame in 1..=20 {
-    due = 16 + per_frame * frame + direction * jitter * (frame % 2)
+    due = 32 + per_frame * frame + direction * jitter * (frame % 2)
     mux.feed_range(0, stream, sent, due)
     sent = due
     _ = receiver.receive(mux.next_frame())
   }
 
-  expect (receiver.finish()[0].reading.alarm() is none) == (jitter == 16)
-}
-
-test "stuffing follows a lasting step of 16 bits, so a swing to the other side is too much" {
-  (direction, alarm) = each((1, Alarm.too_slow), (-1, Alarm.too_fast))
-  stream = random_sources(1, 2000, [0; 4])[0].bits
-  var mux = Multiplexer(), receiver = Receiver(), sent = 0
-  for frame in 1..=50 {
-    expect receiver.reading(0).alarm() is none
-    due = 16 + 477 * frame / 2 + direction * if frame < 50 { 16 } else { -16 }
-    mux.feed_range(0, stream, sent, due)
-    sent = due
-    _ = receiver.receive(mux.next_frame())
-  }
-
-  expect receiver.finish()[0].reading.alarm() == alarm
+  expect (receiver.finish()[0].reading.alarm() is none) == (jitter == 32)
 }
 
 test "a line that has just run dry still has its whole buffer" {
@@ -124,10 +109,10 @@ test "a line that has just run dry still has its whole buffer" {
     var mux = Multiplexer(), receiver = Receiver(), streams = [Bits(); 4]
     mux.feed_range(0, stream, 0, short)
     receiver.receive_into(mux.next_frame(), edit streams)
-    mux.feed_range(0, stream, short, short + 271)
+    mux.feed_range(0, stream, short, short + 303)
     for _ in 0..2 { receiver.receive_into(mux.next_frame(), edit streams) }
     receiver.finish_into(edit streams)
-    expect "{streams[0]}" == "{stream}".first_bytes(short + 271)
+    expect "{streams[0]}" == "{stream}".first_bytes(short + 303)
     expect receiver.reading(0).alarm() == :too_slow
   }
 }

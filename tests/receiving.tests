@@ -6,7 +6,7 @@ fn bursts(seed: Int) -> (List<u8>, [Bits; 4]) {
   var rng = random.new(seed), mux = Multiplexer(), link = List<u8>(), sent = [Bits(); 4]
   for _ in 0..3 {
     for line in 0..4 {
-      burst = Bits.from_bytes(rng.bytes(30 + line))
+      burst = Bits.from_bytes(rng.bytes(31 + 2 * line))
       mux.feed(line, burst)
       sent[line].extend(burst)
     }

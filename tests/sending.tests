@@ -18,7 +18,7 @@ test "the frames are those of the plain multiplexer, however the bits arrive" (s
   for _ in 0..12 {
     for line in 0..4 {
       from = rng.below(200)
-      to = from + if rng.chance(0.7) { 230 + rng.below(26) } else { rng.below(600) }
+      to = from + if rng.chance(0.7) { 230 + rng.below(42) } else { rng.below(600) }
       middle = from + rng.below(to - from + 1)
       if rng.chance(0.9) {
         mux.feed_range(line, stream, from, middle)

@@ -33,46 +33,46 @@ fn Schedule.run_frame(self, n: Size, line: Line, edit ends: Rig) {
 }
 
 pub fn a_good_clock_raises_no_alarm(edit ends: Rig, line: Line, clock: Schedule) {
-  proved require ends.mux.level(line) <= 32 and ends.channel(line).has_no_alarm()
+  proved require ends.mux.level(line) <= 64 and ends.channel(line).has_no_alarm()
   proved require every n in 0..clock.frames() { 238 <= clock.bits_between(n, n + 1) <= 239 }
 
-  claim ends.mux.level(line) <= 32
+  claim ends.mux.level(line) <= 64
   claim ends.far_end.reading(line).alarm() is none and ends.channel(line).has_no_alarm()
   claim ends.channel(line).tally.frames == (old ends).channel(line).tally.frames + clock.frames()
 
   for n in 0..clock.frames() {
-    invariant ends.mux.level(line) <= 32 and ends.channel(line).has_no_alarm()
+    invariant ends.mux.level(line) <= 64 and ends.channel(line).has_no_alarm()
     invariant ends.channel(line).tally.frames == (old ends).channel(line).tally.frames + n
 
     clock.run_frame(n, line, edit ends)
   }
 }
 
-// A line that starts with its reserve may be 16 bits outside those rates over any run of frames.
+// A line that starts with its reserve may be 32 bits outside those rates over any run of frames.
 pub fn jitter_raises_no_alarm(edit ends: Rig, line: Line, clock: Schedule) {
-  proved require ends.mux.level(line) == 16 and ends.channel(line).has_no_alarm()
+  proved require ends.mux.level(line) == 32 and ends.channel(line).has_no_alarm()
   proved require every to in 0..=clock.frames() {
     every from in 0..to {
-      238 * (to - from) - 16 <= clock.bits_between(from, to) <= 239 * (to - from) + 16
+      238 * (to - from) - 32 <= clock.bits_between(from, to) <= 239 * (to - from) + 32
     }
   }
 
   claim ends.far_end.reading(line).alarm() is none and ends.channel(line).has_no_alarm()
   claim ends.channel(line).tally.frames == (old ends).channel(line).tally.frames + clock.frames()
 
-  // Since the level was last at 16, every frame has carried 239 bits, or every one 238.
+  // Since the level was last at 32, every frame has carried 239 bits, or every one 238.
   spec var since = 0
   for n in 0..clock.frames() {
-    spec excess = ends.mux.level(line) - 16
+    spec excess = ends.mux.level(line) - 32
 
-    invariant 0 <= since <= n and excess <= 16 and ends.channel(line).has_no_alarm()
+    invariant 0 <= since <= n and excess <= 32 and ends.channel(line).has_no_alarm()
     invariant if excess > 0 { excess <= clock.bits_between(since, n) - 239 * (n - since) }
     invariant if excess < 0 { excess >= clock.bits_between(since, n) - 238 * (n - since) }
     invariant ends.channel(line).tally.frames == (old ends).channel(line).tally.frames + n
 
-    spec earlier = ends.mux.level(line) - 16
+    spec earlier = ends.mux.level(line) - 32
     clock.run_frame(n, line, edit ends)
-    spec later = ends.mux.level(line) - 16
+    spec later = ends.mux.level(line) - 32
     spec since = if (earlier > 0 and later > 0) or (earlier < 0 and later < 0) { since } else { n }
   }
 }
@@ -130,28 +130,28 @@ pub fn a_line_that_jitters_comes_out_whole(
   proof bits.strings_are_equal_if_their_bits_are(ends.far_end.streams[line], clock.stream)
 }
 
-// Any clock at all is either measured to within 32 bits or called too fast, and one that's over 32
+// Any clock at all is either measured to within 64 bits or called too fast, and one that's over 64
 // bits outside the tolerance has raised the right alarm.
 pub fn a_running_clock_is_measured(edit ends: Rig, line: Line, clock: Schedule) {
   spec earlier = (old ends).channel(line).tally
   spec frames = clock.frames()
   spec fed = clock.bits_between(0, frames)
 
-  proved require ends.mux.level(line) <= 32 and not ends.mux.queue(line).has_ended
+  proved require ends.mux.level(line) <= 64 and not ends.mux.queue(line).has_ended
 
   claim ends.channel(line).tally.frames == earlier.frames + frames
   claim ends.channel(line).tally.fast_frames > earlier.fast_frames
-    or -32 <= ends.channel(line).tally.bits - earlier.bits - fed <= 32
+    or -64 <= ends.channel(line).tally.bits - earlier.bits - fed <= 64
 
-  claim if fed > 239 * frames + 32 { ends.channel(line).tally.fast_frames > earlier.fast_frames }
-  claim if fed < 238 * frames - 32 { ends.channel(line).tally.slow_frames > earlier.slow_frames }
+  claim if fed > 239 * frames + 64 { ends.channel(line).tally.fast_frames > earlier.fast_frames }
+  claim if fed < 238 * frames - 64 { ends.channel(line).tally.slow_frames > earlier.slow_frames }
 
   for n in 0..clock.frames() {
     spec now = ends.channel(line).tally
     spec counted = now.bits - earlier.bits
     spec gone = (old ends).mux.level(line) + clock.bits_between(0, n) - ends.mux.level(line)
 
-    invariant ends.mux.level(line) <= 32 and not ends.mux.queue(line).has_ended
+    invariant ends.mux.level(line) <= 64 and not ends.mux.queue(line).has_ended
     invariant now.frames == earlier.frames + n and counted <= 239 * n and counted <= gone
     invariant now.fast_frames >= earlier.fast_frames and now.slow_frames >= earlier.slow_frames
     invariant now.fast_frames > earlier.fast_frames or counted == gone

@@ -54,7 +54,7 @@ pub fn a_good_or_slow_clock_loses_nothing(
     spec channel = run.channel(line)
 
     invariant channel.delivered + talker.queue.bits + talker.unsent == sent.list()
-    invariant talker.queue.bits.size <= 16 and not talker.queue.has_overflowed
+    invariant talker.queue.bits.size <= 32 and not talker.queue.has_overflowed
     invariant channel.tally.fast_frames == 0
     invariant if talker.queue.has_ended { talker.unsent.size == 0 }
     invariant if talker.queue.has_sent_end {
@@ -88,18 +88,18 @@ pub fn a_steady_clock_is_measured(
   spec one_bit = 2_000_000
   spec per_frame = 477 * (1_000_000 + offset)
 
-  proved require (sources[line].bits.size - 16) * one_bit > frames * per_frame
+  proved require (sources[line].bits.size - 32) * one_bit > frames * per_frame
 
   claim result.frames == frames
   claim if -2096 <= offset <= 2096 { 0 <= frames * per_frame - result.bits * one_bit < one_bit }
   claim result.alarm() == :too_fast
-    or -17 * one_bit < frames * per_frame - result.bits * one_bit < 17 * one_bit
+    or -33 * one_bit < frames * per_frame - result.bits * one_bit < 33 * one_bit
 
-  // The alarm comes once the clock is 17 bits outside the tolerance, which takes longest at 2097.
-  claim if frames * per_frame >= (239 * frames + 17) * one_bit { result.alarm() == :too_fast }
-  claim if frames * per_frame <= (238 * frames - 17) * one_bit { result.alarm() == :too_slow }
-  claim if offset > 2096 and frames >= 127_000 { result.alarm() == :too_fast }
-  claim if offset < -2096 and frames >= 127_000 { result.alarm() == :too_slow }
+  // The alarm comes once the clock is 33 bits outside the tolerance, which takes longest at 2097.
+  claim if frames * per_frame >= (239 * frames + 33) * one_bit { result.alarm() == :too_fast }
+  claim if frames * per_frame <= (238 * frames - 33) * one_bit { result.alarm() == :too_slow }
+  claim if offset > 2096 and frames >= 246_000 { result.alarm() == :too_fast }
+  claim if offset < -2096 and frames >= 246_000 { result.alarm() == :too_slow }
 
   var run = Run { simulation: Simulation(sources) }
   for n in 0..frames {
@@ -108,13 +108,13 @@ pub fn a_steady_clock_is_measured(
     spec level = talker.queue.bits.size
     spec fed = sources[line].bits.size - talker.unsent.size
 
-    invariant talker.offset_ppm == offset and (fed - 16) * one_bit + talker.phase == n * per_frame
-    invariant level <= 32 and not talker.queue.has_overflowed and not talker.queue.has_ended
+    invariant talker.offset_ppm == offset and (fed - 32) * one_bit + talker.phase == n * per_frame
+    invariant level <= 64 and not talker.queue.has_overflowed and not talker.queue.has_ended
     invariant tally.frames == n and tally.fast_frames >= 0 and tally.slow_frames >= 0
     invariant tally.bits <= 239 * n and (tally.slow_frames > 0 or tally.bits >= 238 * n)
     invariant tally.fast_frames > 0 or tally.bits + level == fed
-    invariant if offset <= 2096 { level <= 16 and tally.fast_frames == 0 }
-    invariant if offset >= -2096 { level >= 16 }
+    invariant if offset <= 2096 { level <= 32 and tally.fast_frames == 0 }
+    invariant if offset >= -2096 { level >= 32 }
 
     prove (n + 1) * per_frame <= frames * per_frame
     run.send_frame(proof_only(line))

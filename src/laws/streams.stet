@@ -145,7 +145,7 @@ proof fn a_channel_only_loses_bits_by_overflowing(calls: [Call], line: Line) {
   spec channel = channel_after(calls, line)
 
   claim channel.tally.fast_frames >= 0 and channel.tally.gaps == 0
-  claim if channel.queue.has_overflowed { channel.queue.bits.size == 271 }
+  claim if channel.queue.has_overflowed { channel.queue.bits.size == 303 }
   claim channel.tally.fast_frames > 0
     or channel.queue.has_overflowed
     or channel.delivered + channel.queue.bits == calls.flat_map(call => bits_fed(call, line))
