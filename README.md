@@ -131,29 +131,38 @@ src/plain.stet describes the format and both ends one bit at a time, and shares 
 the bits that it was given. The laws in src/laws/ then run the real calls from end to end.
 
 **On any bytes at all:**
-- How the link is cut into chunks changes no bit and no reading.
+- How the link is cut into chunks changes no bit and no reading, before the finish or after it.
 - The receiver always returns, and can't panic short of overflowing a 63-bit count.
 - A receiver that's in step counts a gap as soon as it has heard a sync word with over three wrong
-  bits, and only then.
+  bits, or when it's finished with something held that isn't a last frame, and only then.
+- A frame that's followed by a bad sync word gives no bits, and changes nothing in a reading but `gaps`.
+- A finish leaves the receiver as a new one, apart from its readings, and a second changes nothing.
 
-**On an undamaged link that's heard from its start:**
-- Two frames after a line ends, the receiver has delivered exactly the bits that it was fed, or else
-  its alarm is `:too_fast`. That holds after any calls of `feed`, `end` and `next_frame`.
+**On an undamaged link that's heard from its start, and then finished:**
+- Two frames after a line ends, its end has been sent. Once that's so, the line has ended at the
+  receiver, which has delivered exactly the bits that it was fed, or else its alarm is `:too_fast`.
+  That holds after any calls of `feed`, `end` and `next_frame`.
+- If such a link is cut short at any byte, a line that has ended and isn't too fast has come out whole,
+  up to an end that its sender really gave it. The cut counts as a gap unless it's between frames.
 - A line's bits and its reading are the same whatever is done to the other lines.
+- A line that starts with its reserve, and stays within 16 bits either way of a steady clock inside
+  the tolerance, comes out bit for bit with no alarm, if it's ended as its last bits are fed.
 - A line that delivers 238 or 239 bits in every frame, in any pattern, never raises an alarm, if it
-  starts with at most 32 in its buffer. Nor does one that starts with its reserve and jitters as above.
-- A line that hasn't ended has every frame counted, and its bits to within 32, unless it's too fast.
-  Once it's over 32 bits ahead of 239 a frame it has overflowed, and once it's over 32 behind 238 it
-  has run dry, and the reading says which. This also counts from a buffer with at most 32 bits.
+  starts with at most 64 in its buffer. Nor does one that starts with its reserve and brings from
+  238n - 32 to 239n + 32 bits in any n frames.
+- A line that hasn't ended has every frame counted, and its bits to within 64, unless it's too fast.
+  Once it's over 64 bits ahead of 239 a frame it has overflowed, and once it's over 64 behind 238 it
+  has run dry, and the reading says which. This also counts from a buffer with at most 64 bits.
 - A simulated clock that stays within 2096 ppm, however it wanders, delivers its whole stream at 238
-  bits a frame or more, with no alarm. A slower one loses nothing either.
+  bits a frame or more, and then its end, with no alarm. A slower one loses nothing either.
 - While its stream lasts, a steady simulated clock is counted to within one bit if it's inside the
-  tolerance. At 2097 ppm or more either way, it raises the right alarm within 127,000 frames.
+  tolerance. At 2097 ppm or more either way, it raises the right alarm within 246,000 frames.
 
-**While the receiver is in step,** at any bit of the link and with lanes of any size:
+**While the receiver is in step,** at any bit of the link and with lanes of any size, whether the next
+sync word or a finish delivers the frame:
 - One flipped copy of each of a frame's twelve flags changes nothing but `outvoted_flags`.
 - One flipped bit anywhere in a frame, even in its sync word, keeps it in step, and changes no length,
-  alarm or rate. The only bit of any stream that can be wrong is the flipped one.
+  alarm, rate or end. The only bit of any stream that can be wrong is the flipped one.
 
 It's also proved that a reading's alarm and rates follow from its counts, and that `feed_range` and
 the multiplexer's `next_frame` never allocate.
