@@ -157,11 +157,9 @@ pub proof fn a_sync_word_releases_the_held_frame(listener: Listener, more: [Bool
   claim listener.after_hearing(more) == Listener { ..listener.after_finishing(), unread: more }
 
   link = listener.unread + more
-  sync_errors_need_only_32_bits(link, listener.unread.size, more, 0)
   if listener.unread.size > 0 {
     sync_errors_need_only_32_bits(link, 0, listener.unread, 0)
     a_listener_in_step_takes_one_frame(listener, more, false)
-    prove link[..1024] == listener.unread[..1024] and link[1024..] == more
   }
 }
 

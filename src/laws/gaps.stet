@@ -73,7 +73,6 @@ pub fn a_slipped_frame_counts_for_nothing(
     plain.sync_errors_need_only_32_bits(link, 1024, link[1024..], 0)
     dropped = Listener { ..earlier, unread: link[1024..] }
     prove Listener { ..earlier, unread: link }.caught_up() == dropped.caught_up()
-    prove dropped.after_step() == Listener { line, unread: link[1024..], is_hunting: true, tally }
   }
 
   receiver.receive(chunk)[line]

@@ -39,7 +39,6 @@ pub fn FarEnd.hear(edit self, sent: Frame, chunk_sizes: [Size]) {
     @so_far(line) == Listener { ..(old self).listener(line), unread: bits_in(sent) }
   }
 
-  proof plain.one_flip_is_one_sync_error(bits_in(sent), -1)
   prove every line in 0..line_count {
     @so_far(line).after_hearing(bits_in(sent))
       == Listener { ..@listener(line), unread: bits_in(sent) }
@@ -71,7 +70,6 @@ pub fn FarEnd.cut_short(self, sent: Frame, size: Size, line: Line) -> Stream {
   proof {
     (held, more) = (@so_far(line), bits_in(sent[..size]))
     if size >= 4 {
-      plain.one_flip_is_one_sync_error(more, -1)
       plain.a_sync_word_releases_the_held_frame(held, more)
     } else if held.unread.size > 0 {
       plain.sync_errors_need_only_32_bits(held.unread, 0, held.unread + more, 0)
