@@ -21,6 +21,7 @@ pub type Gauge {
 }
   // So an overflow is always reported in a full lane, which tells it from a line that's too slow.
   claim if @has_overflowed { @level == buffer_bits }
+  claim if @has_sent_end { @has_ended and @level == 0 }
 
 pub fn Gauge.new() -> Gauge { Gauge {} }
 

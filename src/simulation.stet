@@ -23,6 +23,9 @@ type Phase = Int where 0 <= it < phases_per_bit
 type Sender { source: Source, sent: Size = 0, phase: Phase = 0 } where sent <= source.bits.size
 
 pub type Simulation { senders: List<Sender>, mux: Multiplexer } where senders.size == line_count
+  claim every line in 0..line_count {
+    if @mux.queue(line).has_ended { @senders[line].sent == @senders[line].source.bits.size }
+  }
 
 // A line as claims see it.
 internal spec fn Simulation.talker(self, line: Line) -> Talker {
@@ -84,6 +87,11 @@ pub fn Simulation.set_offset(edit self, line: Line, offset_ppm: OffsetPpm) {
 // Whether every stream is over, and a frame has said so. A stopped clock never gets there.
 pub fn Simulation.is_finished(self) -> Bool {
   claim result == every line in 0..line_count { @talker(line).queue.has_sent_end }
+  claim if result {
+    every line in 0..line_count {
+      @talker(line).unsent.size == 0 and @talker(line).queue.bits.size == 0
+    }
+  }
 
   for line in 0..line_count {
     if not @mux.has_sent_end(line) { return false }
