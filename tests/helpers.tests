@@ -1,5 +1,4 @@
-import arrays
-import clockmux { Bits, OffsetPpm, Receiver, Simulation, Source, Stream }
+import clockmux { Bits, OffsetPpm, Reading, Receiver, Simulation, Source, Stream }
 import random
 
 pub type GoodOffset = i32 where -2096 <= it <= 2096
@@ -18,7 +17,9 @@ pub fn random_sources(seed: Int, bytes: Size, offsets: [i32; 4]) -> [Source; 4] 
 pub fn message() -> Bits { Bits.from_bytes("Mr. Watson, come here. ".repeat(130)) }
 
 pub fn message_link(offsets: [i32; 4] = [0; 4]) -> List<u8> {
-  whole_link(arrays.map(offsets, offset_ppm => Source { bits: message(), offset_ppm }))
+  var sources = [Source { bits: message() }; 4]
+  for line, offset_ppm in offsets { sources[line].offset_ppm = offset_ppm }
+  whole_link(sources)
 }
 
 pub fn next_frames(edit simulation: Simulation, count: Size) -> List<u8> {
@@ -41,7 +42,12 @@ pub fn received_by(edit receiver: Receiver, link: [u8], chunk_size: Int = 1 << 2
   var streams = [Bits(); 4]
   for chunk in link.chunks(chunk_size) { receiver.receive_into(chunk, edit streams) }
   receiver.finish_into(edit streams)
-  arrays.map([0, 1, 2, 3], line => Stream { bits: streams[line], reading: receiver.reading(line) })
+  var heard = [Stream { bits: Bits(), reading: Reading {} }; 4]
+  for line, bits in streams {
+    heard[line] = Stream { bits, reading: receiver.reading(line) }
+  }
+
+  heard
 }
 
 pub fn received(link: [u8], chunk_size: Int = 1 << 20) -> [Stream; 4] {
@@ -49,7 +55,11 @@ pub fn received(link: [u8], chunk_size: Int = 1 << 20) -> [Stream; 4] {
   received_by(edit receiver, link, chunk_size)
 }
 
-pub fn streams_in(link: [u8]) -> [Bits; 4] { arrays.map(received(link), stream => stream.bits) }
+pub fn streams_in(link: [u8]) -> [Bits; 4] {
+  var streams = [Bits(); 4]
+  for line, stream in received(link) { streams[line] = stream.bits }
+  streams
+}
 
 pub fn flip(edit link: [u8], at: Size) { link[at / 8] ^= u8(0x80) >> (at % 8) }
 
