@@ -14,13 +14,21 @@ None.
 7. Nothing that arrives on the link can crash the receiver or make its buffer grow.
 8. While the receiver is in step, one flipped bit in a frame changes at most one bit of one stream,
    and no length, alarm or rate.
-9. A receiver that's in step counts a gap as soon as it has heard a bad sync word, or is finished
-   anywhere but at the end of a frame, and only then.
+9. A receiver that's in step counts a gap as soon as it has heard a bad sync word, delivers a frame
+   whose number jumps, or is finished anywhere but at the end of a frame, and only then.
 10. A frame that's followed by a bad sync word gives no bits, and changes no alarm or rate.
 11. On a link that's only cut short, a line that has ended and isn't too fast has come out whole, up
     to that end.
 12. A good line that starts with its reserve, and jitters by up to 16 bits either way, comes out bit
     for bit, with no alarm.
+13. If a frame has at most two flipped bits, or flips only within 32 bits in a row, its number is
+    never misread, and each lane delivered from it has just the bits and alarm that were sent, or is
+    reported as damaged.
+14. Whole frames that are lost or repeated between two undamaged ones are reported, with the right
+    position and count.
+15. An undamaged link that's heard from its start gives no report, whatever the lines do.
+16. Flags that lose their vote are never damage by themselves.
+17. A lane or a number that's replaced by random bits passes its check at most once in 10,000 tries.
 
 ## Other rules
 - An alarm stays in a reading until the readings are reset. If a line had both, `:too_fast` is shown.
@@ -38,3 +46,8 @@ None.
   next one too. A sync word with four wrong bits costs the frames on both sides of it.
 - A frame counts in the period of measurement in which it's delivered.
 - A partial lane whose end mark can't be found counts as empty. That takes at least two flipped bits.
+- A flip that changes no bit of a stream is still damage if it's in filler, an end mark, the zeros
+  after one, or a check. One in a sync word that passes isn't.
+- A frame whose number is damaged moves the expected number on by one. If it ends a hunt, the jump
+  that shows later counts a second gap.
+- Frames that the receiver drops itself, at a slip or in a hunt, count as skipped at the next jump.
