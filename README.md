@@ -63,8 +63,16 @@ The demo adds noise and small chunks: `stet build demo/main.stet -o tmp/demo && 
 | `Bits` | A string of bits, with `from_bytes`, `to_bytes`, `get`, `push`, `extend`, `clear` and `size`. |
 
 ## The frame
-A frame is 128 bytes, sent most significant bit first. It takes one bit from each of four lanes in
-turn, and a lane is four rows of 64 bits:
+A frame is 144 bytes, each sent most significant bit first:
+
+| Bytes | What they hold |
+|-|-|
+| 0 to 127 | The four lanes. |
+| 128 to 131 | The frame's number, **low byte first**. A multiplexer counts from 0, modulo 2^32. |
+| 132 to 135 | The number's check, high byte first. |
+| 136 to 143 | The checks of lanes 0 to 3, two bytes each, high byte first. |
+
+The first 128 bytes take one bit from each lane in turn, and a lane is four rows of 64 bits:
 
     row 0:  8 sync bits, 56 data bits
     row 1:  S A P, 61 data bits
@@ -73,7 +81,7 @@ turn, and a lane is four rows of 64 bits:
 
 Together the sync bits spell `1ACFFC1D`. Each flag has three copies, 256 bits apart on the link, and
 the receiver takes a vote. S says that the slot is filler, so a lane carries 238 or 239 bits, and the
-nominal rate is 238.5. For lines of 2.048 Mbit/s, that makes a link of 8.793 Mbit/s. A is the line's
+nominal rate is 238.5. For lines of 2.048 Mbit/s, that makes a link of 9.892 Mbit/s. A is the line's
 alarm. P says that the line ran dry or ended, so that the lane is partial: it carries 0 to 237 bits.
 
 The data of a partial lane is followed by the end mark `10111`, and then by zeros. Such a lane has no
@@ -81,10 +89,19 @@ stuffing to announce, so a mark that runs past the slot goes on in the three pla
 looks for the last five bits that spell the mark with at most one of them wrong. Any five that start
 later differ from it in three places or more, so one flipped bit can't move it.
 
+The number's check is the CRC-32/MPEG-2 of bytes 128 to 131, with the polynomial `04C11DB7`. A lane's
+is the CRC-16/IBM-3740, with the polynomial `1021`, of these 256 bits:
+
+    the 238 data places and the slot, whatever they hold; S of rows 1, 2 and 3; A; P; 12 zeros
+
+For those five flag bits, the receiver uses what a sender would set for the size and alarm that it
+has read. Both CRCs take the most significant bit first, start from all ones, and aren't inverted at
+the end. So bytes 128 to 135 of frame 1 are `01000000 1B6947CC`.
+
 Each line has a buffer of 303 bits, and its slot carries data if that leaves at least 32 there. Feed a
 line those `reserve_bits` before the link starts, and it can be up to 16 bits ahead of or behind a
 steady clock within the tolerance, at any frame. More generally, any n frames in a row may bring from
-238n - 32 to 239n + 32 bits. The receiver's buffer is 266 bytes.
+238n - 32 to 239n + 32 bits. The receiver's buffer is 298 bytes.
 
 A line that's too slow raises `:too_slow`, and still loses nothing. One that's too fast raises
 `:too_fast`, and loses what its buffer can't hold. Neither comes until the buffer runs dry or

@@ -1,5 +1,5 @@
-// A frame is the lanes of four lines, interleaved a bit at a time: bit 4 * n + line of the frame is
-// bit n of that line's lane.
+// A frame's body is the lanes of four lines, interleaved a bit at a time: bit 4 * n + line of the
+// frame is bit n of that line's lane. A trailer follows it.
 //
 // In a `simd fn`, each short loop here becomes a few vector instructions on a row of 32 bytes. The
 // tables have only 16 entries so that one shuffle can do 32 lookups.
@@ -11,7 +11,8 @@ import ./lane { Lane, carries }
 import ./plain { Cargo, lane_of, sync_bit }
 
 pub const line_count = 4
-pub const frame_bytes = 128
+pub const body_bytes = 128
+pub const frame_bytes = body_bytes + 16
 pub const frame_bits = 8 * frame_bytes
 
 // Every frame starts with this word. Each lane has both ones and zeros of it, so one stream can't
@@ -32,7 +33,8 @@ const dealt: [u8; 16] = [
   0x00, 0x01, 0x10, 0x11, 0x02, 0x03, 0x12, 0x13, 0x20, 0x21, 0x30, 0x31, 0x22, 0x23, 0x32, 0x33,
 ]
 
-// Interleaves four lanes, and puts the sync word in place of their first bits.
+// Interleaves four lanes, and puts the sync word in place of their first bits. The trailer is left
+// as zeros.
 pub inline fn join(lanes: [Lane; line_count]) -> Frame {
   claim every at in 0..32 { bit_in(result, at) == sync_bit(at) }
   claim every at in 32..1024 { bit_in(result, at) == bit_of(lanes[at % 4], at / 4) }

@@ -15,7 +15,7 @@ fn check_both_directions(frame: Frame) {
   lanes = plain_split(frame)
   expect split(frame) == lanes
   expect join(lanes)[..4] == [0x1a, 0xcf, 0xfc, 0x1d]
-  expect join(lanes)[4..] == frame[4..]
+  expect join(lanes)[4..128] == frame[4..128]
 }
 
 test "each bit of a frame has its own place in a lane" {

@@ -5,8 +5,9 @@ import ./bits {
 }
 import ./frame { Frame, Line, join, line_count }
 import ./gauge { Gauge, Level, buffer_bits }
-import ./lane { Lane, carries, pack }
+import ./lane { Lane, carries, check_of, pack }
 import ./plain { Queue, lane_of, sync_bit }
+import ./trailer { write_trailer }
 
 const buffer_words = buffer_bits / 64 + block_span
 
@@ -24,7 +25,7 @@ spec fn Buffer.queue(self) -> Queue {
 }
 
 // Each line has a buffer of its own, and the lines share nothing else.
-pub type Multiplexer { buffers: [Buffer; line_count] }
+pub type Multiplexer { buffers: [Buffer; line_count], next_number: u32 = 0 }
 
 // A line as claims see it.
 internal spec fn Multiplexer.queue(self, line: Line) -> Queue { @buffers[line].queue() }
@@ -99,8 +100,8 @@ pub simd fn Multiplexer.next_frame(edit self) -> Frame {
 
   claim every line in 0..line_count { @queue(line) == (old self).queue(line).after_sending() }
 
-  var lanes = [[u64(0); 4]; line_count]
-  for line in 0..line_count { lanes[line] = @buffers[line].next_lane() }
+  var lanes = [[u64(0); 4]; line_count], checks = [u16(0); line_count]
+  for line in 0..line_count { (lanes[line], checks[line]) = @buffers[line].next_lane() }
 
   prove every line in 0..line_count {
     lane_of(bits_in(join(lanes)), line) == (old self).queue(line).next_cargo().lane(line)
@@ -108,7 +109,10 @@ pub simd fn Multiplexer.next_frame(edit self) -> Frame {
     frame.joining_keeps_a_lane(lanes, line, (old self).queue(line).next_cargo())
   }
 
-  join(lanes)
+  var built = join(lanes)
+  write_trailer(edit built, @next_number, checks)
+  @next_number +%= 1
+  built
 }
 
 inline fn Buffer.fill(edit self, stream: Bits, from: Size, to: Size) {
@@ -133,8 +137,9 @@ inline fn Buffer.fill(edit self, stream: Bits, from: Size, to: Size) {
   }
 }
 
-inline fn Buffer.next_lane(edit self) -> Lane {
-  claim every line in 0..line_count { carries(result, line, (old self).queue().next_cargo()) }
+// Returns the lane and its check.
+inline fn Buffer.next_lane(edit self) -> (Lane, u16) {
+  claim every line in 0..line_count { carries(result.0, line, (old self).queue().next_cargo()) }
   claim @queue() == (old self).queue().after_sending()
 
   load = @gauge.release()
@@ -154,5 +159,5 @@ inline fn Buffer.next_lane(edit self) -> Lane {
     bit_of(@words, bit) == bit_of(old @words, load.size + bit)
   }
 
-  packed
+  (packed, check_of(packed, load))
 }

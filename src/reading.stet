@@ -66,7 +66,7 @@ pub fn Reading.offset_ppm(self) -> F64? {
 
 // The line's rate, given the link's. The link is the only clock that the receiver has.
 pub fn Reading.bits_per_second(self, link_bits_per_second: F64) -> F64? {
-  claim identical(result, @bits_per_frame().map(mean => mean * link_bits_per_second / 1024.0))
+  claim identical(result, @bits_per_frame().map(mean => mean * link_bits_per_second / 1152.0))
 
   measured = try @bits_per_frame()
   measured * link_bits_per_second / F64(frame_bits)

@@ -1,5 +1,5 @@
 // Sends a stream of each length that a buffer holds, and flips each bit of its three frames in
-// turn. That's 2.8 million links, which is too many for an ordinary test.
+// turn. That's 3.2 million links, which is too many for an ordinary test.
 
 import clockmux { Bits, Multiplexer, Receiver }
 import random

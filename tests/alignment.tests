@@ -1,7 +1,7 @@
 import clockmux { Bits, Multiplexer, Receiver, Simulation }
 import random
 import ./helpers { next_frames, random_sources, received, received_by, streams_in }
-import ./model { bools_of, bytes_of }
+import ./model { bools_of, bytes_of, number_and_check }
 
 const sync: [u8; 4] = [0x1a, 0xcf, 0xfc, 0x1d]
 
@@ -19,8 +19,8 @@ fn receive_in_chunks(link: [u8], size: Int) -> (Receiver, [Bits; 4]) {
 test "a receiver that joins at any bit gets every frame after that one" {
   link = six_frames()
   bools = bools_of(link)
-  expected = streams_in(link[128..])
-  for missed in 1..1024 {
+  expected = streams_in(link[144..])
+  for missed in 1..1152 {
     var (receiver, streams) = receive_in_chunks(bytes_of(bools[missed..]), 1 + missed % 271)
     expect not receiver.is_hunting()
     receiver.finish_into(edit streams)
@@ -31,11 +31,11 @@ test "a receiver that joins at any bit gets every frame after that one" {
 test "a frame survives three wrong sync bits, and with four only it and the one before are lost" {
   link = six_frames()
   var damaged = copy link
-  damaged[257] ^= 0b0111
+  damaged[289] ^= 0b0111
   expect streams_in(damaged) == streams_in(link)
 
-  damaged[259] ^= 1
-  expected = streams_in(concat([link[..128], link[384..]]))
+  damaged[291] ^= 1
+  expected = streams_in(concat([link[..144], link[432..]]))
   for line, stream in received(damaged, 50) {
     expect stream.bits == expected[line] and stream.reading.gaps == 1
   }
@@ -44,7 +44,7 @@ test "a frame survives three wrong sync bits, and with four only it and the one 
 test "a frame that lost or gained bytes is followed by a gap, even if no whole frame follows it" {
   link = six_frames()
   slipped =
-    each(concat([link[..600], link[601..]]), concat([link[..700], "ten bytes!", link[700..]]))
+    each(concat([link[..664], link[665..]]), concat([link[..780], "ten bytes!", link[780..]]))
 
   (receiver, _) = receive_in_chunks(slipped, each(1, 50, 1000))
   for line in 0..4 { expect receiver.reading(line).gaps == 1 }
@@ -52,8 +52,8 @@ test "a frame that lost or gained bytes is followed by a gap, even if no whole f
 
 test "a slip of any part of a frame is a gap as soon as the next sync word is due" {
   bools = bools_of(six_frames())
-  (at, has_lost_bits) = (each(1024 + 32, 1500, 2047), each(false, true))
-  for size in 1..1024 {
+  (at, has_lost_bits) = (each(1152 + 32, 1500, 2303), each(false, true))
+  for size in 1..1152 {
     rest = if has_lost_bits {
       copy bools[at + size..]
     } else {
@@ -61,7 +61,7 @@ test "a slip of any part of a frame is a gap as soon as the next sync word is du
     }
 
     link = bytes_of(bools[..at] + rest)
-    (receiver, _) = receive_in_chunks(link[..2 * 128 + 4], 1 + size % 271)
+    (receiver, _) = receive_in_chunks(link[..2 * 144 + 4], 1 + size % 271)
     expect receiver.is_hunting() and receiver.reading(size % 4).gaps == 1
   }
 }
@@ -89,18 +89,32 @@ fn idle_frames() -> List<List<Bool>> {
   frames
 }
 
+// The line that a bit of a frame belongs to. The number and its check belong to none.
+fn owner_of(at: Int) -> Int? {
+  if at < 1024 { at % 4 } else if at < 1088 { none } else { (at - 1088) / 16 }
+}
+
 test "no stream can fake a sync word while the other three are unused, dead or constant" {
   (frames, wanted) = (idle_frames(), bools_of(sync))
 
-  // Even if a line could choose every bit of its lane, some other lane would spoil the word,
-  // whichever way it's idle.
-  for forger in 0..4 {
-    for start in 1..1024 {
-      expect any line in 0..4 {
+  // Which bits of a number and its check change in the next frame depends only on how far the
+  // carry goes, so these pairs stand for all numbers.
+  steps = List.filled_by(32, n => (number_and_check((1 << n) - 1), number_and_check(1 << n)))
+
+  for start in 1..1152 {
+    places = List.filled_by(32, at => (start + at) % 1152)
+
+    // A hunt needs the word in two frames in a row.
+    always_changes = every (this, next) in steps {
+      any at in places { owner_of(at) is none and this[at - 1024] != next[at - 1024] }
+    }
+
+    // Even if a line could choose every bit of its lane and its check, some other line would spoil
+    // the word, whichever way it's idle.
+    for forger in 0..4 {
+      expect always_changes or any line in 0..4 {
         line != forger and every frame in frames {
-          any at in 0..32 {
-            (start + at) % 4 == line and frame[(start + at) % 1024] != wanted[at]
-          }
+          any k, at in places { owner_of(at) == line and frame[at] != wanted[k] }
         }
       }
     }
@@ -121,7 +135,7 @@ test "four streams that spell the sync word together can fool a hunt, but not a 
   expect link[4..8] == sync[..] and streams_in(link) == sent
   (receiver, streams) = receive_in_chunks(link[1..], 50)
   expect receiver.reading(0).gaps == 1 and streams == streams_in(link[4..])
-  expect streams != streams_in(link[128..])
+  expect streams != streams_in(link[144..])
 }
 
 test "a dead link gives no bits, and its gap outlasts a reset" {
@@ -162,7 +176,7 @@ test "a damaged link reads the same however it's cut" (damages: Damages, seed: u
   expect whole.finish() == pieces.finish()
 }
 
-test "a frame with any contents leaves the next ones intact" (contents: [u8; 124]) {
+test "a frame with any contents leaves the next ones intact" (contents: [u8; 140]) {
   link = six_frames()
   var receiver = Receiver()
   _ = receiver.receive(concat([sync[..], contents[..], link[..4]]))

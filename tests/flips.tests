@@ -13,7 +13,7 @@ test "a flipped bit adds nothing to a stream that has ended" {
   mux.feed(0, Bits.from_bytes([0b1010_0101]))
   for line in 0..4 { mux.end(line) }
   var link = frames_from(edit mux, 3)
-  flip(edit link, 2 * 1024 + 400)
+  flip(edit link, 2 * 1152 + 400)
   for line, stream in received(link) {
     expect "{stream.bits}" == if line == 0 { "10100101" } else { "" }
     expect stream.reading.alarm() is none and stream.reading.offset_ppm() is none
@@ -23,7 +23,7 @@ test "a flipped bit adds nothing to a stream that has ended" {
 test "a flipped bit doesn't make a dead line too fast" {
   var mux = Multiplexer()
   var link = frames_from(edit mux, 10)
-  flip(edit link, 4 * 1024 + 1023)
+  flip(edit link, 4 * 1152 + 1023)
   for stream in received(link) {
     expect stream.reading.alarm() == :too_slow
     expect stream.bits.size == 0 and stream.reading.offset_ppm() == -1e6
@@ -33,8 +33,8 @@ test "a flipped bit doesn't make a dead line too fast" {
 test "unused lines stay silent, whichever bit of each frame is flipped" {
   var mux = Multiplexer()
   for line in 0..4 { mux.end(line) }
-  var link = frames_from(edit mux, 1024)
-  for frame in 0..1024 { flip(edit link, 1024 * frame + frame) }
+  var link = frames_from(edit mux, 1152)
+  for frame in 0..1152 { flip(edit link, 1152 * frame + frame) }
   for stream in received(link) {
     expect stream.bits.size == 0 and stream.reading.gaps == 0
     expect stream.reading.alarm() is none and stream.reading.offset_ppm() is none
@@ -45,7 +45,7 @@ test "good and slow lines keep their lengths, rates and alarms with a flip in ev
   sources = random_sources(1, 6000, [0, 2096, -3000, -500_000])
   var link = whole_link(sources), rng = random.new(each(1..=4))
   clean = received(link)
-  for frame in 0..link.size / 128 { flip(edit link, 1024 * frame + rng.below(1024)) }
+  for frame in 0..link.size / 144 { flip(edit link, 1152 * frame + rng.below(1152)) }
   for line, noisy in received(link) {
     alarm: Alarm? = if line < 2 { none } else { :too_slow }
     expect clean[line].bits == sources[line].bits and noisy.bits.size == 48_000
@@ -56,7 +56,7 @@ test "good and slow lines keep their lengths, rates and alarms with a flip in ev
 
 test "streams still end where they should with a flip in every frame" (seed: u32) {
   var link = message_link(), rng = random.new(seed)
-  for frame in 0..101 { flip(edit link, 1024 * frame + rng.below(1024)) }
+  for frame in 0..101 { flip(edit link, 1152 * frame + rng.below(1152)) }
   for stream in received(link, 1 + rng.below(300)) {
     expect stream.bits.size == 23_920 and stream.reading.has_ended
     expect stream.reading.offset_ppm() == 0.0
@@ -113,12 +113,12 @@ test "a flip changes at most one bit of one stream" (
 
   frame = mux.next_frame()
   clean = received(frame)
-  for at in 0..1024 {
+  for at in 0..1152 {
     var damaged = copy frame, wrong = 0
     flip(edit damaged, at)
     for line, noisy in received(damaged) {
       expect noisy.bits.size == clean[line].bits.size
-      is_own_flag = at >= 256 and at % 256 < 12 and at % 4 == line
+      is_own_flag = 256 <= at < 1024 and at % 256 < 12 and at % 4 == line
       expect noisy.reading == Reading { ..clean[line].reading, outvoted_flags: Int(is_own_flag) }
       wrong += wrong_bits(clean[line].bits, noisy.bits)
     }

@@ -35,7 +35,7 @@ pub fn whole_link(sources: [Source; 4]) -> List<u8> {
 }
 
 // A test that calls this runs once with each size.
-pub fn chunk_size() -> Int { each(1, 53, 128, 132, 20_000) }
+pub fn chunk_size() -> Int { each(1, 53, 144, 148, 20_000) }
 
 // What a receiver makes of a link that comes in chunks of one size, and is then finished.
 pub fn received_by(edit receiver: Receiver, link: [u8], chunk_size: Int = 1 << 20) -> [Stream; 4] {

@@ -17,14 +17,14 @@ fn is_wrong_with_no_warning(stream: Stream, sent: Source) -> Bool {
 test "a link that loses or repeats a whole frame, shows no gap" {
   sources = good_sources()
   link = whole_link(sources)
-  damaged = each(concat([link[..1300], link[1428..]]), concat([link[..1408], link[1280..]]))
+  damaged = each(concat([link[..1460], link[1604..]]), concat([link[..1584], link[1440..]]))
 
   for line, stream in received(damaged) { expect is_wrong_with_no_warning(stream, sources[line]) }
 }
 
 test "a last frame that lost a few bits and was padded to its full size shows no gap" {
   var bools = bools_of(message_link())
-  bools.remove_range(102_440, 102_444)
+  bools.remove_range(115_240, 115_244)
   for stream in received(bytes_of(bools)) {
     expect stream.bits != message() and stream.reading.gaps == 0
   }
@@ -33,7 +33,7 @@ test "a last frame that lost a few bits and was padded to its full size shows no
 test "two flipped copies of a flag change that line's length, and no other line" {
   sources = good_sources()
   var link = whole_link(sources)
-  for row in 1..=2 { flip(edit link, 10 * 1024 + 256 * row) }
+  for row in 1..=2 { flip(edit link, 10 * 1152 + 256 * row) }
   streams = received(link)
   expect is_wrong_with_no_warning(streams[0], sources[0])
   for line in 1..4 { expect streams[line].bits == sources[line].bits }

@@ -38,14 +38,41 @@ fn PlainLine.next_lane(edit self) -> List<Bool> {
   lane
 }
 
-pub fn plain_frame(edit lines: [PlainLine]) -> List<u8> {
+pub fn plain_frame(edit lines: [PlainLine], number: Int) -> List<u8> {
   var lanes = List<List<Bool>>(), link = bools_of([0x1a, 0xcf, 0xfc, 0x1d])
   for edit line in lines { lanes.push(line.next_lane()) }
   for at in 0..248 {
     for lane in lanes { link.push(lane[at]) }
   }
 
+  link.extend(number_and_check(number))
+  for lane in lanes {
+    data_places = lane[..56] + lane[59..120] + lane[123..184] + lane[187..]
+    link.extend(lane_check(data_places, [lane[56], lane[120], lane[184], lane[57], lane[58]]))
+  }
+
   bytes_of(link)
+}
+
+pub fn number_and_check(number: Int) -> List<Bool> {
+  bits = bools_of(u32.wrap(number).le_bytes())
+  bits + crc_of(bits, bools_of([0x04, 0xc1, 0x1d, 0xb7]))
+}
+
+pub fn lane_check(data_places: [Bool], flags: [Bool]) -> List<Bool> {
+  crc_of(data_places + flags + List.filled(12, false), bools_of([0x10, 0x21]))
+}
+
+// Long division, as on paper. The polynomial is given without its highest term.
+fn crc_of(message: [Bool], polynomial: [Bool]) -> List<Bool> {
+  var rest = message + List.filled(polynomial.size, false)
+  for edit bit in rest[..polynomial.size] { bit = not bit }
+  for at in 0..message.size {
+    if not rest[at] { continue }
+    for k, term in polynomial { rest[at + 1 + k] = rest[at + 1 + k] != term }
+  }
+
+  rest[message.size..]
 }
 
 pub fn bools_of(bytes: [u8]) -> List<Bool> {

@@ -68,18 +68,18 @@ fn Heard.count_gap(edit self) {
 
 fn plain_receive(link: [Bool]) -> Heard {
   var heard = Heard {}, at = 0
-  while link.size - at >= if heard.is_hunting { 1056 } else { 32 } {
+  while link.size - at >= if heard.is_hunting { 1184 } else { 32 } {
     if heard.is_hunting {
-      heard.is_hunting = link[at..at + 32] != sync or link[at + 1024..at + 1056] != sync
+      heard.is_hunting = link[at..at + 32] != sync or link[at + 1152..at + 1184] != sync
       if heard.is_hunting { at += 1 }
     } else if wrong_bits(link, at, sync) > 3 {
       heard.is_hunting = true
       heard.count_gap()
-    } else if link.size - at < 1056 {
+    } else if link.size - at < 1184 {
       break
     } else {
-      if wrong_bits(link, at + 1024, sync) <= 3 { heard.read_frame(link[at..]) }
-      at += 1024
+      if wrong_bits(link, at + 1152, sync) <= 3 { heard.read_frame(link[at..]) }
+      at += 1152
     }
   }
 
@@ -90,7 +90,7 @@ fn plain_receive(link: [Bool]) -> Heard {
 fn Heard.finish(edit self) {
   held = replace(edit @held, [])
   if replace(edit @is_hunting, false) { return }
-  if held.size / 8 == 128 { @read_frame(held) } else if held.size > 0 { @count_gap() }
+  if held.size / 8 == 144 { @read_frame(held) } else if held.size > 0 { @count_gap() }
 }
 
 fn noise(size: Size, edit rng: Rng) -> List<Bool> {
@@ -107,7 +107,7 @@ fn any_frame(edit rng: Rng) -> List<Bool> {
     line.has_ended = rng.chance(0.3)
   }
 
-  bools_of(plain_frame(edit lines))
+  bools_of(plain_frame(edit lines, 0))
 }
 
 type Damage = intact | sync_flips | flag_flips | any_flips | lost_bits | added_bits | false_sync
@@ -123,8 +123,8 @@ fn damaged_frame(damage: Damage, edit rng: Rng) -> List<Bool> {
     :flag_flips => for _ in 0..=rng.below(16) {
       flip(edit frame, 256 * (1 + rng.below(3)) + rng.below(12))
     }
-    :any_flips => for _ in 0..=rng.below(100) { flip(edit frame, rng.below(1024)) }
-    :lost_bits => frame.truncate(rng.below(1024))
+    :any_flips => for _ in 0..=rng.below(100) { flip(edit frame, rng.below(1152)) }
+    :lost_bits => frame.truncate(rng.below(1152))
     :added_bits => frame.extend(noise(1 + rng.below(40), edit rng))
     :false_sync => frame.extend(noise(1 + rng.below(40), edit rng) + sync)
   }

@@ -15,7 +15,7 @@ test "a nominal clock is stuffed in every other frame" {
   expect receiver.reading(0).offset_ppm() is none
   reading = received_by(edit receiver, next_frames(edit simulation, 10))[0].reading
   expect reading == Reading { frames: 10, bits: 2385, stuffed_frames: 5 }
-  expect reading.bits_per_second(1_024_000.0) == 238_500.0
+  expect reading.bits_per_second(1_152_000.0) == 238_500.0
 }
 
 test "a stream that ends raises no alarm, and keeps its measured rate" {
@@ -121,10 +121,10 @@ test "flipping one copy of every flag in every frame changes nothing but a count
   var link = whole_link(random_sources(1, 3000, [-9000, -700, 1500, 9000]))
   expected = received(link)
   first_row = each(0..3)
-  frames = link.size / 128
+  frames = link.size / 144
   for frame in 0..frames {
     for flag in 0..12 {
-      at = 1024 * frame + 256 * (1 + (first_row + frame + flag) % 3) + flag
+      at = 1152 * frame + 256 * (1 + (first_row + frame + flag) % 3) + flag
       link[at / 8] ^= u8(0x80) >> (at % 8)
     }
   }

@@ -9,7 +9,7 @@ import ./helpers {
 import ./model { bools_of, bytes_of }
 
 test "a link that's cut short hasn't ended, and has a gap if the cut is inside a frame" {
-  (size, bits, gaps) = each((6400, 11_925, 0), (6402, 11_686, 1), (6464, 11_925, 1), (0, 0, 0))
+  (size, bits, gaps) = each((7200, 11_925, 0), (7202, 11_686, 1), (7264, 11_925, 1), (0, 0, 0))
   for stream in received(message_link()[..size], chunk_size()) {
     expect stream.reading.gaps == gaps and stream.reading.alarm() is none
     expect not stream.reading.has_ended
@@ -18,7 +18,7 @@ test "a link that's cut short hasn't ended, and has a gap if the cut is inside a
 }
 
 test "a last frame that lost or gained a byte is dropped, and counts as a gap" {
-  link = each(without_byte(message_link(), 12_810), with_ones_before(message_link(), 12_810))
+  link = each(without_byte(message_link(), 14_410), with_ones_before(message_link(), 14_410))
   for stream in received(link, chunk_size()) {
     expect stream.reading.gaps == 1 and stream.reading.alarm() is none
     expect stream.reading.offset_ppm() == 0.0 and not stream.reading.has_ended
@@ -34,7 +34,7 @@ test "a link that doesn't start on a byte can have padding after its last frame"
 
 test "a finish ends a hunt with no bits and no further gap" {
   var receiver = Receiver()
-  _ = receiver.receive(message_link()[1..256])
+  _ = receiver.receive(message_link()[1..288])
   expect receiver.is_hunting()
   for stream in receiver.finish() { expect stream.bits.size == 0 and stream.reading.gaps == 1 }
   expect not receiver.is_hunting()
@@ -42,7 +42,7 @@ test "a finish ends a hunt with no bits and no further gap" {
 
 test "after a finish, another changes nothing, and the receiver takes a new link" {
   link = message_link()
-  first_link = each(link[..], link[..6402], link[1..256])
+  first_link = each(link[..], link[..7202], link[1..288])
   var receiver = Receiver()
   first = received_by(edit receiver, first_link, chunk_size())
   for line, stream in receiver.finish() {
@@ -62,10 +62,10 @@ test "a simulation runs until every stream's end has been sent" {
   var bits = Bits()
   for at in 0..size { bits.push(at % 3 == 0) }
   link = whole_link([Source { bits }; 4])
-  expect link.size == 128 * frames
+  expect link.size == 144 * frames
   chunks = chunk_size()
   for stream in received(link, chunks) { expect stream.bits == bits and stream.reading.has_ended }
-  for stream in received(link[..128], chunks) {
+  for stream in received(link[..144], chunks) {
     expect stream.bits == bits and stream.reading.has_ended == (frames == 1)
   }
 }

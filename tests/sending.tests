@@ -10,12 +10,18 @@ test "a frame starts with the sync word, and then takes a bit from each line in 
   expect mux.level(0) == 2
 }
 
+test "a frame's number and its check follow the lanes, as README.md shows" {
+  var mux = Multiplexer()
+  _ = mux.next_frame()
+  expect mux.next_frame().be64(128) == 0x0100_0000_1b69_47cc
+}
+
 test "the frames are those of the plain multiplexer, however the bits arrive" (seed: u32) {
   var rng = random.new(seed), mux = Multiplexer(), lines = List.filled(4, PlainLine {})
   bytes = rng.bytes(128)
   stream = Bits.from_bytes(bytes)
   bools = bools_of(bytes)
-  for _ in 0..12 {
+  for number in 0..12 {
     for line in 0..4 {
       from = rng.below(200)
       to = from + if rng.chance(0.7) { 230 + rng.below(42) } else { rng.below(600) }
@@ -35,7 +41,7 @@ test "the frames are those of the plain multiplexer, however the bits arrive" (s
       expect mux.has_sent_end(line) == lines[line].has_sent_end
     }
 
-    expect mux.next_frame()[..] == plain_frame(edit lines)
+    expect mux.next_frame()[..] == plain_frame(edit lines, number)
   }
 }
 

@@ -14,9 +14,9 @@ fn message_without(from: Size, to: Size) -> Text {
 
 test "a frame is held until the next sync word has passed, or the link is finished" {
   (link, size) = (message_link(), chunk_size())
-  expect link.size == 12_928
+  expect link.size == 14_544
   var receiver = Receiver(), streams = [Bits(); 4], done = 0
-  for (end, bits) in [(131, 0), (132, 238), (12_928, 23_850)] {
+  for (end, bits) in [(147, 0), (148, 238), (14_544, 23_850)] {
     for chunk in link[done..end].chunks(size) { receiver.receive_into(chunk, edit streams) }
     expect streams.all(stream => stream.size == bits)
     for line in 0..4 { expect not receiver.reading(line).has_ended }
@@ -32,7 +32,7 @@ test "a frame is held until the next sync word has passed, or the link is finish
 }
 
 test "a lost byte costs two frames, and raises no alarm" {
-  for stream in received(without_byte(message_link(), 6410), chunk_size()) {
+  for stream in received(without_byte(message_link(), 7210), chunk_size()) {
     expect stream.reading.alarm() is none and stream.reading.offset_ppm() == 0.0
     expect stream.reading.gaps == 1 and stream.reading.frames == 98 and stream.reading.has_ended
     expect stream.bits.size == 23_443 and "{stream.bits}" == message_without(11_925, 12_402)
@@ -40,7 +40,7 @@ test "a lost byte costs two frames, and raises no alarm" {
 }
 
 test "a gained byte costs one frame, and raises no alarm" {
-  for stream in received(with_ones_before(message_link(), 6410), chunk_size()) {
+  for stream in received(with_ones_before(message_link(), 7210), chunk_size()) {
     expect stream.reading.alarm() is none
     expect stream.reading.gaps == 1 and stream.reading.frames == 99 and stream.reading.has_ended
     expect stream.bits.size == 23_682 and "{stream.bits}" == message_without(11_925, 12_163)
@@ -48,14 +48,14 @@ test "a gained byte costs one frame, and raises no alarm" {
 }
 
 test "a slip leaves each line with its own alarm" {
-  streams = received(without_byte(message_link([0, 2000, -20_000, 20_000]), 6410), chunk_size())
+  streams = received(without_byte(message_link([0, 2000, -20_000, 20_000]), 7210), chunk_size())
   alarms: List<Alarm?> = [none, none, :too_slow, :too_fast]
   expect streams.map(stream => stream.reading.alarm()) == alarms
 }
 
 // A slip starts anywhere after the sync word of frame 2, and is shorter than a frame.
-type SlipStart = Int where 2048 + 32 <= it < 3072
-type SlipSize = Int where 1 <= it < 1024
+type SlipStart = Int where 2304 + 32 <= it < 3456
+type SlipSize = Int where 1 <= it < 1152
 
 test "any slip reads as a gap, and as if its frames had never been sent" (
   at: SlipStart,
@@ -67,7 +67,7 @@ test "any slip reads as a gap, and as if its frames had never been sent" (
   rest = if has_lost_bits { copy bools[at + size..] } else { bools[1..1 + size] + bools[at..] }
 
   // After a loss, the next frame has begun by the time that the hunt starts.
-  expected = received(concat([link[..256], link[if has_lost_bits { 512 } else { 384 }..]]))
+  expected = received(concat([link[..288], link[if has_lost_bits { 576 } else { 432 }..]]))
   for line, stream in received(bytes_of(bools[..at] + rest)) {
     expect stream.reading.alarm() is none and stream.bits == expected[line].bits
     expect stream.reading == Reading { ..expected[line].reading, gaps: 1 }

@@ -1,0 +1,18 @@
+// The 16 bytes that follow a frame's lanes: its number, the number's check, and each lane's check.
+//
+// The number keeps the lanes away from their checks, so that one burst can't change a lane and mend
+// its check. Its low byte comes first, so that its high bytes, which seldom change, can't join the
+// end of the lanes in spelling a sync word for two frames in a row.
+
+import ./checks { crc32 }
+import ./frame { Frame, body_bytes, line_count }
+
+const number_at = body_bytes
+const number_check_at = number_at + 4
+const lane_checks_at = number_check_at + 4
+
+pub inline fn write_trailer(edit frame: Frame, number: u32, lane_checks: [u16; line_count]) {
+  frame.store_le32(number_at, number)
+  frame.store_be32(number_check_at, crc32(number.swap_bytes()))
+  for line, check in lane_checks { frame.store_be16(lane_checks_at + 2 * line, check) }
+}
