@@ -17,12 +17,21 @@ pub data Reading {
   slow_frames: Int = 0,
   fast_frames: Int = 0,
 
+  // The lanes that failed their check, or whose frame's number did. They're measured like any
+  // other, so the next two say how many of them were counted as slow or fast.
+  damaged_lanes: Int = 0,
+  damaged_slow_frames: Int = 0,
+  damaged_fast_frames: Int = 0,
+
   // The flag bits that disagreed with their other two copies.
   outvoted_flags: Int = 0,
 
-  // How often the receiver didn't find a frame where it expected one. Each time, all the streams
-  // miss what was sent until it found the frames again, or the link was finished.
+  // How often the receiver didn't find a frame where it expected one, or found one whose number
+  // jumped. Each time, all the streams miss or repeat some of what was sent.
   gaps: Int = 0,
+
+  // The sum of the forward jumps, which stops at the largest Int.
+  skipped_frames: Int = 0,
 
   // Whether the latest frame said that the stream was over. A link that's cut between two frames
   // has no gap, so only this tells it from a whole one. A reset leaves it as it is.
@@ -48,6 +57,16 @@ pub fn Reading.alarm(self) -> Alarm? {
   claim (result == :too_fast) == (@fast_frames > 0)
 
   if @fast_frames > 0 { :too_fast } else if @slow_frames > 0 { :too_slow } else { none }
+}
+
+// Whether the line shows an alarm that only damaged lanes raised, so that it may be the link's
+// fault.
+pub fn Reading.is_alarm_doubtful(self) -> Bool {
+  alarm = @alarm() else return false
+  match alarm {
+    :too_slow => @damaged_slow_frames == @slow_frames
+    :too_fast => @damaged_fast_frames == @fast_frames
+  }
 }
 
 // How much faster than nominal the line ran, in parts per million.
@@ -99,9 +118,21 @@ internal inline fn Reading.record(edit self, load: Load, outvoted_flags: Int) {
   add_to(edit @stuffed_frames, Int(load.size < full_size))
 }
 
+internal inline fn Reading.record_damage(edit self, load: Load) {
+  add_to(edit @damaged_lanes, 1)
+  add_to(edit @damaged_slow_frames, Int(load.has_alarm and load.size < stuffed_size))
+  add_to(edit @damaged_fast_frames, Int(load.has_alarm and load.size >= stuffed_size))
+}
+
 internal inline fn Reading.record_gap(edit self) { add_to(edit @gaps, 1) }
 
-// Every count grows here, so that this is the one panic that the receiver's claims have to allow.
+internal inline fn Reading.record_jump(edit self, frames: i32, ends_a_hunt: Bool) {
+  if not ends_a_hunt { @record_gap() }  // A hunt counted its gap when it began.
+  if frames > 0 { @skipped_frames = @skipped_frames.saturating_add(frames) }
+}
+
+// Every other count grows here, so that this is the one panic that the receiver's claims have to
+// allow.
 inline fn add_to(edit total: Int, count: Int) {
   total = total.checked_add(count) else panic("one period of measurement has under 2^63 bits")
 }

@@ -3,9 +3,10 @@
 import ./aligner { Aligner, window_bytes }
 import ./bits { Bits, bits_in }
 import ./frame { Line, frame_at, frame_bits, line_count, split, sync_bits }
-import ./lane { load_of, outvoted_flags, unpack, unpacking_is_plain }
+import ./lane { check_of, load_of, outvoted_flags, unpack, unpacking_is_plain }
 import ./plain { Listener, Tally }
 import ./reading { Reading }
+import ./trailer { lane_check_of, number_of }
 
 // The bits of a line that one chunk completed, and all that has been measured about it so far.
 pub data Stream { bits: Bits, reading: Reading }
@@ -25,6 +26,7 @@ pub type Receiver {
 type Decoder {
   aligner: Aligner = Aligner(),
   readings: [Reading; line_count] = [Reading {}; line_count],
+  expected_number: u32 = 0,
 
   // How many bits of the next byte are already done with.
   bit_offset: BitOffset = 0,
@@ -220,7 +222,7 @@ pub fn Receiver.finish_into(edit self, edit streams: [Bits; line_count]) {
   held_bits = 8 * @held_size - @decoder.bit_offset
   if not @is_hunting() and held_bits > 0 {
     if frame_bits <= held_bits < frame_bits + 8 {
-      @decoder.deliver(@held[..@held_size], @decoder.bit_offset, edit streams)
+      @decoder.deliver(@held[..@held_size], @decoder.bit_offset, edit streams, ends_a_hunt: false)
     } else {
       @decoder.count_gap()
     }
@@ -253,9 +255,10 @@ simd fn Decoder.decode(edit self, bytes: [u8], edit streams: [Bits; line_count])
 
     spec (earlier, unread, delivered) = (self, link[at..], streams)
 
+    was_hunting = @aligner.is_hunting
     match @aligner.judge(bytes, at) {
       :frame => {
-        @deliver(bytes, at, edit streams)
+        @deliver(bytes, at, edit streams, ends_a_hunt: was_hunting)
         at += frame_bits
       }
       :slipped => at += frame_bits  // The next pass finds the bad word, and counts the gap.
@@ -276,7 +279,13 @@ simd fn Decoder.decode(edit self, bytes: [u8], edit streams: [Bits; line_count])
 }
 
 // Hands out the frame that starts at bit `at`, and counts it in the readings.
-inline fn Decoder.deliver(edit self, bytes: [u8], at: Size, edit streams: [Bits; line_count]) {
+inline fn Decoder.deliver(
+  edit self,
+  bytes: [u8],
+  at: Size,
+  edit streams: [Bits; line_count],
+  ends_a_hunt: Bool,
+) {
   require at + frame_bits <= 8 * bytes.size and not @aligner.is_hunting
 
   spec link = bits_in(bytes)
@@ -287,7 +296,11 @@ inline fn Decoder.deliver(edit self, bytes: [u8], at: Size, edit streams: [Bits;
       == (old self).listener(line, link[at..], (old streams)[line].list()).after_frame()
   }
 
-  for line, lane in split(frame_at(bytes, at)) {
+  heard = frame_at(bytes, at)
+  number = number_of(heard)
+  jump = i32.wrap((number else @expected_number) -% @expected_number)
+  @expected_number = (number else @expected_number) +% 1
+  for line, lane in split(heard) {
     invariant every done in 0..line {
       @listener(done, link[at + frame_bits..], streams[done].list())
         == (old self).listener(done, link[at..], (old streams)[done].list()).after_frame()
@@ -299,7 +312,13 @@ inline fn Decoder.deliver(edit self, bytes: [u8], at: Size, edit streams: [Bits;
 
     proof frame.splitting_finds_a_lane(bytes, at, line)
     proof unpacking_is_plain(lane)
+    if jump != 0 { @readings[line].record_jump(jump, ends_a_hunt) }
+
     load = load_of(lane)
+    if number is none or check_of(lane, load) != lane_check_of(heard, line) {
+      @readings[line].record_damage(load)
+    }
+
     @readings[line].record(load, outvoted_flags(lane, load.size))
     streams[line].push_block(unpack(lane, load.size), load.size)
   }

@@ -5,7 +5,7 @@
 // end of the lanes in spelling a sync word for two frames in a row.
 
 import ./checks { crc32 }
-import ./frame { Frame, body_bytes, line_count }
+import ./frame { Frame, Line, body_bytes, line_count }
 
 const number_at = body_bytes
 const number_check_at = number_at + 4
@@ -15,4 +15,14 @@ pub inline fn write_trailer(edit frame: Frame, number: u32, lane_checks: [u16; l
   frame.store_le32(number_at, number)
   frame.store_be32(number_check_at, crc32(number.swap_bytes()))
   for line, check in lane_checks { frame.store_be16(lane_checks_at + 2 * line, check) }
+}
+
+// Returns none if the number fails its check.
+pub inline fn number_of(frame: Frame) -> u32? {
+  word = frame.load_be32(number_at)
+  if crc32(word) == frame.load_be32(number_check_at) { word.swap_bytes() } else { none }
+}
+
+pub inline fn lane_check_of(frame: Frame, line: Line) -> u16 {
+  frame.load_be16(lane_checks_at + 2 * line)
 }

@@ -1,6 +1,6 @@
 import clockmux { Bits, Multiplexer, Receiver, Simulation }
 import random
-import ./helpers { next_frames, random_sources, received, received_by, streams_in }
+import ./helpers { next_frames, owner_of, random_sources, received, received_by, streams_in }
 import ./model { bools_of, bytes_of, number_and_check }
 
 const sync: [u8; 4] = [0x1a, 0xcf, 0xfc, 0x1d]
@@ -87,11 +87,6 @@ fn idle_frames() -> List<List<Bool>> {
   }
 
   frames
-}
-
-// The line that a bit of a frame belongs to. The number and its check belong to none.
-fn owner_of(at: Int) -> Int? {
-  if at < 1024 { at % 4 } else if at < 1088 { none } else { (at - 1088) / 16 }
 }
 
 test "no stream can fake a sync word while the other three are unused, dead or constant" {

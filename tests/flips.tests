@@ -1,6 +1,6 @@
 import clockmux { Alarm, Bits, Multiplexer, Reading }
 import random
-import ./helpers { flip, message_link, random_sources, received, whole_link }
+import ./helpers { flip, message_link, owner_of, random_sources, received, whole_link }
 
 fn frames_from(edit mux: Multiplexer, count: Size) -> List<u8> {
   var link = List<u8>()
@@ -119,7 +119,15 @@ test "a flip changes at most one bit of one stream" (
     for line, noisy in received(damaged) {
       expect noisy.bits.size == clean[line].bits.size
       is_own_flag = 256 <= at < 1024 and at % 256 < 12 and at % 4 == line
-      expect noisy.reading == Reading { ..clean[line].reading, outvoted_flags: Int(is_own_flag) }
+      is_damage = at >= 32 and not is_own_flag and (owner_of(at) is none or owner_of(at) == line)
+      expect noisy.reading == Reading {
+        ..clean[line].reading,
+        outvoted_flags: Int(is_own_flag),
+        damaged_lanes: Int(is_damage),
+        damaged_slow_frames: Int(is_damage) * clean[line].reading.slow_frames,
+        damaged_fast_frames: Int(is_damage) * clean[line].reading.fast_frames,
+      }
+
       wrong += wrong_bits(clean[line].bits, noisy.bits)
     }
 

@@ -22,6 +22,8 @@ pub fn message_link(offsets: [i32; 4] = [0; 4]) -> List<u8> {
   whole_link(sources)
 }
 
+pub fn mixed_link() -> List<u8> { message_link([0, 2000, -20_000, 20_000]) }
+
 pub fn next_frames(edit simulation: Simulation, count: Size) -> List<u8> {
   var link = List<u8>()
   for _ in 0..count { link.extend(simulation.next_frame()) }
@@ -61,10 +63,25 @@ pub fn streams_in(link: [u8]) -> [Bits; 4] {
   streams
 }
 
+// The line that a bit of a frame belongs to. The number and its check belong to none.
+pub fn owner_of(at: Int) -> Int? {
+  if at < 1024 { at % 4 } else if at < 1088 { none } else { (at - 1088) / 16 }
+}
+
 pub fn flip(edit link: [u8], at: Size) { link[at / 8] ^= u8(0x80) >> (at % 8) }
 
 pub fn without_byte(link: [u8], at: Size) -> List<u8> { concat([link[..at], link[at + 1..]]) }
 
+pub fn without_frames(link: [u8], from: Size, to: Size) -> List<u8> {
+  concat([link[..144 * from], link[144 * to..]])
+}
+
 pub fn with_ones_before(link: [u8], at: Size) -> List<u8> {
   concat([link[..at], [0xff], link[at..]])
+}
+
+pub fn with_drawn_trailer(take link: List<u8>, frame: Size) -> List<u8> {
+  var rng = random.new(1)
+  link[144 * frame + 128..][..16].copy_from(rng.bytes(16))
+  link
 }

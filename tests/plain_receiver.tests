@@ -3,7 +3,7 @@
 
 import clockmux { Bits, Reading, Receiver }
 import random { Rng }
-import ./model { PlainLine, bools_of, bytes_of, plain_frame }
+import ./model { PlainLine, bools_of, bytes_of, lane_check, number_and_check, plain_frame }
 
 data PlainStream { bits: List<Bool> = [], reading: Reading = Reading {} }
 
@@ -11,6 +11,7 @@ data Heard {
   streams: List<PlainStream> = List.filled(4, PlainStream {}),
   is_hunting: Bool = false,
   held: List<Bool> = [],
+  expected: Int = 0,
 }
 
 const sync = bools_of([0x1a, 0xcf, 0xfc, 0x1d])
@@ -32,7 +33,7 @@ fn size_before_mark(payload: [Bool]) -> Size {
   0
 }
 
-fn PlainStream.read_lane(edit self, lane: [Bool]) {
+fn PlainStream.read_lane(edit self, lane: [Bool], check: [Bool], has_number: Bool) {
   var payload = List<Bool>(), flags = List.filled(3, List<Bool>())
   for place in 8..256 {
     if place % 64 < 3 { flags[place % 64].push(lane[place]) } else { payload.push(lane[place]) }
@@ -43,8 +44,18 @@ fn PlainStream.read_lane(edit self, lane: [Bool]) {
   @bits.extend(payload[..size])
 
   // The part of a mark that's in the places of S is no disagreement.
+  var sent_s = List.filled(3, size == 238)
   if is_partial {
-    for at in 239..size + 5 { flags[0][at - 239] = not flags[0][at - 239] }
+    for at in 239..size + 5 {
+      flags[0][at - 239] = not flags[0][at - 239]
+      sent_s[at - 239] = true
+    }
+  }
+
+  if not has_number or lane_check(payload, sent_s + [has_alarm, is_partial]) != check {
+    @reading.damaged_lanes += 1
+    if has_alarm and is_partial { @reading.damaged_slow_frames += 1 }
+    if has_alarm and not is_partial { @reading.damaged_fast_frames += 1 }
   }
 
   @reading.outvoted_flags += flags.count(copies => copies.has(true) and copies.has(false))
@@ -56,9 +67,17 @@ fn PlainStream.read_lane(edit self, lane: [Bool]) {
   if is_partial { @reading.slow_frames += 1 } else if has_alarm { @reading.fast_frames += 1 }
 }
 
-fn Heard.read_frame(edit self, frame: [Bool]) {
+fn Heard.read_frame(edit self, frame: [Bool], ends_a_hunt: Bool) {
+  number = Int(bytes_of(frame[1024..1056]).load_le32(0))
+  has_number = number_and_check(number) == frame[1024..1088]
+  var jump = if has_number { (number - @expected).floor_mod(1 << 32) } else { 0 }
+  if jump >= 1 << 31 { jump -= 1 << 32 }
+  @expected += jump + 1
+  if jump != 0 and not ends_a_hunt { @count_gap() }
   for line in 0..4 {
-    @streams[line].read_lane(List.filled_by(256, place => frame[4 * place + line]))
+    @streams[line].reading.skipped_frames += max(jump, 0)
+    lane = List.filled_by(256, place => frame[4 * place + line])
+    @streams[line].read_lane(lane, frame[1088 + 16 * line..][..16], has_number)
   }
 }
 
@@ -67,18 +86,18 @@ fn Heard.count_gap(edit self) {
 }
 
 fn plain_receive(link: [Bool]) -> Heard {
-  var heard = Heard {}, at = 0
+  var heard = Heard {}, at = 0, hunt_end = -1
   while link.size - at >= if heard.is_hunting { 1184 } else { 32 } {
     if heard.is_hunting {
       heard.is_hunting = link[at..at + 32] != sync or link[at + 1152..at + 1184] != sync
-      if heard.is_hunting { at += 1 }
+      if heard.is_hunting { at += 1 } else { hunt_end = at }
     } else if wrong_bits(link, at, sync) > 3 {
       heard.is_hunting = true
       heard.count_gap()
     } else if link.size - at < 1184 {
       break
     } else {
-      if wrong_bits(link, at + 1152, sync) <= 3 { heard.read_frame(link[at..]) }
+      if wrong_bits(link, at + 1152, sync) <= 3 { heard.read_frame(link[at..], at == hunt_end) }
       at += 1152
     }
   }
@@ -89,8 +108,11 @@ fn plain_receive(link: [Bool]) -> Heard {
 
 fn Heard.finish(edit self) {
   held = replace(edit @held, [])
-  if replace(edit @is_hunting, false) { return }
-  if held.size / 8 == 144 { @read_frame(held) } else if held.size > 0 { @count_gap() }
+  if not replace(edit @is_hunting, false) {
+    if held.size / 8 == 144 { @read_frame(held, false) } else if held.size > 0 { @count_gap() }
+  }
+
+  @expected = 0
 }
 
 fn noise(size: Size, edit rng: Rng) -> List<Bool> {
@@ -99,7 +121,7 @@ fn noise(size: Size, edit rng: Rng) -> List<Bool> {
 }
 
 // Lanes of any size, but mostly near the sizes at which the layout changes.
-fn any_frame(edit rng: Rng) -> List<Bool> {
+fn any_frame(edit number: Int, edit rng: Rng) -> List<Bool> {
   var lines = List.filled(4, PlainLine {})
   for edit line in lines {
     size = if rng.chance(0.5) { 233 + rng.below(7) } else { rng.below(362) }
@@ -107,16 +129,29 @@ fn any_frame(edit rng: Rng) -> List<Bool> {
     line.has_ended = rng.chance(0.3)
   }
 
-  bools_of(plain_frame(edit lines, 0))
+  frame = plain_frame(edit lines, number)
+  number += 1
+  bools_of(frame)
 }
 
-type Damage = intact | sync_flips | flag_flips | any_flips | lost_bits | added_bits | false_sync
+type Damage =
+  | intact
+  | sync_flips
+  | flag_flips
+  | any_flips
+  | burst
+  | lost_bits
+  | added_bits
+  | false_sync
+  | near_jump
+  | far_jump
+
 type Damages = List<Damage> where it.size <= 8
 
 fn flip(edit frame: [Bool], at: Size) { frame[at] = not frame[at] }
 
-fn damaged_frame(damage: Damage, edit rng: Rng) -> List<Bool> {
-  var frame = any_frame(edit rng)
+fn damaged_frame(damage: Damage, edit number: Int, edit rng: Rng) -> List<Bool> {
+  var frame = any_frame(edit number, edit rng)
   match damage {
     :intact => {}
     :sync_flips => for _ in 0..=rng.below(5) { flip(edit frame, rng.below(32)) }
@@ -124,9 +159,12 @@ fn damaged_frame(damage: Damage, edit rng: Rng) -> List<Bool> {
       flip(edit frame, 256 * (1 + rng.below(3)) + rng.below(12))
     }
     :any_flips => for _ in 0..=rng.below(100) { flip(edit frame, rng.below(1152)) }
+    :burst => frame[rng.below(1121)..][..32].copy_from(noise(32, edit rng))
     :lost_bits => frame.truncate(rng.below(1152))
     :added_bits => frame.extend(noise(1 + rng.below(40), edit rng))
     :false_sync => frame.extend(noise(1 + rng.below(40), edit rng) + sync)
+    :near_jump => number += rng.below(9) - 4
+    :far_jump => number += (1 << 31) + rng.below(3) - 1
   }
 
   frame
@@ -140,10 +178,10 @@ fn Heard.agrees_with(self, receiver: Receiver, streams: [Bits; 4]) -> Bool {
 }
 
 test "the receiver hears what the plain one does, in any chunks" (damages: Damages, seed: u32) {
-  var rng = random.new(seed), bools = List<Bool>()
+  var rng = random.new(seed), bools = List<Bool>(), number = 0
   for damage in damages {
-    bools.extend(damaged_frame(damage, edit rng))
-    for _ in 0..rng.below(3) { bools.extend(any_frame(edit rng)) }
+    bools.extend(damaged_frame(damage, edit number, edit rng))
+    for _ in 0..rng.below(3) { bools.extend(any_frame(edit number, edit rng)) }
   }
 
   link = bytes_of(bools)

@@ -1,0 +1,81 @@
+// A lane that fails its check is still delivered, and its line says that it was damaged.
+
+import clockmux { Alarm, Reading, Receiver }
+import ./helpers {
+  chunk_size, flip, message, message_link, mixed_link, received, with_drawn_trailer,
+}
+
+fn flipped_in_frame_50(take link: List<u8>, places: [Int]) -> List<u8> {
+  for at in places { flip(edit link, 50 * 1152 + at) }
+  link
+}
+
+// Two copies of every line's alarm flag.
+const alarm_places = [260, 261, 262, 263, 516, 517, 518, 519]
+
+test "a flipped data bit damages its own lane, and no other" {
+  streams = received(flipped_in_frame_50(message_link(), [401]), chunk_size())
+  var expected = message().to_bytes()
+  flip(edit expected, 12_014)
+  expect streams[1].bits.size == 23_920 and streams[1].bits.to_bytes() == expected
+  for line, stream in streams {
+    expect line == 1 or stream.bits == message()
+    expect stream.reading.damaged_lanes == Int(line == 1) and stream.reading.offset_ppm() == 0.0
+    expect stream.reading.gaps == 0 and stream.reading.alarm() is none
+  }
+}
+
+test "a wrong flag that wins its vote is damage" {
+  streams = received(flipped_in_frame_50(message_link(), [256, 512]), chunk_size())
+  reading = streams[0].reading
+  expect streams[0].bits.size == 23_921 and reading.damaged_lanes == 1
+  expect reading.gaps == 0 and reading.has_ended and reading.alarm() is none
+  expect streams[1..] == received(message_link())[1..]
+}
+
+test "an alarm is doubtful if only damaged lanes raised it" {
+  streams = received(flipped_in_frame_50(mixed_link(), alarm_places), chunk_size())
+  alarms: List<Alarm?> = [:too_fast, :too_fast, :too_slow, :too_fast]
+  expect streams.map(stream => stream.reading.alarm()) == alarms
+  expect streams.map(stream => stream.reading.is_alarm_doubtful()) == [true, true, false, false]
+}
+
+test "a real alarm of the other kind doesn't remove the doubt" {
+  streams = received(flipped_in_frame_50(mixed_link(), [266, 522]), chunk_size())
+  expect streams.map(stream => stream.reading.damaged_lanes) == [0, 0, 1, 0]
+  expect streams[2].reading.alarm() == :too_fast and streams[2].reading.is_alarm_doubtful()
+}
+
+test "a damaged end can look too slow, which is doubtful too" {
+  var link = message_link()
+  for at in alarm_places { flip(edit link, 100 * 1152 + at) }
+  for stream in received(link) {
+    expect stream.reading.alarm() == :too_slow and stream.reading.is_alarm_doubtful()
+  }
+}
+
+test "a reset clears the counts of damage" {
+  var receiver = Receiver()
+  _ = receiver.receive(flipped_in_frame_50(mixed_link(), alarm_places))
+  receiver.reset_readings()
+
+  // Only the slow line's end is in the frame that's still held.
+  for line in 0..4 {
+    expect receiver.reading(line) == Reading { has_ended: line != 2 }
+  }
+}
+
+test "a damaged number damages all four lanes, which are still delivered" {
+  for stream in received(with_drawn_trailer(message_link(), 50), chunk_size()) {
+    expect stream.bits == message() and stream.reading.gaps == 0
+    expect stream.reading.damaged_lanes == 1
+  }
+}
+
+test "a trailer of all zeros or all ones is damaged" {
+  var link = message_link()
+  link[128..144].fill(each(u8(0), 0xff))
+  for stream in received(link) {
+    expect stream.reading.damaged_lanes == 1 and stream.reading.gaps == 0
+  }
+}
