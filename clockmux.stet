@@ -11,6 +11,7 @@ import ./src/lane
 import ./src/multiplexer
 import ./src/reading
 import ./src/receiver
+import ./src/report
 import ./src/simulation
 
 pub type Level = gauge.Level
@@ -32,6 +33,9 @@ pub type Receiver = receiver.Receiver
 pub type Stream = receiver.Stream
 pub type Reading = reading.Reading
 pub type Alarm = reading.Alarm
+pub type Report = report.Report
+pub type Jump = report.Jump
+pub type Damage = report.Damage
 pub type OffsetPpm = simulation.OffsetPpm
 pub type Source = simulation.Source
 pub type Simulation = simulation.Simulation

@@ -133,6 +133,7 @@ internal inline fn Reading.record_jump(edit self, frames: i32, ends_a_hunt: Bool
 
 // Every other count grows here, so that this is the one panic that the receiver's claims have to
 // allow.
-inline fn add_to(edit total: Int, count: Int) {
-  total = total.checked_add(count) else panic("one period of measurement has under 2^63 bits")
+internal inline fn add_to(edit total: Int, count: Int) {
+  total =
+    total.checked_add(count) else panic("one link or period of measurement has under 2^63 bits")
 }

@@ -5,11 +5,13 @@ import ./bits { Bits, bits_in }
 import ./frame { Line, frame_at, frame_bits, line_count, split, sync_bits }
 import ./lane { check_of, load_of, outvoted_flags, unpack, unpacking_is_plain }
 import ./plain { Listener, Tally }
-import ./reading { Reading }
+import ./reading { Reading, add_to }
+import ./report { Damage, Jump, Report }
 import ./trailer { lane_check_of, number_of }
 
-// The bits of a line that one chunk completed, and all that has been measured about it so far.
-pub data Stream { bits: Bits, reading: Reading }
+// The bits of a line that one chunk completed, all that has been measured about it so far, and the
+// reports that came with those bits.
+pub data Stream { bits: Bits, reading: Reading, reports: List<Report> = [] }
 
 pub type Receiver {
   decoder: Decoder = Decoder {},
@@ -27,6 +29,9 @@ type Decoder {
   aligner: Aligner = Aligner(),
   readings: [Reading; line_count] = [Reading {}; line_count],
   expected_number: u32 = 0,
+
+  // How many bits each line has delivered from this link.
+  positions: [Int; line_count] = [0; line_count],
 
   // How many bits of the next byte are already done with.
   bit_offset: BitOffset = 0,
@@ -68,9 +73,9 @@ pub fn Receiver.receive(edit self, chunk: [u8]) -> [Stream; line_count] {
 
   claim every line, stream in result { stream.reading == @reading(line) }
 
-  var streams = [Bits(); line_count]
-  @receive_into(chunk, edit streams)
-  @with_readings(streams)
+  var streams = [Bits(); line_count], reports = [List<Report>(); line_count]
+  @receive_and_report(chunk, edit streams, edit reports)
+  @with_readings(streams, reports)
 }
 
 // Says that no more of the link is coming, and returns what its last frame carried. If the link
@@ -85,12 +90,16 @@ pub fn Receiver.finish(edit self) -> [Stream; line_count] {
 
   claim every line, stream in result { stream.reading == @reading(line) }
 
-  var streams = [Bits(); line_count]
-  @finish_into(edit streams)
-  @with_readings(streams)
+  var streams = [Bits(); line_count], reports = [List<Report>(); line_count]
+  @finish_and_report(edit streams, edit reports)
+  @with_readings(streams, reports)
 }
 
-fn Receiver.with_readings(self, take streams: [Bits; line_count]) -> [Stream; line_count] {
+fn Receiver.with_readings(
+  self,
+  take streams: [Bits; line_count],
+  take reports: [List<Report>; line_count],
+) -> [Stream; line_count] {
   claim every line, stream in result {
     stream.bits == (old streams)[line] and stream.reading == @reading(line)
   }
@@ -98,6 +107,7 @@ fn Receiver.with_readings(self, take streams: [Bits; line_count]) -> [Stream; li
   var received = [Stream { bits: Bits(), reading: Reading {} }; line_count]
   for line in 0..line_count {
     swap(edit received[line].bits, edit streams[line])
+    swap(edit received[line].reports, edit reports[line])
     received[line].reading = @reading(line)
   }
 
@@ -131,7 +141,8 @@ pub fn Receiver.is_hunting(self) -> Bool {
   @decoder.aligner.is_hunting
 }
 
-// Like `receive`, but appends to the caller's streams, so that their memory can be reused.
+// Like `receive`, but appends to the caller's streams, so that their memory can be reused. It
+// gives no reports.
 pub fn Receiver.receive_into(edit self, chunk: [u8], edit streams: [Bits; line_count]) {
   claim terminates
   claim never panics except [reading.add_to]
@@ -139,6 +150,20 @@ pub fn Receiver.receive_into(edit self, chunk: [u8], edit streams: [Bits; line_c
     @listener(line, streams[line].list())
       == (old self).listener(line, (old streams)[line].list()).after_hearing(bits_in(chunk))
   }
+
+  var unwanted = [List<Report>(); line_count]
+  @receive_and_report(chunk, edit streams, edit unwanted)
+}
+
+// Like `receive_into`, and also appends each line's reports to its list.
+pub fn Receiver.receive_and_report(
+  edit self,
+  chunk: [u8],
+  edit streams: [Bits; line_count],
+  edit reports: [List<Report>; line_count],
+) {
+  claim terminates
+  claim never panics except [reading.add_to]
 
   // Entering the decoder costs more than a tiny chunk does. Until there may be a frame and the next
   // sync word, only the first word needs a look, and only once.
@@ -160,7 +185,7 @@ pub fn Receiver.receive_into(edit self, chunk: [u8], edit streams: [Bits; line_c
     added = min(chunk.size, window_bytes)
     size = @held_size + added
     @held[@held_size..size].copy_from(chunk[..added])
-    used = @decoder.decode(@held[..size], edit streams)
+    used = @decoder.decode(@held[..size], edit streams, edit reports)
 
     // So far it has heard the bytes that were added to the buffer.
     proof {
@@ -204,12 +229,12 @@ pub fn Receiver.receive_into(edit self, chunk: [u8], edit streams: [Bits; line_c
     }
   }
 
-  rest = chunk[start + @decoder.decode(chunk[start..], edit streams)..]
+  rest = chunk[start + @decoder.decode(chunk[start..], edit streams, edit reports)..]
   @held[..rest.size].copy_from(rest)
   @held_size = rest.size
 }
 
-// Like `finish`, but appends to the caller's streams.
+// Like `finish`, but appends to the caller's streams. It gives no reports.
 pub fn Receiver.finish_into(edit self, edit streams: [Bits; line_count]) {
   claim terminates
   claim never panics except [reading.add_to]
@@ -218,11 +243,30 @@ pub fn Receiver.finish_into(edit self, edit streams: [Bits; line_count]) {
       == (old self).listener(line, (old streams)[line].list()).after_finishing()
   }
 
+  var unwanted = [List<Report>(); line_count]
+  @finish_and_report(edit streams, edit unwanted)
+}
+
+// Like `finish_into`, and also appends each line's reports to its list.
+pub fn Receiver.finish_and_report(
+  edit self,
+  edit streams: [Bits; line_count],
+  edit reports: [List<Report>; line_count],
+) {
+  claim terminates
+  claim never panics except [reading.add_to]
+
   // A link that doesn't start on a byte has up to seven bits of padding after its last frame.
   held_bits = 8 * @held_size - @decoder.bit_offset
   if not @is_hunting() and held_bits > 0 {
     if frame_bits <= held_bits < frame_bits + 8 {
-      @decoder.deliver(@held[..@held_size], @decoder.bit_offset, edit streams, ends_a_hunt: false)
+      @decoder.deliver(
+        @held[..@held_size],
+        @decoder.bit_offset,
+        edit streams,
+        edit reports,
+        ends_a_hunt: false,
+      )
     } else {
       @decoder.count_gap()
     }
@@ -232,7 +276,12 @@ pub fn Receiver.finish_into(edit self, edit streams: [Bits; line_count]) {
 }
 
 // Decodes as much of `bytes` as it can, and returns how many of them it has finished with.
-simd fn Decoder.decode(edit self, bytes: [u8], edit streams: [Bits; line_count]) -> Size {
+simd fn Decoder.decode(
+  edit self,
+  bytes: [u8],
+  edit streams: [Bits; line_count],
+  edit reports: [List<Report>; line_count],
+) -> Size {
   require not bytes.is_empty()
 
   spec link = bits_in(bytes)
@@ -258,7 +307,7 @@ simd fn Decoder.decode(edit self, bytes: [u8], edit streams: [Bits; line_count])
     was_hunting = @aligner.is_hunting
     match @aligner.judge(bytes, at) {
       :frame => {
-        @deliver(bytes, at, edit streams, ends_a_hunt: was_hunting)
+        @deliver(bytes, at, edit streams, edit reports, ends_a_hunt: was_hunting)
         at += frame_bits
       }
       :slipped => at += frame_bits  // The next pass finds the bad word, and counts the gap.
@@ -284,6 +333,7 @@ inline fn Decoder.deliver(
   bytes: [u8],
   at: Size,
   edit streams: [Bits; line_count],
+  edit reports: [List<Report>; line_count],
   ends_a_hunt: Bool,
 ) {
   require at + frame_bits <= 8 * bytes.size and not @aligner.is_hunting
@@ -312,15 +362,21 @@ inline fn Decoder.deliver(
 
     proof frame.splitting_finds_a_lane(bytes, at, line)
     proof unpacking_is_plain(lane)
-    if jump != 0 { @readings[line].record_jump(jump, ends_a_hunt) }
+    position = @positions[line]
+    if jump != 0 {
+      @readings[line].record_jump(jump, ends_a_hunt)
+      reports[line].push(:jump(Jump { position, frames: jump }))
+    }
 
     load = load_of(lane)
     if number is none or check_of(lane, load) != lane_check_of(heard, line) {
       @readings[line].record_damage(load)
+      reports[line].push(:damage(Damage { position, bits: load.size }))
     }
 
     @readings[line].record(load, outvoted_flags(lane, load.size))
     streams[line].push_block(unpack(lane, load.size), load.size)
+    add_to(edit @positions[line], load.size)
   }
 }
 

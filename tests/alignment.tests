@@ -1,4 +1,4 @@
-import clockmux { Bits, Multiplexer, Receiver, Simulation }
+import clockmux { Bits, Multiplexer, Receiver, Report, Simulation }
 import random
 import ./helpers { next_frames, owner_of, random_sources, received, received_by, streams_in }
 import ./model { bools_of, bytes_of, number_and_check }
@@ -158,14 +158,16 @@ test "a damaged link reads the same however it's cut" (damages: Damages, seed: u
 
   link = bytes_of(bools)
   var whole = Receiver(), pieces = Receiver(), streams = [Bits(); 4], done = 0
+  var reports = [List<Report>(); 4]
   while done < link.size {
     chunk = link[done..].first_items(rng.below(if rng.chance(0.8) { 4 } else { 400 }))
-    pieces.receive_into(chunk, edit streams)
+    pieces.receive_and_report(chunk, edit streams, edit reports)
     done += chunk.size
   }
 
   for line, stream in whole.receive(link) {
     expect stream.bits == streams[line] and stream.reading == pieces.reading(line)
+    expect stream.reports == reports[line]
   }
 
   expect whole.finish() == pieces.finish()

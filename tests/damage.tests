@@ -1,8 +1,9 @@
 // A lane that fails its check is still delivered, and its line says that it was damaged.
 
-import clockmux { Alarm, Reading, Receiver }
+import clockmux { Alarm, Bits, Multiplexer, Reading, Receiver }
 import ./helpers {
-  chunk_size, flip, message, message_link, mixed_link, received, with_drawn_trailer,
+  chunk_size, damage, flip, message, message_link, mixed_link, received, received_by,
+  with_drawn_trailer,
 }
 
 fn flipped_in_frame_50(take link: List<u8>, places: [Int]) -> List<u8> {
@@ -13,12 +14,41 @@ fn flipped_in_frame_50(take link: List<u8>, places: [Int]) -> List<u8> {
 // Two copies of every line's alarm flag.
 const alarm_places = [260, 261, 262, 263, 516, 517, 518, 519]
 
+test "an undamaged link gives no report, nor again after a finish, nor with outvoted flags" {
+  var receiver = Receiver(), outvoted = message_link()
+  for frame in 0..101 {
+    for flag in 0..12 {
+      flip(edit outvoted, 1152 * frame + 256 * (1 + (frame + flag) % 3) + flag)
+    }
+  }
+
+  size = chunk_size()
+  for link in [message_link(), message_link(), outvoted] {
+    for stream in received_by(edit receiver, link, size) {
+      reading = stream.reading
+      expect stream.bits == message() and stream.reports == []
+      expect reading.gaps == 0 and reading.damaged_lanes == 0 and reading.skipped_frames == 0
+      expect reading.bits_per_second(2_048_000.0 * 1152.0 / 238.5) == 2_048_000.0
+    }
+  }
+}
+
+test "bad clocks give no report, and no doubt" {
+  streams = received(mixed_link(), chunk_size())
+  alarms: List<Alarm?> = [none, none, :too_slow, :too_fast]
+  expect streams.map(stream => stream.reading.alarm()) == alarms
+  for stream in streams {
+    expect stream.reports == [] and not stream.reading.is_alarm_doubtful()
+  }
+}
+
 test "a flipped data bit damages its own lane, and no other" {
   streams = received(flipped_in_frame_50(message_link(), [401]), chunk_size())
   var expected = message().to_bytes()
   flip(edit expected, 12_014)
   expect streams[1].bits.size == 23_920 and streams[1].bits.to_bytes() == expected
   for line, stream in streams {
+    expect stream.reports == if line == 1 { [damage(238, at: 11_925)] } else { [] }
     expect line == 1 or stream.bits == message()
     expect stream.reading.damaged_lanes == Int(line == 1) and stream.reading.offset_ppm() == 0.0
     expect stream.reading.gaps == 0 and stream.reading.alarm() is none
@@ -28,6 +58,7 @@ test "a flipped data bit damages its own lane, and no other" {
 test "a wrong flag that wins its vote is damage" {
   streams = received(flipped_in_frame_50(message_link(), [256, 512]), chunk_size())
   reading = streams[0].reading
+  expect streams[0].reports == [damage(239, at: 11_925)]
   expect streams[0].bits.size == 23_921 and reading.damaged_lanes == 1
   expect reading.gaps == 0 and reading.has_ended and reading.alarm() is none
   expect streams[1..] == received(message_link())[1..]
@@ -38,11 +69,15 @@ test "an alarm is doubtful if only damaged lanes raised it" {
   alarms: List<Alarm?> = [:too_fast, :too_fast, :too_slow, :too_fast]
   expect streams.map(stream => stream.reading.alarm()) == alarms
   expect streams.map(stream => stream.reading.is_alarm_doubtful()) == [true, true, false, false]
+  for line, (bits, at) in [(238, 11_925), (239, 11_948), (234, 11_718), (239, 11_950)] {
+    expect streams[line].reports == [damage(bits, at)]
+  }
 }
 
 test "a real alarm of the other kind doesn't remove the doubt" {
   streams = received(flipped_in_frame_50(mixed_link(), [266, 522]), chunk_size())
   expect streams.map(stream => stream.reading.damaged_lanes) == [0, 0, 1, 0]
+  expect streams.map(stream => stream.reports) == [[], [], [damage(239, at: 11_718)], []]
   expect streams[2].reading.alarm() == :too_fast and streams[2].reading.is_alarm_doubtful()
 }
 
@@ -65,10 +100,41 @@ test "a reset clears the counts of damage" {
   }
 }
 
+test "a position outlasts a reset, and starts again after a finish" {
+  (link, size) = (flipped_in_frame_50(message_link(), [401]), chunk_size())
+  var receiver = Receiver(), streams = [Bits(); 4]
+  receiver.receive_into(link[..21 * 144], edit streams)
+  receiver.reset_readings()
+  expect received_by(edit receiver, link[21 * 144..], size)[1].reports == [damage(238, at: 11_925)]
+  expect received_by(edit receiver, link, size)[1].reports == [damage(238, at: 11_925)]
+}
+
+test "a report comes once, with its frame, and isn't kept for a caller who did without it" {
+  (link, due) = (flipped_in_frame_50(message_link(), [401]), 51 * 144 + 4)
+  var receiver = Receiver(), streams = [Bits(); 4]
+  expect receiver.receive(link[..due - 1])[1].reports == []
+  var appending = copy receiver
+  expect receiver.receive(link[due - 1..due])[1].reports == [damage(238, at: 11_925)]
+  appending.receive_into(link[due - 1..due], edit streams)
+  rest = receiver.receive(link[due..])
+  expect rest[1].reports == [] and appending.receive(link[due..]) == rest
+}
+
+test "damaged lanes that give no bits are each reported" {
+  var mux = Multiplexer(), link = List<u8>()
+  mux.end(0)
+  for frame in 0..2 {
+    link.extend(mux.next_frame())
+    flip(edit link, 1152 * frame + 400)
+  }
+
+  expect received(link)[0].reports == [damage(0, at: 0), damage(0, at: 0)]
+}
+
 test "a damaged number damages all four lanes, which are still delivered" {
   for stream in received(with_drawn_trailer(message_link(), 50), chunk_size()) {
     expect stream.bits == message() and stream.reading.gaps == 0
-    expect stream.reading.damaged_lanes == 1
+    expect stream.reading.damaged_lanes == 1 and stream.reports == [damage(238, at: 11_925)]
   }
 }
 

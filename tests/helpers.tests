@@ -1,4 +1,6 @@
-import clockmux { Bits, OffsetPpm, Reading, Receiver, Simulation, Source, Stream }
+import clockmux {
+  Bits, Damage, Jump, OffsetPpm, Reading, Receiver, Report, Simulation, Source, Stream,
+}
 import random
 
 pub type GoodOffset = i32 where -2096 <= it <= 2096
@@ -41,12 +43,15 @@ pub fn chunk_size() -> Int { each(1, 53, 144, 148, 20_000) }
 
 // What a receiver makes of a link that comes in chunks of one size, and is then finished.
 pub fn received_by(edit receiver: Receiver, link: [u8], chunk_size: Int = 1 << 20) -> [Stream; 4] {
-  var streams = [Bits(); 4]
-  for chunk in link.chunks(chunk_size) { receiver.receive_into(chunk, edit streams) }
-  receiver.finish_into(edit streams)
+  var streams = [Bits(); 4], reports = [List<Report>(); 4]
+  for chunk in link.chunks(chunk_size) {
+    receiver.receive_and_report(chunk, edit streams, edit reports)
+  }
+
+  receiver.finish_and_report(edit streams, edit reports)
   var heard = [Stream { bits: Bits(), reading: Reading {} }; 4]
   for line, bits in streams {
-    heard[line] = Stream { bits, reading: receiver.reading(line) }
+    heard[line] = Stream { bits, reading: receiver.reading(line), reports: reports[line] }
   }
 
   heard
@@ -62,6 +67,10 @@ pub fn streams_in(link: [u8]) -> [Bits; 4] {
   for line, stream in received(link) { streams[line] = stream.bits }
   streams
 }
+
+pub fn jump(frames: Int, at: Int) -> Report { :jump(Jump { position: at, frames: i32(frames) }) }
+
+pub fn damage(bits: Int, at: Int) -> Report { :damage(Damage { position: at, bits }) }
 
 // The line that a bit of a frame belongs to. The number and its check belong to none.
 pub fn owner_of(at: Int) -> Int? {

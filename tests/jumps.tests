@@ -1,14 +1,22 @@
 // Frames that are lost, repeated or swapped show in the numbers of those that are delivered.
 
-import clockmux { Receiver }
+import clockmux { Receiver, Report }
 import ./helpers {
-  chunk_size, message, message_link, received, received_by, with_drawn_trailer, without_byte,
-  without_frames,
+  chunk_size, damage, jump, message, message_link, received, received_by, with_drawn_trailer,
+  without_byte, without_frames,
 }
 import ./model { bytes_of, number_and_check }
 
-fn check_every_line(link: [u8], bits: Int, gaps: Int, skipped: Int, damaged: Int = 0) {
+fn check_every_line(
+  link: [u8],
+  reports: [Report],
+  bits: Int,
+  gaps: Int,
+  skipped: Int,
+  damaged: Int = 0,
+) {
   for stream in received(link, chunk_size()) {
+    expect stream.reports == reports
     expect stream.bits.size == bits and stream.reading.gaps == gaps
     expect stream.reading.skipped_frames == skipped and stream.reading.damaged_lanes == damaged
   }
@@ -16,43 +24,46 @@ fn check_every_line(link: [u8], bits: Int, gaps: Int, skipped: Int, damaged: Int
 
 test "lost frames are a jump" {
   link = without_frames(message_link(), 50, 58)
-  check_every_line(link, bits: 22_012, gaps: 1, skipped: 8)
+  check_every_line(link, [jump(8, at: 11_925)], bits: 22_012, gaps: 1, skipped: 8)
 }
 
 test "joining late is a jump, with one gap whether or not it takes a hunt" {
   link = copy message_link()[each(10 * 144, 9 * 144 + 10)..]
-  check_every_line(link, bits: 21_535, gaps: 1, skipped: 10)
+  check_every_line(link, [jump(10, at: 0)], bits: 21_535, gaps: 1, skipped: 10)
 }
 
 test "the frames that a slip costs are a jump, with no second gap" {
   link = without_byte(message_link(), 50 * 144 + 10)
-  check_every_line(link, bits: 23_443, gaps: 1, skipped: 2)
+  check_every_line(link, [jump(2, at: 11_925)], bits: 23_443, gaps: 1, skipped: 2)
 }
 
 test "repeated frames are delivered, after a jump back" {
   link = message_link()[..52 * 144] + message_link()[50 * 144..]
-  check_every_line(link, bits: 24_397, gaps: 1, skipped: 0)
+  check_every_line(link, [jump(-2, at: 12_402)], bits: 24_397, gaps: 1, skipped: 0)
 }
 
 test "two swapped frames are three jumps" {
   var link = message_link()
   for at in 50 * 144..51 * 144 { link.swap(at, at + 144) }
-  check_every_line(link, bits: 23_920, gaps: 3, skipped: 2)
+  reports = [jump(1, at: 11_925), jump(-2, at: 12_164), jump(1, at: 12_402)]
+  check_every_line(link, reports, bits: 23_920, gaps: 3, skipped: 2)
 }
 
 test "a sender that restarts is a jump back" {
   link = message_link() + message_link()
-  check_every_line(link, bits: 47_840, gaps: 1, skipped: 0)
+  check_every_line(link, [jump(-101, at: 23_920)], bits: 47_840, gaps: 1, skipped: 0)
 }
 
 test "half of one frame and half of the next is a jump, and then damage" {
   link = message_link()[..50 * 144 + 64] + message_link()[51 * 144 + 64..]
-  check_every_line(link, bits: 23_682, gaps: 1, skipped: 1, damaged: 1)
+  reports = [jump(1, at: 11_925), damage(239, at: 11_925)]
+  check_every_line(link, reports, bits: 23_682, gaps: 1, skipped: 1, damaged: 1)
 }
 
 test "a jump shows late if its frame's number is damaged" {
   link = without_frames(with_drawn_trailer(message_link(), 58), 50, 58)
-  check_every_line(link, bits: 22_012, gaps: 1, skipped: 8, damaged: 1)
+  reports = [damage(238, at: 11_925), jump(8, at: 12_163)]
+  check_every_line(link, reports, bits: 22_012, gaps: 1, skipped: 8, damaged: 1)
 }
 
 fn numbered_from(first: Int) -> List<u8> {
@@ -66,14 +77,14 @@ fn numbered_from(first: Int) -> List<u8> {
 
 test "numbers wrap around with no jump" {
   link = numbered_from(4_294_967_294)
-  check_every_line(link, bits: 23_920, gaps: 1, skipped: 0)
+  check_every_line(link, [jump(-2, at: 0)], bits: 23_920, gaps: 1, skipped: 0)
   for stream in received(link) { expect stream.bits == message() }
 }
 
 test "a jump of half the numbers or more is a jump back" {
   (first, frames) = each(((1 << 31) - 1, (1 << 31) - 1), (1 << 31, -(1 << 31)))
   link = numbered_from(first)
-  check_every_line(link, bits: 23_920, gaps: 1, skipped: max(frames, 0))
+  check_every_line(link, [jump(frames, at: 0)], bits: 23_920, gaps: 1, skipped: max(frames, 0))
 }
 
 test "a reset clears the skipped frames, and keeps the expected number" {
@@ -81,6 +92,6 @@ test "a reset clears the skipped frames, and keeps the expected number" {
   _ = receiver.receive(message_link()[10 * 144..20 * 144])
   receiver.reset_readings()
   for stream in received_by(edit receiver, message_link()[20 * 144..]) {
-    expect stream.reading.gaps == 0 and stream.reading.skipped_frames == 0
+    expect stream.reading.gaps == 0 and stream.reading.skipped_frames == 0 and stream.reports == []
   }
 }

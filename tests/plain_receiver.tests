@@ -1,11 +1,16 @@
 // Compares the receiver with a plain one, which reads the whole link one bit at a time. It shares
 // no code with the package, or with the version in src/plain.stet that the proofs go by.
 
-import clockmux { Bits, Reading, Receiver }
+import clockmux { Bits, Reading, Receiver, Report }
 import random { Rng }
+import ./helpers
 import ./model { PlainLine, bools_of, bytes_of, lane_check, number_and_check, plain_frame }
 
-data PlainStream { bits: List<Bool> = [], reading: Reading = Reading {} }
+data PlainStream {
+  bits: List<Bool> = [],
+  reading: Reading = Reading {},
+  reports: List<Report> = [],
+}
 
 data Heard {
   streams: List<PlainStream> = List.filled(4, PlainStream {}),
@@ -53,6 +58,7 @@ fn PlainStream.read_lane(edit self, lane: [Bool], check: [Bool], has_number: Boo
   }
 
   if not has_number or lane_check(payload, sent_s + [has_alarm, is_partial]) != check {
+    @reports.push(helpers.damage(size, at: @bits.size - size))
     @reading.damaged_lanes += 1
     if has_alarm and is_partial { @reading.damaged_slow_frames += 1 }
     if has_alarm and not is_partial { @reading.damaged_fast_frames += 1 }
@@ -75,9 +81,14 @@ fn Heard.read_frame(edit self, frame: [Bool], ends_a_hunt: Bool) {
   @expected += jump + 1
   if jump != 0 and not ends_a_hunt { @count_gap() }
   for line in 0..4 {
-    @streams[line].reading.skipped_frames += max(jump, 0)
+    edit stream = @streams[line]
+    if jump != 0 {
+      stream.reports.push(helpers.jump(jump, at: stream.bits.size))
+    }
+
+    stream.reading.skipped_frames += max(jump, 0)
     lane = List.filled_by(256, place => frame[4 * place + line])
-    @streams[line].read_lane(lane, frame[1088 + 16 * line..][..16], has_number)
+    stream.read_lane(lane, frame[1088 + 16 * line..][..16], has_number)
   }
 }
 
@@ -170,9 +181,15 @@ fn damaged_frame(damage: Damage, edit number: Int, edit rng: Rng) -> List<Bool> 
   frame
 }
 
-fn Heard.agrees_with(self, receiver: Receiver, streams: [Bits; 4]) -> Bool {
+fn Heard.agrees_with(
+  self,
+  receiver: Receiver,
+  streams: [Bits; 4],
+  reports: [List<Report>; 4],
+) -> Bool {
   receiver.is_hunting() == @is_hunting and every line, stream in @streams {
     receiver.reading(line) == stream.reading
+      and reports[line] == stream.reports
       and bools_of(streams[line].to_bytes())[..streams[line].size] == stream.bits
   }
 }
@@ -185,17 +202,25 @@ test "the receiver hears what the plain one does, in any chunks" (damages: Damag
   }
 
   link = bytes_of(bools)
-  var receiver = Receiver(), streams = [Bits(); 4], done = 0
+  var receiver = Receiver(), streams = [Bits(); 4], reports = [List<Report>(); 4], done = 0
   while done < link.size {
     chunk = link[done..].first_items(rng.below(if rng.chance(0.7) { 4 } else { 400 }))
-    for line, stream in receiver.receive(chunk) { streams[line].extend(stream.bits) }
+    for line, stream in receiver.receive(chunk) {
+      streams[line].extend(stream.bits)
+      reports[line].extend(stream.reports)
+    }
+
     done += chunk.size
   }
 
   var heard = plain_receive(bools_of(link))
-  expect heard.agrees_with(receiver, streams)
+  expect heard.agrees_with(receiver, streams, reports)
 
   heard.finish()
-  for line, stream in receiver.finish() { streams[line].extend(stream.bits) }
-  expect heard.agrees_with(receiver, streams)
+  for line, stream in receiver.finish() {
+    streams[line].extend(stream.bits)
+    reports[line].extend(stream.reports)
+  }
+
+  expect heard.agrees_with(receiver, streams, reports)
 }
