@@ -3,24 +3,37 @@
 
 import ./bits { Block }
 
-// CRC-32/MPEG-2 of four bytes.
-pub inline fn crc32(word: u32) -> u32 {
-  var register = ~word
-  for _ in 0..32 {
+// What eight steps of CRC-32 add to its register, for each byte that they shift out.
+const remainders = List.filled_by(256, byte => after_eight_steps(u32(byte) << 24))
+
+fn after_eight_steps(start: u32) -> u32 {
+  var register = start
+  for _ in 0..8 {
     register = (register <<% 1) ^ ((register >> 31) * 0x04c1_1db7)
   }
 
   register
 }
 
-// CRC-16/IBM-3740 of 32 bytes, whose polynomial is x^16 + x^12 + x^5 + 1.
-pub inline fn crc16(block: Block) -> u16 {
-  var register = u16.max_value()
-  for word in block {
-    register = remainder_after(quotient_of(word ^ (u64(register) << 48)))
+// CRC-32/MPEG-2 of four bytes.
+pub inline fn crc32(word: u32) -> u32 {
+  var register = ~word
+  for _ in 0..4 { register = (register <<% 8) ^ remainders[register >> 24] }
+  register
+}
+
+// CRC-16/IBM-3740 of each block, whose polynomial is x^16 + x^12 + x^5 + 1. In a `simd fn`, the
+// four registers share a vector.
+pub inline fn crc16_of_each(blocks: [Block; 4]) -> [u16; 4] {
+  var registers = [u64(0xffff) << 48; 4], checks = [u16(0); 4]
+  for word in 0..4 {
+    for k in 0..4 {
+      registers[k] = remainder_after(quotient_of(registers[k] ^ blocks[k][word]))
+    }
   }
 
-  register
+  for k in 0..4 { checks[k] = u16(registers[k] >> 48) }
+  checks
 }
 
 // In long division by that polynomial, each 1 of the quotient flips the bits 4, 11 and 16 places
@@ -32,7 +45,7 @@ inline fn quotient_of(word: u64) -> u64 {
   third ^ (third >> 32)
 }
 
-// The flips that fall past the end of the word.
-inline fn remainder_after(quotient: u64) -> u16 {
-  u16.wrap(quotient ^ (quotient <<% 5) ^ (quotient <<% 12))
+// The flips that fall past the end of the word, on the first 16 bits of the next.
+inline fn remainder_after(quotient: u64) -> u64 {
+  (quotient <<% 48) ^ (quotient <<% 53) ^ (quotient <<% 60)
 }

@@ -12,8 +12,10 @@ test "a word's check is CRC-32/MPEG-2" (word: u32) {
   expect crc32(word) == mpeg_2.update_raw(0xffff_ffff, word.be_bytes())
 }
 
-test "a block's check is CRC-16/IBM-3740" (block: Block) {
-  var bytes = List<u8>()
-  for word in block { bytes.put_be64(word) }
-  expect crc16(block) == ibm_3740.update_raw(0xffff, bytes)
+test "each block's check is CRC-16/IBM-3740" (blocks: [Block; 4]) {
+  for k, check in crc16_of_each(blocks) {
+    var bytes = List<u8>()
+    for word in blocks[k] { bytes.put_be64(word) }
+    expect check == ibm_3740.update_raw(0xffff, bytes)
+  }
 }

@@ -15,7 +15,6 @@ import ./bits {
   Block, BlockSize, WordBit, bit_of, bits_of, cutting_keeps_each_bit, first_bits, is_set,
   is_zero_from,
 }
-import ./checks { crc16 }
 import ./plain {
   Cargo, PayloadBit, Place, cargo_in, disputes_in, is_disputed, last_mark, place_of, size_in,
   spells_mark, vote,
@@ -91,14 +90,11 @@ pub inline fn unpack(lane: Lane, size: LoadSize) -> Block {
   if size < stuffed_size { first_bits(payload, size) } else { payload }
 }
 
-// The check of a lane that was packed with this load, or was read as having it. The flags are taken
-// from the load, so that an outvoted one isn't damage. They come right after the slot, so flips
-// that move an end mark into or out of the places of S make one short burst, which a CRC always
-// catches.
-pub inline fn check_of(lane: Lane, load: Load) -> u16 { crc16(checked_block(lane, load)) }
-
-// The payload, the three places of S, A, P, and then zeros.
-inline fn checked_block(lane: Lane, load: Load) -> Block {
+// What a lane's check covers: its payload, the three places of S, A, P, and then zeros. The flags
+// are taken from the load that it was packed with or read as having, so that an outvoted one isn't
+// damage. They come right after the slot, so flips that move an end mark into or out of the places
+// of S make one short burst, which a CRC always catches.
+pub inline fn checked_block(lane: Lane, load: Load) -> Block {
   flags = flags_for(load)
   var past_slot = (flags & ~stuff_flag) >> 2, block = payload_of(lane)
   for row in 1..4 {

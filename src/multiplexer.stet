@@ -1,11 +1,13 @@
 // The sending end, which buffers each line's bits and builds frames from them.
 
 import ./bits {
-  Bits, bit_of, bits_in, bits_of, block_bits, block_span, is_zero_from, load_block, store_block,
+  Bits, Block, bit_of, bits_in, bits_of, block_bits, block_span, is_zero_from, load_block,
+  store_block,
 }
+import ./checks { crc16_of_each }
 import ./frame { Frame, Line, join, line_count }
 import ./gauge { Gauge, Level, buffer_bits }
-import ./lane { Lane, carries, check_of, pack }
+import ./lane { Lane, carries, checked_block, pack }
 import ./plain { Queue, lane_of, sync_bit }
 import ./trailer { write_trailer }
 
@@ -100,8 +102,8 @@ pub simd fn Multiplexer.next_frame(edit self) -> Frame {
 
   claim every line in 0..line_count { @queue(line) == (old self).queue(line).after_sending() }
 
-  var lanes = [[u64(0); 4]; line_count], checks = [u16(0); line_count]
-  for line in 0..line_count { (lanes[line], checks[line]) = @buffers[line].next_lane() }
+  var lanes = [[u64(0); 4]; line_count], checked = [[u64(0); 4]; line_count]
+  for line in 0..line_count { (lanes[line], checked[line]) = @buffers[line].next_lane() }
 
   prove every line in 0..line_count {
     lane_of(bits_in(join(lanes)), line) == (old self).queue(line).next_cargo().lane(line)
@@ -110,7 +112,7 @@ pub simd fn Multiplexer.next_frame(edit self) -> Frame {
   }
 
   var built = join(lanes)
-  write_trailer(edit built, @next_number, checks)
+  write_trailer(edit built, @next_number, crc16_of_each(checked))
   @next_number +%= 1
   built
 }
@@ -137,8 +139,8 @@ inline fn Buffer.fill(edit self, stream: Bits, from: Size, to: Size) {
   }
 }
 
-// Returns the lane and its check.
-inline fn Buffer.next_lane(edit self) -> (Lane, u16) {
+// Returns the lane, and what its check covers.
+inline fn Buffer.next_lane(edit self) -> (Lane, Block) {
   claim every line in 0..line_count { carries(result.0, line, (old self).queue().next_cargo()) }
   claim @queue() == (old self).queue().after_sending()
 
@@ -159,5 +161,5 @@ inline fn Buffer.next_lane(edit self) -> (Lane, u16) {
     bit_of(@words, bit) == bit_of(old @words, load.size + bit)
   }
 
-  (packed, check_of(packed, load))
+  (packed, checked_block(packed, load))
 }

@@ -2,8 +2,9 @@
 
 import ./aligner { Aligner, window_bytes }
 import ./bits { Bits, bits_in }
+import ./checks { crc16_of_each }
 import ./frame { Line, frame_at, frame_bits, line_count, split, sync_bits }
-import ./lane { check_of, load_of, outvoted_flags, unpack, unpacking_is_plain }
+import ./lane { Load, checked_block, load_of, outvoted_flags, unpack, unpacking_is_plain }
 import ./plain { Listener, Tally }
 import ./reading { Reading, add_to }
 import ./report { Damage, Jump, Report }
@@ -151,6 +152,7 @@ pub fn Receiver.receive_into(edit self, chunk: [u8], edit streams: [Bits; line_c
       == (old self).listener(line, (old streams)[line].list()).after_hearing(bits_in(chunk))
   }
 
+  if @hold_if_tiny(chunk) { return }  // Even making empty lists would cost more than this does.
   var unwanted = [List<Report>(); line_count]
   @receive_and_report(chunk, edit streams, edit unwanted)
 }
@@ -165,19 +167,7 @@ pub fn Receiver.receive_and_report(
   claim terminates
   claim never panics except [reading.add_to]
 
-  // Entering the decoder costs more than a tiny chunk does. Until there may be a frame and the next
-  // sync word, only the first word needs a look, and only once.
-  if @held_size + chunk.size < (frame_bits + sync_bits) / 8 {
-    awaits_sync = 8 * @held_size - @decoder.bit_offset < sync_bits
-    @held[@held_size..@held_size + chunk.size].copy_from(chunk)
-    @held_size += chunk.size
-    proof bits.bytes_split_as_their_bits_do(@held[..@held_size], old @held_size)
-    if awaits_sync and @decoder.aligner.judge(@held[..@held_size], @decoder.bit_offset) is :lost {
-      @decoder.count_gap()
-    }
-
-    return
-  }
+  if @hold_if_tiny(chunk) { return }
 
   // Only a frame that straddles two chunks is put together in the buffer.
   var start = 0
@@ -232,6 +222,22 @@ pub fn Receiver.receive_and_report(
   rest = chunk[start + @decoder.decode(chunk[start..], edit streams, edit reports)..]
   @held[..rest.size].copy_from(rest)
   @held_size = rest.size
+}
+
+// Entering the decoder costs more than a tiny chunk does. Until there may be a frame and the next
+// sync word, only the first word needs a look, and only once. Returns whether it took the chunk.
+inline fn Receiver.hold_if_tiny(edit self, chunk: [u8]) -> Bool {
+  if @held_size + chunk.size >= (frame_bits + sync_bits) / 8 { return false }
+
+  awaits_sync = 8 * @held_size - @decoder.bit_offset < sync_bits
+  @held[@held_size..@held_size + chunk.size].copy_from(chunk)
+  @held_size += chunk.size
+  proof bits.bytes_split_as_their_bits_do(@held[..@held_size], old @held_size)
+  if awaits_sync and @decoder.aligner.judge(@held[..@held_size], @decoder.bit_offset) is :lost {
+    @decoder.count_gap()
+  }
+
+  true
 }
 
 // Like `finish`, but appends to the caller's streams. It gives no reports.
@@ -350,7 +356,16 @@ inline fn Decoder.deliver(
   number = number_of(heard)
   jump = i32.wrap((number else @expected_number) -% @expected_number)
   @expected_number = (number else @expected_number) +% 1
-  for line, lane in split(heard) {
+
+  lanes = split(heard)
+  var loads = [Load { size: 0, has_alarm: false }; line_count], checked = [[u64(0); 4]; line_count]
+  for line, lane in lanes {
+    loads[line] = load_of(lane)
+    checked[line] = checked_block(lane, loads[line])
+  }
+
+  due_checks = crc16_of_each(checked)
+  for line, lane in lanes {
     invariant every done in 0..line {
       @listener(done, link[at + frame_bits..], streams[done].list())
         == (old self).listener(done, link[at..], (old streams)[done].list()).after_frame()
@@ -368,8 +383,8 @@ inline fn Decoder.deliver(
       reports[line].push(:jump(Jump { position, frames: jump }))
     }
 
-    load = load_of(lane)
-    if number is none or check_of(lane, load) != lane_check_of(heard, line) {
+    load = loads[line]
+    if number is none or due_checks[line] != lane_check_of(heard, line) {
       @readings[line].record_damage(load)
       reports[line].push(:damage(Damage { position, bits: load.size }))
     }
