@@ -6,7 +6,7 @@ of any size, finds the frames at any bit, and returns each stream with its measu
 Add it to a project with `stet add PATH/TO/THIS/FOLDER telecom/clockmux`.
 
 ```stet
-import telecom/clockmux { Bits, Receiver, Simulation, Source }
+import telecom/clockmux { Bits, Receiver, Report, Simulation, Source }
 
 fn main() {
   message = Bits.from_bytes("Mr. Watson, come here. ".repeat(100_000))
@@ -19,17 +19,27 @@ fn main() {
 
   var link = List<u8>(), receiver = Receiver()
   while not simulation.is_finished() { link.extend(simulation.next_frame()) }
+  link[7250] ^= 0x40  // The link flips one bit.
 
-  var streams = [Bits(); 4]
-  receiver.receive_into(link, edit streams)
-  receiver.finish_into(edit streams)  // The last frame isn't delivered without this.
+  var streams = [Bits(); 4], reports = [List<Report>(); 4]
+  receiver.receive_and_report(link, edit streams, edit reports)
+  receiver.finish_and_report(edit streams, edit reports)  // The last frame needs this.
 
   for line, stream in streams {
+    for report in reports[line] {
+      Console.print(match report {
+        :jump(jump) => "line {line}: a jump of {jump.frames} frames at bit {jump.position}"
+        :damage(damage) => "line {line}: don't trust {damage.bits} bits from bit {damage.position}"
+      })
+    }
+
     reading = receiver.reading(line)
     if reading.gaps > 0 {
-      Console.print("line {line}: the link lost frames")
+      Console.print("line {line}: the link lost or repeated frames")
     } else if reading.alarm() is some(alarm) {
-      Console.print("line {line}: {alarm.name}")
+      Console.print("line {line}: {alarm.name}, doubtful: {reading.is_alarm_doubtful()}")
+    } else if reading.damaged_lanes > 0 {
+      Console.print("line {line}: the link damaged it")
     } else if not reading.has_ended {
       Console.print("line {line}: the link was cut short")
     } else if reading.offset_ppm() is some(ppm) {
@@ -40,14 +50,16 @@ fn main() {
 ```
 ```text
 line 0: -2000 ppm, intact: true
-line 1: 30 ppm, intact: true
+line 1: don't trust 238 bits from bit 11925
+line 1: the link damaged it
 line 2: 1200 ppm, intact: true
-line 3: too_fast
+line 3: too_fast, doubtful: false
 ```
 **The last frame needs `finish`.** The receiver holds each frame until the sync word after it has
 passed, and none comes after the last.
 
-The demo adds noise and small chunks: `stet build demo/main.stet -o tmp/demo && tmp/demo`.
+The demo adds outvoted flags, a doubtful alarm and small chunks:
+`stet build demo/main.stet -o tmp/demo && tmp/demo`.
 
 ## Calls
 | Call | What it does |

@@ -1,6 +1,6 @@
 // Sends four messages over one noisy link. Three clocks are good, and the fourth is far too fast.
 
-import clockmux { Bits, OffsetPpm, Receiver, Simulation, Source }
+import clockmux { Bits, OffsetPpm, Receiver, Report, Simulation, Source, frame_bytes }
 
 fn source(message: Str, offset_ppm: OffsetPpm) -> Source {
   Source { bits: Bits.from_bytes(message.repeat(10_000)), offset_ppm }
@@ -21,11 +21,21 @@ fn main() {
     link.extend(frame)
   }
 
-  var receiver = Receiver(), streams = [Bits(); 4]
-  for chunk in link.chunks(53) { receiver.receive_into(chunk, edit streams) }
-  receiver.finish_into(edit streams)  // The last frame isn't delivered without this.
+  // Two flipped copies of line 1's alarm flag win their vote, and line 2 gets a wrong data bit.
+  for row in 1..=2 { link[1000 * frame_bytes + 32 * row] ^= 0x04 }
+  link[2000 * frame_bytes + 50] ^= 0x20
 
-  print_row(["line", "clock ppm", "measured", "outvoted", "gaps", "ended", "alarm", "stream"])
+  var receiver = Receiver(), streams = [Bits(); 4], reports = [List<Report>(); 4]
+  for chunk in link.chunks(53) {
+    receiver.receive_and_report(chunk, edit streams, edit reports)
+  }
+
+  // The last frame isn't delivered without this.
+  receiver.finish_and_report(edit streams, edit reports)
+
+  print_row([
+    "line", "clock ppm", "measured", "outvoted", "gaps", "ended", "alarm", "doubtful", "stream",
+  ])
   for line, sent in sources {
     reading = receiver.reading(line)
     print_row([
@@ -36,8 +46,21 @@ fn main() {
       "{reading.gaps}",
       if reading.has_ended { "yes" } else { "no" },
       reading.alarm()?.name else "-",
-      if streams[line] == sent.bits { "intact" } else { "damaged" },
+      if reading.is_alarm_doubtful() { "yes" } else { "no" },
+      if streams[line] == sent.bits { "intact" } else { "wrong" },
     ])
+  }
+
+  Console.print("")
+  for line in 0..4 {
+    for report in reports[line] { Console.print("line {line}: {describe(report)}") }
+  }
+}
+
+fn describe(report: Report) -> Text {
+  match report {
+    :jump(jump) => "a jump of {jump.frames} frames at bit {jump.position}"
+    :damage(damage) => "a damaged lane of {damage.bits} bits at bit {damage.position}"
   }
 }
 
