@@ -58,7 +58,7 @@ pub inline fn join(lanes: [Lane; line_count]) -> Frame {
 pub inline fn frame_at(bytes: [u8], at: Size) -> Frame {
   require at + frame_bits <= 8 * bytes.size
 
-  claim every bit in 0..1024 { bit_in(result, bit) == bit_in(bytes, at + bit) }
+  claim every bit in 0..1152 { bit_in(result, bit) == bit_in(bytes, at + bit) }
 
   var frame = [u8(0); frame_bytes]
   shift = at % 8

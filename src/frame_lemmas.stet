@@ -35,7 +35,7 @@ pub proof fn splitting_finds_a_lane(bytes: [u8], at: Size, line: Line) {
   require at + frame_bits <= 8 * bytes.size and fits_in_memory(bytes)
 
   claim bits_of(split(frame_at(bytes, at))[line], 256)
-    == lane_of(bits_in(bytes)[at..][..1024], line)
+    == lane_of(bits_in(bytes)[at..][..1152], line)
 
   frame = frame_at(bytes, at)
   prove every place in 0..256 {

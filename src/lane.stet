@@ -16,8 +16,8 @@ import ./bits {
   is_zero_from,
 }
 import ./plain {
-  Cargo, PayloadBit, Place, cargo_in, disputes_in, is_disputed, last_mark, place_of, size_in,
-  spells_mark, vote,
+  Cargo, PayloadBit, Place, cargo_in, checked_bit, checked_bits, disputes_in, is_disputed,
+  last_mark, place_of, size_in, spells_mark, vote,
 }
 
 // A lane carries one of these numbers of bits, unless its line has run dry.

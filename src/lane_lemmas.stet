@@ -208,3 +208,29 @@ pub proof fn unpacking_is_plain(lane: Lane) {
     has_uneven_flag(lane, load.size, flag) == is_disputed(places, cargo_in(places), flag)
   }
 }
+
+proof fn checking_covers_each_bit(lane: Lane, load: Load, at: Place) {
+  claim bit_of(checked_block(lane, load), at) == match at {
+    0..=238 => bit_of(lane, place_of(at))
+    239..=241 => at - 4 <= load.size <= 238
+    242 => load.has_alarm
+    243 => load.size < 238
+    else => false
+  }
+}
+
+// The lane's sync bits don't matter.
+pub proof fn checking_is_plain(lane: Lane, load: Load, places: [Bool]) {
+  require places.size == 256 and every place in 8..256 { places[place] == bit_of(lane, place) }
+  require cargo_in(places).bits.size == load.size and cargo_in(places).has_alarm == load.has_alarm
+
+  spec block = checked_block(lane, load)
+
+  claim bits_of(block, 256) == checked_bits(places)
+
+  prove every at in 0..256 {
+    bit_of(block, at) == checked_bit(places, cargo_in(places), at)
+  } by {
+    checking_covers_each_bit(lane, load, at)
+  }
+}

@@ -8,7 +8,7 @@ import ./checks { crc16_of_each }
 import ./frame { Frame, Line, join, line_count }
 import ./gauge { Gauge, Level, buffer_bits }
 import ./lane { Lane, carries, checked_block, pack }
-import ./plain { Queue, lane_of, sync_bit }
+import ./plain { Queue, checked_bits, has_trailer, lane_of, sync_bit }
 import ./trailer { write_trailer }
 
 const buffer_words = buffer_bits / 64 + block_span
@@ -32,14 +32,17 @@ pub type Multiplexer { buffers: [Buffer; line_count], next_number: u32 = 0 }
 // A line as claims see it.
 internal spec fn Multiplexer.queue(self, line: Line) -> Queue { @buffers[line].queue() }
 
+internal spec fn Multiplexer.number(self) -> u32 { @next_number }
+
 spec fn Multiplexer.differs_only_in(self, line: Line, earlier: Multiplexer) -> Bool {
-  every other in 0..line_count {
+  @next_number == earlier.next_number and every other in 0..line_count {
     other == line or identical(@buffers[other], earlier.buffers[other])
   }
 }
 
 pub fn Multiplexer.new() -> Multiplexer {
   claim every line in 0..line_count { result.queue(line) == Queue {} }
+  claim result.number() == 0
 
   Multiplexer { buffers: [Buffer {}; line_count] }
 }
@@ -94,6 +97,8 @@ pub simd fn Multiplexer.next_frame(edit self) -> Frame {
   claim never allocates
   claim never panics
   claim every at in 0..32 { bits_in(result)[at] == sync_bit(at) }
+  claim has_trailer(bits_in(result), (old self).number())
+  claim @number() == (old self).number() +% 1
 
   // A line's bits of the frame, and what it has left, come from that line alone.
   claim every line in 0..line_count {
@@ -112,7 +117,18 @@ pub simd fn Multiplexer.next_frame(edit self) -> Frame {
   }
 
   var built = join(lanes)
-  write_trailer(edit built, @next_number, crc16_of_each(checked))
+  lane_checks = crc16_of_each(checked)
+  write_trailer(edit built, @next_number, lane_checks)
+
+  proof trailer.the_number_is_plain(built)
+  prove every line in 0..line_count {
+    lane_of(bits_in(built), line) == lane_of(bits_in(join(lanes)), line)
+  }
+
+  prove every line in 0..line_count { not plain.is_damaged(bits_in(built), line) } by {
+    trailer.a_lane_check_is_plain(built, line, lane_checks[line])
+  }
+
   @next_number +%= 1
   built
 }
@@ -142,6 +158,10 @@ inline fn Buffer.fill(edit self, stream: Bits, from: Size, to: Size) {
 // Returns the lane, and what its check covers.
 inline fn Buffer.next_lane(edit self) -> (Lane, Block) {
   claim every line in 0..line_count { carries(result.0, line, (old self).queue().next_cargo()) }
+  claim every line in 0..line_count {
+    bits_of(result.1, 256) == checked_bits((old self).queue().next_cargo().lane(line))
+  }
+
   claim @queue() == (old self).queue().after_sending()
 
   load = @gauge.release()
@@ -151,6 +171,13 @@ inline fn Buffer.next_lane(edit self) -> (Lane, Block) {
     every place in 8..256 { bit_of(packed, place) == cargo.lane_bit(line, place) }
   } by {
     lane.packing_is_plain(load, load_block(@words, 0), line, place)
+  }
+
+  prove every line in 0..line_count {
+    bits_of(checked_block(packed, load), 256) == checked_bits(cargo.lane(line))
+  } by {
+    plain.an_undamaged_lane_reads_back(cargo, line)
+    lane.checking_is_plain(packed, load, cargo.lane(line))
   }
 
   // What's left fits in one word, as `release` claims.

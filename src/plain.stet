@@ -1,7 +1,7 @@
 // The frame's format and both of its ends, a bit at a time. Nothing here runs: the real code claims
 // to do the same. It shares no function or constant with that code, so a slip there can't move it.
 
-part plain_damage, plain_lemmas
+part plain_checks, plain_crc_lemmas, plain_damage, plain_lemmas
 
 type Line = Int where 0 <= it < 4
 pub type Place = Int where 0 <= it < 256
@@ -18,7 +18,7 @@ pub spec fn sync_bit(at: Int) -> Bool {
 pub spec fn lane_of(frame: [Bool], line: Line) -> [Bool] {
   opaque
 
-  require frame.size == 1024
+  require frame.size == 1152
 
   claim result.size == 256
   claim every place in 0..256 { result[place] == frame[4 * place + line] }
@@ -204,24 +204,53 @@ pub spec data Tally {
   stuffed_frames: Int = 0,
   slow_frames: Int = 0,
   fast_frames: Int = 0,
+  damaged_lanes: Int = 0,
+  damaged_slow_frames: Int = 0,
+  damaged_fast_frames: Int = 0,
   outvoted_flags: Int = 0,
   gaps: Int = 0,
+  skipped_frames: Int = 0,
   has_ended: Bool = false,
 }
 
 pub spec fn Tally.after_lane(self, size: Int, has_alarm: Bool, outvoted_flags: Int) -> Tally {
   is_running = size >= 238 or has_alarm
   Tally {
+    ..self,
     frames: @frames + Int(is_running),
     bits: @bits + if is_running { size } else { 0 },
     stuffed_frames: @stuffed_frames + Int(is_running and size < 239),
     slow_frames: @slow_frames + Int(has_alarm and size < 238),
     fast_frames: @fast_frames + Int(has_alarm and size >= 238),
     outvoted_flags: @outvoted_flags + outvoted_flags,
-    gaps: @gaps,
     has_ended: size < 238 and not has_alarm,
   }
 }
+
+pub spec fn Tally.after_damage(self, size: Int, has_alarm: Bool) -> Tally {
+  Tally {
+    ..self,
+    damaged_lanes: @damaged_lanes + 1,
+    damaged_slow_frames: @damaged_slow_frames + Int(has_alarm and size < 238),
+    damaged_fast_frames: @damaged_fast_frames + Int(has_alarm and size >= 238),
+  }
+}
+
+// A jump of 0 is none.
+pub spec fn Tally.after_jump(self, frames: Int, ends_a_hunt: Bool) -> Tally {
+  Tally {
+    ..self,
+    gaps: @gaps + Int(frames != 0 and not ends_a_hunt),
+    skipped_frames: if frames > 0 {
+      min(@skipped_frames + frames, 0x7fff_ffff_ffff_ffff)
+    } else {
+      @skipped_frames
+    },
+  }
+}
+
+// What a `Report` says. Its size is in frames for a jump, and in bits for a damaged lane.
+pub spec data Notice { is_jump: Bool, position: Int, size: Int }
 
 // How many of the 32 bits from `start` on differ from the sync word.
 pub spec fn sync_errors(link: [Bool], start: Int) -> Int {
@@ -231,14 +260,14 @@ pub spec fn sync_errors(link: [Bool], start: Int) -> Int {
 }
 
 pub spec fn bits_needed(link: [Bool], is_hunting: Bool) -> Int {
-  if is_hunting or sync_errors(link, 0) <= 3 { 1024 + 32 } else { 32 }
+  if is_hunting or sync_errors(link, 0) <= 3 { 1152 + 32 } else { 32 }
 }
 
 pub spec fn starts_a_frame(link: [Bool], is_hunting: Bool) -> Bool {
   if is_hunting {
-    sync_errors(link, 0) == 0 and sync_errors(link, 1024) == 0
+    sync_errors(link, 0) == 0 and sync_errors(link, 1152) == 0
   } else {
-    sync_errors(link, 0) <= 3 and sync_errors(link, 1024) <= 3
+    sync_errors(link, 0) <= 3 and sync_errors(link, 1152) <= 3
   }
 }
 
@@ -247,23 +276,48 @@ pub spec data Listener {
   line: Line,
   unread: List<Bool> = [],
   is_hunting: Bool = false,
+  expected_number: u32 = 0,
+  position: Int = 0,
   bits: List<Bool> = [],
+  notices: List<Notice> = [],
   tally: Tally = Tally {},
 }
 
+pub spec fn Listener.without_notices(self) -> Listener { Listener { ..self, notices: [] } }
+
 pub spec fn Listener.can_step(self) -> Bool { @unread.size >= bits_needed(@unread, @is_hunting) }
 
-pub spec fn Listener.after_frame(self) -> Listener {
-  require @unread.size >= 1024
-
-  lane = lane_of(@unread[..1024], @line)
-  cargo = cargo_in(lane)
+pub spec fn Listener.after_jump(self, frames: Int) -> Listener {
+  notice = Notice { is_jump: true, position: @position, size: frames }
   Listener {
-    line: @line,
-    unread: @unread[1024..],
-    bits: @bits + cargo.bits,
-    tally: @tally.after_lane(cargo.bits.size, cargo.has_alarm, disputes_in(lane)),
+    ..self,
+    notices: if frames == 0 { @notices } else { @notices + [notice] },
+    tally: @tally.after_jump(frames, @is_hunting),
   }
+}
+
+pub spec fn Listener.after_lane(self, cargo: Cargo, disputes: Int, has_damage: Bool) -> Listener {
+  size = cargo.bits.size
+  notice = Notice { is_jump: false, position: @position, size }
+  tally = if has_damage { @tally.after_damage(size, cargo.has_alarm) } else { @tally }
+  Listener {
+    ..self,
+    position: @position + size,
+    bits: @bits + cargo.bits,
+    notices: if has_damage { @notices + [notice] } else { @notices },
+    tally: tally.after_lane(size, cargo.has_alarm, disputes),
+  }
+}
+
+pub spec fn Listener.after_frame(self) -> Listener {
+  require @unread.size >= 1152
+
+  frame = @unread[..1152]
+  lane = lane_of(frame, @line)
+  number = number_in(frame) else @expected_number
+  heard = @after_jump(jump_between(@expected_number, number))
+    .after_lane(cargo_in(lane), disputes_in(lane), is_damaged(frame, @line))
+  Listener { ..heard, unread: @unread[1152..], is_hunting: false, expected_number: number +% 1 }
 }
 
 pub spec fn Listener.after_step(self) -> Listener {
@@ -275,7 +329,7 @@ pub spec fn Listener.after_step(self) -> Listener {
     Listener { ..self, unread: @unread[1..] }
   } else if sync_errors(@unread, 0) <= 3 {
     // The frame is dropped, and the next step finds the bad word that follows it.
-    Listener { ..self, unread: @unread[1024..] }
+    Listener { ..self, unread: @unread[1152..] }
   } else {
     Listener { ..self, is_hunting: true, tally: Tally { ..@tally, gaps: @tally.gaps + 1 } }
   }
@@ -283,6 +337,8 @@ pub spec fn Listener.after_step(self) -> Listener {
 
 pub spec fn Listener.caught_up(self) -> Listener {
   decreases 2 * @unread.size + Int(not @is_hunting)
+
+  claim not result.can_step()
 
   if @can_step() { @after_step().caught_up() } else { self }
 }
@@ -294,11 +350,11 @@ pub spec fn Listener.after_hearing(self, more: [Bool]) -> Listener {
 pub spec fn Listener.after_finishing(self) -> Listener {
   last = if @is_hunting or @unread.size == 0 {
     self
-  } else if 1024 <= @unread.size < 1024 + 8 {
+  } else if 1152 <= @unread.size < 1152 + 8 {
     @after_frame()
   } else {
     Listener { ..self, tally: Tally { ..@tally, gaps: @tally.gaps + 1 } }
   }
 
-  Listener { line: @line, bits: last.bits, tally: last.tally }
+  Listener { line: @line, bits: last.bits, notices: last.notices, tally: last.tally }
 }

@@ -8,9 +8,15 @@ pub spec fn agrees_except_at(sent: [Bool], heard: [Bool], at: Int) -> Bool {
     and every other in 0..sent.size { other == at or heard[other] == sent[other] }
 }
 
-// Whether two tallies agree on all but the count of outvoted flags.
+// Whether two tallies agree on all but the counts of outvoted flags and of damage.
 pub spec fn Tally.measures_the_same_as(self, other: Tally) -> Bool {
-  Tally { ..self, outvoted_flags: other.outvoted_flags } == other
+  Tally {
+    ..self,
+    outvoted_flags: other.outvoted_flags,
+    damaged_lanes: other.damaged_lanes,
+    damaged_slow_frames: other.damaged_slow_frames,
+    damaged_fast_frames: other.damaged_fast_frames,
+  } == other
 }
 
 spec fn has_one_flip_per_flag(cargo: Cargo, lane: [Bool]) -> Bool {
@@ -57,7 +63,7 @@ pub proof fn a_cargo_survives_one_flip(
   heard: [Bool],
   at: Int,
 ) {
-  require sent.size == 1024 and agrees_except_at(sent, heard, at)
+  require sent.size == 1152 and agrees_except_at(sent, heard, at)
   require cargo.bits.size <= 239 and lane_of(sent, line) == cargo.lane(line)
 
   spec lane = lane_of(heard, line)
@@ -78,9 +84,11 @@ pub proof fn a_cargo_survives_one_flip(
 
 // Whether only flags differ, and none in more than one of its three copies.
 pub spec fn has_only_lone_flag_flips(sent: [Bool], heard: [Bool]) -> Bool {
-  sent.size == 1024
-    and heard.size == 1024
-    and (every at in 0..1024 { (at >= 256 and at % 256 < 12) or heard[at] == sent[at] })
+  sent.size == 1152
+    and heard.size == 1152
+    and (every at in 0..1152 {
+      (256 <= at < 1024 and at % 256 < 12) or heard[at] == sent[at]
+    })
     and every at in 0..12 {
       Int(heard[256 + at] != sent[256 + at])
           + Int(heard[512 + at] != sent[512 + at])
@@ -118,6 +126,21 @@ pub proof fn a_cargo_survives_flipped_flags(cargo: Cargo, line: Line, sent: [Boo
   a_lane_survives_flipped_flags(cargo, line, lane)
 }
 
+pub proof fn flipped_flags_are_no_damage(line: Line, sent: [Bool], heard: [Bool]) {
+  require has_only_lone_flag_flips(sent, heard) and not is_damaged(sent, line)
+  require cargo_in(lane_of(heard, line)) == cargo_in(lane_of(sent, line))
+
+  claim number_in(heard) == number_in(sent) and not is_damaged(heard, line)
+
+  a_number_needs_only_its_bits(sent, heard)
+  prove every at in 0..239 {
+    lane_of(heard, line)[place_of(at)] == lane_of(sent, line)[place_of(at)]
+  }
+
+  prove checked_bits(lane_of(heard, line)) == checked_bits(lane_of(sent, line))
+  prove check_in(heard, line) == check_in(sent, line)
+}
+
 pub proof fn one_flip_is_one_sync_error(link: [Bool], at: Int) {
   require every other in 0..32 { other == at or link.get(other) == sync_bit(other) }
 
@@ -132,9 +155,9 @@ pub proof fn one_flip_is_one_sync_error(link: [Bool], at: Int) {
 // passes, or else the end of the link.
 pub spec fn holds_one_frame(link: [Bool], is_last: Bool) -> Bool {
   if is_last {
-    1024 <= link.size < 1024 + 8
+    1152 <= link.size < 1152 + 8
   } else {
-    1024 + 32 <= link.size < 2048 + 32 and sync_errors(link, 1024) <= 3
+    1152 + 32 <= link.size < 2304 + 32 and sync_errors(link, 1152) <= 3
   }
 }
 
@@ -146,15 +169,20 @@ pub proof fn a_listener_in_step_takes_one_frame(listener: Listener, more: [Bool]
 
   claim listener.after_hearing(more) == if is_last { heard } else { heard.after_frame() }
 
-  if not is_last { sync_errors_need_only_32_bits(link, 1024, link[1024..], 0) }
+  if not is_last { sync_errors_need_only_32_bits(link, 1152, link[1152..], 0) }
+}
+
+// A listener that's between frames, once any frame that it holds is delivered.
+pub spec fn Listener.after_release(self) -> Listener {
+  if @unread.size == 1152 { @after_frame() } else { self }
 }
 
 // A listener that's between frames hears up to one more, whose sync word passes.
 pub proof fn a_sync_word_releases_the_held_frame(listener: Listener, more: [Bool]) {
-  require not listener.is_hunting and listener.unread.size is 0 | 1024 and not listener.can_step()
-  require 32 <= more.size <= 1024 and sync_errors(more, 0) <= 3
+  require not listener.is_hunting and listener.unread.size is 0 | 1152 and not listener.can_step()
+  require 32 <= more.size <= 1152 and sync_errors(more, 0) <= 3
 
-  claim listener.after_hearing(more) == Listener { ..listener.after_finishing(), unread: more }
+  claim listener.after_hearing(more) == Listener { ..listener.after_release(), unread: more }
 
   link = listener.unread + more
   if listener.unread.size > 0 {

@@ -46,15 +46,27 @@ pub proof fn a_cut_makes_no_difference(listener: Listener, first: [Bool], second
   catching_up_can_wait(Listener { ..listener, unread: listener.unread + first }, second)
 }
 
-pub proof fn earlier_bits_make_no_difference(listener: Listener, earlier: [Bool]) {
+pub proof fn earlier_bits_make_no_difference(
+  listener: Listener,
+  earlier: [Bool],
+  notices: [Notice],
+) {
   decreases 2 * listener.unread.size + Int(not listener.is_hunting)
 
   spec end = listener.caught_up()
 
-  claim Listener { ..listener, bits: earlier + listener.bits }.caught_up()
-    == Listener { ..end, bits: earlier + end.bits }
+  claim Listener {
+    ..listener,
+    bits: earlier + listener.bits,
+    notices: notices + listener.notices,
+  }.caught_up() == Listener { ..end, bits: earlier + end.bits, notices: notices + end.notices }
 
   if listener.can_step() {
-    earlier_bits_make_no_difference(listener.after_step(), earlier)
+    earlier_bits_make_no_difference(listener.after_step(), earlier, notices)
   }
+}
+
+pub proof fn words_are_equal_if_their_bits_are(first: u32, second: u32) {
+  claim (every at in 0..32 { word_bit(first, at) == word_bit(second, at) })
+    == (first == second) by bits
 }

@@ -45,8 +45,12 @@ internal spec fn Reading.tally(self) -> Tally {
     stuffed_frames: @stuffed_frames,
     slow_frames: @slow_frames,
     fast_frames: @fast_frames,
+    damaged_lanes: @damaged_lanes,
+    damaged_slow_frames: @damaged_slow_frames,
+    damaged_fast_frames: @damaged_fast_frames,
     outvoted_flags: @outvoted_flags,
     gaps: @gaps,
+    skipped_frames: @skipped_frames,
     has_ended: @has_ended,
   }
 }
@@ -62,6 +66,13 @@ pub fn Reading.alarm(self) -> Alarm? {
 // Whether the line shows an alarm that only damaged lanes raised, so that it may be the link's
 // fault.
 pub fn Reading.is_alarm_doubtful(self) -> Bool {
+  claim result
+    == if @fast_frames > 0 {
+      @damaged_fast_frames == @fast_frames
+    } else {
+      @slow_frames > 0 and @damaged_slow_frames == @slow_frames
+    }
+
   alarm = @alarm() else return false
   match alarm {
     :too_slow => @damaged_slow_frames == @slow_frames
@@ -119,6 +130,8 @@ internal inline fn Reading.record(edit self, load: Load, outvoted_flags: Int) {
 }
 
 internal inline fn Reading.record_damage(edit self, load: Load) {
+  claim @tally() == (old self).tally().after_damage(load.size, load.has_alarm)
+
   add_to(edit @damaged_lanes, 1)
   add_to(edit @damaged_slow_frames, Int(load.has_alarm and load.size < stuffed_size))
   add_to(edit @damaged_fast_frames, Int(load.has_alarm and load.size >= stuffed_size))
@@ -127,6 +140,10 @@ internal inline fn Reading.record_damage(edit self, load: Load) {
 internal inline fn Reading.record_gap(edit self) { add_to(edit @gaps, 1) }
 
 internal inline fn Reading.record_jump(edit self, frames: i32, ends_a_hunt: Bool) {
+  require frames != 0
+
+  claim @tally() == (old self).tally().after_jump(frames, ends_a_hunt)
+
   if not ends_a_hunt { @record_gap() }  // A hunt counted its gap when it began.
   if frames > 0 { @skipped_frames = @skipped_frames.saturating_add(frames) }
 }

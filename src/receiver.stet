@@ -4,10 +4,12 @@ import ./aligner { Aligner, window_bytes }
 import ./bits { Bits, bits_in }
 import ./checks { crc16_of_each }
 import ./frame { Line, frame_at, frame_bits, line_count, split, sync_bits }
-import ./lane { Load, checked_block, load_of, outvoted_flags, unpack, unpacking_is_plain }
-import ./plain { Listener, Tally }
+import ./lane {
+  Load, checked_block, checking_is_plain, load_of, outvoted_flags, unpack, unpacking_is_plain,
+}
+import ./plain { Listener, Notice, Tally }
 import ./reading { Reading, add_to }
-import ./report { Damage, Jump, Report }
+import ./report { Damage, Jump, Report, notices_of }
 import ./trailer { lane_check_of, number_of }
 
 // The bits of a line that one chunk completed, all that has been measured about it so far, and the
@@ -43,15 +45,34 @@ type HeldSize = Int where 0 <= it < window_bytes
 
 // One line of the receiver as claims see it, given the bits that it has delivered.
 internal spec fn Receiver.listener(self, line: Line, delivered: [Bool]) -> Listener {
-  @decoder.listener(line, bits_in(@held[..@held_size])[@decoder.bit_offset..], delivered)
+  @decoder.listener(line, bits_in(@held[..@held_size])[@decoder.bit_offset..], delivered, [])
 }
 
-spec fn Decoder.listener(self, line: Line, unread: [Bool], delivered: [Bool]) -> Listener {
+// The same, given its reports too.
+internal spec fn Receiver.listener_with(
+  self,
+  line: Line,
+  delivered: Bits,
+  reports: [Report],
+) -> Listener {
+  Listener { ..@listener(line, delivered.list()), notices: notices_of(reports) }
+}
+
+spec fn Decoder.listener(
+  self,
+  line: Line,
+  unread: [Bool],
+  delivered: [Bool],
+  notices: [Notice],
+) -> Listener {
   Listener {
     line,
     unread,
     is_hunting: @aligner.is_hunting,
+    expected_number: @expected_number,
+    position: @positions[line],
     bits: delivered,
+    notices,
     tally: @readings[line].tally(),
   }
 }
@@ -68,7 +89,7 @@ pub fn Receiver.receive(edit self, chunk: [u8]) -> [Stream; line_count] {
   claim terminates
   claim never panics except [reading.add_to]
   claim every line, stream in result {
-    @listener(line, stream.bits.list())
+    @listener_with(line, stream.bits, stream.reports)
       == (old self).listener(line, []).after_hearing(bits_in(chunk))
   }
 
@@ -86,7 +107,8 @@ pub fn Receiver.finish(edit self) -> [Stream; line_count] {
   claim terminates
   claim never panics except [reading.add_to]
   claim every line, stream in result {
-    @listener(line, stream.bits.list()) == (old self).listener(line, []).after_finishing()
+    @listener_with(line, stream.bits, stream.reports)
+      == (old self).listener(line, []).after_finishing()
   }
 
   claim every line, stream in result { stream.reading == @reading(line) }
@@ -102,7 +124,9 @@ fn Receiver.with_readings(
   take reports: [List<Report>; line_count],
 ) -> [Stream; line_count] {
   claim every line, stream in result {
-    stream.bits == (old streams)[line] and stream.reading == @reading(line)
+    stream.bits == (old streams)[line]
+      and stream.reports == (old reports)[line]
+      and stream.reading == @reading(line)
   }
 
   var received = [Stream { bits: Bits(), reading: Reading {} }; line_count]
@@ -149,7 +173,9 @@ pub fn Receiver.receive_into(edit self, chunk: [u8], edit streams: [Bits; line_c
   claim never panics except [reading.add_to]
   claim every line in 0..line_count {
     @listener(line, streams[line].list())
-      == (old self).listener(line, (old streams)[line].list()).after_hearing(bits_in(chunk))
+      == (old self).listener(line, (old streams)[line].list())
+        .after_hearing(bits_in(chunk))
+        .without_notices()
   }
 
   if @hold_if_tiny(chunk) { return }  // Even making empty lists would cost more than this does.
@@ -166,6 +192,10 @@ pub fn Receiver.receive_and_report(
 ) {
   claim terminates
   claim never panics except [reading.add_to]
+  claim every line in 0..line_count {
+    earlier = (old self).listener_with(line, (old streams)[line], (old reports)[line])
+    @listener_with(line, streams[line], reports[line]) == earlier.after_hearing(bits_in(chunk))
+  }
 
   if @hold_if_tiny(chunk) { return }
 
@@ -189,8 +219,9 @@ pub fn Receiver.receive_and_report(
         line,
         bits_in(@held[used..size])[@decoder.bit_offset..],
         streams[line].list(),
+        notices_of(reports[line]),
       )
-        == (old self).listener(line, (old streams)[line].list())
+        == (old self).listener_with(line, (old streams)[line], (old reports)[line])
           .after_hearing(bits_in(chunk[..added]))
     }
 
@@ -210,11 +241,16 @@ pub fn Receiver.receive_and_report(
     }
 
     prove every line in 0..line_count {
-      @decoder.listener(line, bits_in(chunk[start..])[@decoder.bit_offset..], streams[line].list())
-          .caught_up()
-        == (old self).listener(line, (old streams)[line].list()).after_hearing(bits_in(chunk))
+      @decoder.listener(
+        line,
+        bits_in(chunk[start..])[@decoder.bit_offset..],
+        streams[line].list(),
+        notices_of(reports[line]),
+      ).caught_up()
+        == (old self).listener_with(line, (old streams)[line], (old reports)[line])
+          .after_hearing(bits_in(chunk))
     } by {
-      earlier = (old self).listener(line, (old streams)[line].list())
+      earlier = (old self).listener_with(line, (old streams)[line], (old reports)[line])
       plain.a_cut_makes_no_difference(earlier, bits_in(chunk[..added]), bits_in(chunk[added..]))
     }
   }
@@ -222,6 +258,8 @@ pub fn Receiver.receive_and_report(
   rest = chunk[start + @decoder.decode(chunk[start..], edit streams, edit reports)..]
   @held[..rest.size].copy_from(rest)
   @held_size = rest.size
+  prove @held[..@held_size] == rest
+  prove not @listener_with(0, streams[0], reports[0]).can_step()
 }
 
 // Entering the decoder costs more than a tiny chunk does. Until there may be a frame and the next
@@ -246,7 +284,7 @@ pub fn Receiver.finish_into(edit self, edit streams: [Bits; line_count]) {
   claim never panics except [reading.add_to]
   claim every line in 0..line_count {
     @listener(line, streams[line].list())
-      == (old self).listener(line, (old streams)[line].list()).after_finishing()
+      == (old self).listener(line, (old streams)[line].list()).after_finishing().without_notices()
   }
 
   var unwanted = [List<Report>(); line_count]
@@ -261,6 +299,10 @@ pub fn Receiver.finish_and_report(
 ) {
   claim terminates
   claim never panics except [reading.add_to]
+  claim every line in 0..line_count {
+    earlier = (old self).listener_with(line, (old streams)[line], (old reports)[line])
+    @listener_with(line, streams[line], reports[line]) == earlier.after_finishing()
+  }
 
   // A link that doesn't start on a byte has up to seven bits of padding after its last frame.
   held_bits = 8 * @held_size - @decoder.bit_offset
@@ -295,20 +337,34 @@ simd fn Decoder.decode(
   claim 0 <= bytes.size - result < window_bytes
   claim result < bytes.size or @bit_offset == 0
   claim every line in 0..line_count {
-    @listener(line, bits_in(bytes[result..])[@bit_offset..], streams[line].list())
-      == (old self).listener(line, link[old @bit_offset..], (old streams)[line].list()).caught_up()
+    @listener(
+      line,
+      bits_in(bytes[result..])[@bit_offset..],
+      streams[line].list(),
+      notices_of(reports[line]),
+    )
+      == (old self).listener(
+        line,
+        link[old @bit_offset..],
+        (old streams)[line].list(),
+        notices_of((old reports)[line]),
+      ).caught_up()
   }
 
   var at: Size = @bit_offset
   loop {
     decreases 2 * (8 * bytes.size - at) + Int(not @aligner.is_hunting)
     invariant every line in 0..line_count {
-      @listener(line, link[at..], streams[line].list()).caught_up()
-        == (old self).listener(line, link[old @bit_offset..], (old streams)[line].list())
-          .caught_up()
+      @listener(line, link[at..], streams[line].list(), notices_of(reports[line])).caught_up()
+        == (old self).listener(
+          line,
+          link[old @bit_offset..],
+          (old streams)[line].list(),
+          notices_of((old reports)[line]),
+        ).caught_up()
     }
 
-    spec (earlier, unread, delivered) = (self, link[at..], streams)
+    spec (earlier, unread, delivered, reported) = (self, link[at..], streams, reports)
 
     was_hunting = @aligner.is_hunting
     match @aligner.judge(bytes, at) {
@@ -323,8 +379,9 @@ simd fn Decoder.decode(
     }
 
     prove every line in 0..line_count {
-      @listener(line, link[at..], streams[line].list())
-        == earlier.listener(line, unread, delivered[line].list()).after_step()
+      @listener(line, link[at..], streams[line].list(), notices_of(reports[line]))
+        == earlier.listener(line, unread, delivered[line].list(), notices_of(reported[line]))
+          .after_step()
     }
   }
 
@@ -348,14 +405,23 @@ inline fn Decoder.deliver(
 
   claim @aligner == old @aligner and @bit_offset == old @bit_offset
   claim every line in 0..line_count {
-    @listener(line, link[at + frame_bits..], streams[line].list())
-      == (old self).listener(line, link[at..], (old streams)[line].list()).after_frame()
+    earlier = (old self).listener(
+      line,
+      link[at..],
+      (old streams)[line].list(),
+      notices_of((old reports)[line]),
+    )
+    @listener(line, link[at + frame_bits..], streams[line].list(), notices_of(reports[line]))
+      == Listener { ..earlier, is_hunting: ends_a_hunt }.after_frame()
   }
 
   heard = frame_at(bytes, at)
   number = number_of(heard)
   jump = i32.wrap((number else @expected_number) -% @expected_number)
   @expected_number = (number else @expected_number) +% 1
+  prove bits_in(heard) == link[at..][..frame_bits]
+  proof trailer.the_number_is_plain(heard)
+  prove jump == plain.jump_between(old @expected_number, number else old @expected_number)
 
   lanes = split(heard)
   var loads = [Load { size: 0, has_alarm: false }; line_count], checked = [[u64(0); 4]; line_count]
@@ -367,16 +433,29 @@ inline fn Decoder.deliver(
   due_checks = crc16_of_each(checked)
   for line, lane in lanes {
     invariant every done in 0..line {
-      @listener(done, link[at + frame_bits..], streams[done].list())
-        == (old self).listener(done, link[at..], (old streams)[done].list()).after_frame()
+      earlier = (old self).listener(
+        done,
+        link[at..],
+        (old streams)[done].list(),
+        notices_of((old reports)[done]),
+      )
+      @listener(done, link[at + frame_bits..], streams[done].list(), notices_of(reports[done]))
+        == Listener { ..earlier, is_hunting: ends_a_hunt }.after_frame()
     }
 
     invariant every later in line..line_count {
-      @readings[later] == (old @readings)[later] and streams[later] == (old streams)[later]
+      @readings[later] == (old @readings)[later]
+        and streams[later] == (old streams)[later]
+        and @positions[later] == (old @positions)[later]
+        and reports[later] == (old reports)[later]
     }
 
     proof frame.splitting_finds_a_lane(bytes, at, line)
     proof unpacking_is_plain(lane)
+    proof checking_is_plain(lane, load_of(lane), bits.bits_of(lane, 256))
+    proof trailer.a_lane_check_is_plain(heard, line, due_checks[line])
+    prove plain.is_damaged(bits_in(heard), line)
+      == (number is none or due_checks[line] != lane_check_of(heard, line))
     position = @positions[line]
     if jump != 0 {
       @readings[line].record_jump(jump, ends_a_hunt)

@@ -5,7 +5,7 @@ import ./frame { Frame, Line, line_count }
 import ./gauge { reserve_bits }
 import ./lane { full_size, stuffed_size }
 import ./multiplexer { Multiplexer }
-import ./plain { Queue, Talker, lane_of, sync_bit }
+import ./plain { Queue, Talker, has_trailer, lane_of, sync_bit }
 
 const million = 1_000_000
 
@@ -32,6 +32,8 @@ internal spec fn Simulation.talker(self, line: Line) -> Talker {
   @senders[line].talker(@mux.queue(line))
 }
 
+internal spec fn Simulation.number(self) -> u32 { @mux.number() }
+
 spec fn Sender.talker(self, queue: Queue) -> Talker {
   Talker {
     unsent: @source.bits.list()[@sent..],
@@ -46,6 +48,7 @@ spec fn Source.talker(self) -> Talker { Talker { unsent: @bits.list(), offset_pp
 // The lines start a little before the link, so that each buffer begins with its reserve.
 pub fn Simulation.new(take sources: [Source; line_count]) -> Simulation {
   claim every line, source in sources { result.talker(line) == source.talker().after_feeding(32) }
+  claim result.number() == 0
 
   var senders = List<Sender>(), mux = Multiplexer()
   for source in take sources { senders.push(Sender { source }) }
@@ -56,6 +59,8 @@ pub fn Simulation.new(take sources: [Source; line_count]) -> Simulation {
 // Runs the lines for the time of one frame, and returns that frame.
 pub fn Simulation.next_frame(edit self) -> Frame {
   claim every at in 0..32 { bits_in(result)[at] == sync_bit(at) }
+  claim has_trailer(bits_in(result), (old self).number())
+  claim @number() == (old self).number() +% 1
   claim every line in 0..line_count {
     talker = (old self).talker(line).after_tick()
     lane_of(bits_in(result), line) == talker.queue.next_cargo().lane(line)
@@ -63,6 +68,7 @@ pub fn Simulation.next_frame(edit self) -> Frame {
   }
 
   for line in 0..line_count {
+    invariant @number() == (old self).number()
     invariant every each in 0..line_count {
       talker = (old self).talker(each)
       @talker(each) == if each < line { talker.after_tick() } else { talker }
@@ -80,6 +86,7 @@ pub fn Simulation.next_frame(edit self) -> Frame {
 pub fn Simulation.set_offset(edit self, line: Line, offset_ppm: OffsetPpm) {
   claim @talker(line) == Talker { ..(old self).talker(line), offset_ppm }
   claim every other in 0..line_count { other == line or @talker(other) == (old self).talker(other) }
+  claim @number() == (old self).number()
 
   @senders[line].source.offset_ppm = offset_ppm
 }
@@ -110,6 +117,7 @@ fn Sender.tick(edit self) -> Size {
 fn Sender.send(edit self, count: Size, line: Line, edit mux: Multiplexer) {
   claim @talker(mux.queue(line)) == (old self).talker((old mux).queue(line)).after_feeding(count)
   claim every other in 0..line_count { other == line or mux.queue(other) == (old mux).queue(other) }
+  claim mux.number() == (old mux).number()
 
   end = min(@sent + count, @source.bits.size)
   mux.feed_range(line, @source.bits, @sent, end)

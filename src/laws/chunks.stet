@@ -5,20 +5,25 @@ import ../bits { Bits, bits_in }
 import ../frame { Line, line_count }
 import ../plain
 import ../receiver { Receiver }
+import ../report { Report, notices_of, reports_are_equal_if_their_notices_are }
 
 pub fn chunks_make_no_difference(start: Receiver, link: [u8], sizes: [Size], line: Line) -> Bool {
   claim result
 
   var whole = copy start, pieces = copy start, streams = [Bits(); line_count]
+  var reports = [List<Report>(); line_count]
   expected = whole.receive(link)
-  receive_in_chunks(edit pieces, link, sizes, edit streams)
+  receive_in_chunks(edit pieces, link, sizes, edit streams, edit reports)
   proof bits.strings_are_equal_if_their_bits_are(streams[line], expected[line].bits)
+  proof reports_are_equal_if_their_notices_are(reports[line], expected[line].reports)
   is_same_so_far = streams[line] == expected[line].bits
+    and reports[line] == expected[line].reports
     and pieces.reading(line) == expected[line].reading
     and pieces.is_hunting() == whole.is_hunting()
 
   (last, expected_last) = (pieces.finish()[line], whole.finish()[line])
   proof bits.strings_are_equal_if_their_bits_are(last.bits, expected_last.bits)
+  proof reports_are_equal_if_their_notices_are(last.reports, expected_last.reports)
   is_same_so_far and last == expected_last
 }
 
@@ -40,6 +45,7 @@ pub fn receive_returns_what_receive_into_appends(
     plain.earlier_bits_make_no_difference(
       plain.Listener { ..listener, unread: listener.unread + bits_in(chunk) },
       earlier.list(),
+      [],
     )
     bits.strings_are_equal_if_their_bits_are(streams[line], joined)
   }
@@ -58,39 +64,72 @@ pub fn finish_returns_what_finish_into_appends(start: Receiver, earlier: Bits, l
   streams[line] == joined and appending.reading(line) == returning.reading(line)
 }
 
+// So a law about the calls that report holds for those that don't.
+pub fn doing_without_reports_changes_nothing_else(
+  start: Receiver,
+  chunk: [u8],
+  is_last: Bool,
+  earlier: [Bits; line_count],
+  line: Line,
+) -> ProofOnly<Bool> {
+  claim result
+
+  var quiet = copy start, quiet_streams = copy earlier
+  var reporting = copy start, streams = copy earlier, reports = [List<Report>(); line_count]
+  quiet.receive_into(chunk, edit quiet_streams)
+  reporting.receive_and_report(chunk, edit streams, edit reports)
+  if is_last {
+    quiet.finish_into(edit quiet_streams)
+    reporting.finish_and_report(edit streams, edit reports)
+  }
+
+  proof_only(
+    quiet.listener(line, quiet_streams[line].list())
+      == reporting.listener(line, streams[line].list())
+  )
+}
+
 // Passes on a chunk of each size, and then the rest of the link.
 pub fn receive_in_chunks(
   edit receiver: Receiver,
   link: [u8],
   sizes: [Size],
   edit streams: [Bits; line_count],
+  edit reports: [List<Report>; line_count],
 ) {
   claim every line in 0..line_count {
-    receiver.listener(line, streams[line].list())
-      == (old receiver).listener(line, (old streams)[line].list()).after_hearing(bits_in(link))
+    receiver.listener_with(line, streams[line], reports[line])
+      == (old receiver).listener_with(line, (old streams)[line], (old reports)[line])
+        .after_hearing(bits_in(link))
   }
 
   var done: Size = 0
   for wanted in sizes {
     invariant every line in 0..line_count {
-      receiver.listener(line, streams[line].list()).after_hearing(bits_in(link[done..]))
-        == (old receiver).listener(line, (old streams)[line].list()).after_hearing(bits_in(link))
+      receiver.listener_with(line, streams[line], reports[line])
+          .after_hearing(bits_in(link[done..]))
+        == (old receiver).listener_with(line, (old streams)[line], (old reports)[line])
+          .after_hearing(bits_in(link))
     }
 
     size = min(wanted, link.size - done)
     spec (chunk, rest) = (bits_in(link[done..done + size]), bits_in(link[done + size..]))
     proof bits.bytes_split_as_their_bits_do(link[done..], size)
     prove every line in 0..line_count {
-      listener = receiver.listener(line, streams[line].list())
+      listener = receiver.listener_with(line, streams[line], reports[line])
       listener.after_hearing(chunk).after_hearing(rest)
         == listener.after_hearing(bits_in(link[done..]))
     } by {
-      plain.a_cut_makes_no_difference(receiver.listener(line, streams[line].list()), chunk, rest)
+      plain.a_cut_makes_no_difference(
+        receiver.listener_with(line, streams[line], reports[line]),
+        chunk,
+        rest,
+      )
     }
 
-    receiver.receive_into(link[done..done + size], edit streams)
+    receiver.receive_and_report(link[done..done + size], edit streams, edit reports)
     done += size
   }
 
-  receiver.receive_into(link[done..], edit streams)
+  receiver.receive_and_report(link[done..], edit streams, edit reports)
 }

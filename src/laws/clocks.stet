@@ -125,7 +125,11 @@ pub fn a_line_that_jitters_comes_out_whole(
 
   ends.mux.end(line)
   ends.send_frame([])
+  prove ends.channel(line).delivered + ends.channel(line).queue.bits == clock.stream.list()
+  prove ends.channel(line).has_no_alarm() and ends.mux.level(line) <= 64
   ends.send_frame([])
+  prove ends.channel(line).delivered == clock.stream.list()
+  prove ends.channel(line).has_no_alarm() and ends.channel(line).tally.has_ended
   ends.far_end.finish()
   proof bits.strings_are_equal_if_their_bits_are(ends.far_end.streams[line], clock.stream)
 }

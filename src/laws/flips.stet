@@ -4,13 +4,15 @@ import ../bits { Bits, bit_in, bits_in }
 import ../frame { Frame, Line, line_count }
 import ../multiplexer { Multiplexer }
 import ../plain {
-  Listener, agrees_except_at, data_bit_at, has_only_lone_flag_flips, holds_one_frame, sync_bit,
+  Listener, Tally, agrees_except_at, data_bit_at, has_only_lone_flag_flips, holds_one_frame,
+  jump_between, sync_bit,
 }
 import ../reading { Reading }
 import ../receiver { Receiver, Stream }
+import ../report { Report, notices_of }
 import ./rig { is_between_frames }
 
-type FrameBit = Int where 0 <= it < 1024
+type FrameBit = Int where 0 <= it < 1152
 
 fn frame_from(sender: Multiplexer) -> Frame {
   var mux = copy sender
@@ -18,7 +20,7 @@ fn frame_from(sender: Multiplexer) -> Frame {
 }
 
 fn flipped(sent: Frame, at: FrameBit) -> Frame {
-  claim every bit in 0..1024 { bit_in(result, bit) == (bit_in(sent, bit) != (bit == at)) }
+  claim every bit in 0..1152 { bit_in(result, bit) == (bit_in(sent, bit) != (bit == at)) }
 
   var heard = sent
   heard[at / 8] ^= u8(0x80) >> (at % 8)
@@ -39,16 +41,17 @@ fn hear(edit receiver: Receiver, chunk: [u8], is_last: Bool, line: Line) -> Stre
   spec heard = (old receiver).listener(line, []).after_hearing(bits_in(chunk))
 
   claim result.reading == receiver.reading(line)
-  claim receiver.listener(line, result.bits.list())
+  claim receiver.listener_with(line, result.bits, result.reports)
     == if is_last { heard.after_finishing() } else { heard }
 
-  var streams = [Bits(); line_count]
-  receiver.receive_into(chunk, edit streams)
-  if is_last { receiver.finish_into(edit streams) }
-  Stream { bits: streams[line], reading: receiver.reading(line) }
+  var streams = [Bits(); line_count], reports = [List<Report>(); line_count]
+  receiver.receive_and_report(chunk, edit streams, edit reports)
+  if is_last { receiver.finish_and_report(edit streams, edit reports) }
+  Stream { bits: streams[line], reading: receiver.reading(line), reports: reports[line] }
 }
 
-// The flipped bit can be any of the frame's, including the sync word's.
+// The flipped bit can be any of the frame's, including the sync word's. If the frame is a jump, a
+// flip in its number or the number's check hides that for now.
 pub fn a_flipped_bit_changes_nothing_else(
   mux: Multiplexer,
   edit receiver: Receiver,
@@ -61,20 +64,24 @@ pub fn a_flipped_bit_changes_nothing_else(
   spec sent = bits_in(frame_from(mux))
   spec cargo = mux.queue(line).next_cargo()
   spec earlier = (old receiver).listener(line, [])
+  spec jump = jump_between(earlier.expected_number, mux.number())
+  spec tally = earlier.tally.after_lane(cargo.bits.size, cargo.has_alarm, 0)
 
   proved require completes_a_frame(receiver, chunk, is_last)
-  proved require agrees_except_at(sent, link[..1024], at)
+  proved require agrees_except_at(sent, link[..1152], at)
 
   claim not receiver.is_hunting()
-    and pending(receiver, []) == if is_last { [] } else { link[1024..] }
+    and pending(receiver, []) == if is_last { [] } else { link[1152..] }
   claim agrees_except_at(cargo.bits, result.bits.list(), data_bit_at(line, at))
-  claim result.reading.tally()
-    .measures_the_same_as(earlier.tally.after_lane(cargo.bits.size, cargo.has_alarm, 0))
+  claim result.reading.tally().measures_the_same_as(tally.after_jump(jump, false))
+    or (1024 <= at < 1088 and result.reading.tally().measures_the_same_as(tally))
 
   proof {
     plain.one_flip_is_one_sync_error(link, at)
     plain.a_listener_in_step_takes_one_frame(earlier, bits_in(chunk), is_last)
-    plain.a_cargo_survives_one_flip(cargo, line, sent, link[..1024], at)
+    plain.a_cargo_survives_one_flip(cargo, line, sent, link[..1152], at)
+    plain.a_number_is_never_misread(:pair(at, at), sent, link[..1152])
+    if not (1024 <= at < 1088) { plain.a_number_needs_only_its_bits(sent, link[..1152]) }
   }
 
   hear(edit receiver, chunk, is_last, line)
@@ -97,13 +104,26 @@ pub fn a_flip_changes_no_length_alarm_or_rate(
   clean_before = hold(edit undisturbed, sent, proof_only(-1), line)
   noisy_before = hold(edit receiver, flipped(sent, at), proof_only(at), line)
   proof bits.strings_are_equal_if_their_bits_are(clean_before.bits, noisy_before.bits)
+  proof report.reports_are_equal_if_their_notices_are(clean_before.reports, noisy_before.reports)
 
   var disturbed = copy receiver
   clean = a_flipped_bit_changes_nothing_else(mux, edit undisturbed, [], true, -1, line)
   noisy = a_flipped_bit_changes_nothing_else(mux, edit disturbed, [], true, at, line)
-  noisy_before == clean_before
-    and noisy.bits.size == clean.bits.size
-    and noisy.reading == Reading { ..clean.reading, outvoted_flags: noisy.reading.outvoted_flags }
+  var expected = Reading {
+    ..clean.reading,
+    outvoted_flags: noisy.reading.outvoted_flags,
+    damaged_lanes: noisy.reading.damaged_lanes,
+    damaged_slow_frames: noisy.reading.damaged_slow_frames,
+    damaged_fast_frames: noisy.reading.damaged_fast_frames,
+  }
+
+  // A damaged number hides any jump until a later frame.
+  if 1024 <= at < 1088 and noisy.reading != expected {
+    expected.gaps = clean_before.reading.gaps
+    expected.skipped_frames = clean_before.reading.skipped_frames
+  }
+
+  noisy_before == clean_before and noisy.bits.size == clean.bits.size and noisy.reading == expected
 }
 
 // Passes on a frame with at most one flipped bit, and returns what the frame before it carried.
@@ -114,8 +134,8 @@ fn hold(edit receiver: Receiver, heard: Frame, at: ProofOnly<Int>, line: Line) -
   proved require every bit in 0..32 { bit == at or bits_in(heard)[bit] == sync_bit(bit) }
 
   claim result.reading == receiver.reading(line)
-  claim receiver.listener(line, result.bits.list())
-    == Listener { ..earlier.after_finishing(), unread: bits_in(heard) }
+  claim receiver.listener_with(line, result.bits, result.reports)
+    == Listener { ..earlier.after_release(), unread: bits_in(heard) }
 
   proof {
     plain.one_flip_is_one_sync_error(bits_in(heard), at)
@@ -125,7 +145,8 @@ fn hold(edit receiver: Receiver, heard: Frame, at: ProofOnly<Int>, line: Line) -
   receiver.receive(heard)[line]
 }
 
-// One copy of each of the frame's twelve flags can be flipped at once, in lanes of any size.
+// One copy of each of the frame's twelve flags can be flipped at once, in lanes of any size. That
+// isn't damage, so the only report is of a jump that was due anyway.
 pub fn flipped_flags_change_nothing(
   mux: Multiplexer,
   edit receiver: Receiver,
@@ -137,20 +158,26 @@ pub fn flipped_flags_change_nothing(
   spec sent = bits_in(frame_from(mux))
   spec cargo = mux.queue(line).next_cargo()
   spec earlier = (old receiver).listener(line, [])
+  spec due = earlier.after_jump(jump_between(earlier.expected_number, mux.number()))
 
   proved require completes_a_frame(receiver, chunk, is_last)
-  proved require has_only_lone_flag_flips(sent, link[..1024])
+  proved require has_only_lone_flag_flips(sent, link[..1152])
 
   claim not receiver.is_hunting()
-    and pending(receiver, []) == if is_last { [] } else { link[1024..] }
+    and pending(receiver, []) == if is_last { [] } else { link[1152..] }
   claim result.bits.list() == cargo.bits
-  claim result.reading.tally()
-    .measures_the_same_as(earlier.tally.after_lane(cargo.bits.size, cargo.has_alarm, 0))
+  claim notices_of(result.reports) == due.notices
+  claim result.reading.tally() == Tally {
+    ..due.tally.after_lane(cargo.bits.size, cargo.has_alarm, 0),
+    outvoted_flags: result.reading.outvoted_flags,
+  }
 
   proof {
     plain.one_flip_is_one_sync_error(link, -1)
     plain.a_listener_in_step_takes_one_frame(earlier, bits_in(chunk), is_last)
-    plain.a_cargo_survives_flipped_flags(cargo, line, sent, link[..1024])
+    plain.a_cargo_survives_flipped_flags(cargo, line, sent, link[..1152])
+    plain.an_undamaged_lane_reads_back(cargo, line)
+    plain.flipped_flags_are_no_damage(line, sent, link[..1152])
   }
 
   hear(edit receiver, chunk, is_last, line)

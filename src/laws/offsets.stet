@@ -11,14 +11,15 @@ import ./rig { Channel, FarEnd }
 pub data Run { simulation: Simulation, far_end: FarEnd = FarEnd() }
 
 spec fn Run.channel(self, line: Line) -> Channel {
-  @far_end.channel(line, @simulation.talker(line).queue)
+  @far_end.channel(line, @simulation.talker(line).queue, @simulation.number())
 }
 
 fn Run.send_frame(edit self, line: ProofOnly<Line>) {
   spec talker = (old @simulation).talker(line).after_tick()
 
   claim @simulation.talker(line) == Talker { ..talker, queue: talker.queue.after_sending() }
-  claim @channel(line) == (old @far_end).channel(line, talker.queue).after_frame()
+  claim @channel(line)
+    == (old @far_end).channel(line, talker.queue, (old @simulation).number()).after_frame()
 
   sent = @simulation.next_frame()
   @far_end.hear(sent, [])

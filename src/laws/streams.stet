@@ -57,7 +57,7 @@ pub fn a_line_that_has_ended_is_whole(calls: [Call], extra: Size, line: Line) ->
   spec delivered = if 0 < extra < 4 { before_last_frame(calls) } else { calls }
   spec earlier = before_last_frame(delivered)
 
-  proved require extra < 128
+  proved require extra < 144
 
   claim result.reading.gaps == Int(extra > 0)
   claim if result.reading.has_ended and result.reading.alarm() != :too_fast {
@@ -110,6 +110,8 @@ fn run(calls: [Call]) -> Rig {
     result.far_end.has_delivered(line, channel_after(before_last_frame(calls), line))
   }
 
+  claim every line in 0..line_count { result.has_no_report(line) }
+
   var ends = Rig {}
   for done, call in calls {
     invariant every line in 0..line_count {
@@ -119,6 +121,8 @@ fn run(calls: [Call]) -> Rig {
     invariant every line in 0..line_count {
       ends.far_end.has_delivered(line, channel_after(before_last_frame(calls[..done]), line))
     }
+
+    invariant every line in 0..line_count { ends.has_no_report(line) }
 
     match call {
       :feed(line, arrived) => ends.mux.feed(line, arrived)
@@ -144,7 +148,7 @@ spec fn channel_after(calls: [Call], line: Line) -> Channel {
 proof fn a_channel_only_loses_bits_by_overflowing(calls: [Call], line: Line) {
   spec channel = channel_after(calls, line)
 
-  claim channel.tally.fast_frames >= 0 and channel.tally.gaps == 0
+  claim channel.tally.fast_frames >= 0 and channel.tally.gaps == 0 and channel.jump == 0
   claim if channel.queue.has_overflowed { channel.queue.bits.size == 303 }
   claim channel.tally.fast_frames > 0
     or channel.queue.has_overflowed
