@@ -161,11 +161,12 @@ pub spec fn holds_one_frame(link: [Bool], is_last: Bool) -> Bool {
   }
 }
 
-pub proof fn a_listener_in_step_takes_one_frame(listener: Listener, more: [Bool], is_last: Bool) {
+pub proof fn a_listener_takes_one_frame(listener: Listener, more: [Bool], is_last: Bool) {
   spec link = listener.unread + more
   spec heard = Listener { ..listener, unread: link }
 
-  require not listener.is_hunting and holds_one_frame(link, is_last) and sync_errors(link, 0) <= 3
+  require holds_one_frame(link, is_last) and sync_errors(link, 0) <= 3
+  require if listener.is_hunting { not is_last and starts_a_frame(link, true) }
 
   claim listener.after_hearing(more) == if is_last { heard } else { heard.after_frame() }
 
@@ -187,7 +188,7 @@ pub proof fn a_sync_word_releases_the_held_frame(listener: Listener, more: [Bool
   link = listener.unread + more
   if listener.unread.size > 0 {
     sync_errors_need_only_32_bits(link, 0, listener.unread, 0)
-    a_listener_in_step_takes_one_frame(listener, more, false)
+    a_listener_takes_one_frame(listener, more, false)
   }
 }
 

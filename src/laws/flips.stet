@@ -4,8 +4,8 @@ import ../bits { Bits, bit_in, bits_in }
 import ../frame { Frame, Line, line_count }
 import ../multiplexer { Multiplexer }
 import ../plain {
-  Listener, Tally, agrees_except_at, data_bit_at, has_only_lone_flag_flips, holds_one_frame,
-  jump_between, sync_bit,
+  Flips, Listener, Notice, Tally, agrees_except_at, data_bit_at, differs_only_by,
+  has_only_lone_flag_flips, holds_one_frame, jump_between, sync_bit, sync_errors,
 }
 import ../reading { Reading }
 import ../receiver { Receiver, Stream }
@@ -78,7 +78,7 @@ pub fn a_flipped_bit_changes_nothing_else(
 
   proof {
     plain.one_flip_is_one_sync_error(link, at)
-    plain.a_listener_in_step_takes_one_frame(earlier, bits_in(chunk), is_last)
+    plain.a_listener_takes_one_frame(earlier, bits_in(chunk), is_last)
     plain.a_cargo_survives_one_flip(cargo, line, sent, link[..1152], at)
     plain.a_number_is_never_misread(:pair(at, at), sent, link[..1152])
     if not (1024 <= at < 1088) { plain.a_number_needs_only_its_bits(sent, link[..1152]) }
@@ -174,11 +174,59 @@ pub fn flipped_flags_change_nothing(
 
   proof {
     plain.one_flip_is_one_sync_error(link, -1)
-    plain.a_listener_in_step_takes_one_frame(earlier, bits_in(chunk), is_last)
+    plain.a_listener_takes_one_frame(earlier, bits_in(chunk), is_last)
     plain.a_cargo_survives_flipped_flags(cargo, line, sent, link[..1152])
     plain.an_undamaged_lane_reads_back(cargo, line)
     plain.flipped_flags_are_no_damage(line, sent, link[..1152])
   }
 
   hear(edit receiver, chunk, is_last, line)
+}
+
+// After two flips or a burst, a lane is reported as damaged, or has just the bits and alarm that
+// were sent. Any jump that's reported is the real one, and it's only left out if the number fails
+// its check.
+pub fn a_lane_is_right_or_reported(
+  mux: Multiplexer,
+  edit receiver: Receiver,
+  chunk: [u8],
+  is_last: Bool,
+  flips: Flips,
+  line: Line,
+) -> Stream {
+  spec link = pending(old receiver, chunk)
+  spec sent = bits_in(frame_from(mux))
+  spec cargo = mux.queue(line).next_cargo()
+  spec earlier = (old receiver).listener(line, [])
+  spec due = earlier.after_jump(jump_between(earlier.expected_number, mux.number()))
+
+  proved require delivers_a_frame(receiver, chunk, is_last)
+  proved require differs_only_by(flips, sent, link[..1152])
+
+  claim if result.reading.damaged_lanes == earlier.tally.damaged_lanes {
+    result.bits.list() == cargo.bits
+      and result.reading.tally()
+        .measures_the_same_as(due.tally.after_lane(cargo.bits.size, cargo.has_alarm, 0))
+      and notices_of(result.reports) == due.notices
+  } else {
+    damage = Notice { is_jump: false, position: earlier.position, size: result.bits.size }
+    notices_of(result.reports) == due.notices + [damage]
+      or (notices_of(result.reports) == [damage] and plain.number_in(link[..1152]) is none)
+  }
+
+  proof {
+    plain.a_listener_takes_one_frame(earlier, bits_in(chunk), is_last)
+    plain.a_number_is_never_misread(flips, sent, link[..1152])
+    plain.a_wrong_lane_is_damaged(flips, cargo, line, sent, link[..1152])
+  }
+
+  hear(edit receiver, chunk, is_last, line)
+}
+
+// Whether this chunk completes one frame whose sync word passes, which may end a hunt.
+spec fn delivers_a_frame(receiver: Receiver, chunk: [u8], is_last: Bool) -> Bool {
+  link = pending(receiver, chunk)
+  holds_one_frame(link, is_last)
+    and sync_errors(link, 0) <= 3
+    and (not receiver.is_hunting() or (not is_last and plain.starts_a_frame(link, true)))
 }
