@@ -94,7 +94,7 @@ pub fn a_line_that_jitters_comes_out_whole(
 ) {
   spec size = clock.stream.size
 
-  proved require ends.channel(line) == Channel {}
+  proved require ends.channel(line) == Channel { jump: ends.channel(line).jump }
   proved require -2096 <= offset_ppm <= 2096 and 0 <= phase < 2_000_000
   proved require clock.positions[0] == min(reserve_bits, size)
   proved require clock.positions[clock.frames()] == size

@@ -4,8 +4,8 @@ import ../bits { Bits, bit_in, bits_in }
 import ../frame { Frame, Line, line_count }
 import ../multiplexer { Multiplexer }
 import ../plain {
-  Flips, Listener, Notice, Tally, agrees_except_at, data_bit_at, differs_only_by,
-  has_only_lone_flag_flips, holds_one_frame, jump_between, sync_bit, sync_errors,
+  Flips, Listener, Notice, Tally, agrees_except_at, check_in, data_bit_at, differs_only_by,
+  has_only_lone_flag_flips, holds_one_frame, jump_between, lane_of, sync_bit, sync_errors,
 }
 import ../reading { Reading }
 import ../receiver { Receiver, Stream }
@@ -218,6 +218,38 @@ pub fn a_lane_is_right_or_reported(
     plain.a_listener_takes_one_frame(earlier, bits_in(chunk), is_last)
     plain.a_number_is_never_misread(flips, sent, link[..1152])
     plain.a_wrong_lane_is_damaged(flips, cargo, line, sent, link[..1152])
+  }
+
+  hear(edit receiver, chunk, is_last, line)
+}
+
+// Anything at all can happen to the other lanes and their checks.
+pub fn damage_touches_no_other_lane(
+  mux: Multiplexer,
+  edit receiver: Receiver,
+  chunk: [u8],
+  is_last: Bool,
+  line: Line,
+) -> Stream {
+  spec link = pending(old receiver, chunk)
+  spec sent = bits_in(frame_from(mux))
+  spec cargo = mux.queue(line).next_cargo()
+  spec earlier = (old receiver).listener(line, [])
+  spec due = earlier.after_jump(jump_between(earlier.expected_number, mux.number()))
+
+  proved require delivers_a_frame(receiver, chunk, is_last)
+  proved require every at in 1024..1088 { link[at] == sent[at] }
+  proved require lane_of(link[..1152], line) == lane_of(sent, line)
+  proved require check_in(link[..1152], line) == check_in(sent, line)
+
+  claim result.bits.list() == cargo.bits and notices_of(result.reports) == due.notices
+  claim result.reading.tally() == due.tally.after_lane(cargo.bits.size, cargo.has_alarm, 0)
+
+  proof {
+    plain.a_listener_takes_one_frame(earlier, bits_in(chunk), is_last)
+    plain.a_number_needs_only_its_bits(sent, link[..1152])
+    plain.an_undamaged_lane_reads_back(cargo, line)
+    prove not plain.is_damaged(link[..1152], line)
   }
 
   hear(edit receiver, chunk, is_last, line)

@@ -136,12 +136,20 @@ pub spec fn Rig.channel(self, line: Line) -> Channel {
   @far_end.channel(line, @mux.queue(line), @mux.number())
 }
 
-// Whether a line has had no report, and neither the frame that's held nor a jump will bring one.
+// Whether a line has no report or count of damage, and neither the frame that's held nor a jump
+// will bring one.
 pub spec fn Rig.has_no_report(self, line: Line) -> Bool {
-  @far_end.listener(line).notices.size == 0 and @channel(line).jump == 0
+  listener = @far_end.listener(line)
+  listener.notices.size == 0
+    and listener.tally.damaged_lanes == 0
+    and listener.tally.damaged_slow_frames == 0
+    and listener.tally.damaged_fast_frames == 0
+    and listener.tally.skipped_frames == 0
+    and @channel(line).jump == 0
 }
 
 pub fn Rig.send_frame(edit self, chunk_sizes: [Size]) {
+  claim @mux.number() == (old @mux).number() +% 1
   claim every line in 0..line_count { @channel(line) == (old self).channel(line).after_frame() }
   claim every line in 0..line_count { @far_end.has_delivered(line, (old self).channel(line)) }
   claim every line in 0..line_count {

@@ -104,7 +104,10 @@ spec fn concerns(call: Call, line: Line) -> Bool {
   }
 }
 
-fn run(calls: [Call]) -> Rig {
+pub spec fn frames_in(calls: [Call]) -> Int { calls.count(call => call is :send(_)) }
+
+pub fn run(calls: [Call]) -> Rig {
+  claim result.mux.number() == frames_in(calls) % (1 << 32)
   claim every line in 0..line_count { result.channel(line) == channel_after(calls, line) }
   claim every line in 0..line_count {
     result.far_end.has_delivered(line, channel_after(before_last_frame(calls), line))
@@ -123,6 +126,7 @@ fn run(calls: [Call]) -> Rig {
     }
 
     invariant every line in 0..line_count { ends.has_no_report(line) }
+    invariant ends.mux.number() == frames_in(calls[..done]) % (1 << 32)
 
     match call {
       :feed(line, arrived) => ends.mux.feed(line, arrived)
