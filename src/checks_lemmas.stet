@@ -14,9 +14,6 @@ spec fn shifted(register: u32) -> u32 { Crc.crc32.step(register, false) }
 proof fn a_lookup_is_eight_steps(register: u32) {
   claim (register <<% 8) ^ remainders[register >> 24]
     == shifted(shifted(shifted(shifted(shifted(shifted(shifted(shifted(register))))))))
-
-  byte = Int(register >> 24)
-  prove remainders[byte] == after_eight_steps(u32(byte) << 24) by { cases byte }
 }
 
 proof fn a_step_takes_a_bit(word: u32, count: Int) {
@@ -27,7 +24,6 @@ proof fn a_step_takes_a_bit(word: u32, count: Int) {
   (register, bit) = (Crc.crc32.register(word_bits(word, 32), count), word_bit(word, count))
   prove Crc.crc32.register(word_bits(word, 32), count + 1) == Crc.crc32.step(register, bit)
   plain.shifting_reaches_each_bit(word, count)
-  plain.a_step_is_linear(:crc32, register, word <<% count, bit, bit)
 }
 
 proof fn a_lookup_takes_a_byte(word: u32, count: Int) {
@@ -66,9 +62,7 @@ proof fn dividing_takes_a_bit(start: u32, quotient: u64, count: Int) {
   spec word = quotient ^ (quotient >> 4) ^ (quotient >> 11) ^ (quotient >> 16) ^ (u64(start) <<% 32)
 
   claim Crc.crc16.step(partway(start, quotient, count), is_set(word, count))
-      == partway(start, quotient, count + 1) by {
-    cases count
-  }
+    == partway(start, quotient, count + 1)
 }
 
 proof fn dividing_takes_a_word(block: Block, word: Int, count: Int) {

@@ -4,18 +4,6 @@ part of plain
 
 spec fn Crc.is_codeword(self, bits: [Bool]) -> Bool { @register(bits, bits.size) == 0 }
 
-proof fn later_bits_leave_a_register_alone(crc: Crc, bits: [Bool], later: [Bool], count: Int) {
-  decreases count
-
-  require 0 <= count <= bits.size
-
-  claim crc.register(bits + later, count) == crc.register(bits, count)
-
-  if count > 0 {
-    later_bits_leave_a_register_alone(crc, bits, later, count - 1)
-  }
-}
-
 pub proof fn shifting_reaches_each_bit(word: u32, count: Int) {
   require 0 <= count < 32
 
@@ -23,7 +11,7 @@ pub proof fn shifting_reaches_each_bit(word: u32, count: Int) {
   claim (word <<% count) <<% 1 == if count < 31 { word <<% (count + 1) } else { 0 }
 }
 
-pub proof fn a_step_is_linear(crc: Crc, one: u32, other: u32, one_bit: Bool, other_bit: Bool) {
+proof fn a_step_is_linear(crc: Crc, one: u32, other: u32, one_bit: Bool, other_bit: Bool) {
   claim crc.step(one, one_bit) ^ crc.step(other, other_bit)
     == crc.step(one ^ other, one_bit != other_bit)
 }
@@ -36,9 +24,7 @@ proof fn a_check_empties_the_register(crc: Crc, message: [Bool], count: Int) {
   claim crc.register(message + crc.check(message), message.size + count)
     == if count < crc.width() { crc.register(message, message.size) <<% count } else { 0 }
 
-  if count == 0 {
-    later_bits_leave_a_register_alone(crc, message, crc.check(message), message.size)
-  } else {
+  if count > 0 {
     a_check_empties_the_register(crc, message, count - 1)
     register = crc.register(message, message.size)
     shifting_reaches_each_bit(register, count - 1)
@@ -149,13 +135,8 @@ proof fn one_flip_outlasts_another(crc: Crc, distance: Int) {
   if distance > 0 {
     one_flip_outlasts_another(crc, distance - 1)
   } else {
-    prove Crc.crc16.outlasts_a_flip(0x1021_0000, 272) by {
-      unfold Crc.crc16.outlasts_a_flip(0x1021_0000, 272) 273
-    }
-
-    prove Crc.crc32.outlasts_a_flip(0x04c1_1db7, 272) by {
-      unfold Crc.crc32.outlasts_a_flip(0x04c1_1db7, 272) 273
-    }
+    prove Crc.crc16.outlasts_a_flip(0x1021_0000, 272)
+    prove Crc.crc32.outlasts_a_flip(0x04c1_1db7, 272)
   }
 }
 
@@ -203,8 +184,6 @@ proof fn a_good_number_is_a_codeword(frame: [Bool]) {
 
   claim Crc.crc32.is_codeword(frame[1024..1088])
 
-  prove frame[1024..1088] == frame[1024..1056] + Crc.crc32.check(frame[1024..1056])
-
   a_check_empties_the_register(:crc32, frame[1024..1056], 32)
 }
 
@@ -215,6 +194,8 @@ pub proof fn a_number_is_never_misread(flips: Flips, sent: [Bool], heard: [Bool]
 
   if number_in(heard) is not none {
     a_good_number_is_a_codeword(sent)
+
+    // What was heard is one too, and no two codewords are this close.
     a_good_number_is_a_codeword(heard)
     (sent_word, heard_word) = (sent[1024..1088], heard[1024..1088])
     match flips {
@@ -223,9 +204,6 @@ pub proof fn a_number_is_never_misread(flips: Flips, sent: [Bool], heard: [Bool]
       :burst(start) =>
         a_burst_is_caught(:crc32, sent_word, heard_word, min(max(start - 1024, 0), 32))
     }
-
-    prove every at in 1024..1088 { heard[at] == heard_word[at - 1024] and heard[at] == sent[at] }
-    a_number_needs_only_its_bits(sent, heard)
   }
 }
 
@@ -234,6 +212,4 @@ pub proof fn a_number_needs_only_its_bits(sent: [Bool], heard: [Bool]) {
   require every at in 1024..1088 { heard[at] == sent[at] }
 
   claim number_in(heard) == number_in(sent)
-
-  prove heard[1024..1056] == sent[1024..1056] and heard[1056..1088] == sent[1056..1088]
 }

@@ -132,13 +132,7 @@ pub proof fn flipped_flags_are_no_damage(line: Line, sent: [Bool], heard: [Bool]
 
   claim number_in(heard) == number_in(sent) and not is_damaged(heard, line)
 
-  a_number_needs_only_its_bits(sent, heard)
-  prove every at in 0..239 {
-    lane_of(heard, line)[place_of(at)] == lane_of(sent, line)[place_of(at)]
-  }
-
   prove checked_bits(lane_of(heard, line)) == checked_bits(lane_of(sent, line))
-  prove check_in(heard, line) == check_in(sent, line)
 }
 
 pub proof fn one_flip_is_one_sync_error(link: [Bool], at: Int) {

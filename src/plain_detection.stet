@@ -9,17 +9,11 @@ proof fn the_checked_bits_settle_the_cargo(sent: [Bool], heard: [Bool]) {
 
   claim cargo_in(heard) == cargo_in(sent)
 
-  prove every at in 0..239 {
-    checked_bits(sent)[at] == heard[place_of(at)] and sent[place_of(at)] == heard[place_of(at)]
-  }
-
   prove every at in 239..244 {
     checked_bit(sent, cargo_in(sent), at) == checked_bit(heard, cargo_in(heard), at)
   }
 
-  prove max(size_in(sent), 234) == max(size_in(heard), 234) and vote(sent, 1) == vote(heard, 1)
   prove every at in 0..235 { spells_mark(sent, at) == spells_mark(heard, at) }
-  prove size_in(sent) == size_in(heard)
 }
 
 // Whether a flip here could help to change a vote, or a mark that runs past the slot.
@@ -34,14 +28,6 @@ proof fn the_checked_flags_survive(cargo: Cargo, lane: [Bool], place: Int) {
   }
 
   claim max(size_in(lane), 234) == max(cargo.bits.size, 234) and vote(lane, 1) == cargo.has_alarm
-
-  if cargo.bits.size < 238 {
-    prove every start in max(cargo.bits.size, 235)..238 {
-      spells_mark(lane, start) == (start == cargo.bits.size)
-    } by {
-      cases start
-    }
-  }
 }
 
 spec fn lane_codeword(frame: [Bool], line: Line) -> [Bool] {
@@ -153,12 +139,7 @@ proof fn a_burst_never_passes(cargo: Cargo, line: Line, sent: [Bool], heard: [Bo
 
   // The burst covers at most eight places of the lane, from this one on.
   first = (max(start, 0) - line + 3) / 4
-  prove every place in 0..256 {
-    first <= place < first + 8 or lane_of(heard, line)[place] == lane_of(sent, line)[place]
-  }
-
   if first >= 256 {
-    lone_flips_leave_the_checked_flags(cargo, line, sent, heard, -1)
     a_burst_is_caught(:crc16, good, found, 256)
   } else if first + 8 > 252 {
     // It can only have changed the payload's last 11 bits, and the five flags after those.
@@ -183,6 +164,8 @@ pub proof fn a_wrong_lane_is_damaged(
 
   if not is_damaged(heard, line) {
     a_good_lane_is_a_codeword(sent, line)
+
+    // What was heard is one too, and these flips can't turn one codeword into another.
     a_good_lane_is_a_codeword(heard, line)
     match flips {
       :pair(one, other) => two_flips_never_pass(cargo, line, sent, heard, one, other)

@@ -23,8 +23,10 @@ proof fn a_step_ignores_later_bits(listener: Listener, later: [Bool]) {
 
   unread = listener.unread
   sync_errors_need_only_32_bits(unread, 0, unread + later, 0)
-  if unread.size >= 1024 + 32 {
-    sync_errors_need_only_32_bits(unread, 1024, unread + later, 1024)
+
+  // A step can also look at the sync word after the frame.
+  if unread.size >= 1152 + 32 {
+    sync_errors_need_only_32_bits(unread, 1152, unread + later, 1152)
   }
 }
 

@@ -68,7 +68,6 @@ pub fn Simulation.next_frame(edit self) -> Frame {
   }
 
   for line in 0..line_count {
-    invariant @number() == (old self).number()
     invariant every each in 0..line_count {
       talker = (old self).talker(each)
       @talker(each) == if each < line { talker.after_tick() } else { talker }

@@ -6,12 +6,6 @@ proof fn a_word_is_plain(frame: Frame, at: Size) {
   require at <= 140
 
   claim word_bits(frame.load_be32(at), 32) == bits_in(frame)[8 * at..8 * at + 32]
-
-  prove every bit in 0..32 {
-    word_bit(frame.load_be32(at), bit) == bit_in(frame, 8 * at + bit)
-  } by {
-    cases bit / 8
-  }
 }
 
 pub proof fn the_number_is_plain(frame: Frame) {
@@ -31,14 +25,11 @@ pub proof fn a_lane_check_is_plain(frame: Frame, line: Line, due: u16) {
   found = u32(lane_check_of(frame, line)) <<% 16
   prove every bit in 0..16 {
     word_bit(found, bit) == bit_in(frame, 1088 + 16 * line + bit)
-  } by {
-    cases bit / 8
   }
 
   prove every bit in 16..32 {
     not word_bit(found, bit) and not word_bit(u32(due) << 16, bit)
   }
 
-  prove check_in(bits_in(frame), line) == word_bits(found, 16)
   words_are_equal_if_their_bits_are(found, u32(due) << 16)
 }

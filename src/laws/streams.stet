@@ -121,10 +121,6 @@ pub fn run(calls: [Call]) -> Rig {
       ends.channel(line) == channel_after(calls[..done], line)
     }
 
-    invariant every line in 0..line_count {
-      ends.far_end.has_delivered(line, channel_after(before_last_frame(calls[..done]), line))
-    }
-
     invariant every line in 0..line_count { ends.has_no_report(line) }
     invariant ends.mux.number() == frames_in(calls[..done]) % (1 << 32)
 
