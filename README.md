@@ -1,7 +1,7 @@
 # clockmux
 Carries four bit streams with slightly different clocks on one link, by bit stuffing, as telephone
 multiplexers do. Each clock may be up to 2096 ppm from nominal. The receiver takes the link in chunks
-of any size, finds the frames at any bit, and returns each stream with its measured rate and alarm.
+of any size, finds the frames at any bit, and returns each stream with its measured rate and alarm. It also says where the link damaged a stream.
 
 Add it to a project with `stet add PATH/TO/THIS/FOLDER telecom/clockmux`.
 
@@ -67,11 +67,13 @@ The demo adds outvoted flags, a doubtful alarm and small chunks:
 | `Simulation(sources)` | Runs four clocks and a multiplexer. It has `next_frame()`, `set_offset(line, ppm)` and `is_finished()`, which is true once every line's end has been sent. |
 | `Multiplexer()` | For clocks of your own. `feed(line, bits)` or `feed_range(line, bits, from, to)` gives it what has arrived, and `next_frame()` is one tick of the link. |
 | `mux.end(line)` | Says that a line is finished or unused, so that it raises no alarm. Go on sending until `has_sent_end(line)`, which can take a frame longer than its `level(line)` takes to reach 0. |
-| `receiver.receive(chunk)` | Returns each line's new bits, and its reading so far. |
-| `receiver.receive_into(chunk, edit streams)` | Appends to your own four `Bits`, which is faster. `reading(line)` has the rest. |
-| `receiver.finish()` | Says that no more is coming, and returns the last frame's bits. `finish_into(edit streams)` appends them. The receiver then listens as a new one does, but keeps its readings. |
-| `receiver.reset_readings()` | Starts a new period of measurement, and clears the alarms. It leaves `has_ended` as it is. |
-| `Reading` | Has `alarm()`, `offset_ppm()`, `bits_per_second(link_rate)`, `has_ended`, and counts such as `gaps` and `outvoted_flags`. |
+| `receiver.receive(chunk)` | Returns each line's new `bits`, the `reports` that came with them, and its `reading` so far. |
+| `receiver.receive_into(chunk, edit streams)` | Appends to your own four `Bits`, which is faster, and gives no reports. `reading(line)` has the rest. |
+| `receiver.receive_and_report(chunk, edit streams, edit reports)` | The same, and also appends to your own four `List<Report>`. |
+| `receiver.finish()` | Says that no more is coming, and returns the last frame's bits and reports. `finish_into(edit streams)` and `finish_and_report(edit streams, edit reports)` append instead. The receiver then listens as a new one does, but keeps its readings. |
+| `receiver.reset_readings()` | Starts a new period of measurement, and clears the alarms and counts. It leaves `has_ended`, positions and the expected number as they are. |
+| `Reading` | Has `alarm()`, `is_alarm_doubtful()`, `offset_ppm()`, `bits_per_second(link_rate)`, `has_ended`, and counts such as `gaps`, `skipped_frames`, `damaged_lanes` and `outvoted_flags`. |
+| `Report` | Is `:jump(Jump { position, frames })` or `:damage(Damage { position, bits })`. |
 | `Bits` | A string of bits, with `from_bytes`, `to_bytes`, `get`, `push`, `extend`, `clear` and `size`. |
 
 ## The frame
@@ -121,9 +123,25 @@ overflows, which can take many frames for a clock that's only just outside the t
 
 ## Damage on the link
 While the receiver is in step, one flipped bit in a frame, even in every frame, changes no stream's
-length, alarm or rate. Data has no checksum, so a flipped data bit comes out flipped.
+length, alarm or rate. Nothing is repaired, so a flipped data bit comes out flipped, with a report.
 
-A frame that's followed by a bad sync word, as when it lost or gained bits, is dropped and counted in
+**Damage.** A lane that fails its check is damaged, and so are all four if the frame's number fails
+its own. An outvoted flag isn't damage. A damaged lane is delivered and measured like any other,
+counted in `damaged_lanes`, and reported with how many bits it gave, even if none. An alarm is
+doubtful if only damaged lanes raised it in this period.
+
+**Jumps.** A receiver expects frame 0 when it's new or has been finished, and otherwise one more
+than the last frame delivered. A frame whose number is damaged is taken to have that number. Any
+other number is a jump, of that number less the expected one, modulo 2^32, from -2^31 to 2^31 - 1.
+No frame is dropped or moved for it. A jump counts a gap on every line, unless its frame ends a
+hunt, which already counted one. `skipped_frames` adds up the forward jumps, and stops at the
+largest `Int`.
+
+**Reports.** Each comes once, from the call that delivers its frame, with a jump before any damage.
+Its position is how many bits the line had delivered before that frame, since the receiver was new
+or last finished.
+
+**Slips and cuts.** A frame that's followed by a bad sync word, as when it lost or gained bits, is dropped and counted in
 `gaps`. It gives no bits, and changes no alarm or rate.
 
 `finish` delivers the frame that's held if it's whole and has fewer than 8 bits after it. If anything
@@ -136,19 +154,29 @@ end. A reset clears the alarm and keeps `has_ended`, so check before you reset. 
 reused keeps `has_ended` from its last link until the next one delivers a frame.
 
 ## Limits
-Frames have no number or checksum, so these can go unnoticed:
-- A link that loses or repeats 128 bytes, or any multiple of that. Every stream loses or repeats
-  bits, and no gap is counted.
-- A last frame that lost a few bits and was padded to its full size. No sync word follows to show
-  that, so `finish` delivers it with no gap, and any line's bits, alarm and end can be wrong. The same
-  goes for one that gained fewer than 8 bits.
-- Two or more flipped bits in one lane of a frame. If they hit two copies of a flag, or hide or fake an
-  end mark, that line can gain or lose bits, and its alarm, rate and end can be wrong.
+These can still go unnoticed:
+- Damage that's worse than two flips or a burst of 32 bits. A lane of random bits passes its check
+  about once in 65,536 tries, and as few as four flips can. Its line's bits, alarm, rate and end can
+  then be wrong. A random number and check pass once in 2^32 tries.
+- A jump whose frame has a damaged number. **It shows late,** at the next frame with a good number,
+  and has that frame's position. It never shows if there's no such frame, or if another jump cancels
+  it first. The lanes in between are reported as damaged.
+- Frames that are lost at the very end of a link, which only `has_ended` shows.
+- A loss of 2^32 frames, or any multiple of that. One of 2^31 or more has the wrong size.
+- A whole frame from another link, if it has the expected number.
+
+A damaged lane can hide a real alarm, or fake or hide an end, and only the damage is reported. A
+doubtful `:too_fast` is still shown in place of a real `:too_slow`, and leaves the line with no
+rate.
+
+A last frame that lost a few bits and was padded to its full size, or gained fewer than 8, has no
+sync word after it to show that. So `finish` delivers it with no gap, and only its checks can tell.
 
 A receiver that's hunting for the frames needs two exact sync words, so a flip in one delays it. If
 several streams together spell the sync word at the same place in two frames in a row, a hunt can end
 there, and the receiver delivers wrong bits for as long as they keep doing so. A new receiver that
-starts at such a place counts no gap until they stop, or the link is finished.
+starts at such a place counts no gap until they stop, or the link is finished. Those frames are
+reported as damaged, unless the streams spell their checks too.
 
 A line that has overflowed has no measured rate for that period. Until it overflows, a line that's too
 fast reads as at most 2096 ppm, with no alarm. So a short stream can pass for a good one, though it
@@ -160,14 +188,17 @@ src/plain.stet describes the format and both ends one bit at a time, and shares 
 the bits that it was given. The laws in src/laws/ then run the real calls from end to end.
 
 **On any bytes at all:**
-- How the link is cut into chunks changes no bit and no reading, before the finish or after it.
+- How the link is cut into chunks changes no bit, reading or report, before the finish or after it.
+  Doing without the reports changes nothing else.
+- A line's position counts the bits that it has delivered.
 - The receiver always returns, and can't panic short of overflowing a 63-bit count.
 - A receiver that's in step counts a gap as soon as it has heard a sync word with over three wrong
-  bits, or when it's finished with something held that isn't a last frame, and only then.
+  bits, delivers a jump, or is finished with something held that isn't a last frame, and only then.
 - A frame that's followed by a bad sync word gives no bits, and changes nothing in a reading but `gaps`.
 - A finish leaves the receiver as a new one, apart from its readings, and a second changes nothing.
 
 **On an undamaged link that's heard from its start, and then finished:**
+- No line gets a report or a doubtful alarm, whatever the lines do, even if the link is cut short.
 - Two frames after a line ends, its end has been sent. Once that's so, the line has ended at the
   receiver, which has delivered exactly the bits that it was fed, or else its alarm is `:too_fast`.
   That holds after any calls of `feed`, `end` and `next_frame`.
@@ -189,18 +220,29 @@ the bits that it was given. The laws in src/laws/ then run the real calls from e
 
 **While the receiver is in step,** at any bit of the link and with lanes of any size, whether the next
 sync word or a finish delivers the frame:
-- One flipped copy of each of a frame's twelve flags changes nothing but `outvoted_flags`.
+- One flipped copy of each of a frame's twelve flags changes nothing but `outvoted_flags`, and isn't
+  damage.
 - One flipped bit anywhere in a frame, even in its sync word, keeps it in step, and changes no length,
   alarm, rate or end. The only bit of any stream that can be wrong is the flipped one.
+- After at most two flips in a frame, or flips only within 32 bits in a row, its number is right or
+  fails its check. Each lane has just the bits and alarm that were sent, or is reported as damaged.
+- A lane isn't damaged if it, its check, the number and the number's check are intact, whatever
+  happens to the other lanes. This and the last rule also hold for a frame that ends a hunt.
 
-It's also proved that a reading's alarm and rates follow from its counts, and that `feed_range` and
-the multiplexer's `next_frame` never allocate.
+**On a link of whole frames,** those that are lost or repeated between two undamaged ones are
+reported as one jump, with the right position and count, and one gap. That covers up to 2^31 - 1 of
+them.
+
+It's also proved that a reading's alarm, doubt and rates follow from its counts, and that
+`feed_range` and the multiplexer's `next_frame` never allocate.
 
 **Only tested:** that lost or gained bits spoil the next sync word, and that a hunt ends at the real
 frames, so that a receiver which joins late or loses step recovers. The proof just says that a hunt
-stops at the first two exact sync words a frame apart. Printing a `Bits` is only tested too, and so is
-the rule that one stream can't fake a sync word among three idle ones. The tests also compare both
-ends with a second pair of plain versions, and flip each bit of whole frames.
+stops at the first two exact sync words a frame apart. Printing a `Bits` is only tested too, and so
+is the rule that one stream can't fake a sync word among three idle ones for long enough to end a
+hunt. So are how seldom random bits pass a check, and that the two CRCs are the standard ones. The
+tests also compare both ends with a second pair of plain versions, and flip each bit and pair of
+bits of frames.
 
 **Checked at run time:** `feed_range` panics if its range is outside the stream.
 
@@ -213,6 +255,6 @@ Intel Xeon with AVX2, in Gbit/s of link:
 
 | Simulate and send | Receive 1500-byte chunks | Receive single bytes | Hunt through noise |
 |-|-|-|-|
-| 11 | 18 | 2.7 | 0.9 |
+| 9.6 | 13 | 2.4 | 0.9 |
 
 A link whose lanes are all partial is received at about three quarters of that speed.

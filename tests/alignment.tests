@@ -130,7 +130,7 @@ test "four streams that spell the sync word together can fool a hunt, but not a 
   expect link[4..8] == sync[..] and streams_in(link) == sent
   (receiver, streams) = receive_in_chunks(link[1..], 50)
   expect receiver.reading(0).gaps == 1 and streams == streams_in(link[4..])
-  expect streams != streams_in(link[144..])
+  expect streams != streams_in(link[144..]) and receiver.reading(0).damaged_lanes == 2
 }
 
 test "a dead link gives no bits, and its gap outlasts a reset" {

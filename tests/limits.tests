@@ -1,16 +1,30 @@
 // The limits that README.md gives for what the receiver can tell.
 
 import ./helpers {
-  message, message_link, random_sources, received, whole_link, with_drawn_trailer, without_frames,
+  flip, message, message_link, random_sources, received, whole_link, with_drawn_trailer,
+  without_frames,
 }
 import ./model { bools_of, bytes_of }
 
-test "a last frame that lost a few bits and was padded to its full size shows no gap" {
+test "a last frame that lost a few bits and was padded to its full size shows damage, but no gap" {
   var bools = bools_of(message_link())
   bools.remove_range(115_240, 115_244)
   for stream in received(bytes_of(bools)) {
     expect stream.bits != message() and stream.reading.gaps == 0
+    expect stream.reading.damaged_lanes == 1
   }
+}
+
+test "four flips that spell the polynomial pass a lane's check" {
+  var link = message_link()
+  for place in [0, 4, 11, 16] { flip(edit link, 400 + 4 * place) }
+  stream = received(link)[0]
+  expect stream.bits != message() and stream.reports == []
+}
+
+test "another link's frame passes if it has the expected number" {
+  link = whole_link(random_sources(1, 100, [0; 4]))[..144] + message_link()[144..]
+  for stream in received(link) { expect stream.bits != message() and stream.reports == [] }
 }
 
 test "a jump never shows if only frames with damaged numbers follow it" {

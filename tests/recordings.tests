@@ -80,7 +80,10 @@ test "a line that starts again has no longer ended" {
 
 // The checks that README.md's example makes before it trusts a stream.
 fn looks_whole(reading: Reading) -> Bool {
-  reading.gaps == 0 and reading.has_ended and reading.alarm() != :too_fast
+  reading.gaps == 0
+    and reading.damaged_lanes == 0
+    and reading.has_ended
+    and reading.alarm() != :too_fast
 }
 
 type StreamSize = Int where 0 <= it <= 750
