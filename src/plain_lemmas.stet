@@ -68,6 +68,20 @@ pub proof fn earlier_bits_make_no_difference(
   }
 }
 
+pub proof fn notices_can_be_dropped_at_a_cut(listener: Listener, first: [Bool], second: [Bool]) {
+  spec middle = listener.after_hearing(first)
+
+  claim middle.without_notices().after_hearing(second).without_notices()
+    == listener.after_hearing(first + second).without_notices()
+
+  a_cut_makes_no_difference(listener, first, second)
+  earlier_bits_make_no_difference(
+    Listener { ..middle, unread: middle.unread + second, notices: [] },
+    [],
+    middle.notices,
+  )
+}
+
 pub proof fn words_are_equal_if_their_bits_are(first: u32, second: u32) {
   claim (every at in 0..32 { word_bit(first, at) == word_bit(second, at) })
     == (first == second) by bits

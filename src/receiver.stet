@@ -12,6 +12,10 @@ import ./reading { Reading, add_to }
 import ./report { Damage, Jump, Report, notices_of }
 import ./trailer { lane_check_of, number_of }
 
+// `receive_into` drops its reports after each piece of this size, so that a huge, damaged chunk
+// doesn't pile them up.
+const piece_bytes = 16_384
+
 // The bits of a line that one chunk completed, all that has been measured about it so far, and the
 // reports that came with those bits.
 pub data Stream { bits: Bits, reading: Reading, reports: List<Report> = [] }
@@ -179,8 +183,31 @@ pub fn Receiver.receive_into(edit self, chunk: [u8], edit streams: [Bits; line_c
   }
 
   if @hold_if_tiny(chunk) { return }  // Even making empty lists would cost more than this does.
-  var unwanted = [List<Report>(); line_count]
-  @receive_and_report(chunk, edit streams, edit unwanted)
+
+  var done: Size = 0
+  while done < chunk.size {
+    invariant every line in 0..line_count {
+      @listener(line, streams[line].list()).after_hearing(bits_in(chunk[done..])).without_notices()
+        == (old self).listener(line, (old streams)[line].list())
+          .after_hearing(bits_in(chunk))
+          .without_notices()
+    }
+
+    size = min(chunk.size - done, piece_bytes)
+    spec (piece, rest) = (bits_in(chunk[done..done + size]), bits_in(chunk[done + size..]))
+    proof bits.bytes_split_as_their_bits_do(chunk[done..], size)
+    prove every line in 0..line_count {
+      listener = @listener(line, streams[line].list())
+      listener.after_hearing(piece).without_notices().after_hearing(rest).without_notices()
+        == listener.after_hearing(bits_in(chunk[done..])).without_notices()
+    } by {
+      plain.notices_can_be_dropped_at_a_cut(@listener(line, streams[line].list()), piece, rest)
+    }
+
+    var unwanted = [List<Report>(); line_count]
+    @receive_and_report(chunk[done..done + size], edit streams, edit unwanted)
+    done += size
+  }
 }
 
 // Like `receive_into`, and also appends each line's reports to its list.
