@@ -1,7 +1,11 @@
 # Notes
 
 ## Open questions
-None.
+- Should one flipped bit give a rate to a line that really overflowed? A flip in the only lane that
+  says so, or in that frame's number, makes the alarm doubtful. "Keep a line's rate through a
+  doubtful alarm" would then give a rate that leaves out the dropped bits, but rule 8 says that one
+  flip changes no rate. Rule 8 is kept: a "too fast" in a frame that shows just one flipped bit is
+  still doubtful, and leaves the line with no rate.
 
 ## Rules that must always hold
 1. A stream within the tolerance comes out bit for bit, with nothing added or lost, and no alarm.
@@ -29,12 +33,18 @@ None.
 15. An undamaged link that's heard from its start gives no report, whatever the lines do.
 16. Flags that lose their vote are never damage by themselves.
 17. A lane or a number that's replaced by random bits passes its check at most once in 10,000 tries.
+18. However many copies of a good line's alarm flag are flipped, in any of the frames that it
+    filled, its rate is just what it would be without those flips.
+19. On an undamaged link, a line that's too fast has no rate.
 
 ## Other rules
 - An alarm stays in a reading until the readings are reset. If a line had both, `:too_fast` is shown.
 - A rate is the mean over the period. It can be off by the change in the line's buffer, which is at
   most 64 bits, and a bit or two for a steady clock within the tolerance that started with its
   reserve.
+- A line whose "too fast" is doubtful keeps its rate, except as the open question says. Its damaged
+  lanes count with the size that was read. Once an undamaged lane says "too fast", the line has no
+  rate for the rest of the period.
 - `stuffed_frames` counts each frame whose slot carried no data, including those of a slow line.
 - A line that's never fed or ended counts as too slow. Feeding one that has ended starts it again.
   Feeding it no bits, or feeding another line, changes neither that nor `has_sent_end`.
