@@ -44,6 +44,8 @@ pub data Load { size: LoadSize, has_alarm: Bool }
 // Only a line that has ended, and has nothing left to send, can fall short with no alarm.
 pub inline fn Load.is_an_end(self) -> Bool { @size < stuffed_size and not @has_alarm }
 
+pub inline fn Load.is_too_fast(self) -> Bool { @size >= stuffed_size and @has_alarm }
+
 pub inline fn flags_for(load: Load) -> u64 {
   (u64(Int(load.size == stuffed_size)) * stuff_flag)
     | (u64(Int(load.has_alarm)) * alarm_flag)

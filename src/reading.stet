@@ -23,6 +23,10 @@ pub data Reading {
   damaged_slow_frames: Int = 0,
   damaged_fast_frames: Int = 0,
 
+  // How many of those fast ones the link may have faked. That takes more than one flipped bit, so
+  // this leaves out the frames that show just one.
+  suspect_fast_frames: Int = 0,
+
   // The flag bits that disagreed with their other two copies.
   outvoted_flags: Int = 0,
 
@@ -134,8 +138,10 @@ internal inline fn Reading.record_damage(edit self, load: Load) {
 
   add_to(edit @damaged_lanes, 1)
   add_to(edit @damaged_slow_frames, Int(load.has_alarm and load.size < stuffed_size))
-  add_to(edit @damaged_fast_frames, Int(load.has_alarm and load.size >= stuffed_size))
+  add_to(edit @damaged_fast_frames, Int(load.is_too_fast()))
 }
+
+internal inline fn Reading.record_suspect(edit self) { add_to(edit @suspect_fast_frames, 1) }
 
 internal inline fn Reading.record_gap(edit self) { add_to(edit @gaps, 1) }
 

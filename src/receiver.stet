@@ -7,6 +7,7 @@ import ./frame { Line, frame_at, frame_bits, line_count, split, sync_bits }
 import ./lane {
   Load, checked_block, checking_is_plain, load_of, outvoted_flags, unpack, unpacking_is_plain,
 }
+import ./lone_flip { shows_one_flip }
 import ./plain { Listener, Notice, Tally }
 import ./reading { Reading, add_to }
 import ./report { Damage, Jump, Report, notices_of }
@@ -493,6 +494,9 @@ inline fn Decoder.deliver(
     if number is none or due_checks[line] != lane_check_of(heard, line) {
       @readings[line].record_damage(load)
       reports[line].push(:damage(Damage { position, bits: load.size }))
+      if load.is_too_fast() and not shows_one_flip(heard, lanes, loads, due_checks) {
+        @readings[line].record_suspect()
+      }
     }
 
     @readings[line].record(load, outvoted_flags(lane, load.size))

@@ -33,6 +33,11 @@ pub inline fn number_of(frame: Frame) -> u32? {
   if crc32(word) == frame.load_be32(number_check_at) { word.swap_bytes() } else { none }
 }
 
+// The bits in which the number's check differs from the one that's due.
+pub inline fn number_mismatch_of(frame: Frame) -> u32 {
+  crc32(frame.load_be32(number_at)) ^ frame.load_be32(number_check_at)
+}
+
 pub inline fn lane_check_of(frame: Frame, line: Line) -> u16 {
   frame.load_be16(lane_checks_at + 2 * line)
 }

@@ -38,7 +38,10 @@ fn size_before_mark(payload: [Bool]) -> Size {
   0
 }
 
-fn PlainStream.read_lane(edit self, lane: [Bool], check: [Bool], has_number: Bool) {
+// What a lane's check covers, and the check that came with it.
+data CheckedLane { payload: List<Bool>, flags: List<Bool>, check: List<Bool> }
+
+fn PlainStream.read_lane(edit self, lane: [Bool], check: [Bool], has_number: Bool) -> CheckedLane {
   var payload = List<Bool>(), flags = List.filled(3, List<Bool>())
   for place in 8..256 {
     if place % 64 < 3 { flags[place % 64].push(lane[place]) } else { payload.push(lane[place]) }
@@ -57,7 +60,8 @@ fn PlainStream.read_lane(edit self, lane: [Bool], check: [Bool], has_number: Boo
     }
   }
 
-  if not has_number or lane_check(payload, sent_s + [has_alarm, is_partial]) != check {
+  checked = CheckedLane { payload, flags: sent_s + [has_alarm, is_partial], check }
+  if not has_number or lane_check(payload, checked.flags) != check {
     @reports.push(helpers.damage(size, at: @bits.size - size))
     @reading.damaged_lanes += 1
     if has_alarm and is_partial { @reading.damaged_slow_frames += 1 }
@@ -66,20 +70,50 @@ fn PlainStream.read_lane(edit self, lane: [Bool], check: [Bool], has_number: Boo
 
   @reading.outvoted_flags += flags.count(copies => copies.has(true) and copies.has(false))
   @reading.has_ended = size < 238 and not has_alarm
-  if is_partial and not has_alarm { return }
+  if is_partial and not has_alarm { return checked }
   @reading.frames += 1
   @reading.bits += size
   if size < 239 { @reading.stuffed_frames += 1 }
   if is_partial { @reading.slow_frames += 1 } else if has_alarm { @reading.fast_frames += 1 }
+  checked
 }
 
+// How many flips it takes to make these bits pass, or 2 if one isn't enough. It tries each.
+fn flips_to_pass(take bits: List<Bool>, passes: fn([Bool]) -> Bool) -> Int {
+  if passes(bits) { return 0 }
+  for at in 0..bits.size {
+    flip(edit bits, at)
+    if passes(bits) { return 1 }
+    flip(edit bits, at)
+  }
+
+  2
+}
+
+fn has_one_flip(frame: [Bool], lanes: [CheckedLane], outvoted_flags: Int) -> Bool {
+  var flips = wrong_bits(frame, 0, sync) + outvoted_flags
+  flips += flips_to_pass(frame[1024..1088], bits => number_and_check(number_in(bits)) == bits)
+  for lane in lanes {
+    if flips > 1 { return false }
+    flips += flips_to_pass(lane.payload + lane.check, bits => {
+      lane_check(bits[..239], lane.flags) == bits[239..]
+    })
+  }
+
+  flips == 1
+}
+
+fn number_in(bits: [Bool]) -> Int { bytes_of(bits[..32]).load_le32(0) }
+
 fn Heard.read_frame(edit self, frame: [Bool], ends_a_hunt: Bool) {
-  number = Int(bytes_of(frame[1024..1056]).load_le32(0))
+  number = number_in(frame[1024..])
   has_number = number_and_check(number) == frame[1024..1088]
   var jump = if has_number { (number - @expected).floor_mod(1 << 32) } else { 0 }
   if jump >= 1 << 31 { jump -= 1 << 32 }
   @expected += jump + 1
   if jump != 0 and not ends_a_hunt { @count_gap() }
+  earlier = @streams.map(stream => stream.reading)
+  var lanes = List<CheckedLane>(), outvoted_flags = 0
   for line in 0..4 {
     edit stream = @streams[line]
     if jump != 0 {
@@ -88,7 +122,15 @@ fn Heard.read_frame(edit self, frame: [Bool], ends_a_hunt: Bool) {
 
     stream.reading.skipped_frames += max(jump, 0)
     lane = List.filled_by(256, place => frame[4 * place + line])
-    stream.read_lane(lane, frame[1088 + 16 * line..][..16], has_number)
+    lanes.push(stream.read_lane(lane, frame[1088 + 16 * line..][..16], has_number))
+    outvoted_flags += stream.reading.outvoted_flags - earlier[line].outvoted_flags
+  }
+
+  for line in 0..4 {
+    edit reading = @streams[line].reading
+    if reading.damaged_fast_frames > earlier[line].damaged_fast_frames {
+      reading.suspect_fast_frames += Int(not has_one_flip(frame, lanes, outvoted_flags))
+    }
   }
 }
 
@@ -149,6 +191,7 @@ type Damage =
   | intact
   | sync_flips
   | flag_flips
+  | few_flips
   | any_flips
   | burst
   | lost_bits
@@ -169,6 +212,7 @@ fn damaged_frame(damage: Damage, edit number: Int, edit rng: Rng) -> List<Bool> 
     :flag_flips => for _ in 0..=rng.below(16) {
       flip(edit frame, 256 * (1 + rng.below(3)) + rng.below(12))
     }
+    :few_flips => for _ in 0..=rng.below(2) { flip(edit frame, rng.below(1152)) }
     :any_flips => for _ in 0..=rng.below(100) { flip(edit frame, rng.below(1152)) }
     :burst => frame[rng.below(1121)..][..32].copy_from(noise(32, edit rng))
     :lost_bits => frame.truncate(rng.below(1152))
