@@ -86,7 +86,7 @@ pub fn Reading.is_alarm_doubtful(self) -> Bool {
 
 // How much faster than nominal the line ran, in parts per million.
 pub fn Reading.offset_ppm(self) -> F64? {
-  claim (result is none) == (@frames == 0 or @fast_frames > 0)
+  claim (result is none) == (@frames == 0 or @fast_frames > @suspect_fast_frames)
 
   // A clock with this offset sends the measured number of bits in a frame.
   claim if result is some(ppm) and @bits_per_frame() is some(mean) and 0.0 <= mean <= 240.0 {
@@ -106,12 +106,13 @@ pub fn Reading.bits_per_second(self, link_bits_per_second: F64) -> F64? {
   measured * link_bits_per_second / F64(frame_bits)
 }
 
-// Returns none before the first frame, and after an overflow, since nobody counts dropped bits.
+// Returns none before the first frame, and after an overflow, since nobody counts dropped bits. An
+// alarm that the link may have faked isn't taken for an overflow.
 pub fn Reading.bits_per_frame(self) -> F64? {
-  claim (result is none) == (@frames == 0 or @fast_frames > 0)
+  claim (result is none) == (@frames == 0 or @fast_frames > @suspect_fast_frames)
   claim if result is some(mean) { identical(mean, F64(@bits) / F64(@frames)) }
 
-  if @frames == 0 or @fast_frames > 0 { return none }
+  if @frames == 0 or @fast_frames > @suspect_fast_frames { return none }
   F64(@bits) / F64(@frames)
 }
 

@@ -1,11 +1,108 @@
 // A "too fast" that the link may have faked costs a line no rate, and a real one does.
 
-import clockmux { Multiplexer }
-import ./helpers { flip, message, received }
+import clockmux { Multiplexer, Receiver, Stream }
+import random
+import ./helpers {
+  GoodOffset, chunk_size, damage, flip, message, message_link, mixed_link, random_sources, received,
+  received_by, whole_link,
+}
 
 fn flipped(take link: List<u8>, frame: Int, places: [Int]) -> List<u8> {
   for at in places { flip(edit link, 1152 * frame + at) }
   link
+}
+
+fn ppm_of(stream: Stream) -> Text {
+  stream.reading.offset_ppm().map(ppm => ppm.to_fixed(1)) else "-"
+}
+
+fn is_doubtfully_fast(stream: Stream) -> Bool {
+  stream.reading.alarm() == :too_fast and stream.reading.is_alarm_doubtful()
+}
+
+test "a line keeps its rate when two or three copies of its alarm flag are flipped" {
+  copies = each(2, 3)
+  streams = received(flipped(message_link(), 50, [261, 517, 773][..copies]), chunk_size())
+  expect streams[1].bits == message() and streams[1].reports == [damage(238, at: 11_925)]
+  expect is_doubtfully_fast(streams[1]) and streams[1].reading.bits_per_frame() == 238.5
+  expect streams[1].reading.bits_per_second(2_048_000.0 * 1152.0 / 238.5) == 2_048_000.0
+  for line, stream in streams {
+    expect ppm_of(stream) == "0.0" and (line == 1 or stream.reading.alarm() is none)
+  }
+}
+
+test "a line keeps its rate through a false alarm in every frame that it filled" {
+  var link = message_link()
+  for frame in 0..100 { link = flipped(link, frame, [261, 517]) }
+  stream = received(link, chunk_size())[1]
+  expect stream.bits == message() and is_doubtfully_fast(stream) and ppm_of(stream) == "0.0"
+  expect stream.reading.damaged_lanes == 100 and stream.reading.fast_frames == 100
+}
+
+test "a damaged lane counts in the rate with the size that was read" {
+  stream = received(flipped(message_link(), 50, [257, 261, 513, 517]), chunk_size())[1]
+  expect stream.reports == [damage(239, at: 11_925)] and is_doubtfully_fast(stream)
+  expect stream.reading.bits == 23_851 and stream.reading.frames == 100 and ppm_of(stream) == "41.9"
+}
+
+test "a burst across two rows of flags costs no line its rate" {
+  burst = List.filled_by(260, k => 260 + k)
+  for stream in received(flipped(message_link(), 50, burst), chunk_size()) {
+    expect stream.reports == [damage(238, at: 11_925)]
+    expect is_doubtfully_fast(stream) and ppm_of(stream) == "0.0"
+  }
+}
+
+test "with every line's alarm flipped, only the one that's really too fast has no rate" {
+  link = flipped(mixed_link(), 50, [260, 261, 262, 263, 516, 517, 518, 519])
+  streams = received(link, chunk_size())
+  expect streams.map(ppm_of) == ["0.0", "1928.7", "-18701.9", "-"]
+  expect streams.map(is_doubtfully_fast) == [true, true, false, false]
+  expect streams[2].reading.alarm() == :too_slow and streams[3].reading.alarm() == :too_fast
+}
+
+test "an undamaged lane that's too fast takes the rate away for the rest of the period" {
+  faked = flipped(message_link(), 50, [263, 519])
+  var receiver = Receiver()
+  doubted = received_by(edit receiver, faked)[3]
+  expect is_doubtfully_fast(doubted) and ppm_of(doubted) == "0.0"
+  for link in [mixed_link(), faked] {
+    stream = received_by(edit receiver, link)[3]
+    expect stream.reading.alarm() == :too_fast and not stream.reading.is_alarm_doubtful()
+    expect ppm_of(stream) == "-" and stream.reading.bits_per_frame() is none
+    expect stream.reading.bits_per_second(1e6) is none
+  }
+
+  receiver.reset_readings()
+  expect received_by(edit receiver, faked)[3] == doubted
+}
+
+test "a slow line keeps its rate when damage makes it look too fast" {
+  stream = received(flipped(mixed_link(), 50, [266, 522]))[2]
+  clean = received(mixed_link())[2].reading
+  expect is_doubtfully_fast(stream)
+
+  // A lane of 234 bits was read as 239.
+  expect stream.reading.bits_per_frame() == F64(clean.bits + 5) / F64(clean.frames)
+}
+
+test "no flips of alarm flags in the frames that a good line filled change its rate" (
+  offsets: [GoodOffset; 4],
+  seed: u32,
+) {
+  var link = whole_link(random_sources(seed, 600, [offsets[0], offsets[1], offsets[2], offsets[3]]))
+  var rng = random.new(seed)
+  (clean, chance) = (received(link), rng.float())
+  for line, stream in clean {
+    for frame in 0..stream.reading.frames {
+      copies = [260 + line, 516 + line, 772 + line]
+      link = flipped(link, frame, copies.filter(_ => rng.chance(chance)))
+    }
+  }
+
+  for line, noisy in received(link) {
+    expect noisy.reading.offset_ppm() is some(ppm) and clean[line].reading.offset_ppm() == ppm
+  }
 }
 
 // Three frames. Line 1 overflows before the second, and only that one says so. Line 0 is good, line
@@ -21,20 +118,23 @@ fn link_with_one_overflow() -> List<u8> {
   link
 }
 
-test "no one flipped bit makes a real overflow suspect" {
+test "no one flipped bit makes a real overflow suspect, or gives its line a rate" {
   link = link_with_one_overflow()
   for at in 0..1152 {
     reading = received(flipped(link, 1, [at]))[1].reading
     expect reading.fast_frames == 1 and reading.suspect_fast_frames == 0
+    expect reading.is_alarm_doubtful() == (reading.damaged_lanes == 1)
+    expect reading.bits_per_frame() is none
   }
 }
 
-test "a second flip anywhere in the frame does" {
+test "a second flip anywhere in the frame makes it suspect, as any other doubtful alarm is" {
   // The first is in line 1's data, the number, the number's check or line 1's check.
   (link, first) = (link_with_one_overflow(), each(401, 1030, 1060, 1110))
   for second in 0..1152 {
     if second == first { continue }
     reading = received(flipped(link, 1, [first, second]))[1].reading
     expect reading.is_alarm_doubtful() and reading.suspect_fast_frames == 1
+    expect reading.bits_per_frame() == (238.0 + 239.0 + 239.0) / 3.0
   }
 }
