@@ -52,3 +52,9 @@ proof fn comparing_words_is_plain(bytes: [u8], at: Size, start: Size) {
 
   counting_finds_each_wrong_bit(word)
 }
+
+pub proof fn the_sync_errors_are_plain(heard: frame.Frame) {
+  claim (heard.load_be32(0) ^ sync_word).count_ones() == sync_errors(bits_in(heard), 0)
+
+  comparing_words_is_plain(heard, 0, 0)
+}

@@ -1,7 +1,7 @@
 // The frame's format and both of its ends, a bit at a time. Nothing here runs: the real code claims
 // to do the same. It shares no function or constant with that code, so a slip there can't move it.
 
-part plain_checks, plain_crc_lemmas, plain_damage, plain_detection, plain_lemmas
+part plain_checks, plain_crc_lemmas, plain_damage, plain_detection, plain_lemmas, plain_lone_flip
 
 type Line = Int where 0 <= it < 4
 pub type Place = Int where 0 <= it < 256
@@ -207,6 +207,7 @@ pub spec data Tally {
   damaged_lanes: Int = 0,
   damaged_slow_frames: Int = 0,
   damaged_fast_frames: Int = 0,
+  suspect_fast_frames: Int = 0,
   outvoted_flags: Int = 0,
   gaps: Int = 0,
   skipped_frames: Int = 0,
@@ -309,6 +310,11 @@ pub spec fn Listener.after_lane(self, cargo: Cargo, disputes: Int, has_damage: B
   }
 }
 
+pub spec fn Listener.after_suspect(self, is_suspect: Bool) -> Listener {
+  suspect_fast_frames = @tally.suspect_fast_frames + Int(is_suspect)
+  Listener { ..self, tally: Tally { ..@tally, suspect_fast_frames } }
+}
+
 pub spec fn Listener.after_frame(self) -> Listener {
   require @unread.size >= 1152
 
@@ -317,6 +323,7 @@ pub spec fn Listener.after_frame(self) -> Listener {
   number = number_in(frame) else @expected_number
   heard = @after_jump(jump_between(@expected_number, number))
     .after_lane(cargo_in(lane), disputes_in(lane), is_damaged(frame, @line))
+    .after_suspect(has_suspect_alarm(frame, @line))
   Listener { ..heard, unread: @unread[1152..], is_hunting: false, expected_number: number +% 1 }
 }
 

@@ -55,6 +55,34 @@ pub spec fn Crc.check(self, bits: [Bool]) -> [Bool] {
   word_bits(@register(bits, bits.size), @width())
 }
 
+spec fn Crc.after_zeros(self, register: u32, count: Int) -> u32 {
+  decreases count
+
+  if count <= 0 { register } else { @step(@after_zeros(register, count - 1), false) }
+}
+
+// The bits in which a check differs from the one that's due.
+pub spec fn Crc.mismatch(self, message: [Bool], check: [Bool]) -> u32 {
+  @register(message, message.size) ^ word_from(check)
+}
+
+// The mismatch from flipping one bit of a number, or of what a lane's check covers.
+pub spec fn Crc.mismatch_from(self, bit: Int) -> u32 {
+  @after_zeros(@polynomial(), if self == :crc16 { 255 - bit } else { 31 - bit })
+}
+
+// One flip can be in a check, a number or a payload. Any other mismatch counts as two.
+pub spec fn Crc.flips_for(self, mismatch: u32) -> Int {
+  opaque
+
+  claim 0 <= result <= 2 and (result == 0) == (mismatch == 0)
+
+  if mismatch == 0 { return 0 }
+  size = if self == :crc16 { 239 } else { 32 }
+  is_lone = mismatch.count_ones() == 1 or any bit in 0..size { @mismatch_from(bit) == mismatch }
+  if is_lone { 1 } else { 2 }
+}
+
 // The frame's number, unless it fails its check.
 pub spec fn number_in(frame: [Bool]) -> u32? {
   opaque
@@ -100,6 +128,49 @@ pub spec fn is_damaged(frame: [Bool], line: Line) -> Bool {
 
   number_in(frame) is none
     or Crc.crc16.check(checked_bits(lane_of(frame, line))) != check_in(frame, line)
+}
+
+pub spec fn number_flips(frame: [Bool]) -> Int {
+  opaque
+
+  require frame.size == 1152
+
+  claim result >= 0
+
+  Crc.crc32.flips_for(Crc.crc32.mismatch(frame[1024..1056], frame[1056..1088]))
+}
+
+pub spec fn lane_flips(frame: [Bool], line: Line) -> Int {
+  opaque
+
+  require frame.size == 1152
+
+  claim result >= 0
+
+  lane = lane_of(frame, line)
+  mismatch = Crc.crc16.mismatch(checked_bits(lane), check_in(frame, line))
+  disputes_in(lane) + Crc.crc16.flips_for(mismatch)
+}
+
+pub spec fn has_several_flips(frame: [Bool]) -> Bool {
+  opaque
+
+  require frame.size == 1152
+
+  in_lanes =
+    lane_flips(frame, 0) + lane_flips(frame, 1) + lane_flips(frame, 2) + lane_flips(frame, 3)
+  sync_errors(frame, 0) + in_lanes + number_flips(frame) > 1
+}
+
+// Whether a damaged lane says "too fast", in a frame with enough flips to fake that.
+pub spec fn has_suspect_alarm(frame: [Bool], line: Line) -> Bool {
+  require frame.size == 1152
+
+  cargo = cargo_in(lane_of(frame, line))
+  is_damaged(frame, line)
+    and cargo.has_alarm
+    and cargo.bits.size >= 238
+    and has_several_flips(frame)
 }
 
 // Whether a frame has this number, and all five of its checks are right.

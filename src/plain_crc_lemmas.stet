@@ -61,12 +61,6 @@ proof fn a_difference_takes_a_step(crc: Crc, sent: [Bool], heard: [Bool], count:
   )
 }
 
-spec fn Crc.after_zeros(self, register: u32, count: Int) -> u32 {
-  decreases count
-
-  if count <= 0 { register } else { @step(@after_zeros(register, count - 1), false) }
-}
-
 proof fn equal_bits_keep_a_difference(crc: Crc, sent: [Bool], heard: [Bool], from: Int, to: Int) {
   decreases to - from
 

@@ -8,7 +8,7 @@ pub spec fn agrees_except_at(sent: [Bool], heard: [Bool], at: Int) -> Bool {
     and every other in 0..sent.size { other == at or heard[other] == sent[other] }
 }
 
-// Whether two tallies agree on all but the counts of outvoted flags and of damage.
+// Whether two tallies agree on all but the counts of outvoted flags and of damaged lanes.
 pub spec fn Tally.measures_the_same_as(self, other: Tally) -> Bool {
   Tally {
     ..self,
@@ -138,10 +138,10 @@ pub proof fn flipped_flags_are_no_damage(line: Line, sent: [Bool], heard: [Bool]
 pub proof fn one_flip_is_one_sync_error(link: [Bool], at: Int) {
   require every other in 0..32 { other == at or link.get(other) == sync_bit(other) }
 
-  claim sync_errors(link, 0) <= 1
+  claim sync_errors(link, 0) <= Int(0 <= at < 32)
 
   prove every n in 0..=32 {
-    range_list(0, n).count(other => link.get(other) != sync_bit(other)) <= Int(at < n)
+    range_list(0, n).count(other => link.get(other) != sync_bit(other)) <= Int(0 <= at < n)
   }
 }
 

@@ -52,6 +52,7 @@ internal spec fn Reading.tally(self) -> Tally {
     damaged_lanes: @damaged_lanes,
     damaged_slow_frames: @damaged_slow_frames,
     damaged_fast_frames: @damaged_fast_frames,
+    suspect_fast_frames: @suspect_fast_frames,
     outvoted_flags: @outvoted_flags,
     gaps: @gaps,
     skipped_frames: @skipped_frames,

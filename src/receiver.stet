@@ -7,7 +7,7 @@ import ./frame { Line, frame_at, frame_bits, line_count, split, sync_bits }
 import ./lane {
   Load, checked_block, checking_is_plain, load_of, outvoted_flags, unpack, unpacking_is_plain,
 }
-import ./lone_flip { shows_one_flip }
+import ./lone_flip { shows_several_flips }
 import ./plain { Listener, Notice, Tally }
 import ./reading { Reading, add_to }
 import ./report { Damage, Jump, Report, notices_of }
@@ -459,6 +459,14 @@ inline fn Decoder.deliver(
   }
 
   due_checks = crc16_of_each(checked)
+  prove every line, lane in lanes {
+    lone_flip.is_read_from(heard, line, lane, loads[line], due_checks[line])
+  } by {
+    frame.splitting_finds_a_lane(bytes, at, line)
+    unpacking_is_plain(lane)
+    checking_is_plain(lane, load_of(lane), bits.bits_of(lane, 256))
+  }
+
   for line, lane in lanes {
     invariant every done in 0..line {
       earlier = (old self).listener(
@@ -494,7 +502,7 @@ inline fn Decoder.deliver(
     if number is none or due_checks[line] != lane_check_of(heard, line) {
       @readings[line].record_damage(load)
       reports[line].push(:damage(Damage { position, bits: load.size }))
-      if load.is_too_fast() and not shows_one_flip(heard, lanes, loads, due_checks) {
+      if load.is_too_fast() and shows_several_flips(heard, lanes, loads, due_checks) {
         @readings[line].record_suspect()
       }
     }

@@ -33,3 +33,22 @@ pub proof fn a_lane_check_is_plain(frame: Frame, line: Line, due: u16) {
 
   words_are_equal_if_their_bits_are(found, u32(due) << 16)
 }
+
+pub proof fn the_numbers_mismatch_is_plain(frame: Frame) {
+  claim number_mismatch_of(frame)
+    == Crc.crc32.mismatch(bits_in(frame)[1024..1056], bits_in(frame)[1056..1088])
+
+  check = frame.load_be32(number_check_at)
+  a_word_is_plain(frame, number_at)
+  a_word_is_plain(frame, number_check_at)
+  words_are_equal_if_their_bits_are(check, word_from(word_bits(check, 32)))
+}
+
+pub proof fn a_lane_check_is_a_word(frame: Frame, line: Line) {
+  spec found = u32(lane_check_of(frame, line)) << 16
+
+  claim word_from(check_in(bits_in(frame), line)) == found
+
+  a_lane_check_is_plain(frame, line, lane_check_of(frame, line))
+  plain.a_check_spells_its_register(:crc16, found)
+}

@@ -19,6 +19,10 @@ fn frame_from(sender: Multiplexer) -> Frame {
   mux.next_frame()
 }
 
+spec fn next_cargos(mux: Multiplexer) -> [plain.Cargo] {
+  [mux.queue(0), mux.queue(1), mux.queue(2), mux.queue(3)].map(queue => queue.next_cargo())
+}
+
 fn flipped(sent: Frame, at: FrameBit) -> Frame {
   claim every bit in 0..1152 { bit_in(result, bit) == (bit_in(sent, bit) != (bit == at)) }
 
@@ -80,6 +84,7 @@ pub fn a_flipped_bit_changes_nothing_else(
     plain.one_flip_is_one_sync_error(link, at)
     plain.a_listener_takes_one_frame(earlier, bits_in(chunk), is_last)
     plain.a_cargo_survives_one_flip(cargo, line, sent, link[..1152], at)
+    plain.one_flip_is_not_several(next_cargos(mux), sent, link[..1152], at)
     plain.a_number_is_never_misread(:pair(at, at), sent, link[..1152])
     if not (1024 <= at < 1088) { plain.a_number_needs_only_its_bits(sent, link[..1152]) }
   }
@@ -123,7 +128,10 @@ pub fn a_flip_changes_no_length_alarm_or_rate(
     expected.skipped_frames = clean_before.reading.skipped_frames
   }
 
-  noisy_before == clean_before and noisy.bits.size == clean.bits.size and noisy.reading == expected
+  noisy_before == clean_before
+    and noisy.bits.size == clean.bits.size
+    and noisy.reading == expected
+    and (noisy.reading.bits_per_frame() is none) == (clean.reading.bits_per_frame() is none)
 }
 
 // Passes on a frame with at most one flipped bit, and returns what the frame before it carried.
