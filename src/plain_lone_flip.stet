@@ -115,3 +115,55 @@ pub proof fn one_flip_is_not_several(cargos: [Cargo], sent: [Bool], heard: [Bool
     a_lane_shows_its_one_flip(cargos[line], line, sent, heard, at)
   }
 }
+
+// Whether the sync word, the number, and this line's lane and check are as they were sent, apart
+// from any copies of its alarm flag. The other lanes can be anything.
+pub spec fn has_only_alarm_flips(sent: [Bool], heard: [Bool], line: Line) -> Bool {
+  sent.size == 1152
+    and heard.size == 1152
+    and (every at in 0..32 { heard[at] == sent[at] })
+    and (every at in 1024..1088 { heard[at] == sent[at] })
+    and check_in(heard, line) == check_in(sent, line)
+    and every place in 0..256 {
+      place is 65 | 129 | 193 or lane_of(heard, line)[place] == lane_of(sent, line)[place]
+    }
+}
+
+// Bit 242 of what a lane's check covers is its alarm.
+proof fn a_wrong_alarm_shows_two_flips(good: [Bool], found: [Bool]) {
+  require good.size == 256 and agrees_except_at(good, found, 242) and found[242] != good[242]
+
+  claim Crc.crc16.flips_for(Crc.crc16.mismatch(found, Crc.crc16.check(good))) == 2
+  claim Crc.crc16.check(found) != Crc.crc16.check(good)
+
+  a_flip_makes_its_own_mismatch(:crc16, good, found, 242)
+  prove Crc.crc16.flips_for(Crc.crc16.mismatch_from(242)) == 2
+  a_check_spells_its_register(:crc16, Crc.crc16.register(found, 256))
+}
+
+proof fn two_flips_in_a_lane_are_several(frame: [Bool], line: Line) {
+  require frame.size == 1152 and lane_flips(frame, line) >= 2
+
+  claim has_several_flips(frame)
+
+  prove sync_errors(frame, 0) >= 0
+}
+
+pub proof fn a_faked_alarm_is_suspect(cargo: Cargo, line: Line, sent: [Bool], heard: [Bool]) {
+  require has_only_alarm_flips(sent, heard, line) and not is_damaged(sent, line)
+  require 238 <= cargo.bits.size <= 239 and not cargo.has_alarm
+  require lane_of(sent, line) == cargo.lane(line)
+
+  spec lane = lane_of(heard, line)
+
+  claim cargo_in(lane).bits.size == cargo.bits.size
+  claim has_suspect_alarm(heard, line) == cargo_in(lane).has_alarm
+
+  an_undamaged_lane_reads_back(cargo, line)
+  prove cargo_in(lane).bits.size == cargo.bits.size
+  if cargo_in(lane).has_alarm {
+    a_wrong_alarm_shows_two_flips(checked_bits(lane_of(sent, line)), checked_bits(lane))
+    prove is_damaged(heard, line)
+    two_flips_in_a_lane_are_several(heard, line)
+  }
+}

@@ -14,7 +14,7 @@ import ./rig { is_between_frames }
 
 type FrameBit = Int where 0 <= it < 1152
 
-fn frame_from(sender: Multiplexer) -> Frame {
+pub fn frame_from(sender: Multiplexer) -> Frame {
   var mux = copy sender
   mux.next_frame()
 }

@@ -15,6 +15,11 @@ pub fn an_undamaged_link_gives_no_report(calls: [Call], extra: Size, line: Line)
   claim result.reports.size == 0 and not result.reading.is_alarm_doubtful()
   claim result.reading.damaged_lanes == 0 and result.reading.skipped_frames == 0
 
+  // So a line that's too fast never has a rate.
+  claim result.reading.suspect_fast_frames == 0
+  claim (result.reading.bits_per_frame() is none)
+    == (result.reading.frames == 0 or result.reading.alarm() == :too_fast)
+
   var ends = run(calls)
   next = ends.mux.next_frame()
   ends.far_end.cut_short(next, extra, line)
