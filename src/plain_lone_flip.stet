@@ -7,8 +7,6 @@ pub proof fn a_check_spells_its_register(crc: Crc, register: u32) {
 
   claim word_from(word_bits(register, crc.width())) == register
 
-  prove every at in crc.width()..32 { not word_bit(register, at) }
-
   words_are_equal_if_their_bits_are(word_from(word_bits(register, crc.width())), register)
 }
 
@@ -87,7 +85,6 @@ proof fn a_lane_shows_its_one_flip(cargo: Cargo, line: Line, sent: [Bool], heard
   a_cargo_survives_one_flip(cargo, line, sent, heard, at)
   only_a_flipped_flag_is_disputed(cargo, line, found, place)
   lone_flips_leave_the_checked_flags(cargo, line, sent, heard, place)
-  prove agrees_except_at(lane_codeword(sent, line), lane_codeword(heard, line), bit)
   a_check_shows_its_one_flip(
     :crc16,
     checked_bits(good),
@@ -109,7 +106,6 @@ pub proof fn one_flip_is_not_several(cargos: [Cargo], sent: [Bool], heard: [Bool
   claim not has_several_flips(heard)
 
   one_flip_is_one_sync_error(heard, at)
-  prove not is_damaged(sent, 0)
   a_number_shows_its_one_flip(sent, heard, at)
   prove every line in 0..4 { lane_flips(heard, line) <= Int(owner_of(at) == line) } by {
     a_lane_shows_its_one_flip(cargos[line], line, sent, heard, at)
@@ -160,10 +156,8 @@ pub proof fn a_faked_alarm_is_suspect(cargo: Cargo, line: Line, sent: [Bool], he
   claim has_suspect_alarm(heard, line) == cargo_in(lane).has_alarm
 
   an_undamaged_lane_reads_back(cargo, line)
-  prove cargo_in(lane).bits.size == cargo.bits.size
   if cargo_in(lane).has_alarm {
     a_wrong_alarm_shows_two_flips(checked_bits(lane_of(sent, line)), checked_bits(lane))
-    prove is_damaged(heard, line)
     two_flips_in_a_lane_are_several(heard, line)
   }
 }

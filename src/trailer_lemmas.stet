@@ -40,7 +40,6 @@ pub proof fn the_numbers_mismatch_is_plain(frame: Frame) {
 
   check = frame.load_be32(number_check_at)
   a_word_is_plain(frame, number_at)
-  a_word_is_plain(frame, number_check_at)
   words_are_equal_if_their_bits_are(check, word_from(word_bits(check, 32)))
 }
 

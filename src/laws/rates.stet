@@ -38,6 +38,7 @@ pub fn flipped_alarm_flags_change_no_rate(crossings: [Crossing], line: Line) -> 
 
   var clean = FarEnd(), noisy = FarEnd()
   for crossing in crossings {
+    // Each faked alarm adds one fast frame and one suspect one, and those cancel.
     invariant give_the_same_rate(clean.listener(line).tally, noisy.listener(line).tally)
 
     hear_both(edit clean, edit noisy, crossing, line)
