@@ -6,6 +6,9 @@
   doubtful alarm" would then give a rate that leaves out the dropped bits, but rule 8 says that one
   flip changes no rate. Rule 8 is kept: a "too fast" in a frame that shows just one flipped bit is
   still doubtful, and leaves the line with no rate.
+- Is a low rate acceptable when worse damage hits every lane that carries a real overflow's alarm?
+  The receiver can't always tell that from a faked one, so it follows the ticket, and the rate leaves
+  out the dropped bits. Rule 6 is taken to be about links with at most one flip in a frame.
 
 ## Rules that must always hold
 1. A stream within the tolerance comes out bit for bit, with nothing added or lost, and no alarm.

@@ -58,7 +58,7 @@ line 3: too_fast, doubtful: false
 **The last frame needs `finish`.** The receiver holds each frame until the sync word after it has
 passed, and none comes after the last.
 
-The demo adds outvoted flags, a doubtful alarm and small chunks:
+The demo adds outvoted flags, small chunks, and a line that keeps its rate through a doubtful alarm:
 `stet build demo/main.stet -o tmp/demo && tmp/demo`.
 
 ## Calls
@@ -72,7 +72,7 @@ The demo adds outvoted flags, a doubtful alarm and small chunks:
 | `receiver.receive_and_report(chunk, edit streams, edit reports)` | The same, and also appends to your own four `List<Report>`. |
 | `receiver.finish()` | Says that no more is coming, and returns the last frame's bits and reports. `finish_into(edit streams)` and `finish_and_report(edit streams, edit reports)` append instead. The receiver then listens as a new one does, but keeps its readings. |
 | `receiver.reset_readings()` | Starts a new period of measurement, and clears the alarms and counts. It leaves `has_ended`, positions and the expected number as they are. |
-| `Reading` | Has `alarm()`, `is_alarm_doubtful()`, `offset_ppm()`, `bits_per_second(link_rate)`, `has_ended`, and counts such as `gaps`, `skipped_frames`, `damaged_lanes` and `outvoted_flags`. |
+| `Reading` | Has `alarm()`, `is_alarm_doubtful()`, `offset_ppm()`, `bits_per_frame()`, `bits_per_second(link_rate)`, `has_ended`, and counts such as `gaps`, `skipped_frames`, `damaged_lanes` and `outvoted_flags`. |
 | `Report` | Is `:jump(Jump { position, frames })` or `:damage(Damage { position, bits })`. |
 | `Bits` | A string of bits, with `from_bytes`, `to_bytes`, `get`, `push`, `extend`, `clear` and `size`. |
 
@@ -153,6 +153,22 @@ link that's only cut short, a line that has ended and isn't too fast has come ou
 end. A reset clears the alarm and keeps `has_ended`, so check before you reset. And a receiver that's
 reused keeps `has_ended` from its last link until the next one delivers a frame.
 
+## When a line has no rate
+`offset_ppm()`, `bits_per_frame()` and `bits_per_second()` are all none in just these cases:
+- None of the line's frames has been counted in this period. A frame counts if the line filled it or
+  it carries the line's alarm, so an unused line has no rate.
+- An undamaged lane has said in this period that the line is too fast. Nobody counts the bits that
+  it dropped.
+- A damaged lane has said so in this period, in a frame that shows just one flipped bit. That means
+  that flipping one bit back would leave its sync word exact, its flags agreed and all five checks
+  right. The alarm is doubtful if only damaged lanes raised it, but one flip can't fake it, and
+  mustn't give the line a rate.
+
+Any other doubtful `:too_fast` leaves the line its rate, and so does `:too_slow`, doubtful or not.
+The rate is the period's `bits` over its `frames`, where a damaged lane counts with the size that was
+read. `suspect_fast_frames` counts the damaged lanes that said "too fast" in a frame that shows more
+than one flip, so the last two cases come to `fast_frames > suspect_fast_frames`.
+
 ## Limits
 These can still go unnoticed:
 - Damage that's worse than two flips or a burst of 32 bits. A lane of random bits passes its check
@@ -166,8 +182,9 @@ These can still go unnoticed:
 - A whole frame from another link, if it has the expected number.
 
 A damaged lane can hide a real alarm, or fake or hide an end, and only the damage is reported. A
-doubtful `:too_fast` is still shown in place of a real `:too_slow`, and leaves the line with no
-rate.
+doubtful `:too_fast` is still shown in place of a real `:too_slow`. **It can also be a real
+overflow,** if each lane that said so was damaged, in a frame with several flips. The line then has a
+rate, which is too low, since it leaves out the bits that were dropped.
 
 A last frame that lost a few bits and was padded to its full size, or gained fewer than 8, has no
 sync word after it to show that. So `finish` delivers it with no gap, and only its checks can tell.
@@ -178,9 +195,8 @@ there, and the receiver delivers wrong bits for as long as they keep doing so. A
 starts at such a place counts no gap until they stop, or the link is finished. Those frames are
 reported as damaged, unless the streams spell their checks too.
 
-A line that has overflowed has no measured rate for that period. Until it overflows, a line that's too
-fast reads as at most 2096 ppm, with no alarm. So a short stream can pass for a good one, though it
-loses nothing.
+Until it overflows, a line that's too fast reads as at most 2096 ppm, with no alarm. So a short stream
+can pass for a good one, though it loses nothing.
 
 ## What's proved
 src/plain.stet describes the format and both ends one bit at a time, and shares no code with them.
@@ -199,6 +215,7 @@ the bits that it was given. The laws in src/laws/ then run the real calls from e
 
 **On an undamaged link that's heard from its start, and then finished:**
 - No line gets a report or a doubtful alarm, whatever the lines do, even if the link is cut short.
+  A line then has no rate just if it's too fast or none of its frames was counted.
 - Two frames after a line ends, its end has been sent. Once that's so, the line has ended at the
   receiver, which has delivered exactly the bits that it was fed, or else its alarm is `:too_fast`.
   That holds after any calls of `feed`, `end` and `next_frame`.
@@ -231,7 +248,9 @@ sync word or a finish delivers the frame:
 
 **On a link of whole frames,** those that are lost or repeated between two undamaged ones are
 reported as one jump, with the right position and count, and one gap. That covers up to 2^31 - 1 of
-them.
+them. And once such a link is finished, a line's rate is the same however many copies of its alarm
+flag were flipped, in any of the frames that it filled with no alarm, whatever happened to the other
+lanes.
 
 It's also proved that a reading's alarm, doubt and rates follow from its counts, and that
 `feed_range` and the multiplexer's `next_frame` never allocate.
@@ -240,7 +259,8 @@ It's also proved that a reading's alarm, doubt and rates follow from its counts,
 frames, so that a receiver which joins late or loses step recovers. The proof just says that a hunt
 stops at the first two exact sync words a frame apart. Printing a `Bits` is only tested too, and so
 is the rule that one stream can't fake a sync word among three idle ones for long enough to end a
-hunt. So are how seldom random bits pass a check, and that the two CRCs are the standard ones. The
+hunt. So are how seldom random bits pass a check, and that the two CRCs are the standard ones. That
+a line keeps its rate when other damage fakes its alarm, such as a long burst, is only tested too. The
 tests also compare both ends with a second pair of plain versions, and flip each bit and pair of
 bits of frames.
 
@@ -257,4 +277,5 @@ Intel Xeon with AVX2, in Gbit/s of link:
 |-|-|-|-|
 | 9.6 | 13 | 2.4 | 0.9 |
 
-A link whose lanes are all partial is received at about three quarters of that speed.
+A link whose lanes are all partial is received at about three quarters of that speed. A frame with
+four faked alarms can take twice as long as an undamaged one.
