@@ -210,12 +210,14 @@ the bits that it was given. The laws in src/laws/ then run the real calls from e
 - The receiver always returns, and can't panic short of overflowing a 63-bit count.
 - A receiver that's in step counts a gap as soon as it has heard a sync word with over three wrong
   bits, delivers a jump, or is finished with something held that isn't a last frame, and only then.
-- A frame that's followed by a bad sync word gives no bits, and changes nothing in a reading but `gaps`.
+- A frame that's followed by a bad sync word gives no bits, and changes nothing in a reading but
+  `gaps`. So any alarm that it carried is lost with it.
 - A finish leaves the receiver as a new one, apart from its readings, and a second changes nothing.
 
-**On an undamaged link that's heard from its start, and then finished:**
+**On an undamaged link that's heard from its start, and then finished.** These rules take the whole
+link as one period. `reset_readings` clears the alarm, so check the alarm before each reset.
 - No line gets a report or a doubtful alarm, whatever the lines do, even if the link is cut short.
-  A line then has no rate just if it's too fast or none of its frames was counted.
+- A line has no rate if it's too fast or none of its frames was counted. Otherwise it has one.
 - Two frames after a line ends, its end has been sent. Once that's so, the line has ended at the
   receiver, which has delivered exactly the bits that it was fed, or else its alarm is `:too_fast`.
   That holds after any calls of `feed`, `end` and `next_frame`.
@@ -227,41 +229,51 @@ the bits that it was given. The laws in src/laws/ then run the real calls from e
 - A line that delivers 238 or 239 bits in every frame, in any pattern, never raises an alarm, if it
   starts with at most 64 in its buffer. Nor does one that starts with its reserve and brings from
   238n - 32 to 239n + 32 bits in any n frames.
-- A line that hasn't ended has every frame counted, and its bits to within 64, unless it's too fast.
-  Once it's over 64 bits ahead of 239 a frame it has overflowed, and once it's over 64 behind 238 it
-  has run dry, and the reading says which. This also counts from a buffer with at most 64 bits.
+- Take a line that hasn't ended, and starts with at most 64 bits in its buffer. All its frames are
+  counted, and so are its bits to within 64, unless it's too fast. Once it's over 64 bits ahead of 239
+  a frame, it has a fast frame. Once it's over 64 behind 238 a frame, it has a slow one.
 - A simulated clock that stays within 2096 ppm, however it wanders, delivers its whole stream at 238
   bits a frame or more, and then its end, with no alarm. A slower one loses nothing either.
 - While its stream lasts, a steady simulated clock is counted to within one bit if it's inside the
   tolerance. At 2097 ppm or more either way, it raises the right alarm within 246,000 frames.
 
-**While the receiver is in step,** at any bit of the link and with lanes of any size, whether the next
-sync word or a finish delivers the frame:
-- One flipped copy of each of a frame's twelve flags changes nothing but `outvoted_flags`, and isn't
+**For a frame that's delivered while the receiver is in step.** It can start at any bit, have lanes of
+any size, and be the link's last. These rules don't cover a frame that's dropped, as it is if its sync
+word or the next has over three wrong bits. A short burst can do that.
+- One flipped copy of each of the frame's twelve flags changes nothing but `outvoted_flags`, and isn't
   damage.
-- One flipped bit anywhere in a frame, even in its sync word, keeps it in step, and changes no length,
-  alarm, rate or end. The only bit of any stream that can be wrong is the flipped one.
-- After at most two flips in a frame, or flips only within 32 bits in a row, its number is right or
-  fails its check. Each lane has just the bits and alarm that were sent, or is reported as damaged.
+- One flipped bit anywhere in the frame, even in its sync word, keeps the receiver in step, and changes
+  no length, alarm, rate or end. The only bit of any stream that can be wrong is the flipped one. It
+  can still make a real alarm doubtful. If it hits the number or its check, it can also hide a jump.
+- After at most two flips, or flips only within 32 bits in a row, the frame's number is right or fails
+  its check. Each lane has just the bits and alarm that were sent, or is reported as damaged.
 - A lane isn't damaged if it, its check, the number and the number's check are intact, whatever
-  happens to the other lanes. This and the last rule also hold for a frame that ends a hunt.
+  happens to the other lanes.
 
-**On a link of whole frames,** those that are lost or repeated between two undamaged ones are
-reported as one jump, with the right position and count, and one gap. That covers up to 2^31 - 1 of
-them. And once such a link is finished, a line's rate is the same however many copies of its alarm
-flag were flipped, in any of the frames that it filled with no alarm, whatever happened to the other
-lanes.
+The last two also hold for a frame that ends a hunt.
+
+**On a link of whole frames, whose sync words are all intact:**
+- Up to 2^31 - 1 frames that are lost or repeated between two undamaged ones are reported as one jump,
+  with the right position and count, and one gap.
+- Flipping any copies of a line's alarm flag, in any frames that it filled with no alarm, doesn't
+  change its rate over the finished link. That needs the rest of its lanes, their checks, and the
+  frames' numbers and their checks to be intact. The other lines' data and flags can be anything. It
+  doesn't cover the frame that holds the line's end or those after it, where such flips lower the rate.
 
 It's also proved that a reading's alarm, doubt and rates follow from its counts, and that
 `feed_range` and the multiplexer's `next_frame` never allocate.
 
-**Only tested:** that lost or gained bits spoil the next sync word, and that a hunt ends at the real
-frames, so that a receiver which joins late or loses step recovers. The proof just says that a hunt
-stops at the first two exact sync words a frame apart. Printing a `Bits` is only tested too, and so
-is the rule that one stream can't fake a sync word among three idle ones for long enough to end a
-hunt. So are how seldom random bits pass a check, and that the two CRCs are the standard ones. That
-a line keeps its rate when other damage fakes its alarm, such as a long burst, is only tested too. The
-tests also compare both ends with a second pair of plain versions, and flip each bit and pair of
+**Only tested:**
+- A receiver that joins late or loses step recovers: lost or gained bits spoil the next sync word, and
+  a hunt ends at the real frames. The proof just says that a hunt stops at the first two exact sync
+  words a frame apart.
+- One stream among three idle ones can't fake a sync word for long enough to end a hunt.
+- A line keeps its rate when other damage fakes a "too fast", such as a long burst. Rarely it doesn't,
+  since five flips can look like one.
+- Random bits seldom pass a check, and the two CRCs are the standard ones.
+- A `Bits` prints as its bits.
+
+The tests also compare both ends with a second pair of plain versions, and flip each bit and pair of
 bits of frames.
 
 **Checked at run time:** `feed_range` panics if its range is outside the stream.
