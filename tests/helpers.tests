@@ -68,6 +68,10 @@ pub fn streams_in(link: [u8]) -> [Bits; 4] {
   streams
 }
 
+pub fn ppm_of(stream: Stream) -> Text {
+  stream.reading.offset_ppm().map(ppm => ppm.to_fixed(1)) else "-"
+}
+
 pub fn jump(frames: Int, at: Int) -> Report { :jump(Jump { position: at, frames: i32(frames) }) }
 
 pub fn damage(bits: Int, at: Int) -> Report { :damage(Damage { position: at, bits }) }
@@ -78,6 +82,11 @@ pub fn owner_of(at: Int) -> Int? {
 }
 
 pub fn flip(edit link: [u8], at: Size) { link[at / 8] ^= u8(0x80) >> (at % 8) }
+
+pub fn flipped(take link: List<u8>, frame: Int, places: [Int]) -> List<u8> {
+  for at in places { flip(edit link, 1152 * frame + at) }
+  link
+}
 
 pub fn without_byte(link: [u8], at: Size) -> List<u8> { concat([link[..at], link[at + 1..]]) }
 

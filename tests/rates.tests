@@ -3,17 +3,8 @@
 import clockmux { Multiplexer, Receiver, Stream }
 import random
 import ./helpers {
-  GoodOffset, chunk_size, damage, flip, message, message_link, mixed_link, random_sources, received,
-  received_by, whole_link,
-}
-
-fn flipped(take link: List<u8>, frame: Int, places: [Int]) -> List<u8> {
-  for at in places { flip(edit link, 1152 * frame + at) }
-  link
-}
-
-fn ppm_of(stream: Stream) -> Text {
-  stream.reading.offset_ppm().map(ppm => ppm.to_fixed(1)) else "-"
+  GoodOffset, chunk_size, damage, flipped, message, message_link, mixed_link, ppm_of,
+  random_sources, received, received_by, whole_link,
 }
 
 fn is_doubtfully_fast(stream: Stream) -> Bool {
