@@ -15,6 +15,7 @@ import ./src/laws/clocks
 import ./src/laws/flips
 import ./src/laws/gaps
 import ./src/laws/offsets
+import ./src/laws/periods
 import ./src/laws/rates
 import ./src/laws/reports
 import ./src/laws/streams

@@ -12,18 +12,18 @@ import ../receiver { Receiver, Stream }
 import ../report { Report, notices_of }
 import ./rig { is_between_frames }
 
-type FrameBit = Int where 0 <= it < 1152
+pub type FrameBit = Int where 0 <= it < 1152
 
 pub fn frame_from(sender: Multiplexer) -> Frame {
   var mux = copy sender
   mux.next_frame()
 }
 
-spec fn next_cargos(mux: Multiplexer) -> [plain.Cargo] {
+pub spec fn next_cargos(mux: Multiplexer) -> [plain.Cargo] {
   [mux.queue(0), mux.queue(1), mux.queue(2), mux.queue(3)].map(queue => queue.next_cargo())
 }
 
-fn flipped(sent: Frame, at: FrameBit) -> Frame {
+pub fn flipped(sent: Frame, at: FrameBit) -> Frame {
   claim every bit in 0..1152 { bit_in(result, bit) == (bit_in(sent, bit) != (bit == at)) }
 
   var heard = sent
@@ -135,7 +135,7 @@ pub fn a_flip_changes_no_length_alarm_or_rate(
 }
 
 // Passes on a frame with at most one flipped bit, and returns what the frame before it carried.
-fn hold(edit receiver: Receiver, heard: Frame, at: ProofOnly<Int>, line: Line) -> Stream {
+pub fn hold(edit receiver: Receiver, heard: Frame, at: ProofOnly<Int>, line: Line) -> Stream {
   spec earlier = (old receiver).listener(line, [])
 
   proved require is_between_frames(receiver)

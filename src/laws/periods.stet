@@ -1,0 +1,115 @@
+// Any rate that's given is the line's own, however often it's ended and started again. This goes by
+// the bits that the multiplexer was fed, and not by how the receiver is meant to count.
+
+import ../bits { Bits, bits_in }
+import ../frame { Line }
+import ../multiplexer { Multiplexer }
+import ../plain { Cargo, Tally, cargo_in, has_several_flips, lane_of }
+import ../reading { Reading }
+import ../receiver { Receiver }
+import ./flips { FrameBit, flipped, hold, next_cargos }
+import ./rig { is_between_frames }
+
+// A frame that's sent can have any one of its bits flipped.
+pub type Step = feed(Line, Bits) | end(Line) | send(FrameBit?) | reset
+
+// How many bits a line was fed. Those for a frame are the ones that came since the frame before it.
+pub spec data Fed { for_counted_frames: Int = 0, for_held_frame: Int = 0, for_next_frame: Int = 0 }
+
+spec fn Fed.after_delivery(self, is_counted: Bool) -> Fed {
+  Fed {
+    for_counted_frames: @for_counted_frames + if is_counted { @for_held_frame } else { 0 },
+    for_held_frame: @for_next_frame,
+  }
+}
+
+pub fn a_rate_is_what_the_line_was_fed(
+  steps: [Step],
+  is_finished: Bool,
+  line: Line,
+) -> (Reading, ProofOnly<Fed>) {
+  claim result.0.bits_per_frame() is none
+    or -64 <= result.0.bits - result.1.for_counted_frames <= 64
+
+  var mux = Multiplexer(), receiver = Receiver()
+  spec var fed = Fed {}
+
+  // What the line's buffer had left after the last frame delivered, and after the last one sent.
+  spec var left = (0, 0)
+  for step in steps {
+    invariant is_between_frames(receiver) and 0 <= left.0 <= 64 and 0 <= left.1 <= 64
+    invariant mux.queue(line).has_overflowed or mux.level(line) == left.1 + fed.for_next_frame
+    invariant holds_back(receiver, line, left.0 + fed.for_held_frame - left.1)
+    invariant accounts_for(receiver.listener(line, []).tally, fed.for_counted_frames, left.0)
+
+    match step {
+      :feed(fed_line, arrived) => {
+        mux.feed(fed_line, arrived)
+        spec more = if fed_line == line { arrived.size } else { 0 }
+        spec fed = Fed { ..fed, for_next_frame: fed.for_next_frame + more }
+      }
+      :end(ended_line) => mux.end(ended_line)
+      :send(flip) => {
+        spec counted = receiver.reading(line).frames
+        send(edit mux, edit receiver, flip, line)
+        spec fed = fed.after_delivery(receiver.reading(line).frames > counted)
+        spec left = (left.1, mux.queue(line).bits.size)
+      }
+      :reset => {
+        receiver.reset_readings()
+        spec fed = Fed { ..fed, for_counted_frames: 0 }
+      }
+    }
+  }
+
+  spec counted = receiver.reading(line).frames
+  if is_finished { _ = receiver.finish() }
+  reading = receiver.reading(line)
+  (reading, proof_only(fed.after_delivery(reading.frames > counted)))
+}
+
+// Whether the receiver has this many of the line's bits still to deliver, or else an overflow's
+// alarm, in a frame that shows at most one flip.
+spec fn holds_back(receiver: Receiver, line: Line, size: Int) -> Bool {
+  held = receiver.listener(line, []).unread
+  if held.size != 1152 { return size == 0 }
+
+  cargo = cargo_in(lane_of(held, line))
+  not has_several_flips(held)
+    and (cargo.bits.size == size or (cargo.has_alarm and cargo.bits.size >= 238))
+}
+
+// Until the line ends, what it had in its buffer at first makes up the difference.
+spec fn accounts_for(tally: Tally, fed: Int, left: Int) -> Bool {
+  if tally.fast_frames > tally.suspect_fast_frames { return true }
+  if tally.fast_frames < tally.suspect_fast_frames or tally.frames < 0 { return false }
+  if tally.frames == 0 { return tally.bits == 0 and fed == 0 }
+  if tally.has_ended { -64 <= tally.bits - fed <= 64 } else { 0 <= tally.bits + left - fed <= 64 }
+}
+
+fn send(edit mux: Multiplexer, edit receiver: Receiver, flip: FrameBit?, line: Line) {
+  spec queue = (old mux).queue(line)
+
+  proved require is_between_frames(receiver)
+
+  claim is_between_frames(receiver) and mux.queue(line) == queue.after_sending()
+  claim receiver.listener(line, []).tally == (old receiver).listener(line, []).after_release().tally
+  claim is_read_as(receiver.listener(line, []).unread, line, queue.next_cargo())
+
+  sent = mux.next_frame()
+  heard = if flip is some(at) { flipped(sent, at) } else { sent }
+  spec at = if flip is some(bit) { Int(bit) } else { -1 }
+  proof {
+    plain.a_cargo_survives_one_flip(queue.next_cargo(), line, bits_in(sent), bits_in(heard), at)
+    plain.one_flip_is_not_several(next_cargos(old mux), bits_in(sent), bits_in(heard), at)
+  }
+
+  _ = hold(edit receiver, heard, proof_only(at), line)
+}
+
+spec fn is_read_as(held: [Bool], line: Line, sent: Cargo) -> Bool {
+  if held.size != 1152 or has_several_flips(held) { return false }
+
+  cargo = cargo_in(lane_of(held, line))
+  cargo.bits.size == sent.bits.size and cargo.has_alarm == sent.has_alarm
+}
