@@ -39,6 +39,9 @@
 18. However many copies of a good line's alarm flag are flipped, in any of the frames that it
     filled, its rate is just what it would be without those flips.
 19. On an undamaged link, a line that's too fast has no rate.
+20. On one link that's heard from its start, with no harm but at most one flip in each frame, any
+    rate that's given is within 64 bits, over its period, of what the line was fed for the frames
+    counted, however often it's ended and started again.
 
 ## Other rules
 - An alarm stays in a reading until the readings are reset. If a line had both, `:too_fast` is shown.

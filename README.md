@@ -130,6 +130,10 @@ its own. An outvoted flag isn't damage. A damaged lane is delivered and measured
 counted in `damaged_lanes`, and reported with how many bits it gave, even if none. An alarm is
 doubtful if only damaged lanes raised it in this period.
 
+A lane is **suspect** if it's damaged and its frame shows more than one flipped bit, which is what it
+takes to fake an alarm or an end. A frame shows just one if flipping one bit back would leave its sync
+word exact, its flags agreed and all five checks right.
+
 **Jumps.** A receiver expects frame 0 when it's new or has been finished, and otherwise one more
 than the last frame delivered. A frame whose number is damaged is taken to have that number. Any
 other number is a jump, of that number less the expected one, modulo 2^32, from -2^31 to 2^31 - 1.
@@ -157,17 +161,20 @@ reused keeps `has_ended` from its last link until the next one delivers a frame.
 `offset_ppm()`, `bits_per_frame()` and `bits_per_second()` are all none in just these cases:
 - None of the line's frames has been counted in this period. A frame counts if the line filled it or
   it carries the line's alarm, so an unused line has no rate.
+- The line has started again, which `has_restarted` says: this period has counted one of its frames,
+  then delivered its end, and then counted another, even with a finish in between. An end in a suspect
+  lane doesn't count for this. Each end empties the buffer in a frame that isn't counted, so very
+  different clocks can send the same link. The counts go on as usual. **To measure each message or
+  each link, call `reset_readings` between them.**
 - An undamaged lane has said in this period that the line is too fast. Nobody counts the bits that
   it dropped.
-- A damaged lane has said so in this period, in a frame that shows just one flipped bit. That means
-  that flipping one bit back would leave its sync word exact, its flags agreed and all five checks
-  right. The alarm is doubtful if only damaged lanes raised it, but one flip can't fake it, and
-  mustn't give the line a rate.
+- A damaged lane has said so in this period, in a frame that shows just one flipped bit. The alarm is
+  doubtful if only damaged lanes raised it, but one flip can't fake it, and mustn't give the line a rate.
 
 Any other doubtful `:too_fast` leaves the line its rate, and so does `:too_slow`, doubtful or not.
 The rate is the period's `bits` over its `frames`, where a damaged lane counts with the size that was
-read. `suspect_fast_frames` counts the damaged lanes that said "too fast" in a frame that shows more
-than one flip, so the last two cases come to `fast_frames > suspect_fast_frames`.
+read. `suspect_fast_frames` counts the suspect lanes that said "too fast", so the last two cases come
+to `fast_frames > suspect_fast_frames`.
 
 ## Limits
 These can still go unnoticed:
@@ -217,7 +224,7 @@ the bits that it was given. The laws in src/laws/ then run the real calls from e
 **On an undamaged link that's heard from its start, and then finished.** These rules take the whole
 link as one period. `reset_readings` clears the alarm, so check the alarm before each reset.
 - No line gets a report or a doubtful alarm, whatever the lines do, even if the link is cut short.
-- A line has no rate if it's too fast or none of its frames was counted. Otherwise it has one.
+- A line has no rate if it's too fast, has started again or had no frame counted. Otherwise it has one.
 - Two frames after a line ends, its end has been sent. Once that's so, the line has ended at the
   receiver, which has delivered exactly the bits that it was fed, or else its alarm is `:too_fast`.
   That holds after any calls of `feed`, `end` and `next_frame`.
@@ -236,6 +243,14 @@ link as one period. `reset_readings` clears the alarm, so check the alarm before
   bits a frame or more, and then its end, with no alarm. A slower one loses nothing either.
 - While its stream lasts, a steady simulated clock is counted to within one bit if it's inside the
   tolerance. At 2097 ppm or more either way, it raises the right alarm within 246,000 frames.
+
+**On one link that's heard from its start, with no harm but at most one flip in each frame.** These
+rules hold after any calls of `feed`, `end` and `next_frame`, with resets between any frames, and with
+or without a finish at the end.
+- Any rate that's given is within 64 bits, over its period, of what the line was fed for the frames
+  counted, however often it's ended and started again. The bits for a frame are those fed since the
+  frame before it.
+- `has_restarted` is true just when a frame that wasn't counted lies between two that the period counted.
 
 **For a frame that's delivered while the receiver is in step.** It can start at any bit, have lanes of
 any size, and be the link's last. These rules don't cover a frame that's dropped, as it is if its sync

@@ -212,9 +212,17 @@ pub spec data Tally {
   gaps: Int = 0,
   skipped_frames: Int = 0,
   has_ended: Bool = false,
+  has_stopped: Bool = false,
+  has_restarted: Bool = false,
 }
 
-pub spec fn Tally.after_lane(self, size: Int, has_alarm: Bool, outvoted_flags: Int) -> Tally {
+pub spec fn Tally.after_lane(
+  self,
+  size: Int,
+  has_alarm: Bool,
+  outvoted_flags: Int,
+  is_suspect: Bool,
+) -> Tally {
   is_running = size >= 238 or has_alarm
   Tally {
     ..self,
@@ -223,9 +231,17 @@ pub spec fn Tally.after_lane(self, size: Int, has_alarm: Bool, outvoted_flags: I
     stuffed_frames: @stuffed_frames + Int(is_running and size < 239),
     slow_frames: @slow_frames + Int(has_alarm and size < 238),
     fast_frames: @fast_frames + Int(has_alarm and size >= 238),
+    suspect_fast_frames: @suspect_fast_frames + Int(is_suspect and has_alarm and size >= 238),
     outvoted_flags: @outvoted_flags + outvoted_flags,
     has_ended: size < 238 and not has_alarm,
+    has_stopped: @has_stopped or (@frames > 0 and not is_running and not is_suspect),
+    has_restarted: @has_restarted or (@has_stopped and is_running),
   }
+}
+
+// A lane that arrives just as it was sent.
+pub spec fn Tally.after_cargo(self, cargo: Cargo) -> Tally {
+  @after_lane(cargo.bits.size, cargo.has_alarm, 0, false)
 }
 
 pub spec fn Tally.after_damage(self, size: Int, has_alarm: Bool) -> Tally {
@@ -297,7 +313,13 @@ pub spec fn Listener.after_jump(self, frames: Int) -> Listener {
   }
 }
 
-pub spec fn Listener.after_lane(self, cargo: Cargo, disputes: Int, has_damage: Bool) -> Listener {
+pub spec fn Listener.after_lane(
+  self,
+  cargo: Cargo,
+  disputes: Int,
+  has_damage: Bool,
+  is_suspect: Bool,
+) -> Listener {
   size = cargo.bits.size
   notice = Notice { is_jump: false, position: @position, size }
   tally = if has_damage { @tally.after_damage(size, cargo.has_alarm) } else { @tally }
@@ -306,13 +328,8 @@ pub spec fn Listener.after_lane(self, cargo: Cargo, disputes: Int, has_damage: B
     position: @position + size,
     bits: @bits + cargo.bits,
     notices: if has_damage { @notices + [notice] } else { @notices },
-    tally: tally.after_lane(size, cargo.has_alarm, disputes),
+    tally: tally.after_lane(size, cargo.has_alarm, disputes, is_suspect),
   }
-}
-
-pub spec fn Listener.after_suspect(self, is_suspect: Bool) -> Listener {
-  suspect_fast_frames = @tally.suspect_fast_frames + Int(is_suspect)
-  Listener { ..self, tally: Tally { ..@tally, suspect_fast_frames } }
 }
 
 pub spec fn Listener.after_frame(self) -> Listener {
@@ -321,9 +338,12 @@ pub spec fn Listener.after_frame(self) -> Listener {
   frame = @unread[..1152]
   lane = lane_of(frame, @line)
   number = number_in(frame) else @expected_number
-  heard = @after_jump(jump_between(@expected_number, number))
-    .after_lane(cargo_in(lane), disputes_in(lane), is_damaged(frame, @line))
-    .after_suspect(has_suspect_alarm(frame, @line))
+  heard = @after_jump(jump_between(@expected_number, number)).after_lane(
+    cargo_in(lane),
+    disputes_in(lane),
+    is_damaged(frame, @line),
+    has_suspect_lane(frame, @line),
+  )
   Listener { ..heard, unread: @unread[1152..], is_hunting: false, expected_number: number +% 1 }
 }
 

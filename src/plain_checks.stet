@@ -162,15 +162,11 @@ pub spec fn has_several_flips(frame: [Bool]) -> Bool {
   sync_errors(frame, 0) + in_lanes + number_flips(frame) > 1
 }
 
-// Whether a damaged lane says "too fast", in a frame with enough flips to fake that.
-pub spec fn has_suspect_alarm(frame: [Bool], line: Line) -> Bool {
+// Whether a line's lane is damaged, in a frame with enough flips to fake an alarm or an end.
+pub spec fn has_suspect_lane(frame: [Bool], line: Line) -> Bool {
   require frame.size == 1152
 
-  cargo = cargo_in(lane_of(frame, line))
-  is_damaged(frame, line)
-    and cargo.has_alarm
-    and cargo.bits.size >= 238
-    and has_several_flips(frame)
+  is_damaged(frame, line) and has_several_flips(frame)
 }
 
 // Whether a frame has this number, and all five of its checks are right.

@@ -153,7 +153,7 @@ pub proof fn a_faked_alarm_is_suspect(cargo: Cargo, line: Line, sent: [Bool], he
   spec lane = lane_of(heard, line)
 
   claim cargo_in(lane).bits.size == cargo.bits.size
-  claim has_suspect_alarm(heard, line) == cargo_in(lane).has_alarm
+  claim if cargo_in(lane).has_alarm { has_suspect_lane(heard, line) }
 
   an_undamaged_lane_reads_back(cargo, line)
   if cargo_in(lane).has_alarm {

@@ -23,8 +23,8 @@ pub data Reading {
   damaged_slow_frames: Int = 0,
   damaged_fast_frames: Int = 0,
 
-  // How many of those fast ones the link may have faked. That takes more than one flipped bit, so
-  // this leaves out the frames that show just one.
+  // How many of those fast ones were suspect. A damaged lane is suspect if its frame shows more
+  // than one flipped bit, which is what it takes to fake an alarm or an end.
   suspect_fast_frames: Int = 0,
 
   // The flag bits that disagreed with their other two copies.
@@ -40,6 +40,11 @@ pub data Reading {
   // Whether the latest frame said that the stream was over. A link that's cut between two frames
   // has no gap, so only this tells it from a whole one. A reset leaves it as it is.
   has_ended: Bool = false,
+
+  // Whether an end has followed a counted frame in this period, in a lane that isn't suspect, and
+  // whether another frame has been counted since.
+  has_stopped: Bool = false,
+  has_restarted: Bool = false,
 }
 
 internal spec fn Reading.tally(self) -> Tally {
@@ -57,6 +62,8 @@ internal spec fn Reading.tally(self) -> Tally {
     gaps: @gaps,
     skipped_frames: @skipped_frames,
     has_ended: @has_ended,
+    has_stopped: @has_stopped,
+    has_restarted: @has_restarted,
   }
 }
 
@@ -87,7 +94,7 @@ pub fn Reading.is_alarm_doubtful(self) -> Bool {
 
 // How much faster than nominal the line ran, in parts per million.
 pub fn Reading.offset_ppm(self) -> F64? {
-  claim (result is none) == (@frames == 0 or @fast_frames > @suspect_fast_frames)
+  claim (result is none) == (@frames == 0 or @has_restarted or @fast_frames > @suspect_fast_frames)
 
   // A clock with this offset sends the measured number of bits in a frame.
   claim if result is some(ppm) and @bits_per_frame() is some(mean) and 0.0 <= mean <= 240.0 {
@@ -108,28 +115,36 @@ pub fn Reading.bits_per_second(self, link_bits_per_second: F64) -> F64? {
 }
 
 // Returns none before the first frame, and after an overflow, since nobody counts dropped bits. An
-// alarm that the link may have faked isn't taken for an overflow.
+// alarm that the link may have faked isn't taken for an overflow. It's also none after a restart,
+// since each end empties the line's buffer in a frame that isn't counted.
 pub fn Reading.bits_per_frame(self) -> F64? {
-  claim (result is none) == (@frames == 0 or @fast_frames > @suspect_fast_frames)
+  claim (result is none) == (@frames == 0 or @has_restarted or @fast_frames > @suspect_fast_frames)
   claim if result is some(mean) { identical(mean, F64(@bits) / F64(@frames)) }
 
-  if @frames == 0 or @fast_frames > @suspect_fast_frames { return none }
+  if @frames == 0 or @has_restarted or @fast_frames > @suspect_fast_frames { return none }
   F64(@bits) / F64(@frames)
 }
 
-internal inline fn Reading.record(edit self, load: Load, outvoted_flags: Int) {
+internal inline fn Reading.record(edit self, load: Load, outvoted_flags: Int, is_suspect: Bool) {
   claim (@slow_frames + @fast_frames > old @slow_frames + old @fast_frames) == load.has_alarm
-  claim @tally() == (old self).tally().after_lane(load.size, load.has_alarm, outvoted_flags)
+  claim @tally()
+    == (old self).tally().after_lane(load.size, load.has_alarm, outvoted_flags, is_suspect)
 
   @has_ended = load.is_an_end()
   add_to(edit @outvoted_flags, outvoted_flags)
+  if @has_ended {
+    if @frames > 0 and not is_suspect { @has_stopped = true }
+    return
+  }
+
   if load.size < stuffed_size {
-    if not load.has_alarm { return }
     add_to(edit @slow_frames, 1)
   } else if load.has_alarm {
     add_to(edit @fast_frames, 1)
+    add_to(edit @suspect_fast_frames, Int(is_suspect))
   }
 
+  if @has_stopped { @has_restarted = true }
   add_to(edit @frames, 1)
   add_to(edit @bits, load.size)
   add_to(edit @stuffed_frames, Int(load.size < full_size))
@@ -142,8 +157,6 @@ internal inline fn Reading.record_damage(edit self, load: Load) {
   add_to(edit @damaged_slow_frames, Int(load.has_alarm and load.size < stuffed_size))
   add_to(edit @damaged_fast_frames, Int(load.is_too_fast()))
 }
-
-internal inline fn Reading.record_suspect(edit self) { add_to(edit @suspect_fast_frames, 1) }
 
 internal inline fn Reading.record_gap(edit self) { add_to(edit @gaps, 1) }
 

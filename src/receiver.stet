@@ -499,15 +499,18 @@ inline fn Decoder.deliver(
     }
 
     load = loads[line]
+    var is_suspect = false
     if number is none or due_checks[line] != lane_check_of(heard, line) {
       @readings[line].record_damage(load)
       reports[line].push(:damage(Damage { position, bits: load.size }))
-      if load.is_too_fast() and shows_several_flips(heard, lanes, loads, due_checks) {
-        @readings[line].record_suspect()
+
+      // A filled lane with no alarm counts the same either way, so its flips aren't looked for.
+      if load.has_alarm or load.is_an_end() {
+        is_suspect = shows_several_flips(heard, lanes, loads, due_checks)
       }
     }
 
-    @readings[line].record(load, outvoted_flags(lane, load.size))
+    @readings[line].record(load, outvoted_flags(lane, load.size), is_suspect)
     streams[line].push_block(unpack(lane, load.size), load.size)
     add_to(edit @positions[line], load.size)
   }

@@ -30,6 +30,8 @@ test "an undamaged link gives no report, nor again after a finish, nor with outv
       expect reading.gaps == 0 and reading.damaged_lanes == 0 and reading.skipped_frames == 0
       expect reading.bits_per_second(2_048_000.0 * 1152.0 / 238.5) == 2_048_000.0
     }
+
+    receiver.reset_readings()
   }
 }
 

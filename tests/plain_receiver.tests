@@ -38,8 +38,14 @@ fn size_before_mark(payload: [Bool]) -> Size {
   0
 }
 
-// What a lane's check covers, and the check that came with it.
-data CheckedLane { payload: List<Bool>, flags: List<Bool>, check: List<Bool> }
+// What a lane was read as, what its check covers, and the check that came with it.
+data CheckedLane {
+  size: Int,
+  has_alarm: Bool,
+  payload: List<Bool>,
+  flags: List<Bool>,
+  check: List<Bool>,
+}
 
 fn PlainStream.read_lane(edit self, lane: [Bool], check: [Bool], has_number: Bool) -> CheckedLane {
   var payload = List<Bool>(), flags = List.filled(3, List<Bool>())
@@ -60,7 +66,7 @@ fn PlainStream.read_lane(edit self, lane: [Bool], check: [Bool], has_number: Boo
     }
   }
 
-  checked = CheckedLane { payload, flags: sent_s + [has_alarm, is_partial], check }
+  checked = CheckedLane { size, has_alarm, payload, flags: sent_s + [has_alarm, is_partial], check }
   if not has_number or lane_check(payload, checked.flags) != check {
     @reports.push(helpers.damage(size, at: @bits.size - size))
     @reading.damaged_lanes += 1
@@ -69,13 +75,26 @@ fn PlainStream.read_lane(edit self, lane: [Bool], check: [Bool], has_number: Boo
   }
 
   @reading.outvoted_flags += flags.count(copies => copies.has(true) and copies.has(false))
-  @reading.has_ended = size < 238 and not has_alarm
-  if is_partial and not has_alarm { return checked }
-  @reading.frames += 1
-  @reading.bits += size
-  if size < 239 { @reading.stuffed_frames += 1 }
-  if is_partial { @reading.slow_frames += 1 } else if has_alarm { @reading.fast_frames += 1 }
   checked
+}
+
+fn measure(edit reading: Reading, lane: CheckedLane, is_suspect: Bool) {
+  is_partial = lane.size < 238
+  if lane.has_alarm and is_partial { reading.slow_frames += 1 }
+  if lane.has_alarm and not is_partial {
+    reading.fast_frames += 1
+    reading.suspect_fast_frames += Int(is_suspect)
+  }
+
+  reading.has_ended = is_partial and not lane.has_alarm
+  if not reading.has_ended {
+    reading.frames += 1
+    reading.bits += lane.size
+    if lane.size < 239 { reading.stuffed_frames += 1 }
+    reading.has_restarted = reading.has_stopped
+  } else if reading.frames > 0 and not is_suspect {
+    reading.has_stopped = true
+  }
 }
 
 // How many flips it takes to make these bits pass, or 2 if one isn't enough. It tries each.
@@ -128,9 +147,9 @@ fn Heard.read_frame(edit self, frame: [Bool], ends_a_hunt: Bool) {
 
   for line in 0..4 {
     edit reading = @streams[line].reading
-    if reading.damaged_fast_frames > earlier[line].damaged_fast_frames {
-      reading.suspect_fast_frames += Int(not has_one_flip(frame, lanes, outvoted_flags))
-    }
+    is_damaged = reading.damaged_lanes > earlier[line].damaged_lanes
+    is_suspect = is_damaged and not has_one_flip(frame, lanes, outvoted_flags)
+    measure(edit reading, lanes[line], is_suspect)
   }
 }
 

@@ -54,3 +54,14 @@ test "an end in a suspect lane costs no rate" {
   expect stream.reports == [damage(237, at: 11_925)] and stream.reading.alarm() is none
   expect stream.reading.bits == 23_612 and stream.reading.frames == 99 and ppm_of(stream) == "21.2"
 }
+
+test "a line that was idle before its first frame of the period has a rate" {
+  link = link_of_messages(Bits.from_bytes("Mr. Watson, come here. ".repeat(40)), 2)
+  var receiver = Receiver()
+
+  // The first message's end is still held, so it's delivered after the reset.
+  _ = receiver.receive(link[..144 * 31])
+  receiver.reset_readings()
+  reading = received_by(edit receiver, link[144 * 31..])[1].reading
+  expect reading.frames == 30 and reading.bits_per_frame() == 238.0
+}

@@ -69,7 +69,7 @@ pub fn a_flipped_bit_changes_nothing_else(
   spec cargo = mux.queue(line).next_cargo()
   spec earlier = (old receiver).listener(line, [])
   spec jump = jump_between(earlier.expected_number, mux.number())
-  spec tally = earlier.tally.after_lane(cargo.bits.size, cargo.has_alarm, 0)
+  spec tally = earlier.tally.after_cargo(cargo)
 
   proved require completes_a_frame(receiver, chunk, is_last)
   proved require agrees_except_at(sent, link[..1152], at)
@@ -175,10 +175,8 @@ pub fn flipped_flags_change_nothing(
     and pending(receiver, []) == if is_last { [] } else { link[1152..] }
   claim result.bits.list() == cargo.bits
   claim notices_of(result.reports) == due.notices
-  claim result.reading.tally() == Tally {
-    ..due.tally.after_lane(cargo.bits.size, cargo.has_alarm, 0),
-    outvoted_flags: result.reading.outvoted_flags,
-  }
+  claim result.reading.tally()
+    == Tally { ..due.tally.after_cargo(cargo), outvoted_flags: result.reading.outvoted_flags }
 
   proof {
     plain.one_flip_is_one_sync_error(link, -1)
@@ -213,8 +211,7 @@ pub fn a_lane_is_right_or_reported(
 
   claim if result.reading.damaged_lanes == earlier.tally.damaged_lanes {
     result.bits.list() == cargo.bits
-      and result.reading.tally()
-        .measures_the_same_as(due.tally.after_lane(cargo.bits.size, cargo.has_alarm, 0))
+      and result.reading.tally().measures_the_same_as(due.tally.after_cargo(cargo))
       and notices_of(result.reports) == due.notices
   } else {
     damage = Notice { is_jump: false, position: earlier.position, size: result.bits.size }
@@ -251,7 +248,7 @@ pub fn damage_touches_no_other_lane(
   proved require check_in(link[..1152], line) == check_in(sent, line)
 
   claim result.bits.list() == cargo.bits and notices_of(result.reports) == due.notices
-  claim result.reading.tally() == due.tally.after_lane(cargo.bits.size, cargo.has_alarm, 0)
+  claim result.reading.tally() == due.tally.after_cargo(cargo)
 
   proof {
     plain.a_listener_takes_one_frame(earlier, bits_in(chunk), is_last)

@@ -91,7 +91,7 @@ pub fn a_steady_clock_is_measured(
 
   proved require (sources[line].bits.size - 32) * one_bit > frames * per_frame
 
-  claim result.frames == frames
+  claim result.frames == frames and not result.has_restarted
   claim if -2096 <= offset <= 2096 { 0 <= frames * per_frame - result.bits * one_bit < one_bit }
   claim result.alarm() == :too_fast
     or -33 * one_bit < frames * per_frame - result.bits * one_bit < 33 * one_bit
@@ -112,6 +112,7 @@ pub fn a_steady_clock_is_measured(
     invariant talker.offset_ppm == offset and (fed - 32) * one_bit + talker.phase == n * per_frame
     invariant level <= 64 and not talker.queue.has_overflowed and not talker.queue.has_ended
     invariant tally.frames == n and tally.fast_frames >= 0 and tally.slow_frames >= 0
+    invariant not tally.has_stopped and not tally.has_restarted
     invariant tally.bits <= 239 * n and (tally.slow_frames > 0 or tally.bits >= 238 * n)
     invariant tally.fast_frames > 0 or tally.bits + level == fed
     invariant if offset <= 2096 { level <= 32 and tally.fast_frames == 0 }

@@ -13,13 +13,24 @@ import ./rig { is_between_frames }
 // A frame that's sent can have any one of its bits flipped.
 pub type Step = feed(Line, Bits) | end(Line) | send(FrameBit?) | reset
 
-// How many bits a line was fed. Those for a frame are the ones that came since the frame before it.
-pub spec data Fed { for_counted_frames: Int = 0, for_held_frame: Int = 0, for_next_frame: Int = 0 }
+pub spec data Ledger {
+  // The bits that a line was fed. Those for a frame are the ones that came since the frame before.
+  fed_for_counted: Int = 0,
+  fed_for_held: Int = 0,
+  fed_for_next: Int = 0,
 
-spec fn Fed.after_delivery(self, is_counted: Bool) -> Fed {
-  Fed {
-    for_counted_frames: @for_counted_frames + if is_counted { @for_held_frame } else { 0 },
-    for_held_frame: @for_next_frame,
+  // The frames from the period's first counted one to its latest, and to its last counted one.
+  span: Int = 0,
+  counted_span: Int = 0,
+}
+
+spec fn Ledger.after_delivery(self, is_counted: Bool) -> Ledger {
+  span = @span + Int(@span > 0 or is_counted)
+  Ledger {
+    fed_for_counted: @fed_for_counted + if is_counted { @fed_for_held } else { 0 },
+    fed_for_held: @fed_for_next,
+    span,
+    counted_span: if is_counted { span } else { @counted_span },
   }
 }
 
@@ -27,37 +38,48 @@ pub fn a_rate_is_what_the_line_was_fed(
   steps: [Step],
   is_finished: Bool,
   line: Line,
-) -> (Reading, ProofOnly<Fed>) {
-  claim result.0.bits_per_frame() is none
-    or -64 <= result.0.bits - result.1.for_counted_frames <= 64
+) -> (Reading, ProofOnly<Ledger>) {
+  claim result.0.bits_per_frame() is none or -64 <= result.0.bits - result.1.fed_for_counted <= 64
+
+  // A line isn't refused for a restart unless its counted frames have another between them.
+  claim result.0.has_restarted == (result.1.counted_span > result.0.frames)
 
   var mux = Multiplexer(), receiver = Receiver()
-  spec var fed = Fed {}
+  spec var ledger = Ledger {}
 
   // What the line's buffer had left after the last frame delivered, and after the last one sent.
   spec var left = (0, 0)
   for step in steps {
+    spec tally = receiver.listener(line, []).tally
+
     invariant is_between_frames(receiver) and 0 <= left.0 <= 64 and 0 <= left.1 <= 64
-    invariant mux.queue(line).has_overflowed or mux.level(line) == left.1 + fed.for_next_frame
-    invariant holds_back(receiver, line, left.0 + fed.for_held_frame - left.1)
-    invariant accounts_for(receiver.listener(line, []).tally, fed.for_counted_frames, left.0)
+    invariant mux.queue(line).has_overflowed or mux.level(line) == left.1 + ledger.fed_for_next
+    invariant holds_back(receiver, line, left.0 + ledger.fed_for_held - left.1)
+    invariant accounts_for(tally, ledger.fed_for_counted, left.0)
+    invariant 0 <= tally.frames <= ledger.counted_span <= ledger.span
+    invariant if ledger.span > 0 {
+      tally.frames > 0 and receiver.listener(line, []).unread.size > 0
+    }
+
+    invariant tally.has_stopped == (ledger.span > tally.frames)
+    invariant tally.has_restarted == (ledger.counted_span > tally.frames)
 
     match step {
       :feed(fed_line, arrived) => {
         mux.feed(fed_line, arrived)
         spec more = if fed_line == line { arrived.size } else { 0 }
-        spec fed = Fed { ..fed, for_next_frame: fed.for_next_frame + more }
+        spec ledger = Ledger { ..ledger, fed_for_next: ledger.fed_for_next + more }
       }
       :end(ended_line) => mux.end(ended_line)
       :send(flip) => {
         spec counted = receiver.reading(line).frames
         send(edit mux, edit receiver, flip, line)
-        spec fed = fed.after_delivery(receiver.reading(line).frames > counted)
+        spec ledger = ledger.after_delivery(receiver.reading(line).frames > counted)
         spec left = (left.1, mux.queue(line).bits.size)
       }
       :reset => {
         receiver.reset_readings()
-        spec fed = Fed { ..fed, for_counted_frames: 0 }
+        spec ledger = Ledger { ..ledger, fed_for_counted: 0, span: 0, counted_span: 0 }
       }
     }
   }
@@ -65,7 +87,7 @@ pub fn a_rate_is_what_the_line_was_fed(
   spec counted = receiver.reading(line).frames
   if is_finished { _ = receiver.finish() }
   reading = receiver.reading(line)
-  (reading, proof_only(fed.after_delivery(reading.frames > counted)))
+  (reading, proof_only(ledger.after_delivery(reading.frames > counted)))
 }
 
 // Whether the receiver has this many of the line's bits still to deliver, or else an overflow's
@@ -81,10 +103,10 @@ spec fn holds_back(receiver: Receiver, line: Line, size: Int) -> Bool {
 
 // Until the line ends, what it had in its buffer at first makes up the difference.
 spec fn accounts_for(tally: Tally, fed: Int, left: Int) -> Bool {
-  if tally.fast_frames > tally.suspect_fast_frames { return true }
-  if tally.fast_frames < tally.suspect_fast_frames or tally.frames < 0 { return false }
+  if tally.has_restarted or tally.fast_frames > tally.suspect_fast_frames { return true }
+  if tally.fast_frames < tally.suspect_fast_frames { return false }
   if tally.frames == 0 { return tally.bits == 0 and fed == 0 }
-  if tally.has_ended { -64 <= tally.bits - fed <= 64 } else { 0 <= tally.bits + left - fed <= 64 }
+  if tally.has_stopped { -64 <= tally.bits - fed <= 64 } else { 0 <= tally.bits + left - fed <= 64 }
 }
 
 fn send(edit mux: Multiplexer, edit receiver: Receiver, flip: FrameBit?, line: Line) {

@@ -25,6 +25,8 @@ spec fn give_the_same_rate(one: Tally, other: Tally) -> Bool {
   one.frames == other.frames
     and one.bits == other.bits
     and one.fast_frames - one.suspect_fast_frames == other.fast_frames - other.suspect_fast_frames
+    and one.has_stopped == other.has_stopped
+    and one.has_restarted == other.has_restarted
 }
 
 // Returns the line's readings without the flips and with them.

@@ -18,7 +18,9 @@ pub fn an_undamaged_link_gives_no_report(calls: [Call], extra: Size, line: Line)
   // So a line that's too fast never has a rate.
   claim result.reading.suspect_fast_frames == 0
   claim (result.reading.bits_per_frame() is none)
-    == (result.reading.frames == 0 or result.reading.alarm() == :too_fast)
+    == (result.reading.frames == 0
+      or result.reading.has_restarted
+      or result.reading.alarm() == :too_fast)
 
   var ends = run(calls)
   next = ends.mux.next_frame()

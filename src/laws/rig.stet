@@ -112,7 +112,7 @@ pub spec fn Channel.after_frame(self) -> Channel {
   Channel {
     queue: @queue.after_sending(),
     delivered: @delivered + cargo.bits,
-    tally: @tally.after_jump(@jump, false).after_lane(cargo.bits.size, cargo.has_alarm, 0),
+    tally: @tally.after_jump(@jump, false).after_cargo(cargo),
   }
 }
 
