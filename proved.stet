@@ -19,6 +19,7 @@ import ./src/laws/periods
 import ./src/laws/rates
 import ./src/laws/reports
 import ./src/laws/streams
+import ./src/laws/suspects
 import ./src/plain { Place, place_of }
 
 // Whether no flag differs in more than one of its three copies. The other bits can be anything.

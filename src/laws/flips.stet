@@ -36,12 +36,12 @@ spec fn completes_a_frame(receiver: Receiver, chunk: [u8], is_last: Bool) -> Boo
   not receiver.is_hunting() and holds_one_frame(pending(receiver, chunk), is_last)
 }
 
-spec fn pending(receiver: Receiver, chunk: [u8]) -> [Bool] {
+pub spec fn pending(receiver: Receiver, chunk: [u8]) -> [Bool] {
   receiver.listener(0, []).unread + bits_in(chunk)
 }
 
 // Passes on a chunk, and finishes the link if it's the last.
-fn hear(edit receiver: Receiver, chunk: [u8], is_last: Bool, line: Line) -> Stream {
+pub fn hear(edit receiver: Receiver, chunk: [u8], is_last: Bool, line: Line) -> Stream {
   spec heard = (old receiver).listener(line, []).after_hearing(bits_in(chunk))
 
   claim result.reading == receiver.reading(line)
@@ -261,7 +261,7 @@ pub fn damage_touches_no_other_lane(
 }
 
 // Whether this chunk completes one frame whose sync word passes, which may end a hunt.
-spec fn delivers_a_frame(receiver: Receiver, chunk: [u8], is_last: Bool) -> Bool {
+pub spec fn delivers_a_frame(receiver: Receiver, chunk: [u8], is_last: Bool) -> Bool {
   link = pending(receiver, chunk)
   holds_one_frame(link, is_last)
     and sync_errors(link, 0) <= 3
