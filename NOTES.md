@@ -42,9 +42,10 @@
 20. On one link that's heard from its start, with no harm but at most one flip in each frame, any
     rate that's given is within 64 bits, over its period, of what the line was fed for the frames
     counted, however often it's ended and started again.
+21. A suspect lane never replaces an alarm that isn't doubtful, or makes it doubtful.
 
 ## Other rules
-- An alarm stays in a reading until the readings are reset. If a line had both, `:too_fast` is shown.
+- An alarm stays in a reading until the readings are reset.
 - A rate is the mean over the period. It can be off by the change in the line's buffer, which is at
   most 64 bits, and a bit or two for a steady clock within the tolerance that started with its
   reserve.

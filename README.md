@@ -134,6 +134,9 @@ A lane is **suspect** if it's damaged and its frame shows more than one flipped 
 takes to fake an alarm or an end. A frame shows just one if flipping one bit back would leave its sync
 word exact, its flags agreed and all five checks right.
 
+A line that had both alarms in a period shows `:too_fast`, unless only suspect lanes said so and a
+lane that isn't suspect said `:too_slow`. Then it shows `:too_slow`.
+
 **Jumps.** A receiver expects frame 0 when it's new or has been finished, and otherwise one more
 than the last frame delivered. A frame whose number is damaged is taken to have that number. Any
 other number is a jump, of that number less the expected one, modulo 2^32, from -2^31 to 2^31 - 1.
@@ -188,10 +191,10 @@ These can still go unnoticed:
 - A loss of 2^32 frames, or any multiple of that. One of 2^31 or more has the wrong size.
 - A whole frame from another link, if it has the expected number.
 
-A damaged lane can hide a real alarm, or fake or hide an end, and only the damage is reported. A
-doubtful `:too_fast` is still shown in place of a real `:too_slow`. **It can also be a real
-overflow,** if each lane that said so was damaged, in a frame with several flips. The line then has a
-rate, which is too low, since it leaves out the bits that were dropped.
+A damaged lane can hide a real alarm, or fake or hide an end, and only the damage is reported. **A
+doubtful `:too_fast` can be a real overflow.** If each lane that said so was suspect, the line has a
+rate, which is too low, since it leaves out the bits that were dropped. If it also ran dry, it can
+show `:too_slow`, with no doubt, though it lost bits. `fast_frames` still counts those lanes.
 
 A last frame that lost a few bits and was padded to its full size, or gained fewer than 8, has no
 sync word after it to show that. So `finish` delivers it with no gap, and only its checks can tell.
@@ -219,6 +222,8 @@ the bits that it was given. The laws in src/laws/ then run the real calls from e
   bits, delivers a jump, or is finished with something held that isn't a last frame, and only then.
 - A frame that's followed by a bad sync word gives no bits, and changes nothing in a reading but
   `gaps`. So any alarm that it carried is lost with it.
+- A suspect lane never replaces an alarm that isn't doubtful, or makes it doubtful. Only a reset, or a
+  "too fast" in a lane that isn't suspect, can change such an alarm.
 - A finish leaves the receiver as a new one, apart from its readings, and a second changes nothing.
 
 **On an undamaged link that's heard from its start, and then finished.** These rules take the whole

@@ -207,6 +207,7 @@ pub spec data Tally {
   damaged_lanes: Int = 0,
   damaged_slow_frames: Int = 0,
   damaged_fast_frames: Int = 0,
+  suspect_slow_frames: Int = 0,
   suspect_fast_frames: Int = 0,
   outvoted_flags: Int = 0,
   gaps: Int = 0,
@@ -231,6 +232,7 @@ pub spec fn Tally.after_lane(
     stuffed_frames: @stuffed_frames + Int(is_running and size < 239),
     slow_frames: @slow_frames + Int(has_alarm and size < 238),
     fast_frames: @fast_frames + Int(has_alarm and size >= 238),
+    suspect_slow_frames: @suspect_slow_frames + Int(is_suspect and has_alarm and size < 238),
     suspect_fast_frames: @suspect_fast_frames + Int(is_suspect and has_alarm and size >= 238),
     outvoted_flags: @outvoted_flags + outvoted_flags,
     has_ended: size < 238 and not has_alarm,

@@ -23,8 +23,9 @@ pub data Reading {
   damaged_slow_frames: Int = 0,
   damaged_fast_frames: Int = 0,
 
-  // How many of those fast ones were suspect. A damaged lane is suspect if its frame shows more
-  // than one flipped bit, which is what it takes to fake an alarm or an end.
+  // How many of those were suspect. A damaged lane is suspect if its frame shows more than one
+  // flipped bit, which is what it takes to fake an alarm or an end.
+  suspect_slow_frames: Int = 0,
   suspect_fast_frames: Int = 0,
 
   // The flag bits that disagreed with their other two copies.
@@ -57,6 +58,7 @@ internal spec fn Reading.tally(self) -> Tally {
     damaged_lanes: @damaged_lanes,
     damaged_slow_frames: @damaged_slow_frames,
     damaged_fast_frames: @damaged_fast_frames,
+    suspect_slow_frames: @suspect_slow_frames,
     suspect_fast_frames: @suspect_fast_frames,
     outvoted_flags: @outvoted_flags,
     gaps: @gaps,
@@ -67,19 +69,28 @@ internal spec fn Reading.tally(self) -> Tally {
   }
 }
 
-// The line's alarm, if any frame carried one. If it had both, this is the one that lost bits.
+// The line's alarm, if any frame carried one. If it had both, this is the one that lost bits,
+// unless only suspect lanes raised that, and a lane that isn't suspect raised the other.
 pub fn Reading.alarm(self) -> Alarm? {
   claim (result is none) == (@fast_frames <= 0 and @slow_frames <= 0)
-  claim (result == :too_fast) == (@fast_frames > 0)
+  claim (result == :too_slow)
+    == (@slow_frames > 0
+      and (@fast_frames <= 0
+        or (@fast_frames == @suspect_fast_frames and @slow_frames > @suspect_slow_frames)))
 
-  if @fast_frames > 0 { :too_fast } else if @slow_frames > 0 { :too_slow } else { none }
+  if @slow_frames <= 0 {
+    return if @fast_frames > 0 { :too_fast } else { none }
+  }
+
+  is_outranked = @fast_frames == @suspect_fast_frames and @slow_frames > @suspect_slow_frames
+  if @fast_frames > 0 and not is_outranked { :too_fast } else { :too_slow }
 }
 
 // Whether the line shows an alarm that only damaged lanes raised, so that it may be the link's
 // fault.
 pub fn Reading.is_alarm_doubtful(self) -> Bool {
   claim result
-    == if @fast_frames > 0 {
+    == if @alarm() == :too_fast {
       @damaged_fast_frames == @fast_frames
     } else {
       @slow_frames > 0 and @damaged_slow_frames == @slow_frames
@@ -139,6 +150,7 @@ internal inline fn Reading.record(edit self, load: Load, outvoted_flags: Int, is
 
   if load.size < stuffed_size {
     add_to(edit @slow_frames, 1)
+    add_to(edit @suspect_slow_frames, Int(is_suspect))
   } else if load.has_alarm {
     add_to(edit @fast_frames, 1)
     add_to(edit @suspect_fast_frames, Int(is_suspect))

@@ -76,11 +76,11 @@ test "an alarm is doubtful if only damaged lanes raised it" {
   }
 }
 
-test "a real alarm of the other kind doesn't remove the doubt" {
+test "a real alarm is shown in place of a faked one of the other kind" {
   streams = received(flipped_in_frame_50(mixed_link(), [266, 522]), chunk_size())
   expect streams.map(stream => stream.reading.damaged_lanes) == [0, 0, 1, 0]
   expect streams.map(stream => stream.reports) == [[], [], [damage(239, at: 11_718)], []]
-  expect streams[2].reading.alarm() == :too_fast and streams[2].reading.is_alarm_doubtful()
+  expect streams[2].reading.alarm() == :too_slow and not streams[2].reading.is_alarm_doubtful()
 }
 
 test "a damaged end can look too slow, which is doubtful too" {

@@ -80,8 +80,10 @@ fn PlainStream.read_lane(edit self, lane: [Bool], check: [Bool], has_number: Boo
 
 fn measure(edit reading: Reading, lane: CheckedLane, is_suspect: Bool) {
   is_partial = lane.size < 238
-  if lane.has_alarm and is_partial { reading.slow_frames += 1 }
-  if lane.has_alarm and not is_partial {
+  if lane.has_alarm and is_partial {
+    reading.slow_frames += 1
+    reading.suspect_slow_frames += Int(is_suspect)
+  } else if lane.has_alarm {
     reading.fast_frames += 1
     reading.suspect_fast_frames += Int(is_suspect)
   }

@@ -71,7 +71,7 @@ test "an undamaged lane that's too fast takes the rate away for the rest of the 
 test "a slow line keeps its rate when damage makes it look too fast" {
   stream = received(flipped(mixed_link(), 50, [266, 522]))[2]
   clean = received(mixed_link())[2].reading
-  expect is_doubtfully_fast(stream)
+  expect stream.reading.fast_frames == 1 and stream.reading.alarm() == :too_slow
 
   // A lane of 234 bits was read as 239.
   expect stream.reading.bits_per_frame() == F64(clean.bits + 5) / F64(clean.frames)

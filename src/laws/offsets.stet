@@ -112,7 +112,7 @@ pub fn a_steady_clock_is_measured(
     invariant talker.offset_ppm == offset and (fed - 32) * one_bit + talker.phase == n * per_frame
     invariant level <= 64 and not talker.queue.has_overflowed and not talker.queue.has_ended
     invariant tally.frames == n and tally.fast_frames >= 0 and tally.slow_frames >= 0
-    invariant not tally.has_stopped and not tally.has_restarted
+    invariant not tally.has_stopped and not tally.has_restarted and tally.suspect_fast_frames == 0
     invariant tally.bits <= 239 * n and (tally.slow_frames > 0 or tally.bits >= 238 * n)
     invariant tally.fast_frames > 0 or tally.bits + level == fed
     invariant if offset <= 2096 { level <= 32 and tally.fast_frames == 0 }

@@ -144,6 +144,7 @@ pub spec fn Rig.has_no_report(self, line: Line) -> Bool {
     and listener.tally.damaged_lanes == 0
     and listener.tally.damaged_slow_frames == 0
     and listener.tally.damaged_fast_frames == 0
+    and listener.tally.suspect_slow_frames == 0
     and listener.tally.suspect_fast_frames == 0
     and listener.tally.skipped_frames == 0
     and @channel(line).jump == 0

@@ -46,13 +46,12 @@ spec fn has_sure_alarm(reading: Reading) -> Bool {
 
 // Whether no kind of lane has raised either alarm less often than it had before.
 spec fn has_grown(earlier: Tally, later: Tally) -> Bool {
-  0
-      <= later.suspect_fast_frames - earlier.suspect_fast_frames
-      <= later.damaged_fast_frames - earlier.damaged_fast_frames
-      <= later.fast_frames - earlier.fast_frames
-    and 0
-      <= later.damaged_slow_frames - earlier.damaged_slow_frames
-      <= later.slow_frames - earlier.slow_frames
+  suspect_slow = later.suspect_slow_frames - earlier.suspect_slow_frames
+  suspect_fast = later.suspect_fast_frames - earlier.suspect_fast_frames
+  damaged_slow = later.damaged_slow_frames - earlier.damaged_slow_frames
+  damaged_fast = later.damaged_fast_frames - earlier.damaged_fast_frames
+  0 <= suspect_slow <= damaged_slow <= later.slow_frames - earlier.slow_frames
+    and 0 <= suspect_fast <= damaged_fast <= later.fast_frames - earlier.fast_frames
 }
 
 fn receiver_after(events: [Event], line: Line) -> Receiver {
