@@ -1,6 +1,6 @@
-// A "too fast" that the link may have faked costs a line no rate, and a real one does.
+// An alarm that the link may have faked doesn't spoil a line's rate. A real "too fast" leaves none.
 
-import clockmux { Multiplexer, Receiver, Stream }
+import clockmux { Bits, Multiplexer, Receiver, Source, Stream }
 import random
 import ./helpers {
   GoodOffset, chunk_size, damage, flipped, message, message_link, mixed_link, ppm_of,
@@ -128,4 +128,38 @@ test "a second flip anywhere in the frame makes it suspect, as any other doubtfu
     expect reading.is_alarm_doubtful() and reading.suspect_fast_frames == 1
     expect reading.bits_per_frame() == (238.0 + 239.0 + 239.0) / 3.0
   }
+}
+
+test "an end that's made to say too slow adds nothing to the rate" {
+  link = flipped(message_link(), 100, [261, 517])
+  stream = received(link, chunk_size())[1]
+  reading = stream.reading
+  expect stream.bits == message() and stream.reports == [damage(70, at: 23_850)]
+  expect not reading.has_ended and reading.slow_frames == 1
+  expect reading.alarm() == :too_slow and reading.is_alarm_doubtful()
+  expect ppm_of(stream) == "0.0"
+  expect reading.bits == 23_850 and reading.frames == 100 and reading.stuffed_frames == 50
+
+  with_both = received(flipped(link, 50, [261, 517]))[1]
+  expect is_doubtfully_fast(with_both) and ppm_of(with_both) == "0.0"
+}
+
+test "a lane that a burst makes short and too slow adds nothing to the rate" {
+  var sources = [Source { bits: message() }; 4]
+  sources[1].bits = Bits.from_bytes(List.filled(23_920 / 8, u8(0)))
+  burst = List.filled_by(264, k => 260 + k)
+  stream = received(flipped(whole_link(sources), 50, burst), chunk_size())[1]
+  expect stream.reports == [damage(112, at: 11_925)]
+  expect stream.reading.alarm() == :too_slow and stream.reading.is_alarm_doubtful()
+  expect ppm_of(stream) == "21.2" and stream.reading.bits == 23_612 and stream.reading.frames == 99
+}
+
+test "a slow line's lane counts in its rate with one flip, but not with two" {
+  (flips, bits, frames, ppm) =
+    each((0, 23_872, 102, "-18703.5"), (1, 23_872, 102, "-18703.5"), (2, 23_638, 101, "-18701.9"))
+  stream = received(flipped(message_link([0, -20_000, 0, 0]), 50, [401, 405][..flips]))[1]
+  reading = stream.reading
+  expect ppm_of(stream) == ppm and reading.bits == bits and reading.frames == frames
+  expect reading.slow_frames == 95
+  expect reading.alarm() == :too_slow and not reading.is_alarm_doubtful()
 }
