@@ -147,7 +147,7 @@ proof fn two_flips_in_a_lane_are_several(frame: [Bool], line: Line) {
 
 pub proof fn a_faked_alarm_is_suspect(cargo: Cargo, line: Line, sent: [Bool], heard: [Bool]) {
   require has_only_alarm_flips(sent, heard, line) and not is_damaged(sent, line)
-  require 238 <= cargo.bits.size <= 239 and not cargo.has_alarm
+  require cargo.bits.size <= 239 and not cargo.has_alarm
   require lane_of(sent, line) == cargo.lane(line)
 
   spec lane = lane_of(heard, line)
@@ -156,6 +156,7 @@ pub proof fn a_faked_alarm_is_suspect(cargo: Cargo, line: Line, sent: [Bool], he
   claim if cargo_in(lane).has_alarm { has_suspect_lane(heard, line) }
 
   an_undamaged_lane_reads_back(cargo, line)
+  the_size_and_alarm_survive(Cargo { ..cargo, has_alarm: vote(lane, 1) }, lane, -1)
   if cargo_in(lane).has_alarm {
     a_wrong_alarm_shows_two_flips(checked_bits(lane_of(sent, line)), checked_bits(lane))
     two_flips_in_a_lane_are_several(heard, line)

@@ -40,18 +40,31 @@ pub fn a_suspect_lane_leaves_a_sure_alarm(
   (earlier, reading_after(edit receiver, chunk, is_last, line))
 }
 
+// Each counted frame has 238 or 239 bits, unless it said "too slow" in a lane that isn't suspect.
+// So suspect lanes alone can't take a rate outside the tolerance.
+pub fn suspect_lanes_make_no_rate_too_slow(events: [Event], line: Line) -> Reading {
+  claim {
+    short_frames = result.slow_frames - result.suspect_slow_frames
+    238 * (result.frames - short_frames) <= result.bits <= 239 * result.frames
+  }
+
+  receiver_after(events, line).reading(line)
+}
+
 spec fn has_sure_alarm(reading: Reading) -> Bool {
   reading.alarm() is not none and not reading.is_alarm_doubtful()
 }
 
-// Whether no kind of lane has raised either alarm less often than it had before.
+// Whether the counts have grown as some more lanes could make them.
 spec fn has_grown(earlier: Tally, later: Tally) -> Bool {
+  (frames, slow) = (later.frames - earlier.frames, later.slow_frames - earlier.slow_frames)
   suspect_slow = later.suspect_slow_frames - earlier.suspect_slow_frames
   suspect_fast = later.suspect_fast_frames - earlier.suspect_fast_frames
   damaged_slow = later.damaged_slow_frames - earlier.damaged_slow_frames
   damaged_fast = later.damaged_fast_frames - earlier.damaged_fast_frames
-  0 <= suspect_slow <= damaged_slow <= later.slow_frames - earlier.slow_frames
+  0 <= suspect_slow <= damaged_slow <= slow
     and 0 <= suspect_fast <= damaged_fast <= later.fast_frames - earlier.fast_frames
+    and 238 * (frames - slow + suspect_slow) <= later.bits - earlier.bits <= 239 * frames
 }
 
 fn receiver_after(events: [Event], line: Line) -> Receiver {
