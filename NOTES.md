@@ -43,16 +43,15 @@
     rate that's given is within 64 bits, over its period, of what the line was fed for the frames
     counted, however often it's ended and started again.
 21. A suspect lane never replaces an alarm that isn't doubtful, or makes it doubtful.
+22. A suspect lane that's read with fewer than 238 bits adds nothing to a period's frames, bits or
+    stuffed frames.
 
 ## Other rules
 - An alarm stays in a reading until the readings are reset.
 - A rate is the mean over the period. It can be off by the change in the line's buffer, which is at
   most 64 bits, and a bit or two for a steady clock within the tolerance that started with its
   reserve.
-- A line whose "too fast" is doubtful keeps its rate, except as the open question says. Its damaged
-  lanes count with the size that was read. Once an undamaged lane says "too fast", the line has no
-  rate for the rest of the period.
-- `stuffed_frames` counts each frame whose slot carried no data, including those of a slow line.
+- `stuffed_frames` has each counted frame whose slot carried no data, including those of a slow line.
 - A line that's never fed or ended counts as too slow. Feeding one that has ended starts it again.
   Feeding it no bits, or feeding another line, changes neither that nor `has_sent_end`.
 - The receiver accepts a sync word with up to three wrong bits. With more, it counts a gap on every

@@ -126,13 +126,15 @@ While the receiver is in step, one flipped bit in a frame, even in every frame, 
 length, alarm or rate. Nothing is repaired, so a flipped data bit comes out flipped, with a report.
 
 **Damage.** A lane that fails its check is damaged, and so are all four if the frame's number fails
-its own. An outvoted flag isn't damage. A damaged lane is delivered and measured like any other,
-counted in `damaged_lanes`, and reported with how many bits it gave, even if none. An alarm is
-doubtful if only damaged lanes raised it in this period.
+its own. An outvoted flag isn't damage. A damaged lane is delivered like any other, counted in
+`damaged_lanes`, and reported with how many bits it gave, even if none. An alarm is doubtful if
+only damaged lanes raised it in this period.
 
 A lane is **suspect** if it's damaged and its frame shows more than one flipped bit, which is what it
 takes to fake an alarm or an end. A frame shows just one if flipping one bit back would leave its sync
-word exact, its flags agreed and all five checks right.
+word exact, its flags agreed and all five checks right. A suspect lane that's read with fewer than 238
+bits adds nothing to `frames`, `bits` or `stuffed_frames`, though its alarm counts in `slow_frames` and
+`suspect_slow_frames`. Any other damaged lane is measured as an undamaged one is.
 
 A line that had both alarms in a period shows `:too_fast`, unless only suspect lanes said so and a
 lane that isn't suspect said `:too_slow`. Then it shows `:too_slow`.
@@ -162,8 +164,8 @@ reused keeps `has_ended` from its last link until the next one delivers a frame.
 
 ## When a line has no rate
 `offset_ppm()`, `bits_per_frame()` and `bits_per_second()` are all none in just these cases:
-- None of the line's frames has been counted in this period. A frame counts if the line filled it or
-  it carries the line's alarm, so an unused line has no rate.
+- None of the line's frames has been counted in this period. A frame counts if the line filled it, or
+  if it says "too slow" in a lane that isn't suspect. So an unused line has no rate.
 - The line has started again, which `has_restarted` says: this period has counted one of its frames,
   then delivered its end, and then counted another, even with a finish in between. An end in a suspect
   lane doesn't count for this. Each end empties the buffer in a frame that isn't counted, so very
@@ -175,9 +177,9 @@ reused keeps `has_ended` from its last link until the next one delivers a frame.
   doubtful if only damaged lanes raised it, but one flip can't fake it, and mustn't give the line a rate.
 
 Any other doubtful `:too_fast` leaves the line its rate, and so does `:too_slow`, doubtful or not.
-The rate is the period's `bits` over its `frames`, where a damaged lane counts with the size that was
-read. `suspect_fast_frames` counts the suspect lanes that said "too fast", so the last two cases come
-to `fast_frames > suspect_fast_frames`.
+The rate is the period's `bits` over its `frames`, where a damaged lane that counts has the size that
+was read. `suspect_fast_frames` counts the suspect lanes that said "too fast", so the last two cases
+come to `fast_frames > suspect_fast_frames`.
 
 ## Limits
 These can still go unnoticed:
@@ -195,6 +197,10 @@ A damaged lane can hide a real alarm, or fake or hide an end, and only the damag
 doubtful `:too_fast` can be a real overflow.** If each lane that said so was suspect, the line has a
 rate, which is too low, since it leaves out the bits that were dropped. If it also ran dry, it can
 show `:too_slow`, with no doubt, though it lost bits. `fast_frames` still counts those lanes.
+
+A line that starts again still has a rate if every end in between was lost or in a suspect lane, and
+that rate can be wrong. The other way round, a suspect lane that's read as filled counts as a frame, so
+one that comes after a line's real end takes its rate away.
 
 A last frame that lost a few bits and was padded to its full size, or gained fewer than 8, has no
 sync word after it to show that. So `finish` delivers it with no gap, and only its checks can tell.
@@ -224,6 +230,8 @@ the bits that it was given. The laws in src/laws/ then run the real calls from e
   `gaps`. So any alarm that it carried is lost with it.
 - A suspect lane never replaces an alarm that isn't doubtful, or makes it doubtful. Only a reset, or a
   "too fast" in a lane that isn't suspect, can change such an alarm.
+- A period's counted frames have 238 to 239 bits on average, which is inside the tolerance, unless a
+  lane that isn't suspect has said "too slow".
 - A finish leaves the receiver as a new one, apart from its readings, and a second changes nothing.
 
 **On an undamaged link that's heard from its start, and then finished.** These rules take the whole
@@ -275,10 +283,10 @@ The last two also hold for a frame that ends a hunt.
 **On a link of whole frames, whose sync words are all intact:**
 - Up to 2^31 - 1 frames that are lost or repeated between two undamaged ones are reported as one jump,
   with the right position and count, and one gap.
-- Flipping any copies of a line's alarm flag, in any frames that it filled with no alarm, doesn't
+- Flipping any copies of a line's alarm flag, in any frames that it sent with no alarm, doesn't
   change its rate over the finished link. That needs the rest of its lanes, their checks, and the
-  frames' numbers and their checks to be intact. The other lines' data and flags can be anything. It
-  doesn't cover the frame that holds the line's end or those after it, where such flips lower the rate.
+  frames' numbers and their checks to be intact. The other lines' data and flags can be anything. For a
+  line that starts again, it only covers the frames that it filled, since such flips can hide an end.
 
 It's also proved that a reading's alarm, doubt and rates follow from its counts, and that
 `feed_range` and the multiplexer's `next_frame` never allocate.

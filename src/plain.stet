@@ -224,20 +224,21 @@ pub spec fn Tally.after_lane(
   outvoted_flags: Int,
   is_suspect: Bool,
 ) -> Tally {
-  is_running = size >= 238 or has_alarm
+  is_an_end = size < 238 and not has_alarm
+  is_counted = size >= 238 or (has_alarm and not is_suspect)
   Tally {
     ..self,
-    frames: @frames + Int(is_running),
-    bits: @bits + if is_running { size } else { 0 },
-    stuffed_frames: @stuffed_frames + Int(is_running and size < 239),
+    frames: @frames + Int(is_counted),
+    bits: @bits + if is_counted { size } else { 0 },
+    stuffed_frames: @stuffed_frames + Int(is_counted and size < 239),
     slow_frames: @slow_frames + Int(has_alarm and size < 238),
     fast_frames: @fast_frames + Int(has_alarm and size >= 238),
     suspect_slow_frames: @suspect_slow_frames + Int(is_suspect and has_alarm and size < 238),
     suspect_fast_frames: @suspect_fast_frames + Int(is_suspect and has_alarm and size >= 238),
     outvoted_flags: @outvoted_flags + outvoted_flags,
-    has_ended: size < 238 and not has_alarm,
-    has_stopped: @has_stopped or (@frames > 0 and not is_running and not is_suspect),
-    has_restarted: @has_restarted or (@has_stopped and is_running),
+    has_ended: is_an_end,
+    has_stopped: @has_stopped or (@frames > 0 and is_an_end and not is_suspect),
+    has_restarted: @has_restarted or (@has_stopped and is_counted),
   }
 }
 

@@ -8,7 +8,8 @@ pub type Alarm = too_slow | too_fast
 
 pub data Reading {
   // The frames in which the line was running, and the bits that they carried. Frames that a
-  // finished stream couldn't fill say nothing about its clock, so they're left out.
+  // finished stream couldn't fill say nothing about its clock, so they're left out. So are suspect
+  // lanes that are read as partial, since their size could be anything.
   frames: Int = 0,
   bits: Int = 0,
   stuffed_frames: Int = 0,
@@ -151,6 +152,7 @@ internal inline fn Reading.record(edit self, load: Load, outvoted_flags: Int, is
   if load.size < stuffed_size {
     add_to(edit @slow_frames, 1)
     add_to(edit @suspect_slow_frames, Int(is_suspect))
+    if is_suspect { return }
   } else if load.has_alarm {
     add_to(edit @fast_frames, 1)
     add_to(edit @suspect_fast_frames, Int(is_suspect))

@@ -1,8 +1,9 @@
 // The limits that README.md gives for what the receiver can tell.
 
+import clockmux { Receiver, Simulation, Source }
 import ./helpers {
-  flip, message, message_link, random_sources, received, whole_link, with_drawn_trailer,
-  without_frames,
+  damage, flip, flipped, message, message_link, next_frames, ppm_of, random_sources, received,
+  received_by, whole_link, with_drawn_trailer, without_frames,
 }
 import ./model { bools_of, bytes_of }
 
@@ -39,4 +40,17 @@ test "a stream that ends before its buffer overflows is intact, and looks as if 
   stream = received(whole_link(sources))[0]
   expect stream.bits == sources[0].bits and stream.reading.alarm() is none
   expect stream.reading.bits_per_frame() == 239.0
+}
+
+test "a restart goes unnoticed if the only end before it is in a suspect lane" {
+  var receiver = Receiver()
+  expect received_by(edit receiver, flipped(message_link(), 100, [33, 37]))[1].reading.has_ended
+  expect ppm_of(received_by(edit receiver, message_link())[1]) == "0.0"
+}
+
+test "a suspect lane that's read as filled, after a line's end, passes for a restart" {
+  var simulation = Simulation([Source { bits: message() }; 4])
+  stream = received(flipped(next_frames(edit simulation, 103), 101, [265, 521]))[1]
+  expect stream.reports == [damage(239, at: 23_920)]
+  expect stream.reading.has_restarted and ppm_of(stream) == "-"
 }

@@ -89,12 +89,13 @@ fn measure(edit reading: Reading, lane: CheckedLane, is_suspect: Bool) {
   }
 
   reading.has_ended = is_partial and not lane.has_alarm
+  if is_partial and is_suspect { return }
   if not reading.has_ended {
     reading.frames += 1
     reading.bits += lane.size
     if lane.size < 239 { reading.stuffed_frames += 1 }
     reading.has_restarted = reading.has_stopped
-  } else if reading.frames > 0 and not is_suspect {
+  } else if reading.frames > 0 {
     reading.has_stopped = true
   }
 }

@@ -1,9 +1,9 @@
 // An alarm that the link may have faked doesn't spoil a line's rate. A real "too fast" leaves none.
 
-import clockmux { Bits, Multiplexer, Receiver, Source, Stream }
+import clockmux { Bits, Multiplexer, Receiver, Simulation, Source, Stream }
 import random
 import ./helpers {
-  GoodOffset, chunk_size, damage, flipped, message, message_link, mixed_link, ppm_of,
+  GoodOffset, chunk_size, damage, flipped, message, message_link, mixed_link, next_frames, ppm_of,
   random_sources, received, received_by, whole_link,
 }
 
@@ -77,15 +77,16 @@ test "a slow line keeps its rate when damage makes it look too fast" {
   expect stream.reading.bits_per_frame() == F64(clean.bits + 5) / F64(clean.frames)
 }
 
-test "no flips of alarm flags in the frames that a good line filled change its rate" (
+test "no flips of a good line's alarm flags change its rate, even at or after its end" (
   offsets: [GoodOffset; 4],
   seed: u32,
 ) {
-  var link = whole_link(random_sources(seed, 600, [offsets[0], offsets[1], offsets[2], offsets[3]]))
-  var rng = random.new(seed)
+  sources = random_sources(seed, 600, [offsets[0], offsets[1], offsets[2], offsets[3]])
+  var simulation = Simulation(sources), rng = random.new(seed)
+  var link = next_frames(edit simulation, 24)  // The lines end in the 21st.
   (clean, chance) = (received(link), rng.float())
-  for line, stream in clean {
-    for frame in 0..stream.reading.frames {
+  for line in 0..4 {
+    for frame in 0..link.size / 144 {
       copies = [260 + line, 516 + line, 772 + line]
       link = flipped(link, frame, copies.filter(_ => rng.chance(chance)))
     }
