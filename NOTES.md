@@ -57,7 +57,9 @@
 - The receiver accepts a sync word with up to three wrong bits. With more, it counts a gap on every
   line, and hunts for two exact sync words a frame apart. So a lone frame after a gap isn't delivered.
 - Joining a link partway through a frame counts as a gap. About once in a million joins, the first
-  bits pass for a sync word, and the hunt then starts a frame later.
+  bits pass for a sync word. The gap and the hunt then wait for as long as that place in each frame
+  passes too, and each further pass delivers a false frame, which is reported as damaged. The frames'
+  numbers can give about ten of those in a row, even with all four lines unused, and streams any number.
 - The hunt starts at the bad sync word. So a gain costs the frame that it's in, and a loss costs the
   next one too. A sync word with four wrong bits costs the frames on both sides of it.
 - A frame counts in the period of measurement in which it's delivered.

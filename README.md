@@ -207,9 +207,16 @@ sync word after it to show that. So `finish` delivers it with no gap, and only i
 
 A receiver that's hunting for the frames needs two exact sync words, so a flip in one delays it. If
 several streams together spell the sync word at the same place in two frames in a row, a hunt can end
-there, and the receiver delivers wrong bits for as long as they keep doing so. A new receiver that
-starts at such a place counts no gap until they stop, or the link is finished. Those frames are
+there, and the receiver delivers wrong bits for as long as they keep doing so. Those frames are
 reported as damaged, unless the streams spell their checks too.
+
+**A join can give false frames before any gap.** A receiver that's new or has been finished doesn't
+hunt if its first 32 bits are within three of the sync word. It delivers false frames, and counts no
+gap, for as long as that place in each frame stays so close. The streams can cause that, and so can the
+frames' numbers, for about ten frames, even if every line is unused. Join such a link at byte 128 of
+frame 503,107,350, and line 1 gets 2,151 false bits in nine lanes. A join one bit before byte 128 of
+frame 989,372,207 gives ten false frames. Their lanes are reported as damaged, but can give a line an
+alarm or a rate.
 
 Until it overflows, a line that's too fast reads as at most 2096 ppm, with no alarm. So a short stream
 can pass for a good one, though it loses nothing.

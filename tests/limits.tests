@@ -5,7 +5,7 @@ import ./helpers {
   damage, flip, flipped, message, message_link, next_frames, ppm_of, random_sources, received,
   received_by, whole_link, with_drawn_trailer, without_frames,
 }
-import ./model { bools_of, bytes_of }
+import ./model { PlainLine, bools_of, bytes_of, plain_frame }
 
 test "a last frame that lost a few bits and was padded to its full size shows damage, but no gap" {
   var bools = bools_of(message_link())
@@ -53,4 +53,25 @@ test "a suspect lane that's read as filled, after a line's end, passes for a res
   stream = received(flipped(next_frames(edit simulation, 103), 101, [265, 521]))[1]
   expect stream.reports == [damage(239, at: 23_920)]
   expect stream.reading.has_restarted and ppm_of(stream) == "-"
+}
+
+test "a join where the frames' numbers pass for the sync word gives false frames before any gap" {
+  (first, missed, false_frames) = each((503_107_350, 1024, 9), (989_372_207, 1023, 10))
+  var lines = List.filled(4, PlainLine { has_ended: true }), sent = List<u8>()
+  for number in first..first + 15 { sent.extend(plain_frame(edit lines, number)) }
+  (link, gap_due) = (bytes_of(bools_of(sent)[missed..]), 144 * (false_frames + 1) + 4)
+
+  var receiver = Receiver()
+  streams = receiver.receive(link[..gap_due - 1])
+  if missed == 1024 { expect streams[1].bits.size == 2151 }
+  for stream in streams {
+    expect stream.reading.gaps == 0 and stream.reading.damaged_lanes == false_frames
+    expect stream.reports.size == false_frames
+  }
+
+  expect receiver.receive(link[gap_due - 1..gap_due])[1].reading.gaps == 1
+  for stream in received_by(edit receiver, link[gap_due..]) {
+    expect stream.bits.size == 0 and stream.reading.has_ended
+    expect stream.reading.gaps == 1 and stream.reading.damaged_lanes == false_frames
+  }
 }
