@@ -1,15 +1,5 @@
 # Notes
 
-## Open questions
-- Should one flipped bit give a rate to a line that really overflowed? A flip in the only lane that
-  says so, or in that frame's number, makes the alarm doubtful. "Keep a line's rate through a
-  doubtful alarm" would then give a rate that leaves out the dropped bits, but rule 8 says that one
-  flip changes no rate. Rule 8 is kept: a "too fast" in a frame that shows just one flipped bit is
-  still doubtful, and leaves the line with no rate.
-- Is a low rate acceptable when worse damage hits every lane that carries a real overflow's alarm?
-  The receiver can't always tell that from a faked one, so it follows the ticket, and the rate leaves
-  out the dropped bits. Rule 6 is taken to be about links with at most one flip in a frame.
-
 ## Rules that must always hold
 1. A stream within the tolerance comes out bit for bit, with nothing added or lost, and no alarm.
    So does a slow one, apart from its alarm. Either can end on any bit.
@@ -17,7 +7,8 @@
 3. A stream outside the tolerance raises its own alarm, and no bit is dropped without one.
 4. Whatever one stream does, it never disturbs the others.
 5. It makes no difference how the link is cut into chunks.
-6. The rate that the receiver measures is the rate that the line ran at.
+6. On one link that's heard from its start, with no harm but at most one flip in each frame, the rate
+   that the receiver measures is the rate that the line ran at, as closely as rule 20 says.
 7. Nothing that arrives on the link can crash the receiver or make its buffer grow.
 8. While the receiver is in step, one flipped bit in a frame changes at most one bit of one stream,
    and no length, alarm or rate.
@@ -48,9 +39,8 @@
 
 ## Other rules
 - An alarm stays in a reading until the readings are reset.
-- A rate is the mean over the period. It can be off by the change in the line's buffer, which is at
-  most 64 bits, and a bit or two for a steady clock within the tolerance that started with its
-  reserve.
+- A rate is the mean over the period. On rule 6's links, it's off by the change in the line's buffer,
+  which is only a bit or two for a steady clock within the tolerance that started with its reserve.
 - `stuffed_frames` has each counted frame whose slot carried no data, including those of a slow line.
 - A line that's never fed or ended counts as too slow. Feeding one that has ended starts it again.
   Feeding it no bits, or feeding another line, changes neither that nor `has_sent_end`.
