@@ -198,6 +198,9 @@ doubtful `:too_fast` can be a real overflow.** If each lane that said so was sus
 rate, which is too low, since it leaves out the bits that were dropped. If it also ran dry, it can
 show `:too_slow`, with no doubt, though it lost bits. `fast_frames` still counts those lanes.
 
+A slow line's partial lanes are left out of its rate if they're suspect. So if many are, its rate can
+be too high, or even inside the tolerance, beside its `:too_slow`.
+
 A line that starts again still has a rate if every end in between was lost or in a suspect lane, and
 that rate can be wrong. The other way round, a suspect lane that's read as filled counts as a frame, so
 one that comes after a line's real end takes its rate away.
@@ -325,4 +328,5 @@ Intel Xeon with AVX2, in Gbit/s of link:
 | 9.6 | 13 | 2.4 | 0.9 |
 
 A link whose lanes are all partial is received at about three quarters of that speed. A frame with
-four faked alarms can take twice as long as an undamaged one.
+four damaged lanes that are partial or carry alarms can take twice as long as an undamaged one, and
+more if their end marks are hard to find.
