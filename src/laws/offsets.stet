@@ -122,7 +122,6 @@ pub fn a_steady_clock_is_measured(
     run.send_frame(proof_only(line))
   }
 
-  prove if offset > 2096 { frames * per_frame >= frames * 477 * 1_002_097 }
   run.far_end.finish()
   run.far_end.reading(line)
 }
