@@ -72,7 +72,7 @@ The demo adds outvoted flags, small chunks, and a line that keeps its rate throu
 | `receiver.receive_and_report(chunk, edit streams, edit reports)` | The same, and also appends to your own four `List<Report>`. |
 | `receiver.finish()` | Says that no more is coming, and returns the last frame's bits and reports. `finish_into(edit streams)` and `finish_and_report(edit streams, edit reports)` append instead. The receiver then listens as a new one does, but keeps its readings. |
 | `receiver.reset_readings()` | Starts a new period of measurement, and clears the alarms and counts. It leaves `has_ended`, positions and the expected number as they are. |
-| `Reading` | Has `alarm()`, `is_alarm_doubtful()`, `offset_ppm()`, `bits_per_frame()`, `bits_per_second(link_rate)`, `has_ended`, and counts such as `gaps`, `skipped_frames`, `damaged_lanes` and `outvoted_flags`. |
+| `Reading` | Has `alarm()`, `is_alarm_doubtful()`, `offset_ppm()`, `bits_per_frame()`, `bits_per_second(link_rate)`, `has_ended`, `has_restarted`, and counts such as `gaps`, `skipped_frames`, `damaged_lanes` and `outvoted_flags`. |
 | `Report` | Is `:jump(Jump { position, frames })` or `:damage(Damage { position, bits })`. |
 | `Bits` | A string of bits, with `from_bytes`, `to_bytes`, `get`, `push`, `extend`, `clear` and `size`. |
 
@@ -170,7 +170,7 @@ reused keeps `has_ended` from its last link until the next one delivers a frame.
   then delivered its end, and then counted another, even with a finish in between. An end in a suspect
   lane doesn't count for this. Each end empties the buffer in a frame that isn't counted, so very
   different clocks can send the same link. The counts go on as usual. **To measure each message or
-  each link, call `reset_readings` between them.**
+  each link, call `reset_readings` between them,** once `has_ended` shows and you've taken the reading.
 - An undamaged lane has said in this period that the line is too fast. Nobody counts the bits that
   it dropped.
 - A damaged lane has said so in this period, in a frame that shows just one flipped bit. The alarm is
@@ -308,6 +308,7 @@ It's also proved that a reading's alarm, doubt and rates follow from its counts,
 - One stream among three idle ones can't fake a sync word for long enough to end a hunt.
 - A line keeps its rate when other damage fakes a "too fast", such as a long burst. Rarely it doesn't,
   since five flips can look like one.
+- A join where the frames' numbers pass for the sync word gives the false frames that Limits says.
 - Random bits seldom pass a check, and the two CRCs are the standard ones.
 - A `Bits` prints as its bits.
 

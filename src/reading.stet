@@ -18,8 +18,8 @@ pub data Reading {
   slow_frames: Int = 0,
   fast_frames: Int = 0,
 
-  // The lanes that failed their check, or whose frame's number did. They're measured like any
-  // other, so the next two say how many of them were counted as slow or fast.
+  // The lanes that failed their check, or whose frame's number did. Their alarms count like any
+  // other's, so the next two say how many of them were slow or fast.
   damaged_lanes: Int = 0,
   damaged_slow_frames: Int = 0,
   damaged_fast_frames: Int = 0,
