@@ -2,6 +2,7 @@
 
 import clockmux { Bits, Frame, Multiplexer, Receiver, Stream }
 import random { Rng }
+import ../tests/common { flip }
 
 // Each size at which a lane's layout changes, and a line that has overflowed.
 const arrivals = [[0, 55, 230, 233], [234, 235, 236, 237], [238, 271, 304, 120]]
@@ -23,8 +24,6 @@ fn received(frame: Frame) -> [Stream; 4] {
   _ = receiver.receive(frame)
   receiver.finish()
 }
-
-fn flip(edit frame: Frame, at: Size) { frame[at / 8] ^= u8(0x80) >> (at % 8) }
 
 fn check_is_right_or_reported(damaged: Frame, clean: [Stream; 4]) {
   for line, stream in received(damaged) {

@@ -3,12 +3,7 @@
 
 import clockmux { Bits, Multiplexer, Receiver }
 import random
-
-fn wrong_bits(sent: [u8], received: [u8]) -> Int {
-  var count = 0
-  for at, byte in sent { count += (byte ^ received[at]).count_ones() }
-  count
-}
+import ../tests/common { flip, frames_from, wrong_bits }
 
 // Whether line 1 has all its bits with at most one wrong, and there's nothing else on the link.
 fn is_delivered(sent: Bits, link: [u8]) -> Bool {
@@ -20,22 +15,21 @@ fn is_delivered(sent: Bits, link: [u8]) -> Bool {
     if stream.size != size or receiver.reading(line).alarm() is not none { return false }
   }
 
-  wrong_bits(sent.to_bytes(), streams[1].to_bytes()) <= 1
+  wrong_bits(sent, streams[1]) <= 1
 }
 
 fn check_every_flip(sent: Bits) {
-  var mux = Multiplexer(), link = List<u8>()
+  var mux = Multiplexer()
   mux.feed(1, sent)
   for line in 0..4 { mux.end(line) }
-  for _ in 0..3 { link.extend(mux.next_frame()) }
+  var link = frames_from(edit mux, 3)
   for at in 0..8 * link.size {
-    mask = u8(0x80) >> (at % 8)
-    link[at / 8] ^= mask
+    flip(edit link, at)
     if not is_delivered(sent, link) {
       panic("flipping bit {at} harms a stream of {sent.size} bits")
     }
 
-    link[at / 8] ^= mask
+    flip(edit link, at)
   }
 }
 

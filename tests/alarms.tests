@@ -1,13 +1,12 @@
 // Which alarm a line shows when its lanes have raised both.
 
-import clockmux { Multiplexer, Simulation, Source }
-import ./helpers { chunk_size, flipped, message, next_frames, received }
+import clockmux { Multiplexer, Simulation }
+import ./common { frames_from }
+import ./helpers { chunk_size, flipped, message, message_sources, next_frames, received }
 
 // Line 1's clock is stopped.
 fn dead_link(frames: Size) -> List<u8> {
-  var sources = [Source { bits: message() }; 4]
-  sources[1].offset_ppm = -1_000_000
-  var simulation = Simulation(sources)
+  var simulation = Simulation(message_sources([0, -1_000_000, 0, 0]))
   next_frames(edit simulation, frames)
 }
 
@@ -26,10 +25,10 @@ test "a slow lane with one flip outranks a suspect fast one, but a suspect slow 
 }
 
 test "a line that overflows and then dies is too fast, unless the lane that says so is suspect" {
-  var mux = Multiplexer(), link = List<u8>()
+  var mux = Multiplexer()
   for line in [0, 2, 3] { mux.end(line) }
   mux.feed_range(1, message(), 0, 304)
-  for _ in 0..10 { link.extend(mux.next_frame()) }
+  link = frames_from(edit mux, 10)
 
   one_flip = received(flipped(link, 0, [401]))[1].reading
   expect one_flip.alarm() == :too_fast and one_flip.is_alarm_doubtful()

@@ -1,6 +1,9 @@
 import clockmux { Bits, Multiplexer, Receiver, Report, Simulation }
 import random
-import ./helpers { next_frames, owner_of, random_sources, received, received_by, streams_in }
+import ./common { flip }
+import ./helpers {
+  bits_of, next_frames, owner_of, random_sources, received, received_by, streams_in,
+}
 import ./model { bools_of, bytes_of, number_and_check }
 
 const sync: [u8; 4] = [0x1a, 0xcf, 0xfc, 0x1d]
@@ -10,18 +13,14 @@ fn six_frames() -> List<u8> {
   next_frames(edit simulation, 6)
 }
 
-fn receive_in_chunks(link: [u8], size: Int) -> (Receiver, [Bits; 4]) {
-  var receiver = Receiver(), streams = [Bits(); 4]
-  for chunk in link.chunks(size) { receiver.receive_into(chunk, edit streams) }
-  (receiver, streams)
-}
-
 test "a receiver that joins at any bit gets every frame after that one" {
   link = six_frames()
   bools = bools_of(link)
   expected = streams_in(link[144..])
   for missed in 1..1152 {
-    var (receiver, streams) = receive_in_chunks(bytes_of(bools[missed..]), 1 + missed % 271)
+    var receiver = Receiver()
+    late = bytes_of(bools[missed..])
+    var streams = bits_of(received_by(edit receiver, late, 1 + missed % 271, should_finish: false))
     expect not receiver.is_hunting()
     receiver.finish_into(edit streams)
     expect streams == expected and receiver.reading(0).gaps == 1
@@ -46,7 +45,8 @@ test "a frame that lost or gained bytes is followed by a gap, even if no whole f
   slipped =
     each(concat([link[..664], link[665..]]), concat([link[..780], "ten bytes!", link[780..]]))
 
-  (receiver, _) = receive_in_chunks(slipped, each(1, 50, 1000))
+  var receiver = Receiver()
+  _ = received_by(edit receiver, slipped, each(1, 50, 1000), should_finish: false)
   for line in 0..4 { expect receiver.reading(line).gaps == 1 }
 }
 
@@ -61,7 +61,8 @@ test "a slip of any part of a frame is a gap as soon as the next sync word is du
     }
 
     link = bytes_of(bools[..at] + rest)
-    (receiver, _) = receive_in_chunks(link[..2 * 144 + 4], 1 + size % 271)
+    var receiver = Receiver()
+    _ = received_by(edit receiver, link[..2 * 144 + 4], 1 + size % 271, should_finish: false)
     expect receiver.is_hunting() and receiver.reading(size % 4).gaps == 1
   }
 }
@@ -128,7 +129,8 @@ test "four streams that spell the sync word together can fool a hunt, but not a 
   }
 
   expect link[4..8] == sync[..] and streams_in(link) == sent
-  (receiver, streams) = receive_in_chunks(link[1..], 50)
+  var receiver = Receiver()
+  streams = bits_of(received_by(edit receiver, link[1..], 50, should_finish: false))
   expect receiver.reading(0).gaps == 1 and streams == streams_in(link[4..])
   expect streams != streams_in(link[144..]) and receiver.reading(0).damaged_lanes == 2
 }
@@ -143,13 +145,13 @@ test "a dead link gives no bits, and its gap outlasts a reset" {
   expect receiver.is_hunting() and receiver.reading(0).gaps == 1
 }
 
-type Damage = flip(u16) | drop(u16) | insert(u16, Bool)
-type Damages = List<Damage> where it.size <= 8
+type BitFault = flip(u16) | drop(u16) | insert(u16, Bool)
+type BitFaults = List<BitFault> where it.size <= 8
 
-test "a damaged link reads the same however it's cut" (damages: Damages, seed: u32) {
+test "a damaged link reads the same however it's cut" (faults: BitFaults, seed: u32) {
   var bools = bools_of(six_frames()), rng = random.new(seed)
-  for damage in damages {
-    match damage {
+  for fault in faults {
+    match fault {
       :flip(at) => bools[at % bools.size] = not bools[at % bools.size]
       :drop(at) => _ = bools.remove(at % bools.size)
       :insert(at, bit) => bools.insert(at % bools.size, bit)

@@ -1,4 +1,4 @@
-import clockmux { Bits, Simulation, tolerance_ppm }
+import clockmux { Simulation, tolerance_ppm }
 import random
 import ./helpers { GoodOffset, next_frames, random_sources, streams_in, whole_link }
 

@@ -1,29 +1,16 @@
 // A lane that fails its check is still delivered, and its line says that it was damaged.
 
 import clockmux { Alarm, Bits, Multiplexer, Reading, Receiver }
+import ./common { flip }
 import ./helpers {
-  chunk_size, damage, flip, message, message_link, mixed_link, received, received_by,
-  with_drawn_trailer,
+  alarm_places, chunk_size, damage, flipped, message, message_link, mixed_link, received,
+  received_by, with_drawn_trailer, with_outvoted_flags,
 }
-
-fn flipped_in_frame_50(take link: List<u8>, places: [Int]) -> List<u8> {
-  for at in places { flip(edit link, 50 * 1152 + at) }
-  link
-}
-
-// Two copies of every line's alarm flag.
-const alarm_places = [260, 261, 262, 263, 516, 517, 518, 519]
 
 test "an undamaged link gives no report, nor again after a finish, nor with outvoted flags" {
-  var receiver = Receiver(), outvoted = message_link()
-  for frame in 0..101 {
-    for flag in 0..12 {
-      flip(edit outvoted, 1152 * frame + 256 * (1 + (frame + flag) % 3) + flag)
-    }
-  }
-
+  var receiver = Receiver()
   size = chunk_size()
-  for link in [message_link(), message_link(), outvoted] {
+  for link in [message_link(), message_link(), with_outvoted_flags(message_link())] {
     for stream in received_by(edit receiver, link, size) {
       reading = stream.reading
       expect stream.bits == message() and stream.reports == []
@@ -45,7 +32,7 @@ test "bad clocks give no report, and no doubt" {
 }
 
 test "a flipped data bit damages its own lane, and no other" {
-  streams = received(flipped_in_frame_50(message_link(), [401]), chunk_size())
+  streams = received(flipped(message_link(), 50, [401]), chunk_size())
   var expected = message().to_bytes()
   flip(edit expected, 12_014)
   expect streams[1].bits.size == 23_920 and streams[1].bits.to_bytes() == expected
@@ -58,7 +45,7 @@ test "a flipped data bit damages its own lane, and no other" {
 }
 
 test "a wrong flag that wins its vote is damage" {
-  streams = received(flipped_in_frame_50(message_link(), [256, 512]), chunk_size())
+  streams = received(flipped(message_link(), 50, [256, 512]), chunk_size())
   reading = streams[0].reading
   expect streams[0].reports == [damage(239, at: 11_925)]
   expect streams[0].bits.size == 23_921 and reading.damaged_lanes == 1
@@ -67,7 +54,7 @@ test "a wrong flag that wins its vote is damage" {
 }
 
 test "an alarm is doubtful if only damaged lanes raised it" {
-  streams = received(flipped_in_frame_50(mixed_link(), alarm_places), chunk_size())
+  streams = received(flipped(mixed_link(), 50, alarm_places), chunk_size())
   alarms: List<Alarm?> = [:too_fast, :too_fast, :too_slow, :too_fast]
   expect streams.map(stream => stream.reading.alarm()) == alarms
   expect streams.map(stream => stream.reading.is_alarm_doubtful()) == [true, true, false, false]
@@ -77,23 +64,21 @@ test "an alarm is doubtful if only damaged lanes raised it" {
 }
 
 test "a real alarm is shown in place of a faked one of the other kind" {
-  streams = received(flipped_in_frame_50(mixed_link(), [266, 522]), chunk_size())
+  streams = received(flipped(mixed_link(), 50, [266, 522]), chunk_size())
   expect streams.map(stream => stream.reading.damaged_lanes) == [0, 0, 1, 0]
   expect streams.map(stream => stream.reports) == [[], [], [damage(239, at: 11_718)], []]
   expect streams[2].reading.alarm() == :too_slow and not streams[2].reading.is_alarm_doubtful()
 }
 
 test "a damaged end can look too slow, which is doubtful too" {
-  var link = message_link()
-  for at in alarm_places { flip(edit link, 100 * 1152 + at) }
-  for stream in received(link) {
+  for stream in received(flipped(message_link(), 100, alarm_places)) {
     expect stream.reading.alarm() == :too_slow and stream.reading.is_alarm_doubtful()
   }
 }
 
 test "a reset clears the counts of damage" {
   var receiver = Receiver()
-  _ = receiver.receive(flipped_in_frame_50(mixed_link(), alarm_places))
+  _ = receiver.receive(flipped(mixed_link(), 50, alarm_places))
   receiver.reset_readings()
 
   // Only the slow line's end is in the frame that's still held.
@@ -103,7 +88,7 @@ test "a reset clears the counts of damage" {
 }
 
 test "a position outlasts a reset, and starts again after a finish" {
-  (link, size) = (flipped_in_frame_50(message_link(), [401]), chunk_size())
+  (link, size) = (flipped(message_link(), 50, [401]), chunk_size())
   var receiver = Receiver(), streams = [Bits(); 4]
   receiver.receive_into(link[..21 * 144], edit streams)
   receiver.reset_readings()
@@ -112,7 +97,7 @@ test "a position outlasts a reset, and starts again after a finish" {
 }
 
 test "a report comes once, with its frame, and isn't kept for a caller who did without it" {
-  (link, due) = (flipped_in_frame_50(message_link(), [401]), 51 * 144 + 4)
+  (link, due) = (flipped(message_link(), 50, [401]), 51 * 144 + 4)
   var receiver = Receiver(), streams = [Bits(); 4]
   expect receiver.receive(link[..due - 1])[1].reports == []
   var appending = copy receiver
@@ -123,7 +108,7 @@ test "a report comes once, with its frame, and isn't kept for a caller who did w
 }
 
 test "doing without the reports of a long chunk changes nothing else" {
-  link = flipped_in_frame_50(message_link(), [401]) + mixed_link() + message_link()
+  link = flipped(message_link(), 50, [401]) + mixed_link() + message_link()
   var receiver = Receiver(), streams = [Bits(); 4]
   receiver.receive_into(link, edit streams)
   receiver.finish_into(edit streams)

@@ -1,12 +1,7 @@
 import clockmux { Alarm, Bits, Multiplexer, Reading }
 import random
-import ./helpers { flip, message_link, owner_of, random_sources, received, whole_link }
-
-fn frames_from(edit mux: Multiplexer, count: Size) -> List<u8> {
-  var link = List<u8>()
-  for _ in 0..count { link.extend(mux.next_frame()) }
-  link
-}
+import ./common { flip, frames_from, wrong_bits }
+import ./helpers { message_link, owner_of, random_sources, received, whole_link }
 
 test "a flipped bit adds nothing to a stream that has ended" {
   var mux = Multiplexer()
@@ -89,13 +84,6 @@ table chance_of_one(contents: Contents) -> F64 {
   :zeros => 0.0
   :ones  => 1.0
   :mixed => 0.5
-}
-
-fn wrong_bits(sent: Bits, heard: Bits) -> Int {
-  var count = 0
-  heard_bytes = heard.to_bytes()
-  for at, byte in sent.to_bytes() { count += (byte ^ heard_bytes[at]).count_ones() }
-  count
 }
 
 test "a flip changes at most one bit of one stream" (

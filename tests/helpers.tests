@@ -1,7 +1,7 @@
-import clockmux {
-  Bits, Damage, Jump, OffsetPpm, Reading, Receiver, Report, Simulation, Source, Stream,
-}
+import arrays
+import clockmux { Bits, Damage, Jump, Reading, Receiver, Report, Simulation, Source, Stream }
 import random
+import ./common { flip }
 
 pub type GoodOffset = i32 where -2096 <= it <= 2096
 
@@ -18,12 +18,15 @@ pub fn random_sources(seed: Int, bytes: Size, offsets: [i32; 4]) -> [Source; 4] 
 // A stream of 23,920 bits, which fills 100 frames at the nominal rate and ends in the next.
 pub fn message() -> Bits { Bits.from_bytes("Mr. Watson, come here. ".repeat(130)) }
 
-pub fn message_link(offsets: [i32; 4] = [0; 4]) -> List<u8> {
+pub fn message_sources(offsets: [i32; 4] = [0; 4]) -> [Source; 4] {
   var sources = [Source { bits: message() }; 4]
   for line, offset_ppm in offsets { sources[line].offset_ppm = offset_ppm }
-  whole_link(sources)
+  sources
 }
 
+pub fn message_link(offsets: [i32; 4] = [0; 4]) -> List<u8> { whole_link(message_sources(offsets)) }
+
+// Lines 0 and 1 are good, line 2 is too slow, and line 3 is too fast.
 pub fn mixed_link() -> List<u8> { message_link([0, 2000, -20_000, 20_000]) }
 
 pub fn next_frames(edit simulation: Simulation, count: Size) -> List<u8> {
@@ -41,14 +44,19 @@ pub fn whole_link(sources: [Source; 4]) -> List<u8> {
 // A test that calls this runs once with each size.
 pub fn chunk_size() -> Int { each(1, 53, 144, 148, 20_000) }
 
-// What a receiver makes of a link that comes in chunks of one size, and is then finished.
-pub fn received_by(edit receiver: Receiver, link: [u8], chunk_size: Int = 1 << 20) -> [Stream; 4] {
+// What a receiver makes of a link that comes in chunks of one size.
+pub fn received_by(
+  edit receiver: Receiver,
+  link: [u8],
+  chunk_size: Int = 1 << 20,
+  should_finish: Bool = true,
+) -> [Stream; 4] {
   var streams = [Bits(); 4], reports = [List<Report>(); 4]
   for chunk in link.chunks(chunk_size) {
     receiver.receive_and_report(chunk, edit streams, edit reports)
   }
 
-  receiver.finish_and_report(edit streams, edit reports)
+  if should_finish { receiver.finish_and_report(edit streams, edit reports) }
   var heard = [Stream { bits: Bits(), reading: Reading {} }; 4]
   for line, bits in streams {
     heard[line] = Stream { bits, reading: receiver.reading(line), reports: reports[line] }
@@ -62,11 +70,9 @@ pub fn received(link: [u8], chunk_size: Int = 1 << 20) -> [Stream; 4] {
   received_by(edit receiver, link, chunk_size)
 }
 
-pub fn streams_in(link: [u8]) -> [Bits; 4] {
-  var streams = [Bits(); 4]
-  for line, stream in received(link) { streams[line] = stream.bits }
-  streams
-}
+pub fn bits_of(streams: [Stream; 4]) -> [Bits; 4] { arrays.map(streams, stream => stream.bits) }
+
+pub fn streams_in(link: [u8]) -> [Bits; 4] { bits_of(received(link)) }
 
 pub fn ppm_of(stream: Stream) -> Text {
   stream.reading.offset_ppm().map(ppm => ppm.to_fixed(1)) else "-"
@@ -81,10 +87,22 @@ pub fn owner_of(at: Int) -> Int? {
   if at < 1024 { at % 4 } else if at < 1088 { none } else { (at - 1088) / 16 }
 }
 
-pub fn flip(edit link: [u8], at: Size) { link[at / 8] ^= u8(0x80) >> (at % 8) }
+// Two copies of every line's alarm flag.
+pub const alarm_places = [260, 261, 262, 263, 516, 517, 518, 519]
 
 pub fn flipped(take link: List<u8>, frame: Int, places: [Int]) -> List<u8> {
   for at in places { flip(edit link, 1152 * frame + at) }
+  link
+}
+
+// Flips one copy of every flag in every frame, taking the three rows of flags in turn.
+pub fn with_outvoted_flags(take link: List<u8>, first_row: Int = 0) -> List<u8> {
+  for frame in 0..link.size / 144 {
+    for flag in 0..12 {
+      flip(edit link, 1152 * frame + 256 * (1 + (first_row + frame + flag) % 3) + flag)
+    }
+  }
+
   link
 }
 

@@ -1,9 +1,10 @@
 // The limits that README.md gives for what the receiver can tell.
 
-import clockmux { Receiver, Simulation, Source }
+import clockmux { Receiver, Simulation }
+import ./common { flip }
 import ./helpers {
-  damage, flip, flipped, message, message_link, next_frames, ppm_of, random_sources, received,
-  received_by, whole_link, with_drawn_trailer, without_frames,
+  damage, flipped, message, message_link, message_sources, next_frames, ppm_of, random_sources,
+  received, received_by, whole_link, with_drawn_trailer, without_frames,
 }
 import ./model { PlainLine, bools_of, bytes_of, plain_frame }
 
@@ -49,7 +50,7 @@ test "a restart goes unnoticed if the only end before it is in a suspect lane" {
 }
 
 test "a suspect lane that's read as filled, after a line's end, passes for a restart" {
-  var simulation = Simulation([Source { bits: message() }; 4])
+  var simulation = Simulation(message_sources())
   stream = received(flipped(next_frames(edit simulation, 103), 101, [265, 521]))[1]
   expect stream.reports == [damage(239, at: 23_920)]
   expect stream.reading.has_restarted and ppm_of(stream) == "-"

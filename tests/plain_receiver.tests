@@ -22,7 +22,7 @@ data Heard {
 const sync = bools_of([0x1a, 0xcf, 0xfc, 0x1d])
 const end_mark = [true, false, true, true, true]
 
-fn wrong_bits(bits: [Bool], start: Size, pattern: [Bool]) -> Int {
+fn mismatches_at(bits: [Bool], start: Size, pattern: [Bool]) -> Int {
   var count = 0
   for at, bit in pattern { count += Int(bits[start + at] != bit) }
   count
@@ -32,7 +32,7 @@ fn vote(copies: [Bool]) -> Bool { copies.count(bit => bit) >= 2 }
 
 fn size_before_mark(payload: [Bool]) -> Size {
   for size in reverse 0..238 {
-    if wrong_bits(payload, size, end_mark) <= 1 { return size }
+    if mismatches_at(payload, size, end_mark) <= 1 { return size }
   }
 
   0
@@ -104,16 +104,16 @@ fn measure(edit reading: Reading, lane: CheckedLane, is_suspect: Bool) {
 fn flips_to_pass(take bits: List<Bool>, passes: fn([Bool]) -> Bool) -> Int {
   if passes(bits) { return 0 }
   for at in 0..bits.size {
-    flip(edit bits, at)
+    invert(edit bits, at)
     if passes(bits) { return 1 }
-    flip(edit bits, at)
+    invert(edit bits, at)
   }
 
   2
 }
 
 fn has_one_flip(frame: [Bool], lanes: [CheckedLane], outvoted_flags: Int) -> Bool {
-  var flips = wrong_bits(frame, 0, sync) + outvoted_flags
+  var flips = mismatches_at(frame, 0, sync) + outvoted_flags
   flips += flips_to_pass(frame[1024..1088], bits => number_and_check(number_in(bits)) == bits)
   for lane in lanes {
     if flips > 1 { return false }
@@ -166,13 +166,13 @@ fn plain_receive(link: [Bool]) -> Heard {
     if heard.is_hunting {
       heard.is_hunting = link[at..at + 32] != sync or link[at + 1152..at + 1184] != sync
       if heard.is_hunting { at += 1 } else { hunt_end = at }
-    } else if wrong_bits(link, at, sync) > 3 {
+    } else if mismatches_at(link, at, sync) > 3 {
       heard.is_hunting = true
       heard.count_gap()
     } else if link.size - at < 1184 {
       break
     } else {
-      if wrong_bits(link, at + 1152, sync) <= 3 { heard.read_frame(link[at..], at == hunt_end) }
+      if mismatches_at(link, at + 1152, sync) <= 3 { heard.read_frame(link[at..], at == hunt_end) }
       at += 1152
     }
   }
@@ -209,7 +209,7 @@ fn any_frame(edit number: Int, edit rng: Rng) -> List<Bool> {
   bools_of(frame)
 }
 
-type Damage =
+type FrameFault =
   | intact
   | sync_flips
   | flag_flips
@@ -222,20 +222,20 @@ type Damage =
   | near_jump
   | far_jump
 
-type Damages = List<Damage> where it.size <= 8
+type FrameFaults = List<FrameFault> where it.size <= 8
 
-fn flip(edit frame: [Bool], at: Size) { frame[at] = not frame[at] }
+fn invert(edit frame: [Bool], at: Size) { frame[at] = not frame[at] }
 
-fn damaged_frame(damage: Damage, edit number: Int, edit rng: Rng) -> List<Bool> {
+fn faulty_frame(fault: FrameFault, edit number: Int, edit rng: Rng) -> List<Bool> {
   var frame = any_frame(edit number, edit rng)
-  match damage {
+  match fault {
     :intact => {}
-    :sync_flips => for _ in 0..=rng.below(5) { flip(edit frame, rng.below(32)) }
+    :sync_flips => for _ in 0..=rng.below(5) { invert(edit frame, rng.below(32)) }
     :flag_flips => for _ in 0..=rng.below(16) {
-      flip(edit frame, 256 * (1 + rng.below(3)) + rng.below(12))
+      invert(edit frame, 256 * (1 + rng.below(3)) + rng.below(12))
     }
-    :few_flips => for _ in 0..=rng.below(2) { flip(edit frame, rng.below(1152)) }
-    :any_flips => for _ in 0..=rng.below(100) { flip(edit frame, rng.below(1152)) }
+    :few_flips => for _ in 0..=rng.below(2) { invert(edit frame, rng.below(1152)) }
+    :any_flips => for _ in 0..=rng.below(100) { invert(edit frame, rng.below(1152)) }
     :burst => frame[rng.below(1121)..][..32].copy_from(noise(32, edit rng))
     :lost_bits => frame.truncate(rng.below(1152))
     :added_bits => frame.extend(noise(1 + rng.below(40), edit rng))
@@ -260,10 +260,10 @@ fn Heard.agrees_with(
   }
 }
 
-test "the receiver hears what the plain one does, in any chunks" (damages: Damages, seed: u32) {
+test "the receiver hears what the plain one does, in any chunks" (faults: FrameFaults, seed: u32) {
   var rng = random.new(seed), bools = List<Bool>(), number = 0
-  for damage in damages {
-    bools.extend(damaged_frame(damage, edit number, edit rng))
+  for fault in faults {
+    bools.extend(faulty_frame(fault, edit number, edit rng))
     for _ in 0..rng.below(3) { bools.extend(any_frame(edit number, edit rng)) }
   }
 

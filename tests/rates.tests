@@ -1,10 +1,10 @@
 // An alarm that the link may have faked doesn't spoil a line's rate. A real "too fast" leaves none.
 
-import clockmux { Bits, Multiplexer, Receiver, Simulation, Source, Stream }
+import clockmux { Bits, Multiplexer, Receiver, Simulation, Stream }
 import random
 import ./helpers {
-  GoodOffset, chunk_size, damage, flipped, message, message_link, mixed_link, next_frames, ppm_of,
-  random_sources, received, received_by, whole_link,
+  GoodOffset, alarm_places, chunk_size, damage, flipped, message, message_link, message_sources,
+  mixed_link, next_frames, ppm_of, random_sources, received, received_by, whole_link,
 }
 
 fn is_doubtfully_fast(stream: Stream) -> Bool {
@@ -45,7 +45,7 @@ test "a burst across two rows of flags costs no line its rate" {
 }
 
 test "with every line's alarm flipped, only the one that's really too fast has no rate" {
-  link = flipped(mixed_link(), 50, [260, 261, 262, 263, 516, 517, 518, 519])
+  link = flipped(mixed_link(), 50, alarm_places)
   streams = received(link, chunk_size())
   expect streams.map(ppm_of) == ["0.0", "1928.7", "-18701.9", "-"]
   expect streams.map(is_doubtfully_fast) == [true, true, false, false]
@@ -146,7 +146,7 @@ test "an end that's made to say too slow adds nothing to the rate" {
 }
 
 test "a lane that a burst makes short and too slow adds nothing to the rate" {
-  var sources = [Source { bits: message() }; 4]
+  var sources = message_sources()
   sources[1].bits = Bits.from_bytes(List.filled(23_920 / 8, u8(0)))
   burst = List.filled_by(264, k => 260 + k)
   stream = received(flipped(whole_link(sources), 50, burst), chunk_size())[1]

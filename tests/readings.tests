@@ -1,5 +1,7 @@
 import clockmux { Alarm, Bits, Multiplexer, OffsetPpm, Reading, Receiver, Simulation }
-import ./helpers { GoodOffset, next_frames, random_sources, received, received_by, whole_link }
+import ./helpers {
+  GoodOffset, next_frames, random_sources, received, received_by, whole_link, with_outvoted_flags,
+}
 
 test "a good clock is measured to within a bit, with no alarm" (offsets: [GoodOffset; 4]) {
   sources = random_sources(1, 30_000, [offsets[0], offsets[1], offsets[2], offsets[3]])
@@ -118,18 +120,10 @@ test "a line that has just run dry still has its whole buffer" {
 }
 
 test "flipping one copy of every flag in every frame changes nothing but a count" {
-  var link = whole_link(random_sources(1, 3000, [-9000, -700, 1500, 9000]))
+  link = whole_link(random_sources(1, 3000, [-9000, -700, 1500, 9000]))
   expected = received(link)
-  first_row = each(0..3)
   frames = link.size / 144
-  for frame in 0..frames {
-    for flag in 0..12 {
-      at = 1152 * frame + 256 * (1 + (first_row + frame + flag) % 3) + flag
-      link[at / 8] ^= u8(0x80) >> (at % 8)
-    }
-  }
-
-  for line, stream in received(link) {
+  for line, stream in received(with_outvoted_flags(link, first_row: each(0..3))) {
     expect stream.bits == expected[line].bits
     expect stream.reading == Reading { ..expected[line].reading, outvoted_flags: 3 * frames }
   }

@@ -1,5 +1,6 @@
 import clockmux { Bits, Multiplexer, Receiver }
 import random
+import ./common { frames_from }
 
 // Sends some random bits on each line in a burst that just fits its buffer, and drains it.
 fn bursts(seed: Int) -> (List<u8>, [Bits; 4]) {
@@ -11,7 +12,7 @@ fn bursts(seed: Int) -> (List<u8>, [Bits; 4]) {
       sent[line].extend(burst)
     }
 
-    for _ in 0..2 { link.extend(mux.next_frame()) }
+    link.append(frames_from(edit mux, 2))
   }
 
   (link, sent)

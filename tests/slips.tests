@@ -2,8 +2,8 @@
 
 import clockmux { Alarm, Bits, Reading, Receiver }
 import ./helpers {
-  chunk_size, message, message_link, random_sources, received, whole_link, with_ones_before,
-  without_byte,
+  chunk_size, message, message_link, mixed_link, random_sources, received, whole_link,
+  with_ones_before, without_byte,
 }
 import ./model { bools_of, bytes_of }
 
@@ -48,7 +48,7 @@ test "a gained byte costs one frame, and raises no alarm" {
 }
 
 test "a slip leaves each line with its own alarm" {
-  streams = received(without_byte(message_link([0, 2000, -20_000, 20_000]), 7210), chunk_size())
+  streams = received(without_byte(mixed_link(), 7210), chunk_size())
   alarms: List<Alarm?> = [none, none, :too_slow, :too_fast]
   expect streams.map(stream => stream.reading.alarm()) == alarms
 }
