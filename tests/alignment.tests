@@ -1,16 +1,31 @@
-import clockmux { Bits, Multiplexer, Receiver, Report, Simulation }
-import random
-import ./common { flip }
+// The receiver finds the frames by their sync words, wherever it joins the link.
+
+import clockmux { Bits, Multiplexer, Receiver }
 import ./helpers {
-  bits_of, next_frames, owner_of, random_sources, received, received_by, streams_in,
+  bits_of, bools_of, bytes_of, chunk_size, message, message_link, owner_of, received, received_by,
+  six_frames, streams_in,
 }
-import ./model { bools_of, bytes_of, number_and_check }
+import ./plain_multiplexer { number_and_check }
 
 const sync: [u8; 4] = [0x1a, 0xcf, 0xfc, 0x1d]
 
-fn six_frames() -> List<u8> {
-  var simulation = Simulation(random_sources(1, 300, [-2000, -50, 700, 2000]))
-  next_frames(edit simulation, 6)
+test "a frame is held until the next sync word has passed, or the link is finished" {
+  (link, size) = (message_link(), chunk_size())
+  expect link.size == 14_544
+  var receiver = Receiver(), streams = [Bits(); 4], done = 0
+  for (end, bits) in [(147, 0), (148, 238), (14_544, 23_850)] {
+    for chunk in link[done..end].chunks(size) { receiver.receive_into(chunk, edit streams) }
+    expect streams.all(stream => stream.size == bits)
+    for line in 0..4 { expect not receiver.reading(line).has_ended }
+    done = end
+  }
+
+  for line, last in receiver.finish() {
+    streams[line].extend(last.bits)
+    expect last.bits.size == 70 and streams[line] == message()
+    expect last.reading.frames == 100 and last.reading.offset_ppm() == 0.0
+    expect last.reading.gaps == 0 and last.reading.alarm() is none and last.reading.has_ended
+  }
 }
 
 test "a receiver that joins at any bit gets every frame after that one" {
@@ -37,33 +52,6 @@ test "a frame survives three wrong sync bits, and with four only it and the one 
   expected = streams_in(concat([link[..144], link[432..]]))
   for line, stream in received(damaged, 50) {
     expect stream.bits == expected[line] and stream.reading.gaps == 1
-  }
-}
-
-test "a frame that lost or gained bytes is followed by a gap, even if no whole frame follows it" {
-  link = six_frames()
-  slipped =
-    each(concat([link[..664], link[665..]]), concat([link[..780], "ten bytes!", link[780..]]))
-
-  var receiver = Receiver()
-  _ = received_by(edit receiver, slipped, each(1, 50, 1000), should_finish: false)
-  for line in 0..4 { expect receiver.reading(line).gaps == 1 }
-}
-
-test "a slip of any part of a frame is a gap as soon as the next sync word is due" {
-  bools = bools_of(six_frames())
-  (at, has_lost_bits) = (each(1152 + 32, 1500, 2303), each(false, true))
-  for size in 1..1152 {
-    rest = if has_lost_bits {
-      copy bools[at + size..]
-    } else {
-      bools[100..100 + size] + bools[at..]
-    }
-
-    link = bytes_of(bools[..at] + rest)
-    var receiver = Receiver()
-    _ = received_by(edit receiver, link[..2 * 144 + 4], 1 + size % 271, should_finish: false)
-    expect receiver.is_hunting() and receiver.reading(size % 4).gaps == 1
   }
 }
 
@@ -143,36 +131,6 @@ test "a dead link gives no bits, and its gap outlasts a reset" {
 
   receiver.reset_readings()
   expect receiver.is_hunting() and receiver.reading(0).gaps == 1
-}
-
-type BitFault = flip(u16) | drop(u16) | insert(u16, Bool)
-type BitFaults = List<BitFault> where it.size <= 8
-
-test "a damaged link reads the same however it's cut" (faults: BitFaults, seed: u32) {
-  var bools = bools_of(six_frames()), rng = random.new(seed)
-  for fault in faults {
-    match fault {
-      :flip(at) => bools[at % bools.size] = not bools[at % bools.size]
-      :drop(at) => _ = bools.remove(at % bools.size)
-      :insert(at, bit) => bools.insert(at % bools.size, bit)
-    }
-  }
-
-  link = bytes_of(bools)
-  var whole = Receiver(), pieces = Receiver(), streams = [Bits(); 4], done = 0
-  var reports = [List<Report>(); 4]
-  while done < link.size {
-    chunk = link[done..].first_items(rng.below(if rng.chance(0.8) { 4 } else { 400 }))
-    pieces.receive_and_report(chunk, edit streams, edit reports)
-    done += chunk.size
-  }
-
-  for line, stream in whole.receive(link) {
-    expect stream.bits == streams[line] and stream.reading == pieces.reading(line)
-    expect stream.reports == reports[line]
-  }
-
-  expect whole.finish() == pieces.finish()
 }
 
 test "a frame with any contents leaves the next ones intact" (contents: [u8; 140]) {

@@ -1,6 +1,10 @@
-import clockmux { Simulation, tolerance_ppm }
+// Simulated lines come out as they went in, whatever the other lines do.
+
+import clockmux { Bits, OffsetPpm, Simulation, Source, tolerance_ppm }
 import random
-import ./helpers { GoodOffset, next_frames, random_sources, streams_in, whole_link }
+import ./helpers {
+  GoodOffset, chunk_size, next_frames, random_sources, received, streams_in, whole_link,
+}
 
 expect tolerance_ppm == 2096
 
@@ -26,4 +30,35 @@ test "clocks can wander within the tolerance" (seed: u32) {
   }
 
   for line, bits in streams_in(link) { expect bits == sources[line].bits }
+}
+
+test "a line with any clock never disturbs the others" (seed: u32, offset_ppm: OffsetPpm) {
+  healthy = random_sources(1, 6000, [-2096, -7, 900, 2096])
+  var simulation = Simulation(healthy)
+  expected = received(next_frames(edit simulation, 180))
+  for faulty in 0..4 {
+    var sources = healthy
+    sources[faulty] = random_sources(seed, 6000, [offset_ppm; 4])[0]
+    simulation = Simulation(sources)
+    for line, stream in received(next_frames(edit simulation, 180)) {
+      if line != faulty {
+        expect stream == expected[line]
+      } else if Int(offset_ppm).abs() >= 3000 {
+        expect stream.reading.alarm() == if offset_ppm > 0 { :too_fast } else { :too_slow }
+      }
+    }
+  }
+}
+
+test "a simulation runs until every stream's end has been sent" {
+  (size, frames) = each((0, 1), (237, 1), (238, 2))
+  var bits = Bits()
+  for at in 0..size { bits.push(at % 3 == 0) }
+  link = whole_link([Source { bits }; 4])
+  expect link.size == 144 * frames
+  chunks = chunk_size()
+  for stream in received(link, chunks) { expect stream.bits == bits and stream.reading.has_ended }
+  for stream in received(link[..144], chunks) {
+    expect stream.bits == bits and stream.reading.has_ended == (frames == 1)
+  }
 }

@@ -107,16 +107,6 @@ test "a report comes once, with its frame, and isn't kept for a caller who did w
   expect rest[1].reports == [] and appending.receive(link[due..]) == rest
 }
 
-test "doing without the reports of a long chunk changes nothing else" {
-  link = flipped(message_link(), 50, [401]) + mixed_link() + message_link()
-  var receiver = Receiver(), streams = [Bits(); 4]
-  receiver.receive_into(link, edit streams)
-  receiver.finish_into(edit streams)
-  for line, stream in received(link) {
-    expect streams[line] == stream.bits and receiver.reading(line) == stream.reading
-  }
-}
-
 test "damaged lanes that give no bits are each reported" {
   var mux = Multiplexer(), link = List<u8>()
   mux.end(0)

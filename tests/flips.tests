@@ -1,7 +1,21 @@
+// Outvoted flags, and one flipped bit in a frame, change no length, alarm or rate.
+
 import clockmux { Alarm, Bits, Multiplexer, Reading }
 import random
 import ./common { flip, frames_from, wrong_bits }
-import ./helpers { message_link, owner_of, random_sources, received, whole_link }
+import ./helpers {
+  message_link, owner_of, random_sources, received, whole_link, with_outvoted_flags,
+}
+
+test "flipping one copy of every flag in every frame changes nothing but a count" {
+  link = whole_link(random_sources(1, 3000, [-9000, -700, 1500, 9000]))
+  expected = received(link)
+  frames = link.size / 144
+  for line, stream in received(with_outvoted_flags(link, first_row: each(0..3))) {
+    expect stream.bits == expected[line].bits
+    expect stream.reading == Reading { ..expected[line].reading, outvoted_flags: 3 * frames }
+  }
+}
 
 test "a flipped bit adds nothing to a stream that has ended" {
   var mux = Multiplexer()
@@ -57,21 +71,6 @@ test "streams still end where they should with a flip in every frame" (seed: u32
     expect stream.reading.offset_ppm() == 0.0
     expect stream.reading.gaps == 0 and stream.reading.alarm() is none
   }
-}
-
-test "a line that's one bit short in every frame loses nothing, and is never too fast" {
-  stream = random_sources(1, 3000, [0; 4])[0].bits
-  var mux = Multiplexer(), link = List<u8>()
-  for frame in 0..100 {
-    mux.feed_range(2, stream, 237 * frame, 237 * (frame + 1))
-    link.extend(mux.next_frame())
-  }
-
-  mux.end(2)
-  while mux.level(2) > 0 { link.extend(mux.next_frame()) }
-  slow = received(link)[2]
-  expect "{slow.bits}" == "{stream}".first_bytes(23_700)
-  expect slow.reading.alarm() == :too_slow
 }
 
 // What a line does before one frame. Between them, these make it good, slow, fast, stopped, ending

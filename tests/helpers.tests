@@ -41,6 +41,11 @@ pub fn whole_link(sources: [Source; 4]) -> List<u8> {
   link
 }
 
+pub fn six_frames() -> List<u8> {
+  var simulation = Simulation(random_sources(1, 300, [-2000, -50, 700, 2000]))
+  next_frames(edit simulation, 6)
+}
+
 // A test that calls this runs once with each size.
 pub fn chunk_size() -> Int { each(1, 53, 144, 148, 20_000) }
 
@@ -120,4 +125,17 @@ pub fn with_drawn_trailer(take link: List<u8>, frame: Size) -> List<u8> {
   var rng = random.new(1)
   link[144 * frame + 128..][..16].copy_from(rng.bytes(16))
   link
+}
+
+pub fn bools_of(bytes: [u8]) -> List<Bool> {
+  List.filled_by(8 * bytes.size, at => ((bytes[at / 8] >> (7 - at % 8)) & 1) == 1)
+}
+
+pub fn bytes_of(bools: [Bool]) -> List<u8> {
+  var bytes = List.filled(bools.size.ceil_div(8), u8(0))
+  for at, bit in bools {
+    if bit { bytes[at / 8] |= u8(0x80) >> (at % 8) }
+  }
+
+  bytes
 }

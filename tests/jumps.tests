@@ -2,10 +2,10 @@
 
 import clockmux { Receiver, Report }
 import ./helpers {
-  chunk_size, damage, jump, message, message_link, received, received_by, with_drawn_trailer,
-  without_byte, without_frames,
+  bytes_of, chunk_size, damage, jump, message, message_link, received, received_by,
+  with_drawn_trailer, without_byte, without_frames,
 }
-import ./model { bytes_of, number_and_check }
+import ./plain_multiplexer { number_and_check }
 
 fn check_every_line(
   link: [u8],

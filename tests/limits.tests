@@ -3,10 +3,10 @@
 import clockmux { Receiver, Simulation }
 import ./common { flip }
 import ./helpers {
-  damage, flipped, message, message_link, message_sources, next_frames, ppm_of, random_sources,
-  received, received_by, whole_link, with_drawn_trailer, without_frames,
+  bools_of, bytes_of, damage, flipped, message, message_link, message_sources, next_frames, ppm_of,
+  random_sources, received, received_by, whole_link, with_drawn_trailer, without_frames,
 }
-import ./model { PlainLine, bools_of, bytes_of, plain_frame }
+import ./plain_multiplexer { PlainLine, plain_frame }
 
 test "a last frame that lost a few bits and was padded to its full size shows damage, but no gap" {
   var bools = bools_of(message_link())

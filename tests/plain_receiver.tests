@@ -3,8 +3,8 @@
 
 import clockmux { Bits, Reading, Receiver, Report }
 import random { Rng }
-import ./helpers
-import ./model { PlainLine, bools_of, bytes_of, lane_check, number_and_check, plain_frame }
+import ./helpers { bools_of, bytes_of }
+import ./plain_multiplexer { PlainLine, lane_check, number_and_check, plain_frame }
 
 data PlainStream {
   bits: List<Bool> = [],

@@ -1,12 +1,11 @@
 // A recording that's cut short, or that slips in its last frame, doesn't pass for whole.
 
-import clockmux { Bits, Multiplexer, Reading, Receiver, Source }
+import clockmux { Bits, Reading, Receiver, Source }
 import random
 import ./helpers {
-  chunk_size, message, message_link, received, received_by, whole_link, with_ones_before,
-  without_byte,
+  bools_of, bytes_of, chunk_size, message, message_link, received, received_by, whole_link,
+  with_ones_before, without_byte,
 }
-import ./model { bools_of, bytes_of }
 
 test "a link that's cut short hasn't ended, and has a gap if the cut is inside a frame" {
   (size, bits, gaps) = each((7200, 11_925, 0), (7202, 11_686, 1), (7264, 11_925, 1), (0, 0, 0))
@@ -55,27 +54,6 @@ test "after a finish, another changes nothing, and the receiver takes a new link
   }
 
   expect received_by(edit receiver, link, chunk_size()) == received(link)
-}
-
-test "a simulation runs until every stream's end has been sent" {
-  (size, frames) = each((0, 1), (237, 1), (238, 2))
-  var bits = Bits()
-  for at in 0..size { bits.push(at % 3 == 0) }
-  link = whole_link([Source { bits }; 4])
-  expect link.size == 144 * frames
-  chunks = chunk_size()
-  for stream in received(link, chunks) { expect stream.bits == bits and stream.reading.has_ended }
-  for stream in received(link[..144], chunks) {
-    expect stream.bits == bits and stream.reading.has_ended == (frames == 1)
-  }
-}
-
-test "a line that starts again has no longer ended" {
-  var mux = Multiplexer(), receiver = Receiver()
-  mux.end(0)
-  expect received_by(edit receiver, mux.next_frame())[0].reading.has_ended
-  mux.feed_range(0, message(), 0, each(1, 238))
-  expect not received_by(edit receiver, mux.next_frame())[0].reading.has_ended
 }
 
 // The checks that README.md's example makes before it trusts a stream.

@@ -1,7 +1,9 @@
 // A line that ends and starts again has no rate for the rest of the period.
 
 import clockmux { Bits, Multiplexer, Receiver }
-import ./helpers { chunk_size, damage, flipped, message_link, ppm_of, received, received_by }
+import ./helpers {
+  chunk_size, damage, flipped, message, message_link, ppm_of, received, received_by,
+}
 
 // Line 1 runs at 2000 ppm with no reserve, and is ended after each copy of the message.
 fn link_of_messages(message: Bits, count: Int) -> List<u8> {
@@ -64,4 +66,12 @@ test "a line that was idle before its first frame of the period has a rate" {
   receiver.reset_readings()
   reading = received_by(edit receiver, link[144 * 31..])[1].reading
   expect reading.frames == 30 and reading.bits_per_frame() == 238.0
+}
+
+test "a line that starts again has no longer ended" {
+  var mux = Multiplexer(), receiver = Receiver()
+  mux.end(0)
+  expect received_by(edit receiver, mux.next_frame())[0].reading.has_ended
+  mux.feed_range(0, message(), 0, each(1, 238))
+  expect not received_by(edit receiver, mux.next_frame())[0].reading.has_ended
 }

@@ -1,7 +1,9 @@
+// The frames that the multiplexer builds.
+
 import clockmux { Bits, Multiplexer }
 import random
-import ./helpers { message }
-import ./model { PlainLine, bools_of, plain_frame }
+import ./helpers { bools_of, message }
+import ./plain_multiplexer { PlainLine, plain_frame }
 
 test "a frame starts with the sync word, and then takes a bit from each line in turn" {
   var mux = Multiplexer()

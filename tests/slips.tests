@@ -1,34 +1,14 @@
 // A frame in which the link loses or gains bits is dropped, and no line is blamed for it.
 
-import clockmux { Alarm, Bits, Reading, Receiver }
+import clockmux { Alarm, Reading, Receiver }
 import ./helpers {
-  chunk_size, message, message_link, mixed_link, random_sources, received, whole_link,
-  with_ones_before, without_byte,
+  bools_of, bytes_of, chunk_size, message, message_link, mixed_link, random_sources, received,
+  received_by, six_frames, whole_link, with_ones_before, without_byte,
 }
-import ./model { bools_of, bytes_of }
 
 fn message_without(from: Size, to: Size) -> Text {
   digits = "{message()}"
   digits[..from] + digits[to..]
-}
-
-test "a frame is held until the next sync word has passed, or the link is finished" {
-  (link, size) = (message_link(), chunk_size())
-  expect link.size == 14_544
-  var receiver = Receiver(), streams = [Bits(); 4], done = 0
-  for (end, bits) in [(147, 0), (148, 238), (14_544, 23_850)] {
-    for chunk in link[done..end].chunks(size) { receiver.receive_into(chunk, edit streams) }
-    expect streams.all(stream => stream.size == bits)
-    for line in 0..4 { expect not receiver.reading(line).has_ended }
-    done = end
-  }
-
-  for line, last in receiver.finish() {
-    streams[line].extend(last.bits)
-    expect last.bits.size == 70 and streams[line] == message()
-    expect last.reading.frames == 100 and last.reading.offset_ppm() == 0.0
-    expect last.reading.gaps == 0 and last.reading.alarm() is none and last.reading.has_ended
-  }
 }
 
 test "a lost byte costs two frames, and raises no alarm" {
@@ -51,6 +31,33 @@ test "a slip leaves each line with its own alarm" {
   streams = received(without_byte(mixed_link(), 7210), chunk_size())
   alarms: List<Alarm?> = [none, none, :too_slow, :too_fast]
   expect streams.map(stream => stream.reading.alarm()) == alarms
+}
+
+test "a frame that lost or gained bytes is followed by a gap, even if no whole frame follows it" {
+  link = six_frames()
+  slipped =
+    each(concat([link[..664], link[665..]]), concat([link[..780], "ten bytes!", link[780..]]))
+
+  var receiver = Receiver()
+  _ = received_by(edit receiver, slipped, each(1, 50, 1000), should_finish: false)
+  for line in 0..4 { expect receiver.reading(line).gaps == 1 }
+}
+
+test "a slip of any part of a frame is a gap as soon as the next sync word is due" {
+  bools = bools_of(six_frames())
+  (at, has_lost_bits) = (each(1152 + 32, 1500, 2303), each(false, true))
+  for size in 1..1152 {
+    rest = if has_lost_bits {
+      copy bools[at + size..]
+    } else {
+      bools[100..100 + size] + bools[at..]
+    }
+
+    link = bytes_of(bools[..at] + rest)
+    var receiver = Receiver()
+    _ = received_by(edit receiver, link[..2 * 144 + 4], 1 + size % 271, should_finish: false)
+    expect receiver.is_hunting() and receiver.reading(size % 4).gaps == 1
+  }
 }
 
 // A slip starts anywhere after the sync word of frame 2, and is shorter than a frame.

@@ -1,5 +1,7 @@
 // A plain multiplexer, which handles one bit at a time and shares no code with the package.
 
+import ./helpers { bools_of, bytes_of }
+
 pub data PlainLine {
   queue: List<Bool> = [],
   has_overflowed: Bool = false,
@@ -73,17 +75,4 @@ fn crc_of(message: [Bool], polynomial: [Bool]) -> List<Bool> {
   }
 
   rest[message.size..]
-}
-
-pub fn bools_of(bytes: [u8]) -> List<Bool> {
-  List.filled_by(8 * bytes.size, at => ((bytes[at / 8] >> (7 - at % 8)) & 1) == 1)
-}
-
-pub fn bytes_of(bools: [Bool]) -> List<u8> {
-  var bytes = List.filled(bools.size.ceil_div(8), u8(0))
-  for at, bit in bools {
-    if bit { bytes[at / 8] |= u8(0x80) >> (at % 8) }
-  }
-
-  bytes
 }
