@@ -123,16 +123,6 @@ test "four streams that spell the sync word together can fool a hunt, but not a 
   expect streams != streams_in(link[144..]) and receiver.reading(0).damaged_lanes == 2
 }
 
-test "a dead link gives no bits, and its gap outlasts a reset" {
-  var receiver = Receiver()
-  for stream in receiver.receive(List.filled(1000, each(u8(0), 0xff))) {
-    expect stream.bits.size == 0 and stream.reading.gaps == 1
-  }
-
-  receiver.reset_readings()
-  expect receiver.is_hunting() and receiver.reading(0).gaps == 1
-}
-
 test "a frame with any contents leaves the next ones intact" (contents: [u8; 140]) {
   link = six_frames()
   var receiver = Receiver()

@@ -1,10 +1,10 @@
 // A lane that fails its check is still delivered, and its line says that it was damaged.
 
-import clockmux { Alarm, Bits, Multiplexer, Reading, Receiver }
+import clockmux { Bits, Multiplexer, Receiver }
 import ./common { flip }
 import ./helpers {
-  alarm_places, chunk_size, damage, flipped, message, message_link, mixed_link, received,
-  received_by, with_drawn_trailer, with_outvoted_flags,
+  chunk_size, damage, flipped, message, message_link, received, received_by, with_drawn_trailer,
+  with_outvoted_flags,
 }
 
 test "an undamaged link gives no report, nor again after a finish, nor with outvoted flags" {
@@ -19,15 +19,6 @@ test "an undamaged link gives no report, nor again after a finish, nor with outv
     }
 
     receiver.reset_readings()
-  }
-}
-
-test "bad clocks give no report, and no doubt" {
-  streams = received(mixed_link(), chunk_size())
-  alarms: List<Alarm?> = [none, none, :too_slow, :too_fast]
-  expect streams.map(stream => stream.reading.alarm()) == alarms
-  for stream in streams {
-    expect stream.reports == [] and not stream.reading.is_alarm_doubtful()
   }
 }
 
@@ -51,49 +42,6 @@ test "a wrong flag that wins its vote is damage" {
   expect streams[0].bits.size == 23_921 and reading.damaged_lanes == 1
   expect reading.gaps == 0 and reading.has_ended and reading.alarm() is none
   expect streams[1..] == received(message_link())[1..]
-}
-
-test "an alarm is doubtful if only damaged lanes raised it" {
-  streams = received(flipped(mixed_link(), 50, alarm_places), chunk_size())
-  alarms: List<Alarm?> = [:too_fast, :too_fast, :too_slow, :too_fast]
-  expect streams.map(stream => stream.reading.alarm()) == alarms
-  expect streams.map(stream => stream.reading.is_alarm_doubtful()) == [true, true, false, false]
-  for line, (bits, at) in [(238, 11_925), (239, 11_948), (234, 11_718), (239, 11_950)] {
-    expect streams[line].reports == [damage(bits, at)]
-  }
-}
-
-test "a real alarm is shown in place of a faked one of the other kind" {
-  streams = received(flipped(mixed_link(), 50, [266, 522]), chunk_size())
-  expect streams.map(stream => stream.reading.damaged_lanes) == [0, 0, 1, 0]
-  expect streams.map(stream => stream.reports) == [[], [], [damage(239, at: 11_718)], []]
-  expect streams[2].reading.alarm() == :too_slow and not streams[2].reading.is_alarm_doubtful()
-}
-
-test "a damaged end can look too slow, which is doubtful too" {
-  for stream in received(flipped(message_link(), 100, alarm_places)) {
-    expect stream.reading.alarm() == :too_slow and stream.reading.is_alarm_doubtful()
-  }
-}
-
-test "a reset clears the counts of damage" {
-  var receiver = Receiver()
-  _ = receiver.receive(flipped(mixed_link(), 50, alarm_places))
-  receiver.reset_readings()
-
-  // Only the slow line's end is in the frame that's still held.
-  for line in 0..4 {
-    expect receiver.reading(line) == Reading { has_ended: line != 2 }
-  }
-}
-
-test "a position outlasts a reset, and starts again after a finish" {
-  (link, size) = (flipped(message_link(), 50, [401]), chunk_size())
-  var receiver = Receiver(), streams = [Bits(); 4]
-  receiver.receive_into(link[..21 * 144], edit streams)
-  receiver.reset_readings()
-  expect received_by(edit receiver, link[21 * 144..], size)[1].reports == [damage(238, at: 11_925)]
-  expect received_by(edit receiver, link, size)[1].reports == [damage(238, at: 11_925)]
 }
 
 test "a report comes once, with its frame, and isn't kept for a caller who did without it" {

@@ -83,6 +83,10 @@ pub fn ppm_of(stream: Stream) -> Text {
   stream.reading.offset_ppm().map(ppm => ppm.to_fixed(1)) else "-"
 }
 
+pub fn is_doubtfully_fast(stream: Stream) -> Bool {
+  stream.reading.alarm() == :too_fast and stream.reading.is_alarm_doubtful()
+}
+
 pub fn jump(frames: Int, at: Int) -> Report { :jump(Jump { position: at, frames: i32(frames) }) }
 
 pub fn damage(bits: Int, at: Int) -> Report { :damage(Damage { position: at, bits }) }

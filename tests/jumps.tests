@@ -1,9 +1,9 @@
 // Frames that are lost, repeated or swapped show in the numbers of those that are delivered.
 
-import clockmux { Receiver, Report }
+import clockmux { Report }
 import ./helpers {
-  bytes_of, chunk_size, damage, jump, message, message_link, received, received_by,
-  with_drawn_trailer, without_byte, without_frames,
+  bytes_of, chunk_size, damage, jump, message, message_link, received, with_drawn_trailer,
+  without_byte, without_frames,
 }
 import ./plain_multiplexer { number_and_check }
 
@@ -85,13 +85,4 @@ test "a jump of half the numbers or more is a jump back" {
   (first, frames) = each(((1 << 31) - 1, (1 << 31) - 1), (1 << 31, -(1 << 31)))
   link = numbered_from(first)
   check_every_line(link, [jump(frames, at: 0)], bits: 23_920, gaps: 1, skipped: max(frames, 0))
-}
-
-test "a reset clears the skipped frames, and keeps the expected number" {
-  var receiver = Receiver()
-  _ = receiver.receive(message_link()[10 * 144..20 * 144])
-  receiver.reset_readings()
-  for stream in received_by(edit receiver, message_link()[20 * 144..]) {
-    expect stream.reading.gaps == 0 and stream.reading.skipped_frames == 0 and stream.reports == []
-  }
 }

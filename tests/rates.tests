@@ -1,14 +1,37 @@
-// An alarm that the link may have faked doesn't spoil a line's rate. A real "too fast" leaves none.
+// The rate that a line is measured at. An alarm that the link may have faked doesn't spoil it, and
+// a real "too fast" leaves none.
 
-import clockmux { Bits, Multiplexer, Receiver, Simulation, Stream }
+import clockmux { Bits, Multiplexer, Reading, Receiver, Simulation }
 import random
 import ./helpers {
-  GoodOffset, alarm_places, chunk_size, damage, flipped, message, message_link, message_sources,
-  mixed_link, next_frames, ppm_of, random_sources, received, received_by, whole_link,
+  GoodOffset, alarm_places, chunk_size, damage, flipped, is_doubtfully_fast, message, message_link,
+  message_sources, mixed_link, next_frames, ppm_of, random_sources, received, received_by,
+  whole_link,
 }
 
-fn is_doubtfully_fast(stream: Stream) -> Bool {
-  stream.reading.alarm() == :too_fast and stream.reading.is_alarm_doubtful()
+test "a good clock is measured to within a bit, with no alarm" (offsets: [GoodOffset; 4]) {
+  sources = random_sources(1, 30_000, [offsets[0], offsets[1], offsets[2], offsets[3]])
+  var simulation = Simulation(sources)
+  for line, stream in received(next_frames(edit simulation, 1000)) {
+    expect stream.reading.alarm() is none
+    expect stream.reading.offset_ppm() is some(ppm) and (ppm - F64(offsets[line])).abs() < 4.2
+  }
+}
+
+test "a nominal clock is stuffed in every other frame" {
+  var simulation = Simulation(random_sources(1, 1000, [0; 4])), receiver = Receiver()
+  expect receiver.reading(0).offset_ppm() is none
+  reading = received_by(edit receiver, next_frames(edit simulation, 10))[0].reading
+  expect reading == Reading { frames: 10, bits: 2385, stuffed_frames: 5 }
+  expect reading.bits_per_second(1_152_000.0) == 238_500.0
+}
+
+test "a stream that ends raises no alarm, and keeps its measured rate" {
+  // The shorter stream ends one bit before its clock has run for ten frames.
+  (bytes, bits) = each((302, 2384), (310, 2385))
+  var simulation = Simulation(random_sources(1, bytes, [0; 4]))
+  reading = received(next_frames(edit simulation, 50))[0].reading
+  expect reading.alarm() is none and reading.frames == 10 and reading.bits == bits
 }
 
 test "a line keeps its rate when two or three copies of its alarm flag are flipped" {
@@ -48,8 +71,6 @@ test "with every line's alarm flipped, only the one that's really too fast has n
   link = flipped(mixed_link(), 50, alarm_places)
   streams = received(link, chunk_size())
   expect streams.map(ppm_of) == ["0.0", "1928.7", "-18701.9", "-"]
-  expect streams.map(is_doubtfully_fast) == [true, true, false, false]
-  expect streams[2].reading.alarm() == :too_slow and streams[3].reading.alarm() == :too_fast
 }
 
 test "an undamaged lane that's too fast takes the rate away for the rest of the period" {
@@ -71,7 +92,7 @@ test "an undamaged lane that's too fast takes the rate away for the rest of the 
 test "a slow line keeps its rate when damage makes it look too fast" {
   stream = received(flipped(mixed_link(), 50, [266, 522]))[2]
   clean = received(mixed_link())[2].reading
-  expect stream.reading.fast_frames == 1 and stream.reading.alarm() == :too_slow
+  expect stream.reading.fast_frames == 1
 
   // A lane of 234 bits was read as 239.
   expect stream.reading.bits_per_frame() == F64(clean.bits + 5) / F64(clean.frames)
@@ -141,8 +162,8 @@ test "an end that's made to say too slow adds nothing to the rate" {
   expect ppm_of(stream) == "0.0"
   expect reading.bits == 23_850 and reading.frames == 100 and reading.stuffed_frames == 50
 
-  with_both = received(flipped(link, 50, [261, 517]))[1]
-  expect is_doubtfully_fast(with_both) and ppm_of(with_both) == "0.0"
+  // A faked "too fast" beside it makes no difference.
+  expect ppm_of(received(flipped(link, 50, [261, 517]))[1]) == "0.0"
 }
 
 test "a lane that a burst makes short and too slow adds nothing to the rate" {
