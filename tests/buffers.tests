@@ -2,7 +2,7 @@
 
 import clockmux { Bits, Multiplexer, Receiver, Stream, reserve_bits }
 import random { Rng }
-import ./helpers { random_sources, received }
+import ./helpers { message, random_sources, received }
 
 type Pattern = step_ahead | step_behind | alternating | drawn
 
@@ -83,4 +83,30 @@ test "a line that's one bit short in every frame loses nothing, and is never too
   slow = received(link)[2]
   expect "{slow.bits}" == "{stream}".first_bytes(23_700)
   expect slow.reading.alarm() == :too_slow
+}
+
+// After its reserve, line 1 is fed each block of the message once a nominal clock has sent it all.
+fn fed_in_blocks(block_size: Int) -> Stream {
+  var mux = Multiplexer(), link = List<u8>(), fed = 0
+  stream = message()
+  for line in [0, 2, 3] { mux.end(line) }
+  while not mux.has_sent_end(1) {
+    blocks = 477 * (link.size / 144 + 1) / (2 * block_size)
+    due = min(reserve_bits + block_size * blocks, stream.size)
+    mux.feed_range(1, stream, fed, due)
+    fed = due
+    if fed == stream.size { mux.end(1) }
+    link.extend(mux.next_frame())
+  }
+
+  received(link)[1]
+}
+
+test "a good line that's fed in blocks of 64 bits or more raises an alarm, or loses bits" {
+  expect fed_in_blocks(32).bits == message() and fed_in_blocks(32).reading.alarm() is none
+  expect fed_in_blocks(64).bits == message() and fed_in_blocks(64).reading.alarm() == :too_slow
+  for (block_size, bits) in [(128, 23_340), (256, 22_780)] {
+    stream = fed_in_blocks(block_size)
+    expect stream.bits.size == bits and stream.reading.alarm() == :too_fast
+  }
 }

@@ -1,9 +1,9 @@
 // Frames that are lost, repeated or swapped show in the numbers of those that are delivered.
 
-import clockmux { Report }
+import clockmux { Alarm, Report, Stream }
 import ./helpers {
-  bytes_of, chunk_size, damage, jump, message, message_link, received, with_drawn_trailer,
-  without_byte, without_frames,
+  bytes_of, chunk_size, damage, flipped, jump, message, message_link, message_sources, ppm_of,
+  received, whole_link, with_drawn_trailer, without_byte, without_frames,
 }
 import ./plain_multiplexer { number_and_check }
 
@@ -64,6 +64,36 @@ test "a jump shows late if its frame's number is damaged" {
   link = without_frames(with_drawn_trailer(message_link(), 58), 50, 58)
   reports = [damage(238, at: 11_925), jump(8, at: 12_163)]
   check_every_line(link, reports, bits: 22_012, gaps: 1, skipped: 8, damaged: 1)
+}
+
+// A good line, an unused one, a slow one and a fast one lose the ten frames before a damaged one.
+fn after_loss_and_flips(places: [Int]) -> [Stream; 4] {
+  var sources = message_sources([0, 0, -20_000, 20_000])
+  sources[1].bits.clear()
+  received(without_frames(flipped(whole_link(sources), 50, places), 40, 50), chunk_size())
+}
+
+test "each line reports a jump and then damage, at its own position" {
+  streams = after_loss_and_flips([400, 401, 402, 403])
+  for line, (at, bits, frames) in [(9540, 238, 90), (0, 0, 0), (9381, 234, 91), (9560, 239, 88)] {
+    reading = streams[line].reading
+    expect streams[line].reports == [jump(10, at), damage(bits, at)]
+    expect reading.gaps == 1 and reading.frames == frames and not reading.is_alarm_doubtful()
+  }
+
+  alarms: List<Alarm?> = [none, none, :too_slow, :too_fast]
+  expect streams.map(stream => stream.reading.alarm()) == alarms
+  expect streams.map(ppm_of) == ["0.0", "-", "-18545.4", "-"]
+}
+
+test "after a jump, one flip damages one lane, which still counts in its rate" {
+  streams = after_loss_and_flips([402])
+  for line, at in [9540, 0, 9381, 9560] {
+    damaged: List<Report> = if line == 2 { [damage(234, at)] } else { [] }
+    expect streams[line].reports == [jump(10, at)] + damaged
+  }
+
+  expect streams[2].reading.frames == 92 and ppm_of(streams[2]) == "-18548.9"
 }
 
 fn numbered_from(first: Int) -> List<u8> {

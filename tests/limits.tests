@@ -3,8 +3,9 @@
 import clockmux { Receiver, Simulation }
 import ./common { flip }
 import ./helpers {
-  bools_of, bytes_of, damage, flipped, message, message_link, message_sources, next_frames, ppm_of,
-  random_sources, received, received_by, whole_link, with_drawn_trailer, without_frames,
+  bools_of, bytes_of, damage, flipped, is_doubtfully_fast, message, message_link, message_sources,
+  next_frames, ppm_of, random_sources, received, received_by, whole_link, with_drawn_trailer,
+  without_byte, without_frames,
 }
 import ./plain_multiplexer { PlainLine, plain_frame }
 
@@ -75,4 +76,51 @@ test "a join where the frames' numbers pass for the sync word gives false frames
     expect stream.bits.size == 0 and stream.reading.has_ended
     expect stream.reading.gaps == 1 and stream.reading.damaged_lanes == false_frames
   }
+}
+
+test "a slow line reads too high if all its partial lanes are suspect" {
+  var link = message_link([0, -20_000, 0, 0])
+  expect link.size == 144 * 103
+  for frame in 0..103 { link = flipped(link, frame, [33, 37]) }
+  stream = received(link)[1]
+  reading = stream.reading
+  expect stream.bits.size == 23_920 and reading.damaged_lanes == 103 and reading.slow_frames == 95
+  expect reading.alarm() == :too_slow and reading.is_alarm_doubtful()
+  expect reading.bits == 1666 and reading.frames == 7 and ppm_of(stream) == "-2096.4"
+}
+
+test "five flips that pass for one fake an overflow, and take the line's rate away" {
+  stream = received(flipped(message_link(), 50, [261, 517, 773, 973, 989]))[1]
+  expect stream.reports == [damage(238, at: 11_925)]
+  expect stream.reading.fast_frames == 1 and stream.reading.suspect_fast_frames == 0
+  expect is_doubtfully_fast(stream) and ppm_of(stream) == "-"
+}
+
+test "two flips give an unused line bits and a rate" {
+  var sources = message_sources()
+  sources[1].bits.clear()
+  stream = received(flipped(whole_link(sources), 50, [265, 521]))[1]
+  expect stream.bits.size == 239 and stream.reports == [damage(239, at: 0)]
+  expect stream.reading.has_ended and stream.reading.alarm() is none and ppm_of(stream) == "2096.4"
+}
+
+test "lost frames skew a rate" {
+  var link = message_link()
+  for tens in reverse 0..10 { link = without_frames(link, 10 * tens + 5, 10 * tens + 6) }
+  stream = received(link)[1]
+  reading = stream.reading
+  expect stream.bits.size == 21_530 and reading.alarm() is none
+  expect reading.gaps == 10 and reading.skipped_frames == 10
+  expect reading.bits == 21_460 and reading.frames == 90 and ppm_of(stream) == "-232.9"
+}
+
+test "flips that are harmless in step keep a hunt from ever ending" {
+  var link = message_link()
+  for frame in 0..101 by 2 { flip(edit link, 1152 * frame) }
+  in_step = received(link)[1]
+  expect in_step.bits == message() and in_step.reading.gaps == 0 and in_step.reports == []
+
+  slipped = received(without_byte(link, 1450))[1]
+  expect slipped.bits.size == 2385 and slipped.reports == []
+  expect slipped.reading.gaps == 1 and not slipped.reading.has_ended
 }

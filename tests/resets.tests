@@ -3,7 +3,7 @@
 import clockmux { Alarm, Bits, Reading, Receiver, Simulation }
 import ./helpers {
   alarm_places, chunk_size, damage, flipped, message_link, mixed_link, next_frames, random_sources,
-  received_by,
+  received, received_by,
 }
 
 test "an alarm stays until the readings are reset, and a mended line recovers" {
@@ -61,4 +61,19 @@ test "a dead link gives no bits, and its gap outlasts a reset" {
 
   receiver.reset_readings()
   expect receiver.is_hunting() and receiver.reading(0).gaps == 1
+}
+
+test "a reset hides an earlier overflow, so a line that lost a bit looks whole" {
+  link = message_link([0, 3500, 0, 0])
+  in_one_period = received(link)[1]
+  expect in_one_period.bits.size == 23_919 and in_one_period.reading.alarm() == :too_fast
+
+  var receiver = Receiver()
+  var bits = copy receiver.receive(link[..14_400])[1].bits
+  receiver.reset_readings()
+  rest = received_by(edit receiver, link[14_400..])[1]
+  bits.extend(rest.bits)
+  expect bits == in_one_period.bits and rest.reports == []
+  expect rest.reading.has_ended and rest.reading.alarm() is none and rest.reading.gaps == 0
+  expect rest.reading.bits == 238 and rest.reading.frames == 1
 }
