@@ -1,15 +1,17 @@
 // What the receiver has measured about one line.
 
 import ./frame { frame_bits }
-import ./lane { Load, full_size, stuffed_size }
+import ./lane { LineState, Load, LoadSize, full_size, stuffed_size }
 import ./plain { Tally }
 
 pub type Alarm = too_slow | too_fast
 
+// What the link did to a lane. One that's suspect is damaged too.
+internal type Condition = intact | damaged | suspect
+
 pub data Reading {
-  // The frames in which the line was running, and the bits that they carried. Frames that a
-  // finished stream couldn't fill say nothing about its clock, so they're left out. So are suspect
-  // lanes that are read as partial, since their size could be anything.
+  // The frames that count toward the rate, and the bits that they carried. A frame counts if the
+  // line filled it, or if it says "too slow" in a lane that isn't suspect.
   frames: Int = 0,
   bits: Int = 0,
   stuffed_frames: Int = 0,
@@ -137,39 +139,62 @@ pub fn Reading.bits_per_frame(self) -> F64? {
   F64(@bits) / F64(@frames)
 }
 
-internal inline fn Reading.record(edit self, load: Load, outvoted_flags: Int, is_suspect: Bool) {
-  claim (@slow_frames + @fast_frames > old @slow_frames + old @fast_frames) == load.has_alarm
-  claim @tally()
-    == (old self).tally().after_lane(load.size, load.has_alarm, outvoted_flags, is_suspect)
-
-  @has_ended = load.is_an_end()
-  add_to(edit @outvoted_flags, outvoted_flags)
-  if @has_ended {
-    if @frames > 0 and not is_suspect { @has_stopped = true }
-    return
+// An end says nothing about the line's clock. A suspect lane that's read as partial could have had
+// any size.
+inline fn counts_toward_rate(state: LineState, condition: Condition) -> Bool {
+  match state {
+    :good | :too_fast => true
+    :too_slow => condition != :suspect
+    :ended => false
   }
-
-  if load.size < stuffed_size {
-    add_to(edit @slow_frames, 1)
-    add_to(edit @suspect_slow_frames, Int(is_suspect))
-    if is_suspect { return }
-  } else if load.has_alarm {
-    add_to(edit @fast_frames, 1)
-    add_to(edit @suspect_fast_frames, Int(is_suspect))
-  }
-
-  if @has_stopped { @has_restarted = true }
-  add_to(edit @frames, 1)
-  add_to(edit @bits, load.size)
-  add_to(edit @stuffed_frames, Int(load.size < full_size))
 }
 
-internal inline fn Reading.record_damage(edit self, load: Load) {
-  claim @tally() == (old self).tally().after_damage(load.size, load.has_alarm)
+internal inline fn Reading.record(
+  edit self,
+  load: Load,
+  outvoted_flags: Int,
+  condition: Condition,
+) {
+  claim (@slow_frames + @fast_frames > old @slow_frames + old @fast_frames) == load.has_alarm
+  claim {
+    earlier = (old self).tally()
+    checked = if condition == :intact {
+      earlier
+    } else {
+      earlier.after_damage(load.size, load.has_alarm)
+    }
 
-  add_to(edit @damaged_lanes, 1)
-  add_to(edit @damaged_slow_frames, Int(load.has_alarm and load.size < stuffed_size))
-  add_to(edit @damaged_fast_frames, Int(load.is_too_fast()))
+    @tally() == checked.after_lane(load.size, load.has_alarm, outvoted_flags, condition == :suspect)
+  }
+
+  state = load.state()
+  (is_damaged, is_suspect) = (condition != :intact, condition == :suspect)
+  @has_ended = state == :ended
+  add_to(edit @outvoted_flags, outvoted_flags)
+  if is_damaged { add_to(edit @damaged_lanes, 1) }
+  match state {
+    :good => {}
+    :too_slow => {
+      add_to(edit @slow_frames, 1)
+      if is_damaged { add_to(edit @damaged_slow_frames, 1) }
+      if is_suspect { add_to(edit @suspect_slow_frames, 1) }
+    }
+    :too_fast => {
+      add_to(edit @fast_frames, 1)
+      if is_damaged { add_to(edit @damaged_fast_frames, 1) }
+      if is_suspect { add_to(edit @suspect_fast_frames, 1) }
+    }
+    :ended => if @frames > 0 and not is_suspect { @has_stopped = true }
+  }
+
+  if counts_toward_rate(state, condition) { @count_frame(load.size) }
+}
+
+inline fn Reading.count_frame(edit self, size: LoadSize) {
+  if @has_stopped { @has_restarted = true }
+  add_to(edit @frames, 1)
+  add_to(edit @bits, size)
+  add_to(edit @stuffed_frames, Int(size < full_size))
 }
 
 internal inline fn Reading.record_gap(edit self) { add_to(edit @gaps, 1) }

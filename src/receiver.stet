@@ -9,7 +9,7 @@ import ./lane {
 }
 import ./lone_flip { shows_several_flips }
 import ./plain { Listener, Notice, Tally }
-import ./reading { Reading, add_to }
+import ./reading { Condition, Reading, add_to }
 import ./report { Damage, Jump, Report, notices_of }
 import ./trailer { lane_check_of, number_of }
 
@@ -499,18 +499,18 @@ inline fn Decoder.deliver(
     }
 
     load = loads[line]
-    var is_suspect = false
+    var condition = Condition.intact
     if number is none or due_checks[line] != lane_check_of(heard, line) {
-      @readings[line].record_damage(load)
+      condition = :damaged
       reports[line].push(:damage(Damage { position, bits: load.size }))
 
       // A filled lane with no alarm counts the same either way, so its flips aren't looked for.
-      if load.has_alarm or load.is_an_end() {
-        is_suspect = shows_several_flips(heard, lanes, loads, due_checks)
+      if load.state() != :good and shows_several_flips(heard, lanes, loads, due_checks) {
+        condition = :suspect
       }
     }
 
-    @readings[line].record(load, outvoted_flags(lane, load.size), is_suspect)
+    @readings[line].record(load, outvoted_flags(lane, load.size), condition)
     streams[line].push_block(unpack(lane, load.size), load.size)
     add_to(edit @positions[line], load.size)
   }
