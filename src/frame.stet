@@ -6,7 +6,7 @@
 
 part frame_lemmas
 
-import ./bits { bit_in, bit_of, bits_in, bits_of, fits_in_memory, is_set }
+import ./bits { bit_in, bit_of, bits_in, bits_of, is_set }
 import ./lane { Lane, carries }
 import ./plain { Cargo, lane_of, sync_bit }
 

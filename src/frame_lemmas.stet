@@ -31,14 +31,10 @@ pub proof fn joining_keeps_a_lane(lanes: [Lane; line_count], line: Line, cargo: 
   }
 }
 
-pub proof fn splitting_finds_a_lane(bytes: [u8], at: Size, line: Line) {
-  require at + frame_bits <= 8 * bytes.size and fits_in_memory(bytes)
+pub proof fn splitting_finds_a_lane(frame: Frame, line: Line) {
+  claim bits_of(split(frame)[line], 256) == lane_of(bits_in(frame), line)
 
-  claim bits_of(split(frame_at(bytes, at))[line], 256)
-    == lane_of(bits_in(bytes)[at..][..1152], line)
-
-  frame = frame_at(bytes, at)
   prove every place in 0..256 {
-    bit_of(split(frame)[line], place) == bit_in(bytes, at + 4 * place + line)
+    bit_of(split(frame)[line], place) == bit_in(frame, 4 * place + line)
   }
 }

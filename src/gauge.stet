@@ -56,6 +56,6 @@ pub inline fn Gauge.release(edit self) -> Load {
   @level -= size
   @has_overflowed = false
   load = Load { size, has_alarm }
-  if load.state() == :ended { @has_sent_end = true }
+  if load.is_an_end() { @has_sent_end = true }
   load
 }

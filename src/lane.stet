@@ -41,16 +41,18 @@ type PartialSize = Int where 0 <= it < stuffed_size
 // How many of its line's bits a lane carries, and whether it carries an alarm.
 pub data Load { size: LoadSize, has_alarm: Bool }
 
+// Only a line that has ended, and has nothing left to send, can fall short with no alarm.
+pub inline fn Load.is_an_end(self) -> Bool { @size < stuffed_size and not @has_alarm }
+
 // What a load says about its line.
 pub type LineState = good | too_slow | too_fast | ended
 
-// An overflow leaves enough to fill a lane. Only a line that has ended, and has nothing left to
-// send, can fall short with no alarm.
+// An overflow always leaves enough to fill a lane, which tells the two alarms apart.
 pub inline fn Load.state(self) -> LineState {
   if @size >= stuffed_size {
     if @has_alarm { :too_fast } else { :good }
   } else {
-    if @has_alarm { :too_slow } else { :ended }
+    if @is_an_end() { :ended } else { :too_slow }
   }
 }
 

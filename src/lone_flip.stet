@@ -9,11 +9,10 @@ import ./aligner
 import ./bits { Block, bits_in }
 import ./checks { crc16_of_each, crc32 }
 import ./frame { Frame, Line, line_count, sync_word }
-import ./lane { Lane, Load, full_size, outvoted_flags }
-import ./plain {
-  Crc, checked_bits, disputes_in, has_several_flips, lane_flips, lane_of, number_flips,
-}
-import ./trailer { lane_check_of, number_mismatch_of }
+import ./heard_lane { HeardLane }
+import ./lane { full_size }
+import ./plain { Crc, has_several_flips, lane_flips, number_flips }
+import ./trailer { number_mismatch_of }
 
 // The mismatch from a flip in each bit of a number, and of a lane's payload. The flags that a check
 // covers are left out, since it takes two flips to change one.
@@ -30,15 +29,8 @@ fn mismatch_from_payload_bit(bit: Int) -> u16 {
 }
 
 // Whether it takes more than one flipped bit to account for a frame's sync word, flags and checks.
-pub inline fn shows_several_flips(
-  heard: Frame,
-  lanes: [Lane; line_count],
-  loads: [Load; line_count],
-  due_checks: [u16; line_count],
-) -> Bool {
-  proved require every line, lane in lanes {
-    is_read_from(heard, line, lane, loads[line], due_checks[line])
-  }
+pub inline fn shows_several_flips(heard: Frame, lanes: [HeardLane; line_count]) -> Bool {
+  proved require every line, lane in lanes { lane.is_read_from(heard, line) }
 
   claim result == has_several_flips(bits_in(heard))
 
@@ -47,18 +39,17 @@ pub inline fn shows_several_flips(
     the_numbers_flips_are_plain(heard)
   }
 
-  prove every line, due in due_checks {
-    outvoted_flags(lanes[line], loads[line].size) + flips_in_lane(due ^ lane_check_of(heard, line))
-      == lane_flips(bits_in(heard), line)
+  prove every line, lane in lanes {
+    lane.outvoted_count() + flips_in_lane(lane.mismatch) == lane_flips(bits_in(heard), line)
   } by {
-    a_lanes_flips_are_plain(heard, line, lanes[line], loads[line], due)
+    a_lanes_flips_are_plain(heard, line, lane)
   }
 
   var flips = (heard.load_be32(0) ^ sync_word).count_ones()
-  for line, lane in lanes { flips += outvoted_flags(lane, loads[line].size) }
-  for line, due in due_checks {
+  for lane in lanes { flips += lane.outvoted_count() }
+  for lane in lanes {
     if flips > 1 { return true }  // This saves searching a table.
-    flips += flips_in_lane(due ^ lane_check_of(heard, line))
+    flips += flips_in_lane(lane.mismatch)
   }
 
   flips + flips_in_number(number_mismatch_of(heard)) > 1

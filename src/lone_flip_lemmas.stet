@@ -2,13 +2,6 @@
 
 part of lone_flip
 
-// Whether this is what the receiver has worked out about one lane of a frame.
-pub spec fn is_read_from(heard: Frame, line: Line, lane: Lane, load: Load, due: u16) -> Bool {
-  places = lane_of(bits_in(heard), line)
-  outvoted_flags(lane, load.size) == disputes_in(places)
-    and u32(due) << 16 == Crc.crc16.register(checked_bits(places), 256)
-}
-
 proof fn the_tables_are_plain() {
   claim number_mismatches.size == 32 and payload_mismatches.size == 239
   claim every bit in 0..32 { number_mismatches[bit] == Crc.crc32.mismatch_from(bit) }
@@ -23,13 +16,8 @@ proof fn the_numbers_flips_are_plain(heard: Frame) {
   trailer.the_numbers_mismatch_is_plain(heard)
 }
 
-proof fn a_lanes_flips_are_plain(heard: Frame, line: Line, lane: Lane, load: Load, due: u16) {
-  require is_read_from(heard, line, lane, load, due)
+proof fn a_lanes_flips_are_plain(heard: Frame, line: Line, lane: HeardLane) {
+  require lane.is_read_from(heard, line)
 
-  claim outvoted_flags(lane, load.size) + flips_in_lane(due ^ lane_check_of(heard, line))
-    == lane_flips(bits_in(heard), line)
-
-  trailer.a_lane_check_is_a_word(heard, line)
-  found = lane_check_of(heard, line)
-  prove u32(due ^ found) << 16 == (u32(due) << 16) ^ (u32(found) << 16) by bits
+  claim lane.outvoted_count() + flips_in_lane(lane.mismatch) == lane_flips(bits_in(heard), line)
 }

@@ -335,18 +335,24 @@ pub spec fn Listener.after_lane(
   }
 }
 
-pub spec fn Listener.after_frame(self) -> Listener {
-  require @unread.size >= 1152
+pub spec fn Listener.after_its_lane(self, frame: [Bool]) -> Listener {
+  require frame.size == 1152
 
-  frame = @unread[..1152]
   lane = lane_of(frame, @line)
-  number = number_in(frame) else @expected_number
-  heard = @after_jump(jump_between(@expected_number, number)).after_lane(
+  @after_lane(
     cargo_in(lane),
     disputes_in(lane),
     is_damaged(frame, @line),
     has_suspect_lane(frame, @line),
   )
+}
+
+pub spec fn Listener.after_frame(self) -> Listener {
+  require @unread.size >= 1152
+
+  frame = @unread[..1152]
+  number = number_in(frame) else @expected_number
+  heard = @after_jump(jump_between(@expected_number, number)).after_its_lane(frame)
   Listener { ..heard, unread: @unread[1152..], is_hunting: false, expected_number: number +% 1 }
 }
 

@@ -168,26 +168,17 @@ internal inline fn Reading.record(
   }
 
   state = load.state()
-  (is_damaged, is_suspect) = (condition != :intact, condition == :suspect)
   @has_ended = state == :ended
   add_to(edit @outvoted_flags, outvoted_flags)
-  if is_damaged { add_to(edit @damaged_lanes, 1) }
   match state {
     :good => {}
-    :too_slow => {
-      add_to(edit @slow_frames, 1)
-      if is_damaged { add_to(edit @damaged_slow_frames, 1) }
-      if is_suspect { add_to(edit @suspect_slow_frames, 1) }
-    }
-    :too_fast => {
-      add_to(edit @fast_frames, 1)
-      if is_damaged { add_to(edit @damaged_fast_frames, 1) }
-      if is_suspect { add_to(edit @suspect_fast_frames, 1) }
-    }
-    :ended => if @frames > 0 and not is_suspect { @has_stopped = true }
+    :too_slow => add_to(edit @slow_frames, 1)
+    :too_fast => add_to(edit @fast_frames, 1)
+    :ended => if @frames > 0 and condition != :suspect { @has_stopped = true }
   }
 
   if counts_toward_rate(state, condition) { @count_frame(load.size) }
+  if condition != :intact { @count_damage(state, condition == :suspect) }
 }
 
 inline fn Reading.count_frame(edit self, size: LoadSize) {
@@ -195,6 +186,21 @@ inline fn Reading.count_frame(edit self, size: LoadSize) {
   add_to(edit @frames, 1)
   add_to(edit @bits, size)
   add_to(edit @stuffed_frames, Int(size < full_size))
+}
+
+inline fn Reading.count_damage(edit self, state: LineState, is_suspect: Bool) {
+  add_to(edit @damaged_lanes, 1)
+  match state {
+    :too_slow => {
+      add_to(edit @damaged_slow_frames, 1)
+      add_to(edit @suspect_slow_frames, Int(is_suspect))
+    }
+    :too_fast => {
+      add_to(edit @damaged_fast_frames, 1)
+      add_to(edit @suspect_fast_frames, Int(is_suspect))
+    }
+    :good | :ended => {}
+  }
 }
 
 internal inline fn Reading.record_gap(edit self) { add_to(edit @gaps, 1) }

@@ -2,16 +2,13 @@
 
 import ./aligner { Aligner, window_bytes }
 import ./bits { Bits, bits_in }
-import ./checks { crc16_of_each }
-import ./frame { Line, frame_at, frame_bits, line_count, split, sync_bits }
-import ./lane {
-  Load, checked_block, checking_is_plain, load_of, outvoted_flags, unpack, unpacking_is_plain,
-}
+import ./frame { Frame, Line, frame_at, frame_bits, line_count, sync_bits }
+import ./heard_lane { HeardLane, read_lanes }
 import ./lone_flip { shows_several_flips }
 import ./plain { Listener, Notice, Tally }
 import ./reading { Condition, Reading, add_to }
 import ./report { Damage, Jump, Report, notices_of }
-import ./trailer { lane_check_of, number_of }
+import ./trailer { number_of }
 
 // `receive_into` drops its reports after each piece of this size, so that a huge, damaged chunk
 // doesn't pile them up.
@@ -80,6 +77,16 @@ spec fn Decoder.listener(
     notices,
     tally: @readings[line].tally(),
   }
+}
+
+// The same, from all four lines' outputs, with nothing left to read.
+spec fn Decoder.listener_with(
+  self,
+  line: Line,
+  streams: [Bits; line_count],
+  reports: [List<Report>; line_count],
+) -> Listener {
+  @listener(line, [], streams[line].list(), notices_of(reports[line]))
 }
 
 pub fn Receiver.new() -> Receiver {
@@ -445,75 +452,85 @@ inline fn Decoder.deliver(
 
   heard = frame_at(bytes, at)
   number = number_of(heard)
-  jump = i32.wrap((number else @expected_number) -% @expected_number)
-  @expected_number = (number else @expected_number) +% 1
   prove bits_in(heard) == link[at..][..frame_bits]
   proof trailer.the_number_is_plain(heard)
-  prove jump == plain.jump_between(old @expected_number, number else old @expected_number)
 
-  lanes = split(heard)
-  var loads = [Load { size: 0, has_alarm: false }; line_count], checked = [[u64(0); 4]; line_count]
+  @follow_number(number, ends_a_hunt, edit reports)
+  @deliver_lanes(heard, number is not none, edit streams, edit reports)
+}
+
+// Moves the expected number on past a frame, and reports a jump on every line if the frame has
+// another. A damaged number is taken to be the expected one.
+inline fn Decoder.follow_number(
+  edit self,
+  heard_number: u32?,
+  ends_a_hunt: Bool,
+  edit reports: [List<Report>; line_count],
+) {
+  claim @aligner == old @aligner and @bit_offset == old @bit_offset and @positions == old @positions
+  claim @expected_number == (heard_number else old @expected_number) +% 1
+  claim every line in 0..line_count {
+    earlier = (old self).listener(line, [], [], notices_of((old reports)[line]))
+    frames = plain.jump_between(old @expected_number, heard_number else old @expected_number)
+    later = Listener { ..earlier, is_hunting: ends_a_hunt }.after_jump(frames)
+    @readings[line].tally() == later.tally and notices_of(reports[line]) == later.notices
+  }
+
+  number = heard_number else @expected_number
+  jump = i32.wrap(number -% @expected_number)
+  prove jump == plain.jump_between(@expected_number, number)
+  @expected_number = number +% 1
+  if jump == 0 { return }
+
+  for line in 0..line_count {
+    @readings[line].record_jump(jump, ends_a_hunt)
+    reports[line].push(:jump(Jump { position: @positions[line], frames: jump }))
+  }
+}
+
+inline fn Decoder.deliver_lanes(
+  edit self,
+  heard: Frame,
+  has_number: Bool,
+  edit streams: [Bits; line_count],
+  edit reports: [List<Report>; line_count],
+) {
+  spec frame = bits_in(heard)
+
+  proved require has_number == (plain.number_in(frame) is not none)
+
+  claim @aligner == old @aligner and @bit_offset == old @bit_offset
+  claim every line in 0..line_count {
+    @listener_with(line, streams, reports)
+      == (old self).listener_with(line, old streams, old reports).after_its_lane(frame)
+  }
+
+  lanes = read_lanes(heard, has_number)
+  condition_if_damaged = condition_of_damaged(heard, lanes)
   for line, lane in lanes {
-    loads[line] = load_of(lane)
-    checked[line] = checked_block(lane, loads[line])
+    invariant every other in 0..line_count {
+      earlier = (old self).listener_with(other, old streams, old reports)
+      @listener_with(other, streams, reports)
+        == if other < line { earlier.after_its_lane(frame) } else { earlier }
+    }
+
+    size = lane.load.size
+    condition = if lane.is_damaged { condition_if_damaged } else { :intact }
+    if lane.is_damaged {
+      reports[line].push(:damage(Damage { position: @positions[line], bits: size }))
+    }
+
+    @readings[line].record(lane.load, lane.outvoted_count(), condition)
+    streams[line].push_block(lane.bits(), size)
+    add_to(edit @positions[line], size)
   }
+}
 
-  due_checks = crc16_of_each(checked)
-  prove every line, lane in lanes {
-    lone_flip.is_read_from(heard, line, lane, loads[line], due_checks[line])
-  } by {
-    frame.splitting_finds_a_lane(bytes, at, line)
-    unpacking_is_plain(lane)
-    checking_is_plain(lane, load_of(lane), bits.bits_of(lane, 256))
-  }
-
-  for line, lane in lanes {
-    invariant every done in 0..line {
-      earlier = (old self).listener(
-        done,
-        link[at..],
-        (old streams)[done].list(),
-        notices_of((old reports)[done]),
-      )
-      @listener(done, link[at + frame_bits..], streams[done].list(), notices_of(reports[done]))
-        == Listener { ..earlier, is_hunting: ends_a_hunt }.after_frame()
-    }
-
-    invariant every later in line..line_count {
-      @readings[later] == (old @readings)[later]
-        and streams[later] == (old streams)[later]
-        and @positions[later] == (old @positions)[later]
-        and reports[later] == (old reports)[later]
-    }
-
-    proof frame.splitting_finds_a_lane(bytes, at, line)
-    proof unpacking_is_plain(lane)
-    proof checking_is_plain(lane, load_of(lane), bits.bits_of(lane, 256))
-    proof trailer.a_lane_check_is_plain(heard, line, due_checks[line])
-    prove plain.is_damaged(bits_in(heard), line)
-      == (number is none or due_checks[line] != lane_check_of(heard, line))
-    position = @positions[line]
-    if jump != 0 {
-      @readings[line].record_jump(jump, ends_a_hunt)
-      reports[line].push(:jump(Jump { position, frames: jump }))
-    }
-
-    load = loads[line]
-    var condition = Condition.intact
-    if number is none or due_checks[line] != lane_check_of(heard, line) {
-      condition = :damaged
-      reports[line].push(:damage(Damage { position, bits: load.size }))
-
-      // A filled lane with no alarm counts the same either way, so its flips aren't looked for.
-      if load.state() != :good and shows_several_flips(heard, lanes, loads, due_checks) {
-        condition = :suspect
-      }
-    }
-
-    @readings[line].record(load, outvoted_flags(lane, load.size), condition)
-    streams[line].push_block(unpack(lane, load.size), load.size)
-    add_to(edit @positions[line], load.size)
-  }
+// Whether a frame's damaged lanes are suspect. A filled lane with no alarm counts the same either
+// way, so the flips are only looked for if some other lane is damaged.
+inline fn condition_of_damaged(heard: Frame, lanes: [HeardLane; line_count]) -> Condition {
+  matters = lanes.any(lane => lane.load.state() != :good and lane.is_damaged)
+  if matters and shows_several_flips(heard, lanes) { :suspect } else { :damaged }
 }
 
 inline fn Decoder.count_gap(edit self) {

@@ -43,11 +43,21 @@ pub proof fn the_numbers_mismatch_is_plain(frame: Frame) {
   words_are_equal_if_their_bits_are(check, word_from(word_bits(check, 32)))
 }
 
-pub proof fn a_lane_check_is_a_word(frame: Frame, line: Line) {
+proof fn a_lane_check_is_a_word(frame: Frame, line: Line) {
   spec found = u32(lane_check_of(frame, line)) << 16
 
   claim word_from(check_in(bits_in(frame), line)) == found
 
   a_lane_check_is_plain(frame, line, lane_check_of(frame, line))
   plain.a_check_spells_its_register(:crc16, found)
+}
+
+pub proof fn a_lanes_mismatch_is_plain(frame: Frame, line: Line, due: u16) {
+  spec found = lane_check_of(frame, line)
+
+  claim u32(due ^ found) << 16 == (u32(due) << 16) ^ word_from(check_in(bits_in(frame), line))
+  claim (due ^ found == 0) == (due == found) by bits
+
+  a_lane_check_is_a_word(frame, line)
+  prove u32(due ^ found) << 16 == (u32(due) << 16) ^ (u32(found) << 16) by bits
 }

@@ -56,6 +56,7 @@ pub fn lost_or_repeated_frames_are_reported(
   claim far_end.reading(line).skipped_frames
     == min(result.reading(line).skipped_frames + max(lost, 0), Int.max_value())
 
+  proof wrapping_keeps_a_jump(frames_in(before_first), frames_in(before_second))
   far_end.hear(frame_after(before_first), [])
   far_end.hear(frame_after(before_second), [])
   between = copy far_end
@@ -85,4 +86,11 @@ proof fn a_listener_counts_its_bits(listener: Listener) {
   claim end.position - listener.position == end.bits.size - listener.bits.size
 
   if listener.can_step() { a_listener_counts_its_bits(listener.after_step()) }
+}
+
+proof fn wrapping_keeps_a_jump(first: Int, second: Int) {
+  require first >= 0 and second >= 0 and -(1 << 31) <= second - first - 1 < 1 << 31
+
+  claim plain.jump_between(u32(first % (1 << 32)) +% 1, u32(second % (1 << 32)))
+    == second - first - 1
 }
