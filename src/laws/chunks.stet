@@ -5,7 +5,8 @@ import ../bits { Bits, bits_in }
 import ../frame { Line, line_count }
 import ../plain
 import ../receiver { Receiver }
-import ../report { Report, notices_of, reports_are_equal_if_their_notices_are }
+import ../report { Report, reports_are_equal_if_their_notices_are }
+import ../rigging/hearing { receive_in_chunks }
 
 pub fn chunks_make_no_difference(start: Receiver, link: [u8], sizes: [Size], line: Line) -> Bool {
   claim result
@@ -87,49 +88,4 @@ pub fn doing_without_reports_changes_nothing_else(
     quiet.listener(line, quiet_streams[line].list())
       == reporting.listener(line, streams[line].list())
   )
-}
-
-// Passes on a chunk of each size, and then the rest of the link.
-pub fn receive_in_chunks(
-  edit receiver: Receiver,
-  link: [u8],
-  sizes: [Size],
-  edit streams: [Bits; line_count],
-  edit reports: [List<Report>; line_count],
-) {
-  claim every line in 0..line_count {
-    receiver.listener_with(line, streams[line], reports[line])
-      == (old receiver).listener_with(line, (old streams)[line], (old reports)[line])
-        .after_hearing(bits_in(link))
-  }
-
-  var done: Size = 0
-  for wanted in sizes {
-    invariant every line in 0..line_count {
-      receiver.listener_with(line, streams[line], reports[line])
-          .after_hearing(bits_in(link[done..]))
-        == (old receiver).listener_with(line, (old streams)[line], (old reports)[line])
-          .after_hearing(bits_in(link))
-    }
-
-    size = min(wanted, link.size - done)
-    spec (chunk, rest) = (bits_in(link[done..done + size]), bits_in(link[done + size..]))
-    proof bits.bytes_split_as_their_bits_do(link[done..], size)
-    prove every line in 0..line_count {
-      listener = receiver.listener_with(line, streams[line], reports[line])
-      listener.after_hearing(chunk).after_hearing(rest)
-        == listener.after_hearing(bits_in(link[done..]))
-    } by {
-      plain.a_cut_makes_no_difference(
-        receiver.listener_with(line, streams[line], reports[line]),
-        chunk,
-        rest,
-      )
-    }
-
-    receiver.receive_and_report(link[done..done + size], edit streams, edit reports)
-    done += size
-  }
-
-  receiver.receive_and_report(link[done..], edit streams, edit reports)
 }

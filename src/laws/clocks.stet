@@ -5,7 +5,8 @@
 import ../bits { Bits }
 import ../frame { Line }
 import ../gauge { reserve_bits }
-import ./rig { Channel, Rig }
+import ../rigging/channel { Channel }
+import ../rigging/rig { Rig }
 
 pub type Schedule { pub readonly stream: Bits, pub readonly positions: List<Size> }
   claim @positions.size > 0

@@ -1,57 +1,21 @@
 // What flipped bits do to a frame, from the bytes that `next_frame` returns to what `receive` does.
 
-import ../bits { Bits, bit_in, bits_in }
-import ../frame { Frame, Line, line_count }
+import ../bits { bits_in }
+import ../frame { Line }
 import ../multiplexer { Multiplexer }
 import ../plain {
-  Flips, Listener, Notice, Tally, agrees_except_at, check_in, data_bit_at, differs_only_by,
-  has_only_lone_flag_flips, holds_one_frame, jump_between, lane_of, sync_bit, sync_errors,
+  Flips, Notice, Tally, agrees_except_at, check_in, data_bit_at, differs_only_by,
+  has_only_lone_flag_flips, holds_one_frame, jump_between, lane_of,
 }
 import ../reading { Reading }
 import ../receiver { Receiver, Stream }
-import ../report { Report, notices_of }
-import ./rig { is_between_frames }
-
-pub type FrameBit = Int where 0 <= it < 1152
-
-pub fn frame_from(sender: Multiplexer) -> Frame {
-  var mux = copy sender
-  mux.next_frame()
-}
-
-pub spec fn next_cargos(mux: Multiplexer) -> [plain.Cargo] {
-  [mux.queue(0), mux.queue(1), mux.queue(2), mux.queue(3)].map(queue => queue.next_cargo())
-}
-
-pub fn flipped(sent: Frame, at: FrameBit) -> Frame {
-  claim every bit in 0..1152 { bit_in(result, bit) == (bit_in(sent, bit) != (bit == at)) }
-
-  var heard = sent
-  heard[at / 8] ^= u8(0x80) >> (at % 8)
-  heard
-}
+import ../report { notices_of }
+import ../rigging/hearing { delivers_a_frame, hear, hold, is_between_frames, pending }
+import ../rigging/sending { FrameBit, flipped, frame_from, next_cargos }
 
 // Whether the receiver is in step, and this chunk completes one frame, which can start at any bit.
 spec fn completes_a_frame(receiver: Receiver, chunk: [u8], is_last: Bool) -> Bool {
   not receiver.is_hunting() and holds_one_frame(pending(receiver, chunk), is_last)
-}
-
-pub spec fn pending(receiver: Receiver, chunk: [u8]) -> [Bool] {
-  receiver.listener(0, []).unread + bits_in(chunk)
-}
-
-// Passes on a chunk, and finishes the link if it's the last.
-pub fn hear(edit receiver: Receiver, chunk: [u8], is_last: Bool, line: Line) -> Stream {
-  spec heard = (old receiver).listener(line, []).after_hearing(bits_in(chunk))
-
-  claim result.reading == receiver.reading(line)
-  claim receiver.listener_with(line, result.bits, result.reports)
-    == if is_last { heard.after_finishing() } else { heard }
-
-  var streams = [Bits(); line_count], reports = [List<Report>(); line_count]
-  receiver.receive_and_report(chunk, edit streams, edit reports)
-  if is_last { receiver.finish_and_report(edit streams, edit reports) }
-  Stream { bits: streams[line], reading: receiver.reading(line), reports: reports[line] }
 }
 
 // The flipped bit can be any of the frame's, including the sync word's. If the frame is a jump, a
@@ -132,25 +96,6 @@ pub fn a_flip_changes_no_length_alarm_or_rate(
     and noisy.bits.size == clean.bits.size
     and noisy.reading == expected
     and (noisy.reading.bits_per_frame() is none) == (clean.reading.bits_per_frame() is none)
-}
-
-// Passes on a frame with at most one flipped bit, and returns what the frame before it carried.
-pub fn hold(edit receiver: Receiver, heard: Frame, at: ProofOnly<Int>, line: Line) -> Stream {
-  spec earlier = (old receiver).listener(line, [])
-
-  proved require is_between_frames(receiver)
-  proved require every bit in 0..32 { bit == at or bits_in(heard)[bit] == sync_bit(bit) }
-
-  claim result.reading == receiver.reading(line)
-  claim receiver.listener_with(line, result.bits, result.reports)
-    == Listener { ..earlier.after_release(), unread: bits_in(heard) }
-
-  proof {
-    plain.one_flip_is_one_sync_error(bits_in(heard), at)
-    plain.a_sync_word_releases_the_held_frame(earlier, bits_in(heard))
-  }
-
-  receiver.receive(heard)[line]
 }
 
 // One copy of each of the frame's twelve flags can be flipped at once, in lanes of any size. That
@@ -258,12 +203,4 @@ pub fn damage_touches_no_other_lane(
   }
 
   hear(edit receiver, chunk, is_last, line)
-}
-
-// Whether this chunk completes one frame whose sync word passes, which may end a hunt.
-pub spec fn delivers_a_frame(receiver: Receiver, chunk: [u8], is_last: Bool) -> Bool {
-  link = pending(receiver, chunk)
-  holds_one_frame(link, is_last)
-    and sync_errors(link, 0) <= 3
-    and (not receiver.is_hunting() or (not is_last and plain.starts_a_frame(link, true)))
 }

@@ -4,7 +4,6 @@ import ../bits { bits_in }
 import ../frame { Line }
 import ../plain { Listener, Tally, number_in, sync_errors }
 import ../receiver { Receiver, Stream }
-import ../report { notices_of }
 
 // Whether a sync word with at most three wrong bits comes every 1152 bits, as far as the link goes.
 spec fn has_every_sync_word(link: [Bool]) -> Bool {

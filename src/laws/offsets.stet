@@ -5,8 +5,9 @@ import ../bits
 import ../frame { Line, line_count }
 import ../plain { Talker }
 import ../reading { Reading }
+import ../rigging/channel { Channel }
+import ../rigging/far_end { FarEnd }
 import ../simulation { OffsetPpm, Simulation, Source }
-import ./rig { Channel, FarEnd }
 
 pub data Run { simulation: Simulation, far_end: FarEnd = FarEnd() }
 

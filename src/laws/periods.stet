@@ -7,8 +7,8 @@ import ../multiplexer { Multiplexer }
 import ../plain { Cargo, Tally, cargo_in, has_several_flips, lane_of }
 import ../reading { Reading }
 import ../receiver { Receiver }
-import ./flips { FrameBit, flipped, hold, next_cargos }
-import ./rig { is_between_frames }
+import ../rigging/hearing { hold, is_between_frames }
+import ../rigging/sending { FrameBit, flipped, next_cargos }
 
 // A frame that's sent can have any one of its bits flipped.
 pub type Step = feed(Line, Bits) | end(Line) | send(FrameBit?) | reset

@@ -6,8 +6,8 @@ import ../frame { Frame, Line }
 import ../multiplexer { Multiplexer }
 import ../plain { Tally, has_only_alarm_flips }
 import ../reading { Reading }
-import ./flips { frame_from }
-import ./rig { FarEnd }
+import ../rigging/far_end { FarEnd }
+import ../rigging/sending { frame_from }
 
 // A multiplexer that's about to send a frame, and what the link makes of that frame.
 pub data Crossing { mux: Multiplexer, heard: Frame }

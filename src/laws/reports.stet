@@ -5,8 +5,8 @@ import ../frame { Frame, Line }
 import ../plain { Listener, Notice, has_trailer, sync_bit }
 import ../receiver { Receiver, Stream }
 import ../report { notices_of }
-import ./rig { FarEnd }
-import ./streams { Call, frames_in, run }
+import ../rigging/calls { Call, frames_in, run }
+import ../rigging/far_end { FarEnd }
 
 // The link can stop at any byte: after the frames of these calls, and `extra` bytes of the next.
 pub fn an_undamaged_link_gives_no_report(calls: [Call], extra: Size, line: Line) -> Stream {

@@ -1,13 +1,11 @@
 // What comes out of the receiver after any calls at all of the multiplexer.
 
-import ../bits { Bits }
-import ../frame { Line, line_count }
+import ../bits
+import ../frame { Line }
 import ../plain { Queue }
 import ../receiver { Stream }
-import ./rig { Channel, Rig }
-
-// A frame that's sent reaches the receiver in chunks of the given sizes.
-pub type Call = feed(Line, Bits) | end(Line) | send(List<Size>)
+import ../rigging/calls { Call, before_last_frame, channel_after, concerns, run }
+import ../rigging/rig { Rig }
 
 spec fn bits_fed(call: Call, line: Line) -> [Bool] {
   if call is :feed(fed_line, arrived) and fed_line == line { arrived.list() } else { [] }
@@ -72,12 +70,6 @@ pub fn a_line_that_has_ended_is_whole(calls: [Call], extra: Size, line: Line) ->
   ends.far_end.cut_short(next, extra, line)
 }
 
-spec fn before_last_frame(calls: [Call]) -> [Call] {
-  call = calls.last() else return []
-  earlier = calls[..calls.size - 1]
-  if call is :send(_) { earlier } else { before_last_frame(earlier) }
-}
-
 // Two runs give a line the same bits and the same reading, whatever they do to the other lines.
 pub fn no_line_disturbs_another(calls: [Call], other_calls: [Call], line: Line) -> Bool {
   proved require calls.filter(call => concerns(call, line))
@@ -95,54 +87,6 @@ pub fn no_line_disturbs_another(calls: [Call], other_calls: [Call], line: Line) 
   }
 
   first.streams[line] == second.streams[line] and first.reading(line) == second.reading(line)
-}
-
-spec fn concerns(call: Call, line: Line) -> Bool {
-  match call {
-    :feed(called_line, _) | :end(called_line) => called_line == line
-    :send(_) => true
-  }
-}
-
-pub spec fn frames_in(calls: [Call]) -> Int { calls.count(call => call is :send(_)) }
-
-pub fn run(calls: [Call]) -> Rig {
-  claim result.mux.number() == frames_in(calls) % (1 << 32)
-  claim every line in 0..line_count { result.channel(line) == channel_after(calls, line) }
-  claim every line in 0..line_count {
-    result.far_end.has_delivered(line, channel_after(before_last_frame(calls), line))
-  }
-
-  claim every line in 0..line_count { result.has_no_report(line) }
-
-  var ends = Rig {}
-  for done, call in calls {
-    invariant every line in 0..line_count {
-      ends.channel(line) == channel_after(calls[..done], line)
-    }
-
-    invariant every line in 0..line_count { ends.has_no_report(line) }
-    invariant ends.mux.number() == frames_in(calls[..done]) % (1 << 32)
-
-    match call {
-      :feed(line, arrived) => ends.mux.feed(line, arrived)
-      :end(line) => ends.mux.end(line)
-      :send(chunk_sizes) => ends.send_frame(chunk_sizes)
-    }
-  }
-
-  ends
-}
-
-spec fn channel_after(calls: [Call], line: Line) -> Channel {
-  call = calls.last() else return Channel {}
-  earlier = channel_after(calls[..calls.size - 1], line)
-  if not concerns(call, line) { return earlier }
-  match call {
-    :feed(_, arrived) => Channel { ..earlier, queue: earlier.queue.after_feeding(arrived.list()) }
-    :end(_) => Channel { ..earlier, queue: Queue { ..earlier.queue, has_ended: true } }
-    :send(_) => earlier.after_frame()
-  }
 }
 
 proof fn a_channel_only_loses_bits_by_overflowing(calls: [Call], line: Line) {

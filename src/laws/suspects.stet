@@ -5,7 +5,7 @@ import ../frame { Line }
 import ../plain { Listener, Tally, has_suspect_lane }
 import ../reading { Reading }
 import ../receiver { Receiver }
-import ./flips { delivers_a_frame, hear, pending }
+import ../rigging/hearing { delivers_a_frame, hear, pending }
 
 pub type Event = receive(List<u8>) | finish | reset
 
