@@ -12,10 +12,10 @@ import ./src/lane {
 }
 import ./src/laws/chunks
 import ./src/laws/clocks
+import ./src/laws/false_alarms
 import ./src/laws/flips
 import ./src/laws/gaps
 import ./src/laws/offsets
-import ./src/laws/periods
 import ./src/laws/rates
 import ./src/laws/reports
 import ./src/laws/streams

@@ -1,37 +1,12 @@
 // What the receiver reports about a clock that feeds a multiplexer. The other lines can be in any
-// state. In frame n, the line delivers its stream from `positions[n]` up to `positions[n + 1]`.
-// A channel includes the frame that the receiver holds, so it's what a finish would give.
+// state. A channel includes the frame that the receiver holds, so it's what a finish would give.
 
-import ../bits { Bits }
+import ../bits
 import ../frame { Line }
 import ../gauge { reserve_bits }
 import ../rigging/channel { Channel }
 import ../rigging/rig { Rig }
-
-pub type Schedule { pub readonly stream: Bits, pub readonly positions: List<Size> }
-  claim @positions.size > 0
-  claim every n in 1..@positions.size { @positions[n - 1] <= @positions[n] <= @stream.size }
-
-fn Schedule.frames(self) -> Size { @positions.size - 1 }
-
-spec fn Schedule.bits_between(self, from: Int, to: Int) -> Int {
-  require 0 <= from <= to < @positions.size
-
-  @positions[to] - @positions[from]
-}
-
-fn Schedule.run_frame(self, n: Size, line: Line, edit ends: Rig) {
-  require n < @frames()
-
-  spec earlier = (old ends).channel(line)
-  spec arrived = @stream.list()[@positions[n]..@positions[n + 1]]
-
-  claim ends.channel(line)
-    == Channel { ..earlier, queue: earlier.queue.after_feeding(arrived) }.after_frame()
-
-  ends.mux.feed_range(line, @stream, @positions[n], @positions[n + 1])
-  ends.send_frame([])
-}
+import ../rigging/schedule { Schedule }
 
 pub fn a_good_clock_raises_no_alarm(edit ends: Rig, line: Line, clock: Schedule) {
   proved require ends.mux.level(line) <= 64 and ends.channel(line).has_no_alarm()
@@ -76,12 +51,6 @@ pub fn jitter_raises_no_alarm(edit ends: Rig, line: Line, clock: Schedule) {
     spec later = ends.mux.level(line) - 32
     spec since = if (earlier > 0 and later > 0) or (earlier < 0 and later < 0) { since } else { n }
   }
-}
-
-// How many bits a steady clock has sent after this many frames. Its phase is how far into a bit it
-// starts, in two-millionths.
-spec fn steady_bits(frames: Int, offset_ppm: Int, phase: Int) -> Int {
-  (phase + frames * 477 * (1_000_000 + offset_ppm)) / 2_000_000
 }
 
 // After its reserve, a line is up to 16 bits ahead of or behind a steady clock within the
@@ -164,4 +133,10 @@ pub fn a_running_clock_is_measured(edit ends: Rig, line: Line, clock: Schedule) 
 
     clock.run_frame(n, line, edit ends)
   }
+}
+
+// How many bits a steady clock has sent after this many frames. Its phase is how far into a bit it
+// starts, in two-millionths.
+spec fn steady_bits(frames: Int, offset_ppm: Int, phase: Int) -> Int {
+  (phase + frames * 477 * (1_000_000 + offset_ppm)) / 2_000_000
 }

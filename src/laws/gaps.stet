@@ -5,23 +5,6 @@ import ../frame { Line }
 import ../plain { Listener, Tally, number_in, sync_errors }
 import ../receiver { Receiver, Stream }
 
-// Whether a sync word with at most three wrong bits comes every 1152 bits, as far as the link goes.
-spec fn has_every_sync_word(link: [Bool]) -> Bool {
-  decreases link.size
-
-  link.size < 32
-    or (sync_errors(link, 0) <= 3 and (link.size < 1152 or has_every_sync_word(link[1152..])))
-}
-
-// How many of the frames that a sync word follows have a good number that isn't the expected one.
-spec fn jumps_in(link: [Bool], expected: u32) -> Int {
-  decreases link.size
-
-  if link.size < 1152 + 32 { return 0 }
-  number = number_in(link[..1152]) else expected
-  Int(number != expected) + jumps_in(link[1152..], number +% 1)
-}
-
 // So the call that brings a bad sync word reports it, whether or not anything more arrives.
 pub fn only_a_bad_sync_word_or_a_jump_is_a_gap(edit receiver: Receiver, chunk: [u8], line: Line) {
   spec earlier = (old receiver).listener(line, [])
@@ -92,6 +75,23 @@ pub fn a_slipped_frame_counts_for_nothing(
   }
 
   receiver.receive(chunk)[line]
+}
+
+// Whether a sync word with at most three wrong bits comes every 1152 bits, as far as the link goes.
+spec fn has_every_sync_word(link: [Bool]) -> Bool {
+  decreases link.size
+
+  link.size < 32
+    or (sync_errors(link, 0) <= 3 and (link.size < 1152 or has_every_sync_word(link[1152..])))
+}
+
+// How many of the frames that a sync word follows have a good number that isn't the expected one.
+spec fn jumps_in(link: [Bool], expected: u32) -> Int {
+  decreases link.size
+
+  if link.size < 1152 + 32 { return 0 }
+  number = number_in(link[..1152]) else expected
+  Int(number != expected) + jumps_in(link[1152..], number +% 1)
 }
 
 proof fn a_listener_checks_every_sync_word(listener: Listener) {

@@ -9,24 +9,6 @@ import ../rigging/channel { Channel }
 import ../rigging/far_end { FarEnd }
 import ../simulation { OffsetPpm, Simulation, Source }
 
-pub data Run { simulation: Simulation, far_end: FarEnd = FarEnd() }
-
-spec fn Run.channel(self, line: Line) -> Channel {
-  @far_end.channel(line, @simulation.talker(line).queue, @simulation.number())
-}
-
-fn Run.send_frame(edit self, line: ProofOnly<Line>) {
-  spec talker = (old @simulation).talker(line).after_tick()
-
-  claim @simulation.talker(line) == Talker { ..talker, queue: talker.queue.after_sending() }
-  claim @channel(line)
-    == (old @far_end).channel(line, talker.queue, (old @simulation).number()).after_frame()
-
-  sent = @simulation.next_frame()
-  @far_end.hear(sent, [])
-  proof plain.an_undamaged_lane_reads_back(talker.queue.next_cargo(), line)
-}
-
 // The clock has a new offset in each frame, and is never over the tolerance.
 pub fn a_good_or_slow_clock_loses_nothing(
   sources: [Source; line_count],
@@ -125,4 +107,23 @@ pub fn a_steady_clock_is_measured(
 
   run.far_end.finish()
   run.far_end.reading(line)
+}
+
+// A real simulation and a real receiver, on an undamaged link.
+pub data Run { simulation: Simulation, far_end: FarEnd = FarEnd() }
+
+spec fn Run.channel(self, line: Line) -> Channel {
+  @far_end.channel(line, @simulation.talker(line).queue, @simulation.number())
+}
+
+fn Run.send_frame(edit self, line: ProofOnly<Line>) {
+  spec talker = (old @simulation).talker(line).after_tick()
+
+  claim @simulation.talker(line) == Talker { ..talker, queue: talker.queue.after_sending() }
+  claim @channel(line)
+    == (old @far_end).channel(line, talker.queue, (old @simulation).number()).after_frame()
+
+  sent = @simulation.next_frame()
+  @far_end.hear(sent, [])
+  proof plain.an_undamaged_lane_reads_back(talker.queue.next_cargo(), line)
 }

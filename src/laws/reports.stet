@@ -27,15 +27,6 @@ pub fn an_undamaged_link_gives_no_report(calls: [Call], extra: Size, line: Line)
   ends.far_end.cut_short(next, extra, line)
 }
 
-// The frame that a new multiplexer sends after these calls.
-fn frame_after(calls: [Call]) -> Frame {
-  claim every at in 0..32 { bits_in(result)[at] == sync_bit(at) }
-  claim has_trailer(bits_in(result), u32(frames_in(calls) % (1 << 32)))
-
-  var ends = run(calls)
-  ends.mux.next_frame()
-}
-
 // Whatever frames came before, the receiver hears two undamaged ones from anywhere in a link. This
 // returns what it had delivered between them.
 pub fn lost_or_repeated_frames_are_reported(
@@ -76,6 +67,15 @@ pub fn a_position_counts_the_bits_delivered(
 
   proof a_listener_counts_its_bits(Listener { ..earlier, unread: earlier.unread + bits_in(chunk) })
   receiver.receive(chunk)[line]
+}
+
+// The frame that a new multiplexer sends after these calls.
+fn frame_after(calls: [Call]) -> Frame {
+  claim every at in 0..32 { bits_in(result)[at] == sync_bit(at) }
+  claim has_trailer(bits_in(result), u32(frames_in(calls) % (1 << 32)))
+
+  var ends = run(calls)
+  ends.mux.next_frame()
 }
 
 proof fn a_listener_counts_its_bits(listener: Listener) {

@@ -7,10 +7,6 @@ import ../receiver { Stream }
 import ../rigging/calls { Call, before_last_frame, channel_after, concerns, run }
 import ../rigging/rig { Rig }
 
-spec fn bits_fed(call: Call, line: Line) -> [Bool] {
-  if call is :feed(fed_line, arrived) and fed_line == line { arrived.list() } else { [] }
-}
-
 // If the link is finished two frames after a line ends, the receiver has just the bits that it was
 // fed, or else says that it was too fast.
 pub fn a_stream_comes_out_bit_for_bit(calls: [Call], line: Line) -> Rig {
@@ -87,6 +83,10 @@ pub fn no_line_disturbs_another(calls: [Call], other_calls: [Call], line: Line) 
   }
 
   first.streams[line] == second.streams[line] and first.reading(line) == second.reading(line)
+}
+
+spec fn bits_fed(call: Call, line: Line) -> [Bool] {
+  if call is :feed(fed_line, arrived) and fed_line == line { arrived.list() } else { [] }
 }
 
 proof fn a_channel_only_loses_bits_by_overflowing(calls: [Call], line: Line) {
