@@ -5,18 +5,14 @@ import ../frame { Line }
 import ../multiplexer { Multiplexer }
 import ../plain {
   Flips, Notice, Tally, agrees_except_at, check_in, data_bit_at, differs_only_by,
-  has_only_lone_flag_flips, holds_one_frame, jump_between, lane_of,
+  has_only_lone_flag_flips, lane_of,
 }
 import ../reading { Reading }
 import ../receiver { Receiver, Stream }
 import ../report { notices_of }
 import ../rigging/hearing { delivers_a_frame, hear, hold, is_between_frames, pending }
 import ../rigging/sending { FrameBit, flipped, frame_from, next_cargos }
-
-// Whether the receiver is in step, and this chunk completes one frame, which can start at any bit.
-spec fn completes_a_frame(receiver: Receiver, chunk: [u8], is_last: Bool) -> Bool {
-  not receiver.is_hunting() and holds_one_frame(pending(receiver, chunk), is_last)
-}
+import ../rigging/trip { trip_of }
 
 // The flipped bit can be any of the frame's, including the sync word's. If the frame is a jump, a
 // flip in its number or the number's check hides that for now.
@@ -28,29 +24,25 @@ pub fn a_flipped_bit_changes_nothing_else(
   at: Int,
   line: Line,
 ) -> Stream {
-  spec link = pending(old receiver, chunk)
-  spec sent = bits_in(frame_from(mux))
-  spec cargo = mux.queue(line).next_cargo()
-  spec earlier = (old receiver).listener(line, [])
-  spec jump = jump_between(earlier.expected_number, mux.number())
-  spec tally = earlier.tally.after_cargo(cargo)
+  spec trip = trip_of(mux, old receiver, chunk, line)
+  spec tally = trip.earlier.tally.after_cargo(trip.cargo)
 
-  proved require completes_a_frame(receiver, chunk, is_last)
-  proved require agrees_except_at(sent, link[..1152], at)
+  proved require not receiver.is_hunting() and delivers_a_frame(receiver, chunk, is_last)
+  proved require agrees_except_at(trip.sent, trip.heard(), at)
 
   claim not receiver.is_hunting()
-    and pending(receiver, []) == if is_last { [] } else { link[1152..] }
-  claim agrees_except_at(cargo.bits, result.bits.list(), data_bit_at(line, at))
-  claim result.reading.tally().measures_the_same_as(tally.after_jump(jump, false))
+    and pending(receiver, []) == if is_last { [] } else { trip.link[1152..] }
+  claim agrees_except_at(trip.cargo.bits, result.bits.list(), data_bit_at(line, at))
+  claim result.reading.tally().measures_the_same_as(tally.after_jump(trip.jump, false))
     or (1024 <= at < 1088 and result.reading.tally().measures_the_same_as(tally))
 
   proof {
-    plain.one_flip_is_one_sync_error(link, at)
-    plain.a_listener_takes_one_frame(earlier, bits_in(chunk), is_last)
-    plain.a_cargo_survives_one_flip(cargo, line, sent, link[..1152], at)
-    plain.one_flip_is_not_several(next_cargos(mux), sent, link[..1152], at)
-    plain.a_number_is_never_misread(:pair(at, at), sent, link[..1152])
-    if not (1024 <= at < 1088) { plain.a_number_needs_only_its_bits(sent, link[..1152]) }
+    plain.one_flip_is_one_sync_error(trip.link, at)
+    plain.a_listener_takes_one_frame(trip.earlier, bits_in(chunk), is_last)
+    plain.a_cargo_survives_one_flip(trip.cargo, line, trip.sent, trip.heard(), at)
+    plain.one_flip_is_not_several(next_cargos(mux), trip.sent, trip.heard(), at)
+    plain.a_number_is_never_misread(:pair(at, at), trip.sent, trip.heard())
+    if not (1024 <= at < 1088) { plain.a_number_needs_only_its_bits(trip.sent, trip.heard()) }
   }
 
   hear(edit receiver, chunk, is_last, line)
@@ -107,28 +99,26 @@ pub fn flipped_flags_change_nothing(
   is_last: Bool,
   line: Line,
 ) -> Stream {
-  spec link = pending(old receiver, chunk)
-  spec sent = bits_in(frame_from(mux))
-  spec cargo = mux.queue(line).next_cargo()
-  spec earlier = (old receiver).listener(line, [])
-  spec due = earlier.after_jump(jump_between(earlier.expected_number, mux.number()))
+  spec trip = trip_of(mux, old receiver, chunk, line)
 
-  proved require completes_a_frame(receiver, chunk, is_last)
-  proved require has_only_lone_flag_flips(sent, link[..1152])
+  proved require not receiver.is_hunting() and delivers_a_frame(receiver, chunk, is_last)
+  proved require has_only_lone_flag_flips(trip.sent, trip.heard())
 
   claim not receiver.is_hunting()
-    and pending(receiver, []) == if is_last { [] } else { link[1152..] }
-  claim result.bits.list() == cargo.bits
-  claim notices_of(result.reports) == due.notices
-  claim result.reading.tally()
-    == Tally { ..due.tally.after_cargo(cargo), outvoted_flags: result.reading.outvoted_flags }
+    and pending(receiver, []) == if is_last { [] } else { trip.link[1152..] }
+  claim result.bits.list() == trip.cargo.bits
+  claim notices_of(result.reports) == trip.due().notices
+  claim result.reading.tally() == Tally {
+    ..trip.due().tally.after_cargo(trip.cargo),
+    outvoted_flags: result.reading.outvoted_flags,
+  }
 
   proof {
-    plain.one_flip_is_one_sync_error(link, -1)
-    plain.a_listener_takes_one_frame(earlier, bits_in(chunk), is_last)
-    plain.a_cargo_survives_flipped_flags(cargo, line, sent, link[..1152])
-    plain.an_undamaged_lane_reads_back(cargo, line)
-    plain.flipped_flags_are_no_damage(line, sent, link[..1152])
+    plain.one_flip_is_one_sync_error(trip.link, -1)
+    plain.a_listener_takes_one_frame(trip.earlier, bits_in(chunk), is_last)
+    plain.a_cargo_survives_flipped_flags(trip.cargo, line, trip.sent, trip.heard())
+    plain.an_undamaged_lane_reads_back(trip.cargo, line)
+    plain.flipped_flags_are_no_damage(line, trip.sent, trip.heard())
   }
 
   hear(edit receiver, chunk, is_last, line)
@@ -145,29 +135,25 @@ pub fn a_lane_is_right_or_reported(
   flips: Flips,
   line: Line,
 ) -> Stream {
-  spec link = pending(old receiver, chunk)
-  spec sent = bits_in(frame_from(mux))
-  spec cargo = mux.queue(line).next_cargo()
-  spec earlier = (old receiver).listener(line, [])
-  spec due = earlier.after_jump(jump_between(earlier.expected_number, mux.number()))
+  spec trip = trip_of(mux, old receiver, chunk, line)
 
   proved require delivers_a_frame(receiver, chunk, is_last)
-  proved require differs_only_by(flips, sent, link[..1152])
+  proved require differs_only_by(flips, trip.sent, trip.heard())
 
-  claim if result.reading.damaged_lanes == earlier.tally.damaged_lanes {
-    result.bits.list() == cargo.bits
-      and result.reading.tally().measures_the_same_as(due.tally.after_cargo(cargo))
-      and notices_of(result.reports) == due.notices
+  claim if result.reading.damaged_lanes == trip.earlier.tally.damaged_lanes {
+    result.bits.list() == trip.cargo.bits
+      and result.reading.tally().measures_the_same_as(trip.due().tally.after_cargo(trip.cargo))
+      and notices_of(result.reports) == trip.due().notices
   } else {
-    damage = Notice { is_jump: false, position: earlier.position, size: result.bits.size }
-    notices_of(result.reports) == due.notices + [damage]
-      or (notices_of(result.reports) == [damage] and plain.number_in(link[..1152]) is none)
+    damage = Notice { is_jump: false, position: trip.earlier.position, size: result.bits.size }
+    notices_of(result.reports) == trip.due().notices + [damage]
+      or (notices_of(result.reports) == [damage] and plain.number_in(trip.heard()) is none)
   }
 
   proof {
-    plain.a_listener_takes_one_frame(earlier, bits_in(chunk), is_last)
-    plain.a_number_is_never_misread(flips, sent, link[..1152])
-    plain.a_wrong_lane_is_damaged(flips, cargo, line, sent, link[..1152])
+    plain.a_listener_takes_one_frame(trip.earlier, bits_in(chunk), is_last)
+    plain.a_number_is_never_misread(flips, trip.sent, trip.heard())
+    plain.a_wrong_lane_is_damaged(flips, trip.cargo, line, trip.sent, trip.heard())
   }
 
   hear(edit receiver, chunk, is_last, line)
@@ -181,25 +167,21 @@ pub fn damage_touches_no_other_lane(
   is_last: Bool,
   line: Line,
 ) -> Stream {
-  spec link = pending(old receiver, chunk)
-  spec sent = bits_in(frame_from(mux))
-  spec cargo = mux.queue(line).next_cargo()
-  spec earlier = (old receiver).listener(line, [])
-  spec due = earlier.after_jump(jump_between(earlier.expected_number, mux.number()))
+  spec trip = trip_of(mux, old receiver, chunk, line)
 
   proved require delivers_a_frame(receiver, chunk, is_last)
-  proved require every at in 1024..1088 { link[at] == sent[at] }
-  proved require lane_of(link[..1152], line) == lane_of(sent, line)
-  proved require check_in(link[..1152], line) == check_in(sent, line)
+  proved require every at in 1024..1088 { trip.link[at] == trip.sent[at] }
+  proved require lane_of(trip.heard(), line) == lane_of(trip.sent, line)
+  proved require check_in(trip.heard(), line) == check_in(trip.sent, line)
 
-  claim result.bits.list() == cargo.bits and notices_of(result.reports) == due.notices
-  claim result.reading.tally() == due.tally.after_cargo(cargo)
+  claim result.bits.list() == trip.cargo.bits and notices_of(result.reports) == trip.due().notices
+  claim result.reading.tally() == trip.due().tally.after_cargo(trip.cargo)
 
   proof {
-    plain.a_listener_takes_one_frame(earlier, bits_in(chunk), is_last)
-    plain.a_number_needs_only_its_bits(sent, link[..1152])
-    plain.an_undamaged_lane_reads_back(cargo, line)
-    prove not plain.is_damaged(link[..1152], line)
+    plain.a_listener_takes_one_frame(trip.earlier, bits_in(chunk), is_last)
+    plain.a_number_needs_only_its_bits(trip.sent, trip.heard())
+    plain.an_undamaged_lane_reads_back(trip.cargo, line)
+    prove not plain.is_damaged(trip.heard(), line)
   }
 
   hear(edit receiver, chunk, is_last, line)

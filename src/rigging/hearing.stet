@@ -11,11 +11,13 @@ pub spec fn is_between_frames(receiver: Receiver) -> Bool {
   not receiver.is_hunting() and receiver.listener(0, []).unread.size is 0 | 1152
 }
 
+// The bits that the receiver has to read, once it has this chunk.
 pub spec fn pending(receiver: Receiver, chunk: [u8]) -> [Bool] {
   receiver.listener(0, []).unread + bits_in(chunk)
 }
 
-// Whether this chunk completes one frame whose sync word passes, which may end a hunt.
+// Whether this chunk completes one frame whose sync word passes. The frame can start at any bit,
+// and may end a hunt.
 pub spec fn delivers_a_frame(receiver: Receiver, chunk: [u8], is_last: Bool) -> Bool {
   link = pending(receiver, chunk)
   holds_one_frame(link, is_last)
