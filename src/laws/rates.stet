@@ -1,17 +1,18 @@
 // Any rate that's given is the line's own, however often it's ended and started again. This goes by
 // the bits that the multiplexer was fed, and not by how the receiver is meant to count.
 
-import ../bits { Bits, bits_in }
+import ../bits { bits_in }
 import ../frame { Line }
 import ../multiplexer { Multiplexer }
 import ../plain { Cargo, Tally, cargo_in, has_several_flips, lane_of }
 import ../reading { Reading }
 import ../receiver { Receiver }
+import ../rigging/calls { Call }
 import ../rigging/hearing { hold, is_between_frames }
 import ../rigging/sending { FrameBit, flipped, next_cargos }
 
-// A frame that's sent can have any one of its bits flipped.
-pub type Step = feed(Line, Bits) | end(Line) | send(FrameBit?) | reset
+// Besides any call, a frame can be sent with one of its bits flipped, or the readings can be reset.
+pub type Step = call(Call) | send_flipped(FrameBit) | reset
 
 pub fn a_rate_is_what_the_line_was_fed(
   steps: [Step],
@@ -43,23 +44,25 @@ pub fn a_rate_is_what_the_line_was_fed(
     invariant tally.has_stopped == (ledger.span > tally.frames)
     invariant tally.has_restarted == (ledger.counted_span > tally.frames)
 
+    spec counted = receiver.reading(line).frames
     match step {
-      :feed(fed_line, arrived) => {
+      :call(:feed(fed_line, arrived)) => {
         mux.feed(fed_line, arrived)
         spec more = if fed_line == line { arrived.size } else { 0 }
         spec ledger = Ledger { ..ledger, fed_for_next: ledger.fed_for_next + more }
       }
-      :end(ended_line) => mux.end(ended_line)
-      :send(flip) => {
-        spec counted = receiver.reading(line).frames
-        send(edit mux, edit receiver, flip, line)
-        spec ledger = ledger.after_delivery(receiver.reading(line).frames > counted)
-        spec left = (left.1, mux.queue(line).bits.size)
-      }
+      :call(:end(ended_line)) => mux.end(ended_line)
+      :call(:send(chunk_sizes)) => send(edit mux, edit receiver, none, chunk_sizes, line)
+      :send_flipped(at) => send(edit mux, edit receiver, at, [], line)
       :reset => {
         receiver.reset_readings()
         spec ledger = Ledger { ..ledger, fed_for_counted: 0, span: 0, counted_span: 0 }
       }
+    }
+
+    if step is :call(:send(_)) | :send_flipped(_) {
+      spec ledger = ledger.after_delivery(receiver.reading(line).frames > counted)
+      spec left = (left.1, mux.queue(line).bits.size)
     }
   }
 
@@ -109,7 +112,13 @@ spec fn accounts_for(tally: Tally, fed: Int, left: Int) -> Bool {
   if tally.has_stopped { -64 <= tally.bits - fed <= 64 } else { 0 <= tally.bits + left - fed <= 64 }
 }
 
-fn send(edit mux: Multiplexer, edit receiver: Receiver, flip: FrameBit?, line: Line) {
+fn send(
+  edit mux: Multiplexer,
+  edit receiver: Receiver,
+  flip: FrameBit?,
+  chunk_sizes: [Size],
+  line: Line,
+) {
   spec queue = (old mux).queue(line)
 
   proved require is_between_frames(receiver)
@@ -126,7 +135,7 @@ fn send(edit mux: Multiplexer, edit receiver: Receiver, flip: FrameBit?, line: L
     plain.one_flip_is_not_several(next_cargos(old mux), bits_in(sent), bits_in(heard), at)
   }
 
-  _ = hold(edit receiver, heard, proof_only(at), line)
+  _ = hold(edit receiver, heard, proof_only(at), line, chunk_sizes)
 }
 
 spec fn is_read_as(held: [Bool], line: Line, sent: Cargo) -> Bool {

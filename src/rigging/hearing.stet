@@ -40,7 +40,13 @@ pub fn hear(edit receiver: Receiver, chunk: [u8], is_last: Bool, line: Line) -> 
 }
 
 // Passes on a frame with at most one flipped bit, and returns what the frame before it carried.
-pub fn hold(edit receiver: Receiver, heard: Frame, at: ProofOnly<Int>, line: Line) -> Stream {
+pub fn hold(
+  edit receiver: Receiver,
+  heard: Frame,
+  at: ProofOnly<Int>,
+  line: Line,
+  chunk_sizes: [Size] = [],
+) -> Stream {
   spec earlier = (old receiver).listener(line, [])
 
   proved require is_between_frames(receiver)
@@ -55,7 +61,9 @@ pub fn hold(edit receiver: Receiver, heard: Frame, at: ProofOnly<Int>, line: Lin
     plain.a_sync_word_releases_the_held_frame(earlier, bits_in(heard))
   }
 
-  receiver.receive(heard)[line]
+  var streams = [Bits(); line_count], reports = [List<Report>(); line_count]
+  receive_in_chunks(edit receiver, heard, chunk_sizes, edit streams, edit reports)
+  Stream { bits: streams[line], reading: receiver.reading(line), reports: reports[line] }
 }
 
 // Passes on a chunk of each size, and then the rest of the link.
