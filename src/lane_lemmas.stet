@@ -1,12 +1,6 @@
-// What the lane's code does to each bit. These lemmas lead to the laws about flips in proved.stet.
+// What the lane's code does to each bit, which shows that it does what the plain version does.
 
 part of lane
-
-pub spec fn differs_only_at(sent: Lane, received: Lane, at: Place) -> Bool {
-  every other in 0..256 {
-    other == at or bit_of(received, other) == bit_of(sent, other)
-  }
-}
 
 spec fn is_mark_one(offset: Int) -> Bool { offset == 0 or 2 <= offset <= 4 }
 
@@ -33,7 +27,7 @@ proof fn marking_sets_each_bit(block: Block, size: PartialSize, bit: PayloadBit)
   marking_a_word(word | ((end_mark << 59) >> (size % 64)), (size + 4) % 64, bit % 64)
 }
 
-pub proof fn packing_places_each_bit(load: Load, block: Block, bit: PayloadBit) {
+proof fn packing_places_each_bit(load: Load, block: Block, bit: PayloadBit) {
   require bit < load.size or load.size < stuffed_size
 
   claim bit_of(pack(load, block), place_of(bit)) == marked_bit(block, load.size, bit)
@@ -45,68 +39,13 @@ proof fn reading_finds_each_bit(lane: Lane, bit: PayloadBit) {
   claim bit_of(marked_payload_of(lane), bit) == bit_of(lane, place_of(bit))
 }
 
-proof fn a_mark_is_five_bits(payload: Block, at: PartialSize) {
-  spec wrong = Int(not bit_of(payload, at))
-    + Int(bit_of(payload, at + 1))
-    + Int(not bit_of(payload, at + 2))
-    + Int(not bit_of(payload, at + 3))
-    + Int(not bit_of(payload, at + 4))
-
-  claim has_mark_at(payload, at) == (wrong <= 1) by { cases at }
-}
-
 proof fn zeros_hold_no_mark(payload: Block, size: BlockSize, at: PartialSize) {
   require first_bits(payload, size) == payload and size <= at + 3
 
   claim not has_mark_at(payload, at) by { cases at }
 }
 
-proof fn the_real_mark_is_the_last(
-  load: Load,
-  block: Block,
-  received: Lane,
-  at: Place,
-  start: PartialSize,
-) {
-  require differs_only_at(pack(load, block), received, at) and load.size <= start
-
-  claim has_mark_at(marked_payload_of(received), start) == (start == load.size)
-
-  prove every bit in start..start + 5 {
-    place_of(bit) == at
-      or bit_of(marked_payload_of(received), bit) == marked_bit(block, load.size, bit)
-  } by {
-    packing_places_each_bit(load, block, bit)
-    reading_finds_each_bit(received, bit)
-  }
-
-  a_mark_is_five_bits(marked_payload_of(received), start)
-}
-
-proof fn one_flip_loses_the_vote(sent: Lane, received: Lane, at: Place, flag: Int) {
-  require differs_only_at(sent, received, at) and 0 <= flag < 3
-  require bit_of(sent, 64 + flag) == bit_of(sent, 128 + flag)
-    and bit_of(sent, 64 + flag) == bit_of(sent, 192 + flag)
-
-  claim (((voted_flags(received) >> (63 - flag)) & 1) == 1) == bit_of(sent, 64 + flag)
-}
-
-pub proof fn the_load_survives(load: Load, block: Block, received: Lane, at: Place) {
-  require differs_only_at(pack(load, block), received, at)
-
-  claim load_of(received) == load
-
-  one_flip_loses_the_vote(pack(load, block), received, at, 1)
-  one_flip_loses_the_vote(pack(load, block), received, at, 2)
-  if load.size >= stuffed_size {
-    one_flip_loses_the_vote(pack(load, block), received, at, 0)
-  } else {
-    the_real_mark_is_the_last(load, block, received, at, load.size)
-    the_real_mark_is_the_last(load, block, received, at, size_before_end_mark(received))
-  }
-}
-
-pub proof fn unpacking_finds_each_bit(lane: Lane, size: LoadSize, bit: Place) {
+proof fn unpacking_finds_each_bit(lane: Lane, size: LoadSize, bit: Place) {
   claim bit_of(unpack(lane, size), bit) == (bit < size and bit_of(lane, place_of(bit)))
 }
 
