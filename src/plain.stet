@@ -1,7 +1,8 @@
 // The frame's format and both of its ends, a bit at a time. Nothing here runs: the real code claims
 // to do the same. It shares no function or constant with that code, so a slip there can't move it.
 
-part plain_checks, plain_crc_lemmas, plain_damage, plain_detection, plain_lemmas, plain_lone_flip
+part plain_checks, plain_crc_lemmas, plain_damage, plain_delivery, plain_detection, plain_lemmas
+part plain_lone_flip
 
 type Line = Int where 0 <= it < 4
 pub type Place = Int where 0 <= it < 256

@@ -1,4 +1,5 @@
-// Facts about the plain version, which the laws in proved.stet carry over to the real code.
+// Facts about the plain version, for the receiver's proofs and the laws in src/laws/. Most are
+// about how a link is cut into chunks.
 
 part of plain
 

@@ -1,5 +1,6 @@
 // What the receiver has measured about one line.
 
+import ./counts { add_to }
 import ./frame { frame_bits }
 import ./lane { LineState, Load, LoadSize, full_size, stuffed_size }
 import ./plain { Tally }
@@ -45,9 +46,11 @@ pub data Reading {
   // has no gap, so only this tells it from a whole one. A reset leaves it as it is.
   has_ended: Bool = false,
 
-  // Whether an end has followed a counted frame in this period, in a lane that isn't suspect, and
-  // whether another frame has been counted since.
+  // Whether an end has followed a counted frame in this period, in a lane that isn't suspect. This
+  // has nothing to do with a stopped clock, which shows as the alarm `:too_slow`.
   has_stopped: Bool = false,
+
+  // Whether another frame has been counted since such an end.
   has_restarted: Bool = false,
 }
 
@@ -212,11 +215,4 @@ internal inline fn Reading.record_jump(edit self, frames: i32, ends_a_hunt: Bool
 
   if not ends_a_hunt { @record_gap() }  // A hunt counted its gap when it began.
   if frames > 0 { @skipped_frames = @skipped_frames.saturating_add(frames) }
-}
-
-// Every other count grows here, so that this is the one panic that the receiver's claims have to
-// allow.
-internal inline fn add_to(edit total: Int, count: Int) {
-  total =
-    total.checked_add(count) else panic("one link or period of measurement has under 2^63 bits")
 }

@@ -2,11 +2,12 @@
 
 import ./aligner { Aligner, window_bytes }
 import ./bits { Bits, bits_in }
+import ./counts { add_to }
 import ./frame { Frame, Line, frame_at, frame_bits, line_count, sync_bits }
 import ./heard_lane { HeardLane, read_lanes }
 import ./lone_flip { shows_several_flips }
 import ./plain { Listener, Notice, Tally }
-import ./reading { Condition, Reading, add_to }
+import ./reading { Condition, Reading }
 import ./report { Damage, Jump, Report, notices_of }
 import ./trailer { number_of }
 
@@ -99,7 +100,7 @@ pub fn Receiver.new() -> Receiver {
 // is held until the sync word after it has passed, so the last one needs `finish`.
 pub fn Receiver.receive(edit self, chunk: [u8]) -> [Stream; line_count] {
   claim terminates
-  claim never panics except [reading.add_to]
+  claim never panics except [counts.add_to]
   claim every line, stream in result {
     @listener_with(line, stream.bits, stream.reports)
       == (old self).listener(line, []).after_hearing(bits_in(chunk))
@@ -117,7 +118,7 @@ pub fn Receiver.receive(edit self, chunk: [u8]) -> [Stream; line_count] {
 // receiver then listens as a new one does, but keeps its readings.
 pub fn Receiver.finish(edit self) -> [Stream; line_count] {
   claim terminates
-  claim never panics except [reading.add_to]
+  claim never panics except [counts.add_to]
   claim every line, stream in result {
     @listener_with(line, stream.bits, stream.reports)
       == (old self).listener(line, []).after_finishing()
@@ -182,7 +183,7 @@ pub fn Receiver.is_hunting(self) -> Bool {
 // gives no reports.
 pub fn Receiver.receive_into(edit self, chunk: [u8], edit streams: [Bits; line_count]) {
   claim terminates
-  claim never panics except [reading.add_to]
+  claim never panics except [counts.add_to]
   claim every line in 0..line_count {
     @listener(line, streams[line].list())
       == (old self).listener(line, (old streams)[line].list())
@@ -226,7 +227,7 @@ pub fn Receiver.receive_and_report(
   edit reports: [List<Report>; line_count],
 ) {
   claim terminates
-  claim never panics except [reading.add_to]
+  claim never panics except [counts.add_to]
   claim every line in 0..line_count {
     earlier = (old self).listener_with(line, (old streams)[line], (old reports)[line])
     @listener_with(line, streams[line], reports[line]) == earlier.after_hearing(bits_in(chunk))
@@ -316,7 +317,7 @@ inline fn Receiver.hold_if_tiny(edit self, chunk: [u8]) -> Bool {
 // Like `finish`, but appends to the caller's streams. It gives no reports.
 pub fn Receiver.finish_into(edit self, edit streams: [Bits; line_count]) {
   claim terminates
-  claim never panics except [reading.add_to]
+  claim never panics except [counts.add_to]
   claim every line in 0..line_count {
     @listener(line, streams[line].list())
       == (old self).listener(line, (old streams)[line].list()).after_finishing().without_notices()
@@ -333,7 +334,7 @@ pub fn Receiver.finish_and_report(
   edit reports: [List<Report>; line_count],
 ) {
   claim terminates
-  claim never panics except [reading.add_to]
+  claim never panics except [counts.add_to]
   claim every line in 0..line_count {
     earlier = (old self).listener_with(line, (old streams)[line], (old reports)[line])
     @listener_with(line, streams[line], reports[line]) == earlier.after_finishing()
