@@ -33,8 +33,4 @@ pub proof fn joining_keeps_a_lane(lanes: [Lane; line_count], line: Line, cargo: 
 
 pub proof fn splitting_finds_a_lane(frame: Frame, line: Line) {
   claim bits_of(split(frame)[line], 256) == lane_of(bits_in(frame), line)
-
-  prove every place in 0..256 {
-    bit_of(split(frame)[line], place) == bit_in(frame, 4 * place + line)
-  }
 }

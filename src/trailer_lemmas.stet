@@ -59,5 +59,4 @@ pub proof fn a_lanes_mismatch_is_plain(frame: Frame, line: Line, due: u16) {
   claim (due ^ found == 0) == (due == found) by bits
 
   a_lane_check_is_a_word(frame, line)
-  prove u32(due ^ found) << 16 == (u32(due) << 16) ^ (u32(found) << 16) by bits
 }

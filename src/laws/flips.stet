@@ -114,7 +114,6 @@ pub fn flipped_flags_change_nothing(
   }
 
   proof {
-    plain.one_flip_is_one_sync_error(trip.link, -1)
     plain.a_listener_takes_one_frame(trip.earlier, bits_in(chunk), is_last)
     plain.a_cargo_survives_flipped_flags(trip.cargo, line, trip.sent, trip.heard())
     plain.an_undamaged_lane_reads_back(trip.cargo, line)
