@@ -38,11 +38,9 @@ README.md explains the terms that are used here.
 - On rule 6's links, a rate is off by the change in the line's buffer, which is only a bit or two for
   a steady clock within the tolerance that started with its reserve.
 - `stuffed_frames` has each counted frame whose slot carried no data, including those of a slow line.
-- A line that's never fed or ended counts as too slow. Feeding one that has ended starts it again.
+- A line that's never fed or ended counts as too slow.
 - Feeding a line no bits, or feeding another line, neither starts it again nor changes its
   `has_sent_end`.
-- Joining a link partway through a frame counts as a gap. About once in a million joins, the first
-  bits pass for a sync word.
 - A lone frame after a bad sync word isn't delivered, since a hunt needs two sync words.
 - A hunt starts at the bad sync word. So a gain of bits costs the frame that it's in, and a loss costs
   the next one too. A sync word with four wrong bits costs the frames on both sides of it.
@@ -50,5 +48,14 @@ README.md explains the terms that are used here.
 - A partial lane whose end mark can't be found counts as empty. That takes at least two flipped bits.
 - A flip that changes no bit of a stream is still damage if it's in filler, an end mark, the zeros
   after one, or a check. One in a sync word that passes isn't.
-- If the frame that ends a hunt has a damaged number, the jump that shows later counts a second gap.
+- A frame shows just one flipped bit if flipping one back would leave its sync word exact, its flags
+  agreed and all five checks right.
+- `fast_frames` and `slow_frames` include the damaged and suspect lanes that raised those alarms.
+- A finish delivers the frame that's held if it's whole and has fewer than 8 bits after it. During a
+  hunt, it delivers and counts nothing.
+- Each report comes once, from the call that delivers its frame, with a jump before any damage.
+- A jump's size is its frame's number less the expected one, modulo 2^32, from -2^31 to 2^31 - 1.
+  `skipped_frames` stops at the largest `Int`.
+- A jump in the frame that ends a hunt counts no second gap. If that frame's number is damaged, the
+  jump that shows later does.
 - Frames that the receiver drops itself, at a slip or in a hunt, count as skipped at the next jump.
