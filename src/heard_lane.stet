@@ -1,6 +1,5 @@
 // Reads the four lanes of a frame that has arrived, and checks them.
 
-import arrays
 import ./bits { Block, bits_in, bits_of, is_zero_from }
 import ./checks { crc16_of_each }
 import ./frame { Frame, Line, line_count, split }
@@ -41,10 +40,13 @@ pub inline fn read_lanes(heard: Frame, has_number: Bool) -> [HeardLane; line_cou
 
   claim every line in 0..line_count { result[line].is_read_from(heard, line) }
 
-  var lanes = arrays.map(split(heard), rows => HeardLane { rows, load: load_of(rows) })
+  var lanes = [HeardLane { rows: [0; 4], load: Load { size: 0, has_alarm: false } }; line_count]
+  var checked = [[u64(0); 4]; line_count]
+  for line, rows in split(heard) { lanes[line] = HeardLane { rows, load: load_of(rows) } }
+  for line, lane in lanes { checked[line] = checked_block(lane.rows, lane.load) }
 
   // The four checks are worked out together, in one vector.
-  due_checks = crc16_of_each(arrays.map(lanes, lane => checked_block(lane.rows, lane.load)))
+  due_checks = crc16_of_each(checked)
   for line, due in due_checks {
     lanes[line].mismatch = due ^ lane_check_of(heard, line)
     lanes[line].is_damaged = not has_number or lanes[line].mismatch != 0

@@ -1,4 +1,3 @@
-import arrays
 import clockmux { Bits, Damage, Jump, Reading, Receiver, Report, Simulation, Source, Stream }
 import random
 import ./common { flip }
@@ -75,7 +74,11 @@ pub fn received(link: [u8], chunk_size: Int = 1 << 20) -> [Stream; 4] {
   received_by(edit receiver, link, chunk_size)
 }
 
-pub fn bits_of(streams: [Stream; 4]) -> [Bits; 4] { arrays.map(streams, stream => stream.bits) }
+pub fn bits_of(streams: [Stream; 4]) -> [Bits; 4] {
+  var bits = [Bits(); 4]
+  for line, stream in streams { bits[line] = stream.bits }
+  bits
+}
 
 pub fn streams_in(link: [u8]) -> [Bits; 4] { bits_of(received(link)) }
 
